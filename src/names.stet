@@ -1,0 +1,80 @@
+// Domain names, in a form where two spellings of one name are equal.
+
+// `key` has the labels from the root down, in lower case, each followed by a dot, so
+// WWW.Example.com is "com.example.www.". Odd bytes, such as a dot inside a label, are written as
+// \DDD. A name is therefore inside a zone exactly when its key starts with the zone's.
+pub type Name { pub readonly key: List<u8> }
+
+Name is Shown {
+  fn text(self) -> Text {
+    if @key.is_empty() { "." } else { "{written_labels(@key)}." }
+  }
+}
+
+pub table BadName | message: Str {
+  empty_label     | "has an empty label"
+  bad_escape      | "has a broken escape"
+  no_origin       | "is relative, and the zone's name isn't known"
+}
+
+const plain = ascii_set_where(c => c is 'a'..='z' | '0'..='9' | '-' | '_' | '*' | '/')
+
+pub fn root() -> Name { Name { key: [] } }
+
+// Reads a name as a zone file writes it. One that doesn't end with a dot is relative to `origin`.
+pub fn parse(word: [u8], origin: read Name?) -> Name {
+  if word == ".".bytes { return root() }
+  if word == "@".bytes { return origin else fail BadName.no_origin }
+
+  var key = List<u8>(), label = List<u8>(), at = 0
+  while at < word.size {
+    if word[at] == '.' {
+      if label.is_empty() { fail BadName.empty_label }
+      key = label + ['.'] + key
+      label = []
+      at += 1
+    } else {
+      (byte, size) = first_byte(word[at..]) else fail BadName.bad_escape
+      lower = byte.lower_ascii()
+      if plain.has(lower) { label.push(lower) } else { label.extend("\\{Int(lower).zero_pad(3)}") }
+      at += size
+    }
+  }
+
+  if key.is_empty() and label.is_empty() { fail BadName.empty_label }
+  if label.is_empty() { return Name { key } }
+  base = origin else fail BadName.no_origin
+  Name { key: concat([base.key, label, ".", key]) }
+}
+
+// Reads a name that's complete with or without its last dot, as a person would give a zone's.
+pub fn parse_full(word: [u8]) -> Name? {
+  parse(word, root()) catch _ { none }
+}
+
+// Returns the byte that `text` starts with, and the size of its spelling, which may be \X or \DDD.
+fn first_byte(text: [u8]) -> (u8, Int)? {
+  if text[0] != '\\' { return (text[0], 1) }
+  escaped = try text.get(1)
+  if not escaped.is_digit() { return (escaped, 2) }
+  digits = try text.slice(1, 4)
+  (try u8.of(try digits.parse_digits(10)), 4)
+}
+
+pub fn Name.is_within(self, zone: Name) -> Bool { @key.starts_with(zone.key) }
+
+// Returns the labels from the root down.
+pub fn Name.labels(self) -> List<Text> { labels_of(@key) }
+
+// Returns the shortest spelling of the name where `origin` is in force.
+pub fn Name.relative_to(self, origin: Name) -> Text {
+  if self == origin { return "@" }
+  if origin.key.is_empty() { return "{self}" }
+  if @key.strip_prefix(origin.key) is some(rest) { written_labels(rest) } else { "{self}" }
+}
+
+fn labels_of(key: [u8]) -> List<Text> {
+  key.split('.').filter(label => not label.is_empty()).map(label => label.utf8_lossy())
+}
+
+fn written_labels(key: [u8]) -> Text { labels_of(key).reversed().join(".") }
