@@ -5,6 +5,8 @@ pub data Span { start: Size, end: Size }
 
 pub fn Span.of(self, bytes: [u8]) -> [u8] { bytes[@start..@end] }
 
+pub fn Span.empty_start(self) -> Span { Span { start: @start, end: @start } }
+
 // A record or a directive: one line with its line break, or several that parentheses join.
 pub data Entry { line_number: Int, span: Span, words: List<Span>, comments: List<Span> }
 

@@ -1,0 +1,188 @@
+// Reads a zone as a name server would, and keeps where each record came from.
+import addr
+import ./names { Name }
+import ./records { Content, Record }
+import ./syntax { Entry, Mistake, Span }
+
+// Each file's contents, by its name in the folder.
+pub type Files = Map<Text, List<u8>>
+
+pub data Zone { file: Text, apex: Name, serial: u32, lines: List<Line> }
+
+// A record, with where and how it's written.
+pub data Line {
+  record: Record,
+  file: Text,
+  number: Int,
+  span: Span,
+  owner_span: Span,    // This is empty if the owner is inherited.
+  fields_start: Size,  // Where the first word after the owner is.
+  value_span: Span,    // The serial of an SOA record, and otherwise the last word.
+  comments: List<Span>,
+  states_ttl: Bool,
+  origin: Name,
+  // While this is none, a line with no TTL inherits the last one that was stated.
+  default_ttl: u32?,
+}
+
+pub fn Line.states_owner(self) -> Bool { @owner_span.end > @owner_span.start }
+
+pub fn Line.place(self) -> Text { "{@file}:{@number}" }
+
+pub fn Zone.records(self) -> Set<Record> { Set.of(@lines.map(line => line.record)) }
+
+// Why nothing may be changed, with a line for each reason.
+pub data Refusal { reasons: List<Text> }
+
+pub fn refusal(take reason: Text) -> Refusal { Refusal { reasons: [reason] } }
+
+// What a line takes from those above it.
+data Scope { origin: Name?, owner: Name? = none }
+
+data Reader {
+  lines: List<Line> = [],
+  authority: (Name, u32)? = none,  // The SOA record's owner and serial.
+  default_ttl: u32? = none,
+  last_ttl: u32? = none,
+}
+
+// Reads the zone in `file`, starting with `origin`, if that's known.
+pub fn load(files: Files, file: Str, take origin: Name?) -> Zone {
+  var reader = Reader {}
+  reader.read_file(files, file, Scope { origin })
+  (apex, serial) = reader.authority else fail refusal("{file}: there's no SOA record")
+  Zone { file, apex, serial, lines: take reader.lines }
+}
+
+fn Reader.read_file(edit self, files: Files, file: Str, take scope: Scope) {
+  bytes = files[file]
+  {
+    for entry in syntax.entries(bytes) {
+      if bytes[entry.span.start] == '$' {
+        @read_directive(bytes, entry, edit scope)
+      } else {
+        @read_record(file, bytes, entry, edit scope)
+      }
+    }
+  } catch Mistake(e) {
+    fail refusal("{file}:{e.line_number}: {e.message}")
+  }
+}
+
+fn Reader.read_directive(edit self, bytes: [u8], entry: Entry, edit scope: Scope) {
+  words = entry.words.map(word => word.of(bytes))
+  match (words[0].upper_ascii().utf8_lossy(), words.size) {
+    ("$ORIGIN", 2) => scope.origin = read_name(entry, words[1], scope.origin)
+    ("$TTL", 2) => @default_ttl = read_ttl(entry, words[1])
+    else => fail mistake(entry, "this {words[0].utf8_lossy()} line isn't understood")
+  }
+}
+
+fn Reader.read_record(edit self, file: Str, bytes: [u8], entry: Entry, edit scope: Scope) {
+  states_owner = entry.words[0].start == entry.span.start
+  if states_owner {
+    scope.owner = read_name(entry, entry.words[0].of(bytes), scope.origin)
+  }
+
+  owner = scope.owner else fail mistake(entry, "there's no owner above this line to inherit")
+
+  fields = entry.words[if states_owner { 1 } else { 0 }..]
+  (stated_ttl, type_name, values) = read_fields(entry, bytes, fields)
+
+  // With no other clue, a zone that starts with its full name gives its own origin.
+  if scope.origin is none and type_name == "SOA" { scope.origin = owner }
+  origin = scope.origin else fail mistake(entry, "the zone's name isn't known")
+  words = values.map(value => value.of(bytes))
+  content = read_content(entry, type_name, words, origin)
+  if content is :authority(_) { @read_authority(entry, owner, stated_ttl, words) }
+
+  if stated_ttl is not none { @last_ttl = stated_ttl }
+  ttl = stated_ttl
+    else @default_ttl
+    else @last_ttl
+    else fail mistake(entry, "there's no TTL above this line to inherit")
+
+  @lines.push(Line {
+    record: Record { owner, ttl, content },
+    file,
+    number: entry.line_number,
+    span: entry.span,
+    owner_span: if states_owner { entry.words[0] } else { entry.span.empty_start() },
+    fields_start: fields[0].start,
+    value_span: if content is :authority(_) { values[2] } else { fields[fields.size - 1] },
+    comments: entry.comments,
+    states_ttl: stated_ttl is not none,
+    origin,
+    default_ttl: @default_ttl,
+  })
+}
+
+fn Reader.read_authority(edit self, entry: Entry, owner: Name, ttl: u32?, words: [[u8]]) {
+  if @authority is not none { fail mistake(entry, "this is the zone's second SOA record") }
+  serial = parse_serial(words[2]) else fail mistake(entry, "the serial isn't from 0 to 4294967295")
+  @authority = (copy owner, serial)
+
+  // As in BIND, the SOA's last field is the default in a zone that hasn't given any TTL.
+  if (ttl else @default_ttl else @last_ttl) is none { @default_ttl = read_ttl(entry, words[6]) }
+}
+
+fn parse_serial(word: [u8]) -> u32? { u32.of(try word.parse_digits(10)) }
+
+// Returns the TTL if there's one, the type and the words after it. The TTL and the class may come
+// in either order.
+fn read_fields(entry: Entry, bytes: [u8], fields: [Span]) -> (u32?, Text, List<Span>) {
+  var ttl: u32? = none
+  for at, field in fields {
+    word = field.of(bytes)
+    if word[0].is_digit() and ttl is none {
+      ttl = read_ttl(entry, word)
+    } else if not records.is_class(word) {
+      type_name =
+        records.parse_type(word) else fail mistake(entry, "{word.utf8_lossy()} isn't a record type")
+      return (ttl, type_name, copy fields[at + 1..])
+    }
+  }
+
+  fail mistake(entry, "the record has no type")
+}
+
+fn read_content(entry: Entry, type_name: Str, words: [[u8]], origin: Name) -> Content {
+  match (type_name, words.size) {
+    ("A" | "AAAA", 1) => {
+      if addr.parse(words[0]) is some(address) and (address is :v4(_)) == (type_name == "A") {
+        return :address(address)
+      }
+
+      fail mistake(entry, "{words[0].utf8_lossy()} isn't an address for an {type_name} record")
+    }
+    ("PTR", 1) => :pointer(read_name(entry, words[0], origin))
+    ("CNAME", 1) => :alias(read_name(entry, words[0], origin))
+    ("SOA", 7) => :authority((joined(words[..2]) + [' '] + joined(words[3..])).utf8_lossy())
+    ("A" | "AAAA" | "PTR" | "CNAME" | "SOA", _) => {
+      fail mistake(entry, "the {type_name} record has the wrong number of fields")
+    }
+    else => :other(type_name, joined(words))
+  }
+}
+
+fn joined(words: [[u8]]) -> List<u8> {
+  var all = List<u8>()
+  for word in words {
+    if not all.is_empty() { all.push(' ') }
+    all.extend(word)
+  }
+
+  all
+}
+
+fn read_name(entry: Entry, word: [u8], origin: read Name?) -> Name {
+  names.parse(word, origin) catch e { fail mistake(entry, "{word.utf8_lossy()} {e.message}") }
+}
+
+fn read_ttl(entry: Entry, word: [u8]) -> u32 {
+  records.parse_ttl(word) else fail mistake(entry, "{word.utf8_lossy()} isn't a TTL")
+}
+
+fn mistake(entry: Entry, take message: Text) -> Mistake {
+  Mistake { line_number: entry.line_number, message }
+}
