@@ -1,0 +1,79 @@
+// Works out which files in a folder are zones, and what each zone is called.
+import ./names { Name }
+import ./zones { Files, Refusal, Zone }
+
+// What the user has said that a server's own configuration would tell us.
+pub data Layout { origins: Map<Text, Name> = Map() }
+
+// Backups, and files that a server or a signer writes.
+const copy_endings: List<Text> = [
+  "~", ",v", ".bak", ".old", ".orig", ".save", ".dpkg-old", ".dpkg-dist", ".rpmsave", ".signed",
+]
+
+const zone_endings: List<Text> = [".zone", ".db", ".hosts", ".rev", ".dns"]
+const separators = ascii_set(" \t\r()")
+
+// Reads every zone. If any can't be read, the refusal names them all.
+pub fn load(files: Files, layout: Layout) -> List<Zone> {
+  var found = List<Zone>(), reasons = List<Text>()
+  for file, _ in layout.origins {
+    if not files.has(file) {
+      reasons.push("{file}: --origin names it, but there's no such file")
+    }
+  }
+
+  for file, bytes in files {
+    if not layout.origins.has(file) and not looks_like_zone(file, bytes) { continue }
+    found.push(load_zone(files, file, layout)) catch e { reasons.extend(e.reasons) }
+  }
+
+  if found.is_empty() and reasons.is_empty() { reasons.push("the folder has no zone files") }
+  if not reasons.is_empty() { fail Refusal { reasons } }
+  found
+}
+
+// Whether the file could be one that people keep by hand and a server reads.
+pub fn is_live_text(file: Str, bytes: [u8]) -> Bool {
+  not copy_endings.any(ending => file.ends_with(ending)) and not bytes.has(0)
+}
+
+// This is loose on purpose, so that a zone with a mistake in it is refused and not passed over.
+fn looks_like_zone(file: Str, bytes: [u8]) -> Bool {
+  is_live_text(file, bytes) and bytes.split('\n').any(line => {
+    first_words(line).any(word => word.equals_no_case_ascii("SOA"))
+  })
+}
+
+// Returns enough words to include a record's type, which may follow an owner, a TTL and a class.
+fn first_words(line: [u8]) -> List<[u8]> {
+  var words = List<[u8]>(), rest = line.cut(';').0
+  while words.size < 4 {
+    rest = rest[rest.skip(0, separators)..]
+    if rest.is_empty() { break }
+    size = rest.find_in(separators) else rest.size
+    words.push(rest[..size])
+    rest = rest[size..]
+  }
+
+  words
+}
+
+// The file's name is only a guess, so it counts only if the contents don't give the origin.
+fn load_zone(files: Files, file: Str, layout: Layout) -> Zone {
+  if layout.origins.get(file) is some(origin) { return zones.load(files, file, origin) }
+  zones.load(files, file, none) catch _ { zones.load(files, file, origin_in_name(file)) }
+}
+
+// Finds example.com in names such as example.com.zone and db.example.com. There's no answer for a
+// name such as db.192.0.2, because people write those numbers in both orders.
+fn origin_in_name(file: Str) -> Name? {
+  (before, after) = file.cut_last('/')
+  var name = (after else before).trim_prefix("db.")
+  if zone_endings.first_where(ending => name.ends_with(ending)) is some(ending) {
+    name = name.trim_suffix(ending)
+  }
+
+  origin = try names.parse_full(name)
+  labels = origin.labels()
+  if labels.size >= 2 and labels[0].parse_digits(10) is none { origin } else { none }
+}

@@ -1,0 +1,37 @@
+const soa = "@ 60 SOA ns root 7 1 2 3 4\n"
+
+// Returns each zone's file and name, or else the reasons for the refusal.
+fn survey(texts: [(Str, Str)], layout: Layout = Layout {}) -> List<Text> {
+  files = Map.of(texts, ((file, text)) => ("{file}", copy text.bytes))
+  found = load(files, layout) catch e { return e.reasons }
+  found.map(zone => "{zone.file} {zone.apex}")
+}
+
+test "a zone that doesn't give its name is named after its file" {
+  file = each("a.org", "a.org.zone", "db.a.org", "x.y/a.org.db", "A.org.hosts")
+  expect survey([(file, soa)]) == ["{file} a.org."]
+}
+
+test "a zone's contents count for more than its file's name" {
+  expect survey([("a.org", "$ORIGIN b.org.\n{soa}")]) == ["a.org b.org."]
+  expect survey([("a.org", "b.org. 60 IN SOA(ns root 7 1 2 3 4)")]) == ["a.org b.org."]
+}
+
+test "a name that can't be worked out has to be given" {
+  file = each("db.192.0.2", "acme.zone")
+  expect survey([(file, soa)]) == ["{file}:1: @ is relative, and the zone's name isn't known"]
+  origins = Map.of_pairs([("{file}", names.parse_full("b.org") else panic("not a name"))])
+  expect survey([(file, soa)], Layout { origins }) == ["{file} b.org."]
+  expect survey([("a.org", soa)], Layout { origins })
+    == ["{file}: --origin names it, but there's no such file"]
+}
+
+test "backups and other files aren't zones" {
+  expect survey([("a.org~", soa), ("a.org.bak", soa), ("README", "; SOA\nHi"), ("raw", "\0 SOA")])
+    == ["the folder has no zone files"]
+}
+
+test "every broken zone is reported" {
+  expect survey([("a.org", "@ INN SOA a b 1 2 3 4 5"), ("b.org", soa), ("c.org", "{soa}x")])
+    == ["a.org:1: INN isn't a record type", "c.org:2: the record has no type"]
+}
