@@ -8,10 +8,11 @@ import printf
 import system
 import time
 import ./catalog { Layout }
+import ./journal { Journal, Unfinished }
 import ./moves { BadMove, Moves }
 import ./names
-import ./plans { Plan, Request }
-import ./zones { Files, Refusal }
+import ./plans { Request }
+import ./zones { Files, Refusal, refusal }
 
 // Moves hosts to new addresses in a folder of DNS zone files, with their reverse records.
 data Options {
@@ -76,10 +77,14 @@ fn is_wanted(name: Str, skipped: [Text]) -> Bool {
 fn preview(options: Options, request: Request) {
   folder = io.Folder.open_to_read(options.folder.path())
   _lock = folder.lock(shared: true)
+  if journal.find(folder) is not none {
+    fail refusal("an earlier run was interrupted. Run it again without --dry-run")
+  }
+
   files = read_files(folder, options.skipped)
   plan = plans.make(files, request)
 
-  var output = summary(plan, "would change")
+  var output = summary(plan.report, plan.changed.size, "would change")
   for file, bytes in plan.changed {
     output.extend(concat(["--- {file}\n+++ {file}\n", diff.unified(files[file], bytes, 2)]))
   }
@@ -90,16 +95,41 @@ fn preview(options: Options, request: Request) {
 fn readdress(options: Options, request: Request) {
   folder = io.Folder.open_to_edit(options.folder.path())
   _lock = folder.lock()
+  these_moves = Set.of(request.moves.new_by_old.map((from, to) => "{from}={to}"))
+  if journal.find(folder) is some(interrupted) {
+    say("finishing a run that was interrupted")
+
+    // To make the same moves again would undo a swap.
+    if interrupted.moves == these_moves { return complete(folder, interrupted) }
+    journal.finish(folder, interrupted)
+    for line in interrupted.report { say("that run: {line}") }
+  }
+
+  journal.discard(folder)
   files = read_files(folder, options.skipped)
   plan = plans.make(files, request)
-  for file, bytes in plan.changed { folder.save(file, bytes) }
-  print(summary(plan, "changed"))
+  if plan.changed.is_empty() { return print(summary([], 0, "changed")) }
+  complete(folder, journal.begin(folder, these_moves, files, plan))
 }
 
-fn summary(plan: Plan, verb: Str) -> List<u8> {
+// The journal goes last, so it's always safe to repeat a run that was killed before its report.
+fn complete(folder: io.Folder, begun: Journal) {
+  journal.finish(folder, begun)
+  lost: LostOutput? = {
+    print(summary(begun.report, begun.targets.size, "changed"))
+    none
+  } catch e {
+    e
+  }
+
+  journal.discard(folder) catch e { say("note: the move is made, but {e.unquoted()}") }
+  if lost is some(failure) { fail failure }
+}
+
+fn summary(report: [Text], file_count: Int, verb: Str) -> List<u8> {
   var text = ""
-  for line in plan.report { text.add("{printf.replace_control_chars(line)}\n") }
-  text.add("{plan.changed.size.with_noun("file", "files")} {verb}\n")
+  for line in report { text.add("{printf.replace_control_chars(line)}\n") }
+  text.add("{file_count.with_noun("file", "files")} {verb}\n")
   text.into_bytes()
 }
 
@@ -125,6 +155,7 @@ fn main() -> u8 {
       BadMove(e) => stop(2, [e.message])
       BadOption(e) => stop(2, [e.message])
       io.Error(e) => stop(2, ["{e.unquoted()}"])
+      Unfinished(e) => stop(3, [e.reason, "the move isn't finished. Run the command again"])
       LostOutput(e) => stop(4, ["the work is done, but its report was lost: {e.cause.unquoted()}"])
     }
   }

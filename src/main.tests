@@ -1,5 +1,9 @@
 // These tests run the real main on a simulated machine.
-import server/scenarios { CommandResult, read_file, run_command, start_command, write_file }
+import sim
+import server/scenarios {
+  CommandResult, check_all_or_nothing, check_concurrent, read_file, run_command, start_command,
+  write_file,
+}
 
 fn forward(serial: Int, address: Str) -> Text {
   "@ 60 SOA ns root {serial} 1 2 3 4\nwww A {address}\n"
@@ -81,5 +85,82 @@ test "the move is made even if nobody reads the report" with scenarios {
     process.close_output()
     expect process.wait_for_exit(1m) == 4
     expect read_file("z/a.org") == forward(8, "10.0.1.2")
+  })
+}
+
+table Concurrent | arguments: Str {
+  move           | "z 10.0.0.1=10.0.0.2"
+  move_on        | "z 10.0.0.2=10.0.0.3"
+  preview        | "z 10.0.0.1=10.0.0.4 --dry-run"
+}
+
+test "two commands at once act as if one ran after the other" with scenarios {
+  first = each(Concurrent.all)
+  second = each(Concurrent.all)
+  with_zones(() => check_concurrent(first.arguments, second.arguments))
+}
+
+test "whatever fails, running the command again makes the move exactly once" with scenarios {
+  with_zones(() => {
+    // To make these moves twice would take the hosts on to 10.0.0.3.
+    command = "z 10.0.0.1=10.0.0.2 10.0.0.2=10.0.0.3"
+    var first = CommandResult {}
+    simulate(() => { first = run_command(command) })
+    said_done = first.exit_code is 0 | 4 or first.stdout.contains("2 files changed")
+    if not said_done {
+      expect run_command(command).stdout.ends_with("2 files changed\n")
+    }
+
+    scenarios.power_loss()
+    for file in ["z/a.org", "z/more/b.org"] { expect read_file(file) == forward(8, "10.0.0.2") }
+  })
+}
+
+test "whatever fails, the next run sees all of a move or none" with scenarios {
+  with_zones(() => {
+    check_all_or_nothing("z 10.0.0.1=10.0.0.2", reads: ["z ::1=::2", "z -n 10.0.0.2=10.0.0.3"])
+  })
+}
+
+// More file operations than a move in `with_zones` takes.
+const max_operations = 150
+
+test "an edit by hand during a run isn't overwritten" with scenarios {
+  with_zones(() => {
+    operation = each(1..=max_operations)
+    edited = forward(20, "10.0.0.9")
+    (outcome, edit_made) = sim.pause_at_file_operation(
+      operation,
+      1m,
+      () => run_command("z 10.0.0.1=10.0.0.2"),
+      _ => write_file("z/more/b.org", edited),
+    )
+
+    if operation == max_operations { expect edit_made is none }
+    if edit_made is not none { expect read_file("z/more/b.org") == edited }
+    if outcome.exit_code == 1 { expect read_file("z/a.org") == forward(7, "10.0.0.1") }
+  })
+}
+
+test "an edit after a crash holds up the rest until its draft is removed" with scenarios {
+  with_zones(() => {
+    command = "z 10.0.0.1=10.0.0.2"
+    journal_path = "z/.readdress/journal"
+    for operation in 1..=max_operations {
+      _ = sim.pause_at_file_operation(operation, 1m, () => run_command(command), sim.kill)
+      if read_file("z/a.org") != forward(7, "10.0.0.1") { break }
+
+      // The next try starts afresh, until one is killed between the two files.
+      if read_file(journal_path) is not none { scenarios.remove_file(journal_path) }
+    }
+
+    expect read_file("z/more/b.org") == forward(7, "10.0.0.1")
+    expect run_command("{command} -n").exit_code == 1
+    write_file("z/more/b.org", forward(20, "10.0.0.2"))
+    expect run_command(command).exit_code == 3
+    scenarios.remove_file("z/.readdress/1")
+    expect run_command(command).exit_code == 0
+    expect read_file("z/a.org") == forward(8, "10.0.0.2")
+    expect read_file("z/more/b.org") == forward(20, "10.0.0.2")
   })
 }

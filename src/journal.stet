@@ -1,0 +1,109 @@
+// Saves several files so that a crash can't leave a move half made, or have it made twice.
+//
+// The new files are first written as drafts in a hidden folder. Saving the journal beside them is
+// the point of no return: before it the next run throws the drafts away, and after it the next run
+// puts the rest in place. The caller holds the folder's lock throughout.
+import bytes { Bytes }
+import io
+import sha256
+import ./plans { Plan }
+import ./zones { Files, refusal }
+
+const drafts = ".readdress"
+const journal_file = ".readdress/journal"
+
+// `moves` tells whether a later run is a repeat of this one.
+pub data Journal { moves: Set<Text>, report: List<Text>, targets: List<Target> }
+
+// A file to replace, and the hash of the contents that its draft was made from.
+pub data Target { file: Text, original_hash: List<u8> }
+
+Journal is Bytes { is_saved = true }
+
+// Some files may be new and others old, until another run finishes the work.
+pub data Unfinished { reason: Text }
+
+// Returns the journal of a run that was interrupted.
+pub fn find(folder: io.Folder) -> Journal? {
+  saved = folder.read(journal_file) catch io.Error { reason: :missing, .. } { return none }
+  bytes.try_decode<Journal>(saved) else fail refusal("{journal_file} is damaged")
+}
+
+// Writes the drafts and then the journal. It doesn't touch the zone files.
+pub fn begin(folder: io.Folder, take moves: Set<Text>, files: Files, plan: Plan) -> Journal {
+  targets = plan.changed.map((file, _) => Target { file, original_hash: hash(files[file]) })
+  write_drafts(folder, targets, plan.changed) catch e {
+    discard(folder)
+    fail e
+  }
+
+  journal = Journal { moves, report: plan.report, targets }
+  folder.save(journal_file, bytes.encode(journal)) catch e { fail unfinished(e) }
+  journal
+}
+
+fn write_drafts(folder: io.Folder, targets: [Target], changed: Files) {
+  folder.make_folders(drafts)
+  for number, target in targets {
+    folder.stage(target.file, changed[target.file], draft_name(number), durable: false)
+  }
+
+  folder.sync_tree(drafts)
+  if targets.first_where(target => not has_original(folder, target.file, target)) is some(target) {
+    fail refusal("{target.file} was edited during this run")
+  }
+}
+
+// Puts the drafts that are left in place. It never replaces a file that someone has edited since.
+pub fn finish(folder: io.Folder, journal: Journal) {
+  {
+    // A run that failed to sync these may have left them in memory only.
+    folder.save(journal_file, bytes.encode(journal))
+    for number, target in journal.targets {
+      draft = draft_name(number)
+      if not install(folder, draft, target) {
+        fail Unfinished {
+          reason: "{target.file} has been edited since {draft} was made from it. "
+            + "Bring that draft's changes over by hand, and remove the draft",
+        }
+      }
+    }
+  } catch io.Error(e) {
+    fail unfinished(e)
+  }
+}
+
+// Returns false if the target has been edited. The two files are swapped where the disk can do
+// that, so that an edit made at the last moment is still there to be noticed and put back.
+fn install(folder: io.Folder, draft: Str, target: Target) -> Bool {
+  is_installed = not folder.exists(draft) or has_original(folder, draft, target)
+  if is_installed { return true }
+  if not has_original(folder, target.file, target) { return false }
+
+  if not folder.swap(draft, target.file) {
+    folder.rename(draft, target.file)
+  } else if not has_original(folder, draft, target) {
+    _ = folder.swap(draft, target.file)
+    return false
+  }
+
+  true
+}
+
+// Removes the journal of a finished run, or the drafts of one that never saved its journal.
+pub fn discard(folder: io.Folder) {
+  if not folder.exists(drafts) { return }
+  folder.remove(journal_file)
+  folder.remove_tree(drafts)
+}
+
+fn has_original(folder: io.Folder, file: Str, target: Target) -> Bool {
+  contents = folder.read(file) catch io.Error { reason: :missing, .. } { return false }
+  hash(contents) == target.original_hash
+}
+
+fn draft_name(number: Int) -> Text { "{drafts}/{number}" }
+
+fn hash(contents: [u8]) -> List<u8> { copy sha256.sha256(contents)[..] }
+
+fn unfinished(cause: io.Error) -> Unfinished { Unfinished { reason: "{cause.unquoted()}" } }
