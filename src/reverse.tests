@@ -1,0 +1,57 @@
+import ./zones
+
+// Takes each zone's name, which is also its file's, and its records.
+fn directory_of(texts: [(Str, Str)]) -> Directory {
+  Directory(texts.map(((apex, text)) => {
+    files = Map.of_pairs([("{apex}", concat(["@ 60 SOA ns root 7 1 2 3 4\n NS ns\n", text]))])
+    zones.load(files, apex, names.parse_full(apex))
+  }))
+}
+
+fn address_of(word: Str) -> Addr { addr.parse(word) else panic("not an address") }
+
+// Returns the position of the address's zone and the name in it, or why there's none.
+fn home_of(word: Str, texts: [(Str, Str)]) -> Text {
+  directory = directory_of(texts)
+  home = directory.home(address_of(word)) catch e { return e.reason }
+  "{home.zone} {home.name}"
+}
+
+test "the most specific zone is chosen, whatever the order" {
+  texts: List<(Str, Str)> = [
+    ("0.10.in-addr.arpa", ""),
+    ("1.0.10.in-addr.arpa", ""),
+    ("10.in-addr.arpa", ""),
+    ("8.b.d.0.1.0.0.2.ip6.arpa", ""),
+  ]
+  expect home_of("10.0.1.5", texts) == "1 5.1.0.10.in-addr.arpa."
+  expect home_of("10.0.11.5", texts) == "0 5.11.0.10.in-addr.arpa."
+  expect home_of("10.1.1.5", texts) == "2 5.1.1.10.in-addr.arpa."
+  expect home_of("2001:db8::a", texts) == "3 a{".0".repeat(23)}.8.b.d.0.1.0.0.2.ip6.arpa."
+  expect home_of("100.0.1.5", texts) == "no zone here holds 5.1.0.100.in-addr.arpa."
+}
+
+test "a zone doesn't hold what it has delegated" {
+  parent: (Str, Str) = ("10.in-addr.arpa", each("1.0 NS elsewhere.", "1.0 DNAME elsewhere."))
+  expect home_of("10.0.1.5", [parent])
+    == "10.in-addr.arpa hands 1.0.10.in-addr.arpa. to another zone"
+  expect home_of("10.0.2.5", [parent]) == "0 5.2.0.10.in-addr.arpa."
+  expect home_of("10.0.1.5", [parent, ("1.0.10.in-addr.arpa", "")]) == "1 5.1.0.10.in-addr.arpa."
+}
+
+test "neither of two views is chosen" {
+  expect home_of("10.0.0.5", [("10.in-addr.arpa", ""), ("10.IN-ADDR.ARPA", "")])
+    == "10.in-addr.arpa and 10.IN-ADDR.ARPA both hold 5.0.0.10.in-addr.arpa."
+}
+
+test "CNAME records are followed" {
+  texts: List<(Str, Str)> = [
+    ("0.0.10.in-addr.arpa", "5 CNAME 5.rev.a.org.\n6 CNAME 6.rev.b.org.\n7 CNAME 8\n8 CNAME 7"),
+    ("a.org", ""),
+  ]
+  expect home_of("10.0.0.5", texts) == "1 5.rev.a.org."
+  expect home_of("10.0.0.6", texts) == "no zone here holds 6.rev.b.org."
+  expect home_of("10.0.0.7", texts) == "the CNAME records at 7.0.0.10.in-addr.arpa. form a loop"
+  expect "{directory_of(texts).names_of(address_of("10.0.0.7"))}"
+    == "[7.0.0.10.in-addr.arpa., 8.0.0.10.in-addr.arpa.]"
+}
