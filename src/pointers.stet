@@ -1,0 +1,159 @@
+// Decides which reverse (PTR) records leave their old address, and where they arrive.
+import addr { Addr }
+import ./moves { Moves }
+import ./names { Name }
+import ./records { Record }
+import ./reverse { Directory, Home }
+import ./zones { Line, Refusal, Zone }
+
+// What happens to one zone's reverse records. Lines are given by their position in the zone.
+pub data Transfers {
+  removed: Set<Size> = Set(),
+  carried: Set<Size> = Set(),  // The lines whose text, with its comments, arrives somewhere else.
+  arrivals: List<Arrival> = [],
+}
+
+// A new record, and the line that it's a copy of.
+pub data Arrival { record: Record, source: Line }
+
+pub data Outcome { by_zone: List<Transfers>, notes: List<Text> = [] }
+
+// What to do with a record that can't be moved.
+pub type IfBlocked = refuse | drop
+
+data Pointer { zone: Size, line: Size, host: Name }
+
+data Planner {
+  directory: Directory,
+  hosts: Map<Addr, Set<Name>> = Map(),  // The hosts at each address that's moving.
+  pointers: Map<Name, List<Pointer>> = Map(),  // Every reverse record, by its owner.
+  occupants: Map<Home, List<Name>> = Map(),  // The hosts that each new address's records will name.
+  outcome: Outcome,
+}
+
+pub fn plan(zones: [Zone], moves: Moves, if_blocked: IfBlocked) -> Outcome {
+  var planner = Planner(zones, moves), reasons = List<Text>()
+
+  // Every record leaves before any arrives, so that one can take the place of another that moves.
+  for (from, pointer) in planner.depart(zones, moves) {
+    to = moves.destination(from)
+    planner.arrive(zones, pointer, from, to) catch e {
+      place = zones[pointer.zone].lines[pointer.line].place()
+      reason = "{place}: the reverse record of {pointer.host} can't move to {to}, since {e.reason}"
+      match if_blocked {
+        :refuse => reasons.push(reason)
+        :drop => planner.outcome.notes.push("{reason}. It's dropped")
+      }
+    }
+  }
+
+  if not reasons.is_empty() {
+    fail Refusal { reasons: reasons + ["to drop such records and go on, pass --drop-blocked"] }
+  }
+
+  take planner.outcome
+}
+
+fn Planner.new(zones: [Zone], moves: Moves) -> Planner {
+  outcome = Outcome { by_zone: List.filled(zones.size, Transfers {}) }
+  var planner = Planner { directory: Directory(zones), outcome }
+  for zone_number, zone in zones {
+    for line_number, line in zone.lines {
+      match line.record.content {
+        :address(address) if moves.is_moving(address) => {
+          planner.hosts.get_or_insert(address, Set()).add(line.record.owner)
+        }
+        :pointer(host) => {
+          pointer = Pointer { zone: zone_number, line: line_number, host }
+          planner.pointers.get_or_insert(line.record.owner, []).push(pointer)
+        }
+        else => {}
+      }
+    }
+  }
+
+  planner
+}
+
+// Removes the records that name a host at the address it's leaving, and returns them.
+fn Planner.depart(edit self, zones: [Zone], moves: Moves) -> List<(Addr, Pointer)> {
+  still_true = @true_after_move(zones, moves)
+  var departed = List<(Addr, Pointer)>()
+  for from, hosts in @hosts {
+    for owner in @directory.names_of(from) {
+      pointers = @pointers.get(owner) else continue
+      for pointer in pointers {
+        if not hosts.has(pointer.host) {
+          place = zones[pointer.zone].lines[pointer.line].place()
+          @outcome.notes.push("{place}: {pointer.host} isn't a host at {from}, so its record stays")
+          continue
+        }
+
+        departed.push((from, pointer))
+        if not still_true.has((owner, pointer.host)) {
+          @outcome.by_zone[pointer.zone].removed.add(pointer.line)
+        }
+      }
+    }
+  }
+
+  departed
+}
+
+// Returns the owner and host of each reverse record that would be right for a moved host afterward.
+// A host's old record still is if another of its addresses moves there.
+fn Planner.true_after_move(self, zones: [Zone], moves: Moves) -> Set<(Name, Name)> {
+  var moved_hosts = Set<Name>(), pairs = Set<(Name, Name)>()
+  for _, hosts in @hosts { moved_hosts.add_all(hosts) }
+  for zone in zones {
+    for line in zone.lines {
+      if line.record.content is :address(address) and moved_hosts.has(line.record.owner) {
+        for owner in @directory.names_of(moves.destination(address)) {
+          pairs.add((owner, copy line.record.owner))
+        }
+      }
+    }
+  }
+
+  pairs
+}
+
+fn Planner.arrive(edit self, zones: [Zone], pointer: Pointer, from: Addr, to: Addr) {
+  home = @directory.home(to)
+  if not @occupants.has(home) { @occupants[home] = @staying_at(home) }
+
+  match admission(@occupants[home], pointer.host, @hosts[from]) {
+    :already_there => {}
+    :taken_by(other) => {
+      fail reverse.NoHome { reason: "that address belongs to {other} in {zones[home.zone].file}" }
+    }
+    :free => {
+      source = zones[pointer.zone].lines[pointer.line]
+      record = Record { ..source.record, owner: home.name }
+      @occupants[home].push(pointer.host)
+      @outcome.by_zone[pointer.zone].carried.add(pointer.line)
+      @outcome.by_zone[home.zone].arrivals.push(Arrival { record, source })
+    }
+  }
+}
+
+fn Planner.staying_at(self, home: Home) -> List<Name> {
+  pointers = @pointers.get(home.name) else return []
+  removed = @outcome.by_zone[home.zone].removed
+  staying = pointers.filter(pointer => pointer.zone == home.zone and not removed.has(pointer.line))
+  staying.map(pointer => pointer.host)
+}
+
+type Admission = free | already_there | taken_by(Name)
+
+// Whether a record for `host` may join those for `occupants`. `companions` are all the hosts that
+// come from the same old address. Any other is unrelated.
+fn admission(occupants: [Name], host: Name, companions: Set<Name>) -> Admission {
+  claim (result is :already_there) == occupants.has(host)
+  claim (result is :free)
+    == (not occupants.has(host) and every occupant in occupants { companions.has(occupant) })
+
+  if occupants.has(host) { return :already_there }
+  other = occupants.first_where(occupant => not companions.has(occupant)) else return :free
+  :taken_by(other)
+}
