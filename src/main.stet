@@ -20,6 +20,7 @@ data Options {
   pairs: List<Text>,
   moves_file: cli.File?,  // read moves from FILE, which has OLD NEW on each line
   dry_run: Bool,          // show the changes as a diff, and save nothing
+  drop_blocked: Bool,     // remove a reverse record that can't be moved, and go on
   origins: List<Text>,    // name the zone in a file that doesn't say, as FILE=ZONE
   skipped: List<Text>,    // leave out a file or a subfolder
 }
@@ -51,7 +52,12 @@ fn read_request(options: Options) -> Request {
       else fail BadOption { message: "expected --origin FILE=ZONE, but got {written}" }
   }
 
-  Request { moves: wanted, today: time.date(Clock.now()), layout }
+  Request {
+    moves: wanted,
+    today: time.date(Clock.now()),
+    layout,
+    if_blocked: if options.drop_blocked { :drop } else { :refuse },
+  }
 }
 
 // Reads everything below the folder that isn't hidden or skipped.
@@ -83,6 +89,7 @@ fn preview(options: Options, request: Request) {
 
   files = read_files(folder, options.skipped)
   plan = plans.make(files, request)
+  for note in plan.notes { say("note: {note}") }
 
   var output = summary(plan.report, plan.changed.size, "would change")
   for file, bytes in plan.changed {
@@ -108,6 +115,7 @@ fn readdress(options: Options, request: Request) {
   journal.discard(folder)
   files = read_files(folder, options.skipped)
   plan = plans.make(files, request)
+  for note in plan.notes { say("note: {note}") }
   if plan.changed.is_empty() { return print(summary([], 0, "changed")) }
   complete(folder, journal.begin(folder, these_moves, files, plan))
 }

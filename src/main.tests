@@ -164,3 +164,18 @@ test "an edit after a crash holds up the rest until its draft is removed" with s
     expect read_file("z/more/b.org") == forward(20, "10.0.0.2")
   })
 }
+
+test "a blocked reverse record stops the run, unless it may be dropped" with scenarios {
+  with_zones(() => {
+    reverse = "@ 60 SOA ns root 7 1 2 3 4\n1 PTR www.a.org.\n2 PTR other.\n"
+    write_file("z/0.0.10.in-addr.arpa", reverse)
+    expect run_command("z 10.0.0.1=10.0.0.2").exit_code == 1
+    expect read_file("z/0.0.10.in-addr.arpa") == reverse
+    expect read_file("z/a.org") == forward(7, "10.0.0.1")
+
+    dropped = run_command("z 10.0.0.1=10.0.0.2 --drop-blocked")
+    expect dropped.exit_code == 0 and dropped.stderr.ends_with("It's dropped\n")
+    expect dropped.stdout.contains("arpa:2: removed 1.0.0.10.in-addr.arpa. PTR www.a.org.\n")
+    expect read_file("z/0.0.10.in-addr.arpa") == "@ 60 SOA ns root 8 1 2 3 4\n2 PTR other.\n"
+  })
+}

@@ -66,7 +66,10 @@ pub fn Name.is_within(self, zone: Name) -> Bool { @key.starts_with(zone.key) }
 // Returns the labels from the root down.
 pub fn Name.labels(self) -> List<Text> { labels_of(@key) }
 
-// Returns the shortest spelling of the name where `origin` is in force.
+// Returns a key that sorts names as a person would list them in a reverse zone, with 9 before 10.
+pub fn Name.rank(self) -> List<(Int, Text)> { @labels().map(label => (label.size, copy label)) }
+
+// Returns the name as it's best written where `origin` is in force.
 pub fn Name.relative_to(self, origin: Name) -> Text {
   if self == origin { return "@" }
   if origin.key.is_empty() { return "{self}" }

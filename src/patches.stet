@@ -2,18 +2,37 @@
 import ./syntax { Span }
 import ./zones { Files, Line }
 
-// The words to write in a line. Each one that's none stays as it is.
-pub data Wording { value: Text? = none }
+// The words to write in a line. Each one that's none stays as it is. A TTL is only ever added.
+pub data Wording { owner: Text? = none, ttl: u32? = none, value: Text? = none }
 
 // Returns the line's text with the new words.
 pub fn reworded(files: Files, line: Line, wording: Wording) -> List<u8> {
   var text = copy line.span.of(files[line.file])
   start = line.span.start
+
+  // These go from right to left, so that each leaves the positions of the next as they were.
   if wording.value is some(value) {
     overwrite(edit text, line.value_span.start - start, line.value_span.end - start, value)
   }
 
+  if wording.ttl is some(ttl) {
+    at = line.fields_start - start
+    text = concat([text[..at], "{ttl} ", text[at..]])
+  }
+
+  if wording.owner is some(owner) { overwrite(edit text, 0, line.owner_span.end - start, owner) }
   text
+}
+
+// Returns what's left of a line without its record: each comment, on a line of its own.
+pub fn comments_only(files: Files, line: Line) -> List<u8> {
+  bytes = files[line.file]
+  line.comments.flat_map(comment => concat([comment.of(bytes), line_break(bytes)]))
+}
+
+// Returns the kind of line break that a file starts with.
+fn line_break(bytes: [u8]) -> Str {
+  if bytes.cut('\n').0.ends_with("\r") { "\r\n" } else { "\n" }
 }
 
 // Replaces a word. If it's padded with spaces, whatever follows stays in its column where it can.
@@ -33,14 +52,26 @@ pub fn Patches.replace(edit self, line: Line, take text: List<u8>) {
   @by_file.get_or_insert(line.file, Map()).put(line.span, text)
 }
 
+// Adds a line after `line`, and after any that were added there before.
+pub fn Patches.add_after(edit self, files: Files, line: Line, text: [u8]) {
+  ending = line_break(files[line.file])
+  gap = Span { start: line.span.end, end: line.span.end }
+  edit added = @by_file.get_or_insert(line.file, Map()).get_or_insert(gap, [])
+  for part in (text.strip_suffix("\n") else text).split('\n') {
+    added.extend(concat([part.strip_suffix("\r") else part, ending]))
+  }
+}
+
 // Returns the new contents of each file that has a patch.
 pub fn Patches.apply(self, files: Files) -> Files {
   var changed = Map<Text, List<u8>>()
   for file, texts in @by_file {
     bytes = files[file]
     var patched = List<u8>(), done = 0
-    for span in texts.keys().sorted_by(span => span.start) {
+    for span in texts.keys().sorted_by(span => (span.start, span.end)) {
       patched.extend(bytes[done..span.start])
+      is_after_unended_line = span.start == bytes.size and not patched.ends_with("\n")
+      if is_after_unended_line { patched.extend(line_break(bytes)) }
       patched.extend(texts[span])
       done = span.end
     }

@@ -56,3 +56,76 @@ test "moves that leave the records as they were change nothing" {
   expect changes(each("::1=::2 ::2=::1", "::1=::1"), [("a.org", "{head}a AAAA ::1\n AAAA ::2\n")])
     == []
 }
+
+const old_zone = "0.0.10.in-addr.arpa"
+const new_zone = "1.0.10.in-addr.arpa"
+
+// Moves www.a.org from 10.0.0.1 to 10.0.1.10, and returns the new text of the two reverse zones.
+fn reverse_move(old_text: Str, new_text: Str) -> (Text, Text) {
+  changed = Map.of_pairs(changes("10.0.0.1=10.0.1.10", [
+    ("a.org", "{head}www A 10.0.0.1\n"),
+    ("10.in-addr.arpa", head),
+    (old_zone, old_text),
+    (new_zone, new_text),
+  ]))
+  expect changed.size == 3
+  (changed[old_zone], changed[new_zone])
+}
+
+test "a reverse record moves with its comment, into its place in order" {
+  expect reverse_move(
+    "{head}; rack 1\n1    IN PTR WWW.a.org.  ; web\n2    IN PTR b.\n",
+    "{head}9    IN PTR c.\n     IN TXT c\n\n100  IN PTR d.\n",
+  )
+    == (
+      "{raised}; rack 1\n2    IN PTR b.\n",
+      "{raised}9    IN PTR c.\n     IN TXT c\n10   IN PTR WWW.a.org.  ; web\n\n100  IN PTR d.\n",
+    )
+}
+
+test "the line after a removed one keeps its owner" {
+  expect reverse_move("{head}1   PTR www.a.org.\n; x\n    PTR b.\n\tTXT c\n", head).0
+    == "{raised}; x\n1   PTR b.\n\tTXT c\n"
+  expect reverse_move("{head}1 PTR www.a.org.\n$ORIGIN a.org.\n\tPTR b\n", head).0
+    == "{raised}$ORIGIN a.org.\n1.{old_zone}.\tPTR b\n"
+  expect reverse_move("{head}1 PTR b.\n PTR www.a.org.\n TXT c\n", head).0
+    == "{raised}1 PTR b.\n TXT c\n"
+}
+
+test "every record keeps its TTL, in zones that have no default" {
+  expect reverse_move(
+    "@ 5 SOA ns root 7 1 2 3 4\n1 6 PTR www.a.org.\n2 PTR b.\n3 PTR c.\n",
+    "@ 9 SOA ns root 7 1 2 3 4\n20 IN PTR d.\n",
+  )
+    == (
+      "@ 5 SOA ns root 8 1 2 3 4\n2 6 PTR b.\n3 PTR c.\n",
+      "@ 9 SOA ns root 8 1 2 3 4\n10 6 PTR www.a.org.\n20 9 IN PTR d.\n",
+    )
+}
+
+test "a moved record means the same under another origin and default TTL" {
+  expect reverse_move(
+    "{head}$TTL 5\n1 TXT x\n$ORIGIN a.org.\n PTR www\n",
+    "{head}$ORIGIN 10.in-addr.arpa.\n9.1.0 PTR b.\n",
+  ).1 == "{raised}$ORIGIN 10.in-addr.arpa.\n9.1.0 PTR b.\n10.1.0 5 PTR www.a.org.\n"
+}
+
+test "a moved record takes its new file's line breaks" {
+  expect reverse_move("{head}1 PTR ( ; a\n www.a.org. )", "{head}9 PTR b.".replace("\n", "\r\n"))
+    == (raised, "{raised}9 PTR b.\n10 PTR ( ; a\n www.a.org. )\n".replace("\n", "\r\n"))
+}
+
+test "a record that's already at the new address is left, and so is the old one's comment" {
+  expect changes("10.0.0.1=10.0.1.10", [
+    ("a.org", "{head}www A 10.0.0.1\n"),
+    (old_zone, "{head}1 PTR www.a.org. ; web\n"),
+    (new_zone, "{head}10 PTR www.a.org.\n"),
+  ]) == [(old_zone, "{raised}; web\n"), ("a.org", "{raised}www A 10.0.1.10\n")]
+}
+
+test "a zone that loses and gains records has its serial raised once" {
+  expect changes("10.0.0.1=10.0.0.2 10.0.0.2=10.0.0.1", [
+    ("a.org", "{head}x A 10.0.0.1\ny A 10.0.0.2\n"),
+    (old_zone, "{head}1 PTR x.a.org.\n2 PTR y.a.org."),
+  ])[0] == (old_zone, "{raised}1 PTR y.a.org.\n2 PTR x.a.org.\n")
+}

@@ -1,0 +1,117 @@
+// Works out the new text of each line that a move touches in one zone.
+import ./inheritance { Field }
+import ./moves { Moves }
+import ./names { Name }
+import ./patches { Patches, Wording }
+import ./pointers { Arrival, Transfers }
+import ./records { Record }
+import ./zones { Files, Line, Zone }
+
+// A record of the new zone. Its text comes from `source`. If it `is_new`, it follows the line
+// `place`, and otherwise it is that line.
+data Row { record: read Record, source: read Line, place: read Line, is_new: Bool }
+
+pub fn patch_zone(
+  edit all_patches: Patches,
+  files: Files,
+  zone: Zone,
+  moves: Moves,
+  transfers: Transfers,
+  serial: u32,
+) {
+  for number in transfers.removed {
+    line = zone.lines[number]
+    left = if transfers.carried.has(number) { [] } else { patches.comments_only(files, line) }
+    all_patches.replace(line, left)
+  }
+
+  rows = new_rows(zone, transfers)
+  states_owner = owners_to_state(rows)
+  states_ttl = ttls_to_state(rows)
+  for at, row in rows {
+    needs_owner = row.is_new or (states_owner[at] and not row.source.states_owner())
+    wording = Wording {
+      owner: if needs_owner { row.record.owner.relative_to(row.place.origin) } else { none },
+      ttl: if states_ttl[at] and not row.source.states_ttl { row.record.ttl } else { none },
+      value: new_value(files, row, moves, serial),
+    }
+
+    if wording == Wording {} { continue }
+    text = patches.reworded(files, row.source, wording)
+    if row.is_new {
+      all_patches.add_after(files, row.place, text)
+    } else {
+      all_patches.replace(row.place, text)
+    }
+  }
+}
+
+fn new_rows(zone: Zone, transfers: Transfers) -> List<Row> {
+  followers = place_arrivals(zone, transfers.arrivals)
+  var rows = List<Row>()
+  for number, line in zone.lines {
+    if not transfers.removed.has(number) {
+      rows.push(Row { record: line.record, source: line, place: line, is_new: false })
+    }
+
+    following = followers.get(number) else continue
+    for at in following {
+      arrival = transfers.arrivals[at]
+      rows.push(Row { record: arrival.record, source: arrival.source, place: line, is_new: true })
+    }
+  }
+
+  rows
+}
+
+// Returns the arrivals that follow each line. Each goes after the line with the nearest name that
+// isn't higher than its own, so a zone that's in order stays in order. The SOA's is lowest.
+fn place_arrivals(zone: Zone, arrivals: [Arrival]) -> Map<Size, List<Size>> {
+  var followers = Map<Size, List<Size>>()
+  if arrivals.is_empty() { return followers }
+
+  anchors = ranked(zone.lines.map(line => line.record.owner))
+  for (rank, at) in ranked(arrivals.map(arrival => arrival.record.owner)) {
+    lower_count = anchors.partition_point(anchor => anchor.0 <= rank)
+    followers.get_or_insert(anchors[lower_count - 1].1, []).push(at)
+  }
+
+  followers
+}
+
+// Returns each name's rank and position, in order.
+fn ranked(owners: [Name]) -> List<(List<(Int, Text)>, Size)> {
+  var ranks = List.filled_by(owners.size, at => (owners[at].rank(), Size(at)))
+  ranks.sort()
+  ranks
+}
+
+fn owners_to_state(rows: [Row]) -> List<Bool> {
+  inheritance.must_state(none, rows.map(row => {
+    Field { value: row.record.owner, is_stated: row.is_new or row.source.states_owner() }
+  }))
+}
+
+// Lines only inherit a TTL from one another until there's a default.
+fn ttls_to_state(rows: [Row]) -> List<Bool> {
+  inheriting = rows.find_where(row => row.place.default_ttl is not none) else rows.size
+  fields =
+    rows[..inheriting].map(row => Field { value: row.record.ttl, is_stated: row.source.states_ttl })
+  inheritance.must_state(none, fields)
+    + rows[inheriting..].map(row => row.place.default_ttl != row.record.ttl)
+}
+
+fn new_value(files: Files, row: Row, moves: Moves, serial: u32) -> Text? {
+  match row.record.content {
+    :address(address) if moves.is_moving(address) => "{moves.destination(address)}"
+    :authority(_) => "{serial}"
+    :pointer(host) if row.is_new and not reads_as(files, row, host) => "{host}"
+    else => none
+  }
+}
+
+// Whether the row's last word still names the host, under the origin of its new place.
+fn reads_as(files: Files, row: Row, host: Name) -> Bool {
+  word = row.source.value_span.of(files[row.source.file])
+  (names.parse(word, row.place.origin) == host) catch _ { false }
+}
