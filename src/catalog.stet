@@ -59,7 +59,7 @@ fn first_words(line: [u8]) -> List<[u8]> {
 }
 
 // The file's name is only a guess, so it counts only if the contents don't give the origin.
-fn load_zone(files: Files, file: Str, layout: Layout) -> Zone {
+pub fn load_zone(files: Files, file: Str, layout: Layout) -> Zone {
   if layout.origins.get(file) is some(origin) { return zones.load(files, file, origin) }
   zones.load(files, file, none) catch _ { zones.load(files, file, origin_in_name(file)) }
 }

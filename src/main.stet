@@ -14,6 +14,18 @@ import ./names
 import ./plans { Request }
 import ./zones { Files, Refusal, refusal }
 
+// Only a plan that has passed its checks is saved, and only through the journal.
+claim before journal.begin(_, _, originals, saved) { plans.make(files: originals) returned saved }
+
+claim never uses files except [
+  files.read,
+  io.Folder.open_to_edit,
+  io.Folder.lock,
+  journal.begin,
+  journal.finish,
+  journal.discard,
+]
+
 // Moves hosts to new addresses in a folder of DNS zone files, with their reverse records.
 data Options {
   folder: cli.File,
@@ -81,6 +93,8 @@ fn is_wanted(name: Str, skipped: [Text]) -> Bool {
 }
 
 fn preview(options: Options, request: Request) {
+  claim never uses files except [files.read, io.Folder.lock]
+
   folder = io.Folder.open_to_read(options.folder.path())
   _lock = folder.lock(shared: true)
   if journal.find(folder) is not none {

@@ -1,5 +1,6 @@
 // Turns the moves into new contents for the zone files. Nothing here touches the disk.
 import time { Date }
+import ./audit
 import ./catalog { Layout }
 import ./moves { Moves }
 import ./patches { Patches }
@@ -7,7 +8,7 @@ import ./pointers { IfBlocked, Transfers }
 import ./records { Record }
 import ./rewrite
 import ./serials
-import ./zones { Files, Zone }
+import ./zones { Files, Zone, refusal }
 
 pub data Request {
   moves: Moves,
@@ -21,6 +22,8 @@ pub data Request {
 pub data Plan { changed: Files, report: List<Text>, notes: List<Text> }
 
 pub fn make(files: Files, request: Request) -> Plan {
+  claim if succeeds { verify(files: files, changed: result.changed) returned _ }
+
   before = catalog.load(files, request.layout)
   outcome = pointers.plan(before, request.moves, request.if_blocked)
 
@@ -36,7 +39,25 @@ pub fn make(files: Files, request: Request) -> Plan {
     report.append(describe(zone, request.moves, transfers, serial))
   }
 
-  Plan { changed: all_patches.apply(files), report, notes: outcome.notes }
+  changed = all_patches.apply(files)
+  verify(files, changed, before, outcome.by_zone, request)
+  Plan { changed, report, notes: outcome.notes }
+}
+
+// Reads every zone again from the new text, and refuses unless each is just what it should be.
+fn verify(files: Files, changed: Files, before: [Zone], transfers: [Transfers], request: Request) {
+  var new_files = copy files
+  for file, bytes in changed { new_files[file] = bytes }
+
+  moved = audit.moved_hosts(before, request.moves)
+  for number, zone in before {
+    was = audit.loaded(zone)
+    now = audit.loaded(catalog.load_zone(new_files, zone.file, request.layout))
+    wanted = wanted_records(zone, request.moves, transfers[number])
+    if audit.find_harm(was, now, wanted, moved, request.today) is some(harm) {
+      fail refusal("{zone.file} can't be edited safely: {harm.message}")
+    }
+  }
 }
 
 fn wanted_records(zone: Zone, moves: Moves, transfers: Transfers) -> Set<Record> {
