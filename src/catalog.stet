@@ -1,9 +1,10 @@
 // Works out which files in a folder are zones, and what each zone is called.
+import ./includes
 import ./names { Name }
 import ./zones { Files, Refusal, Zone }
 
 // What the user has said that a server's own configuration would tell us.
-pub data Layout { origins: Map<Text, Name> = Map() }
+pub data Layout { origins: Map<Text, Name> = Map(), server_folder: Text? = none }
 
 // Backups, and files that a server or a signer writes.
 const copy_endings: List<Text> = [
@@ -22,15 +23,31 @@ pub fn load(files: Files, layout: Layout) -> List<Zone> {
     }
   }
 
-  for file, bytes in files {
-    if not layout.origins.has(file) and not looks_like_zone(file, bytes) { continue }
+  // A file that another includes is part of that zone, unless the user has named a zone for it.
+  candidates =
+    files.keys().filter(file => layout.origins.has(file) or looks_like_zone(file, files[file]))
+  parts = Set.of(candidates.flat_map(file => included_by(files, file, layout)))
+  for file in candidates {
+    if parts.has(file) and not layout.origins.has(file) { continue }
     found.push(load_zone(files, file, layout)) catch e { reasons.extend(e.reasons) }
+  }
+
+  if reasons.is_empty() {
+    was_read = sources(found)
+    for file in candidates {
+      if not was_read.has(file) {
+        reasons.push("{file}: it's only reached by a loop of includes")
+      }
+    }
   }
 
   if found.is_empty() and reasons.is_empty() { reasons.push("the folder has no zone files") }
   if not reasons.is_empty() { fail Refusal { reasons } }
   found
 }
+
+// Returns every file that's part of a zone.
+pub fn sources(found: [Zone]) -> Set<Text> { Set.of(found.flat_map(zone => zone.sources.keys())) }
 
 // Whether the file could be one that people keep by hand and a server reads.
 pub fn is_live_text(file: Str, bytes: [u8]) -> Bool {
@@ -40,7 +57,20 @@ pub fn is_live_text(file: Str, bytes: [u8]) -> Bool {
 // This is loose on purpose, so that a zone with a mistake in it is refused and not passed over.
 fn looks_like_zone(file: Str, bytes: [u8]) -> Bool {
   is_live_text(file, bytes) and bytes.split('\n').any(line => {
-    first_words(line).any(word => word.equals_no_case_ascii("SOA"))
+    words = first_words(line)
+    words.any(word => word.equals_no_case_ascii("SOA")) or is_include(words)
+  })
+}
+
+fn is_include(words: [[u8]]) -> Bool {
+  words.size > 1 and words[0].equals_no_case_ascii("$INCLUDE")
+}
+
+fn included_by(files: Files, file: Str, layout: Layout) -> List<Text> {
+  files[file].split('\n').filter_map(line => {
+    words = first_words(line)
+    if not is_include(words) { return none }
+    includes.resolve(files, file, words[1], layout.server_folder)
   })
 }
 
@@ -60,8 +90,11 @@ fn first_words(line: [u8]) -> List<[u8]> {
 
 // The file's name is only a guess, so it counts only if the contents don't give the origin.
 pub fn load_zone(files: Files, file: Str, layout: Layout) -> Zone {
-  if layout.origins.get(file) is some(origin) { return zones.load(files, file, origin) }
-  zones.load(files, file, none) catch _ { zones.load(files, file, origin_in_name(file)) }
+  folder = layout.server_folder
+  if layout.origins.get(file) is some(origin) { return zones.load(files, file, origin, folder) }
+  zones.load(files, file, none, folder) catch _ {
+    zones.load(files, file, origin_in_name(file), folder)
+  }
 }
 
 // Finds example.com in names such as example.com.zone and db.example.com. There's no answer for a

@@ -35,3 +35,15 @@ test "every broken zone is reported" {
   expect survey([("a.org", "@ INN SOA a b 1 2 3 4 5"), ("b.org", soa), ("c.org", "{soa}x")])
     == ["a.org:1: INN isn't a record type", "c.org:2: the record has no type"]
 }
+
+test "an included file is part of a zone, even if it has the SOA record" {
+  expect survey([("soa.inc", soa), ("a.org", "$INCLUDE soa.inc"), ("b.org", "$include soa.inc")])
+    == ["a.org a.org.", "b.org b.org."]
+}
+
+test "an include that's missing or in a loop is refused" {
+  expect survey([("a.org", "{soa}$INCLUDE x")]) == ["a.org:2: x isn't among the folder's files"]
+  expect survey([("a.org", "{soa}$INCLUDE x"), ("x", "$INCLUDE x")]) == ["x:1: x includes itself"]
+  expect survey([("a.org", "{soa}$INCLUDE a.org"), ("b.org", soa)])
+    == ["a.org: it's only reached by a loop of includes"]
+}

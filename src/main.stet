@@ -34,6 +34,7 @@ data Options {
   dry_run: Bool,          // show the changes as a diff, and save nothing
   drop_blocked: Bool,     // remove a reverse record that can't be moved, and go on
   origins: List<Text>,    // name the zone in a file that doesn't say, as FILE=ZONE
+  server_folder: Text?,   // the server's path to FOLDER, for $INCLUDE lines with full paths
   skipped: List<Text>,    // leave out a file or a subfolder
 }
 
@@ -43,6 +44,7 @@ Options is cli.Cli {
   moves_file as "-m --moves FILE",
   dry_run as "-n --dry-run",
   origins as "--origin FILE=ZONE",
+  server_folder as "--server-folder PATH",
   skipped as "--skip NAME"
 }
 
@@ -57,7 +59,7 @@ fn read_request(options: Options) -> Request {
     fail BadOption { message: "give at least one move, as OLD=NEW" }
   }
 
-  var layout = Layout {}
+  var layout = Layout { server_folder: options.server_folder }
   for written in options.origins {
     (file, zone) = written.cut_last('=')
     layout.origins[file] = names.parse_full(zone else "")

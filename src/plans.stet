@@ -39,9 +39,20 @@ pub fn make(files: Files, request: Request) -> Plan {
     report.append(describe(zone, request.moves, transfers, serial))
   }
 
-  changed = all_patches.apply(files)
+  changed = serials_last(all_patches.apply(files), before)
   verify(files, changed, before, outcome.by_zone, request)
   Plan { changed, report, notes: outcome.notes }
+}
+
+// Files are saved in this order, so a server that reloads meanwhile never finds a zone's new serial
+// with an included file's old records.
+fn serials_last(changed: Files, before: [Zone]) -> Files {
+  with_serial = Set.of(before.flat_map(zone => {
+    zone.lines.filter(line => line.record.content is :authority(_)).map(line => line.file)
+  }))
+
+  in_order = changed.keys().sorted_by(file => with_serial.has(file))
+  Map.of(in_order, file => (copy file, copy changed[file]))
 }
 
 // Reads every zone again from the new text, and refuses unless each is just what it should be.

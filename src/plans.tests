@@ -1,4 +1,5 @@
 import ./moves
+import ./zones
 
 // The start of a zone, with its serial before a change and after it.
 const head = "$TTL 60\n@ SOA ns root 7 1 2 3 4\n"
@@ -128,4 +129,41 @@ test "a zone that loses and gains records has its serial raised once" {
     ("a.org", "{head}x A 10.0.0.1\ny A 10.0.0.2\n"),
     (old_zone, "{head}1 PTR x.a.org.\n2 PTR y.a.org."),
   ])[0] == (old_zone, "{raised}1 PTR y.a.org.\n2 PTR x.a.org.\n")
+}
+
+test "a change in an included file raises the serial of each zone that includes it" {
+  texts: List<(Str, Str)> = [
+    ("a.org", "{head}$INCLUDE hosts\n$INCLUDE hosts lab\n"),
+    ("b.org", "{head}$INCLUDE hosts\n"),
+    ("c.org", head),
+    ("hosts", " A 10.0.0.1\nwww A 10.0.0.1\n"),
+    (old_zone, "{head}1 PTR www.lab.a.org.\n"),
+  ]
+  expect changes("10.0.0.1=10.0.0.2", texts) == [
+    (old_zone, "{raised}2 PTR www.lab.a.org.\n"),
+    ("a.org", "{raised}$INCLUDE hosts\n$INCLUDE hosts lab\n"),
+    ("b.org", "{raised}$INCLUDE hosts\n"),
+    ("hosts", " A 10.0.0.2\nwww A 10.0.0.2\n"),
+  ]
+  expect make(files_of(texts), request_for("10.0.0.1=10.0.0.2")).changed.keys()[0] == "hosts"
+}
+
+test "an owner is kept across an include, and a new record stays out of the included file" {
+  expect changes("10.0.0.1=10.0.0.9", [
+    ("a.org", "{head}www A 10.0.0.1\n"),
+    (old_zone, "{head}1 PTR www.a.org.\n$INCLUDE more\n TXT x\n"),
+    ("more", "$ORIGIN 5\n@ PTR b.\n"),
+  ])[0] == (old_zone, "{raised}$INCLUDE more\n1 TXT x\n9 PTR www.a.org.\n")
+}
+
+test "a serial that an unchanged zone shares isn't raised" {
+  expect changes("10.0.0.1=10.0.0.2", [
+    ("a.org", "$INCLUDE soa\nwww A 10.0.0.1\n"),
+    ("b.org", "$INCLUDE soa\n"),
+    ("soa", head),
+  ]) fails zones.Refusal {
+    reasons: [
+      "b.org can't be edited safely: its serial wouldn't rise exactly when its records change",
+    ],
+  }
 }

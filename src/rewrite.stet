@@ -26,7 +26,7 @@ pub fn patch_zone(
   }
 
   rows = new_rows(zone, transfers)
-  states_owner = owners_to_state(rows)
+  states_owner = owners_to_state(zone, rows)
   states_ttl = ttls_to_state(rows)
   for at, row in rows {
     needs_owner = row.is_new or (states_owner[at] and not row.source.states_owner())
@@ -65,31 +65,59 @@ fn new_rows(zone: Zone, transfers: Transfers) -> List<Row> {
 }
 
 // Returns the arrivals that follow each line. Each goes after the line with the nearest name that
-// isn't higher than its own, so a zone that's in order stays in order. The SOA's is lowest.
+// isn't higher than its own, so a zone that's in order stays in order.
 fn place_arrivals(zone: Zone, arrivals: [Arrival]) -> Map<Size, List<Size>> {
   var followers = Map<Size, List<Size>>()
   if arrivals.is_empty() { return followers }
 
-  anchors = ranked(zone.lines.map(line => line.record.owner))
-  for (rank, at) in ranked(arrivals.map(arrival => arrival.record.owner)) {
+  // An included file is the last resort, since other zones may include it too.
+  var anchors =
+    ranked(zone.lines, line => if line.file == zone.file { line.record.owner } else { none })
+  if anchors.is_empty() { anchors = ranked(zone.lines, line => line.record.owner) }
+
+  for (rank, at) in ranked(arrivals, arrival => arrival.record.owner) {
     lower_count = anchors.partition_point(anchor => anchor.0 <= rank)
-    followers.get_or_insert(anchors[lower_count - 1].1, []).push(at)
+    anchor = anchors[if lower_count > 0 { lower_count - 1 } else { anchors.size - 1 }]
+    followers.get_or_insert(anchor.1, []).push(at)
   }
 
   followers
 }
 
-// Returns each name's rank and position, in order.
-fn ranked(owners: [Name]) -> List<(List<(Int, Text)>, Size)> {
-  var ranks = List.filled_by(owners.size, at => (owners[at].rank(), Size(at)))
+// Returns the rank and the position of each item that has a name, in order.
+fn ranked<T>(items: [T], name_of: fn(T) -> Name?) -> List<(List<(Int, Text)>, Size)> {
+  var ranks = List<(List<(Int, Text)>, Size)>()
+  for at, item in items {
+    if name_of(item) is some(name) { ranks.push((name.rank(), at)) }
+  }
+
   ranks.sort()
   ranks
 }
 
-fn owners_to_state(rows: [Row]) -> List<Bool> {
-  inheritance.must_state(none, rows.map(row => {
-    Field { value: row.record.owner, is_stated: row.is_new or row.source.states_owner() }
-  }))
+// An owner is inherited within one file, past anything that it includes.
+fn owners_to_state(zone: Zone, rows: [Row]) -> List<Bool> {
+  var positions = Map<Text, List<Size>>(), above = Map<Text, Name?>()
+  for at, row in rows { positions.get_or_insert(row.place.file, []).push(at) }
+  for line in zone.lines {
+    if not above.has(line.file) {
+      above[line.file] = if line.states_owner() { none } else { line.record.owner }
+    }
+  }
+
+  var states = List.filled(rows.size, false)
+  for file, in_file in positions {
+    fields = in_file.map(at => {
+      row = rows[at]
+      Field { value: row.record.owner, is_stated: row.is_new or row.source.states_owner() }
+    })
+
+    for nth, is_stated in inheritance.must_state(above[file], fields) {
+      states[in_file[nth]] = is_stated
+    }
+  }
+
+  states
 }
 
 // Lines only inherit a TTL from one another until there's a default.

@@ -1,5 +1,6 @@
 // Reads a zone as a name server would, and keeps where each record came from.
 import addr
+import ./includes
 import ./names { Name }
 import ./records { Content, Record }
 import ./syntax { Entry, Mistake, Span }
@@ -7,7 +8,8 @@ import ./syntax { Entry, Mistake, Span }
 // Each file's contents, by its name in the folder.
 pub type Files = Map<Text, List<u8>>
 
-pub data Zone { file: Text, apex: Name, serial: u32, lines: List<Line> }
+// `sources` has `file` and all that it includes.
+pub data Zone { file: Text, sources: Set<Text>, apex: Name, serial: u32, lines: List<Line> }
 
 // A record, with where and how it's written.
 pub data Line {
@@ -40,6 +42,9 @@ pub fn refusal(take reason: Text) -> Refusal { Refusal { reasons: [reason] } }
 data Scope { origin: Name?, owner: Name? = none }
 
 data Reader {
+  server_folder: Text?,
+  open_files: List<Text> = [],
+  sources: Set<Text> = Set(),
   lines: List<Line> = [],
   authority: (Name, u32)? = none,  // The SOA record's owner and serial.
   default_ttl: u32? = none,
@@ -47,19 +52,21 @@ data Reader {
 }
 
 // Reads the zone in `file`, starting with `origin`, if that's known.
-pub fn load(files: Files, file: Str, take origin: Name?) -> Zone {
-  var reader = Reader {}
+pub fn load(files: Files, file: Str, take origin: Name?, server_folder: Str? = none) -> Zone {
+  var reader = Reader { server_folder }
   reader.read_file(files, file, Scope { origin })
   (apex, serial) = reader.authority else fail refusal("{file}: there's no SOA record")
-  Zone { file, apex, serial, lines: take reader.lines }
+  Zone { file, sources: take reader.sources, apex, serial, lines: take reader.lines }
 }
 
 fn Reader.read_file(edit self, files: Files, file: Str, take scope: Scope) {
   bytes = files[file]
+  @sources.add(file)
+  @open_files.push(file)
   {
     for entry in syntax.entries(bytes) {
       if bytes[entry.span.start] == '$' {
-        @read_directive(bytes, entry, edit scope)
+        @read_directive(files, file, entry, edit scope)
       } else {
         @read_record(file, bytes, entry, edit scope)
       }
@@ -67,13 +74,25 @@ fn Reader.read_file(edit self, files: Files, file: Str, take scope: Scope) {
   } catch Mistake(e) {
     fail refusal("{file}:{e.line_number}: {e.message}")
   }
+
+  _ = @open_files.pop()
 }
 
-fn Reader.read_directive(edit self, bytes: [u8], entry: Entry, edit scope: Scope) {
-  words = entry.words.map(word => word.of(bytes))
+fn Reader.read_directive(edit self, files: Files, file: Str, entry: Entry, edit scope: Scope) {
+  words = entry.words.map(word => word.of(files[file]))
   match (words[0].upper_ascii().utf8_lossy(), words.size) {
     ("$ORIGIN", 2) => scope.origin = read_name(entry, words[1], scope.origin)
     ("$TTL", 2) => @default_ttl = read_ttl(entry, words[1])
+    ("$INCLUDE", 2 | 3) => {
+      included = includes.resolve(files, file, words[1], @server_folder)
+        else fail mistake(entry, "{words[1].utf8_lossy()} isn't among the folder's files")
+      if @open_files.has(included) { fail mistake(entry, "{included} includes itself") }
+
+      // As in BIND, the file starts with this origin and owner, and can't change them for us.
+      var inner = copy scope
+      if words.get(2) is some(word) { inner.origin = read_name(entry, word, scope.origin) }
+      @read_file(files, included, inner)
+    }
     else => fail mistake(entry, "this {words[0].utf8_lossy()} line isn't understood")
   }
 }
