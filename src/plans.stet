@@ -8,7 +8,7 @@ import ./pointers { IfBlocked, Transfers }
 import ./records { Record }
 import ./rewrite
 import ./serials
-import ./zones { Files, Zone, refusal }
+import ./zones { Files, Refusal, Zone, refusal }
 
 pub data Request {
   moves: Moves,
@@ -26,6 +26,7 @@ pub fn make(files: Files, request: Request) -> Plan {
 
   before = catalog.load(files, request.layout)
   outcome = pointers.plan(before, request.moves, request.if_blocked)
+  refuse_generated(before, request.moves, outcome.by_zone)
 
   var all_patches = Patches(), report = List<Text>()
   for number, zone in before {
@@ -42,6 +43,23 @@ pub fn make(files: Files, request: Request) -> Plan {
   changed = serials_last(all_patches.apply(files), before)
   verify(files, changed, before, outcome.by_zone, request)
   Plan { changed, report, notes: outcome.notes }
+}
+
+// One record of a range can't be edited without the rest.
+fn refuse_generated(before: [Zone], moves: Moves, transfers: [Transfers]) {
+  var reasons = List<Text>()
+  for zone_number, zone in before {
+    for number, line in zone.lines {
+      if not line.is_generated { continue }
+      moving = transfers[zone_number]
+      is_leaving = moving.removed.has(number) or moving.carried.has(number)
+      if is_leaving or readdressed(line.record, moves) != line.record {
+        reasons.push("{line.place()}: {line.record.owner} is generated. Give it a line of its own")
+      }
+    }
+  }
+
+  if not reasons.is_empty() { fail Refusal { reasons } }
 }
 
 // Files are saved in this order, so a server that reloads meanwhile never finds a zone's new serial

@@ -167,3 +167,33 @@ test "a serial that an unchanged zone shares isn't raised" {
     ],
   }
 }
+
+fn reasons(written_moves: Str, texts: [(Str, Str)]) -> List<Text> {
+  files = files_of(texts)
+  request = request_for(written_moves)
+  _ = make(files, request) catch e { return e.reasons }
+  []
+}
+
+test "a generated record isn't moved, passed over or displaced" {
+  hosts = "{head}h1 A 10.0.0.1\n$GENERATE 2-3 h$ A 10.0.0.$\n"
+  forward: (Str, Str) = ("a.org", hosts)
+  expect reasons("10.0.0.3=10.0.0.9", [forward])
+    == ["a.org:4: h3.a.org. is generated. Give it a line of its own"]
+  expect reasons("10.0.0.1=10.0.0.9", [forward, (old_zone, "{head}$GENERATE 1-3 $ PTR h$.a.org.")])
+    == ["{old_zone}:3: 1.{old_zone}. is generated. Give it a line of its own"]
+  reverse = "{head}1 PTR h1.a.org.\n$GENERATE 2-9 $ PTR h$.a.org."
+  expect reasons("10.0.0.1=10.0.0.9", [forward, (old_zone, reverse)])[0]
+    .ends_with("belongs to h9.a.org. in {old_zone}")
+}
+
+test "generated records keep their TTL, and the line after them its owner" {
+  expect reverse_move(
+    "@ 5 SOA ns root 7 1 2 3 4\n1 6 PTR www.a.org.\n$GENERATE 2-3 $ PTR h$.\n TXT x\n",
+    "{head}$GENERATE 1-3 $ PTR h$.\n TXT x\n",
+  )
+    == (
+      "@ 5 SOA ns root 8 1 2 3 4\n$GENERATE 2-3 $ 6 PTR h$.\n1 TXT x\n",
+      "{raised}$GENERATE 1-3 $ PTR h$.\n TXT x\n10 6 PTR www.a.org.\n",
+    )
+}

@@ -72,8 +72,8 @@ fn place_arrivals(zone: Zone, arrivals: [Arrival]) -> Map<Size, List<Size>> {
 
   // An included file is the last resort, since other zones may include it too.
   var anchors =
-    ranked(zone.lines, line => if line.file == zone.file { line.record.owner } else { none })
-  if anchors.is_empty() { anchors = ranked(zone.lines, line => line.record.owner) }
+    ranked(zone.lines, line => if line.file == zone.file { written_owner(line) } else { none })
+  if anchors.is_empty() { anchors = ranked(zone.lines, written_owner) }
 
   for (rank, at) in ranked(arrivals, arrival => arrival.record.owner) {
     lower_count = anchors.partition_point(anchor => anchor.0 <= rank)
@@ -82,6 +82,10 @@ fn place_arrivals(zone: Zone, arrivals: [Arrival]) -> Map<Size, List<Size>> {
   }
 
   followers
+}
+
+fn written_owner(line: Line) -> Name? {
+  if line.is_generated { none } else { line.record.owner }
 }
 
 // Returns the rank and the position of each item that has a name, in order.
@@ -95,12 +99,15 @@ fn ranked<T>(items: [T], name_of: fn(T) -> Name?) -> List<(List<(Int, Text)>, Si
   ranks
 }
 
-// An owner is inherited within one file, past anything that it includes.
+// An owner is inherited within one file, past anything that it includes or generates.
 fn owners_to_state(zone: Zone, rows: [Row]) -> List<Bool> {
   var positions = Map<Text, List<Size>>(), above = Map<Text, Name?>()
-  for at, row in rows { positions.get_or_insert(row.place.file, []).push(at) }
+  for at, row in rows {
+    if not row.place.is_generated { positions.get_or_insert(row.place.file, []).push(at) }
+  }
+
   for line in zone.lines {
-    if not above.has(line.file) {
+    if not line.is_generated and not above.has(line.file) {
       above[line.file] = if line.states_owner() { none } else { line.record.owner }
     }
   }

@@ -1,5 +1,6 @@
 // Reads a zone as a name server would, and keeps where each record came from.
 import addr
+import ./generate
 import ./includes
 import ./names { Name }
 import ./records { Content, Record }
@@ -25,6 +26,7 @@ pub data Line {
   origin: Name,
   // While this is none, a line with no TTL inherits the last one that was stated.
   default_ttl: u32?,
+  is_generated: Bool = false,  // Whether it's one of the many records of a $GENERATE line.
 }
 
 pub fn Line.states_owner(self) -> Bool { @owner_span.end > @owner_span.start }
@@ -83,6 +85,7 @@ fn Reader.read_directive(edit self, files: Files, file: Str, entry: Entry, edit 
   match (words[0].upper_ascii().utf8_lossy(), words.size) {
     ("$ORIGIN", 2) => scope.origin = read_name(entry, words[1], scope.origin)
     ("$TTL", 2) => @default_ttl = read_ttl(entry, words[1])
+    ("$GENERATE", 5..=7) => @read_generated(file, entry, words, scope)
     ("$INCLUDE", 2 | 3) => {
       included = includes.resolve(files, file, words[1], @server_folder)
         else fail mistake(entry, "{words[1].utf8_lossy()} isn't among the folder's files")
@@ -94,6 +97,36 @@ fn Reader.read_directive(edit self, files: Files, file: Str, entry: Entry, edit 
       @read_file(files, included, inner)
     }
     else => fail mistake(entry, "this {words[0].utf8_lossy()} line isn't understood")
+  }
+}
+
+// Reads each record that the line stands for, as if it had been written out.
+fn Reader.read_generated(edit self, file: Str, entry: Entry, words: [[u8]], scope: Scope) {
+  range = generate.parse_range(words[1]) else fail mistake(entry, "the range isn't understood")
+  template = concat([joined(words[2..words.size - 1]), " ", words[words.size - 1].trim_chars("\"")])
+  var inner = copy scope
+  for counter in Int(range.first)..=range.last by range.step {
+    text =
+      generate.expand(template, counter) else fail mistake(entry, "a modifier isn't understood")
+    {
+      [written] = syntax.entries(text) else fail mistake(entry, "this isn't one record")
+      @read_record(file, text, written, edit inner)
+    } catch e {
+      fail mistake(entry, e.message)
+    }
+
+    edit line = @lines[@lines.size - 1]
+    if line.record.content is :authority(_) { fail mistake(entry, "an SOA can't be generated") }
+    line = Line {
+      ..line,
+      number: entry.line_number,
+      span: entry.span,
+      owner_span: entry.words[2],
+      fields_start: entry.words[3].start,
+      value_span: entry.words[words.size - 1],
+      comments: entry.comments,
+      is_generated: true,
+    }
   }
 }
 

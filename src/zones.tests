@@ -52,6 +52,19 @@ test "an SOA record with a full name gives the origin" {
   expect "{zone.apex} {zone.serial} {zone.lines[1].record.owner}" == "a.org. 7 b.a.org."
 }
 
+test "a $GENERATE line stands for records, and leaves the owner alone" {
+  expect meaning("a NS b\n$GENERATE 1-3/2 h$ 5 A 10.0.0.$\n$GENERATE 1-1 $ MX \"1 m$\"\n TXT x")
+    == [
+      "a.example.com. 60 NS",
+      "h1.example.com. 5 10.0.0.1",
+      "h3.example.com. 5 10.0.0.3",
+      "1.example.com. 5 MX",
+      "a.example.com. 5 TXT",
+    ]
+  expect reason("{soa}$GENERATE 255-256 h$ A 10.0.0.$")
+    == "z:2: 10.0.0.256 isn't an address for an A record"
+}
+
 test "a mistake is refused with its place" {
   expect reason("{soa} www IN A 192.0.2.1") == "z:2: www isn't a record type"
   expect reason("{soa}a A ::1") == "z:2: ::1 isn't an address for an A record"
