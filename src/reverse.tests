@@ -55,3 +55,22 @@ test "CNAME records are followed" {
   expect "{directory_of(texts).names_of(address_of("10.0.0.7"))}"
     == "[7.0.0.10.in-addr.arpa., 8.0.0.10.in-addr.arpa.]"
 }
+
+test "a block's label gives its addresses" {
+  expect block_range(each("64/26", "64-26", "64-127")) == (64, 127)
+  expect block_range("0-25") == (0, 127) and block_range("0-31") == (0, 31)
+  expect block_range("10-20") == (10, 20) and block_range("0/24") == (0, 255)
+  expect block_range(each("5", "65/26", "0/8", "9-3", "a-b")) is none
+}
+
+test "the smallest block holds an address if no zone here answers for its /24" {
+  blocks: List<(Str, Str)> = [("0/25.0.0.10.in-addr.arpa", ""), ("64/26.0.0.10.in-addr.arpa", "")]
+  expect home_of("10.0.0.63", blocks) == "0 63.0/25.0.0.10.in-addr.arpa."
+  expect home_of("10.0.0.64", blocks) == "1 64.64/26.0.0.10.in-addr.arpa."
+  expect home_of("10.0.0.128", blocks) == "no zone here holds 128.0.0.10.in-addr.arpa."
+  expect directory_of(blocks).names_of(address_of("10.0.0.64")).size == 3
+
+  with_parent = blocks + [("0.0.10.in-addr.arpa", "64/26 NS a.\n$GENERATE 64-127 $ CNAME $.64/26")]
+  expect home_of("10.0.0.64", with_parent) == "1 64.64/26.0.0.10.in-addr.arpa."
+  expect home_of("10.0.0.63", with_parent) == "2 63.0.0.10.in-addr.arpa."
+}
