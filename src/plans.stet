@@ -2,6 +2,7 @@
 import time { Date }
 import ./audit
 import ./catalog { Layout }
+import ./leftovers
 import ./moves { Moves }
 import ./patches { Patches }
 import ./pointers { IfBlocked, Transfers }
@@ -28,6 +29,7 @@ pub fn make(files: Files, request: Request) -> Plan {
   outcome = pointers.plan(before, request.moves, request.if_blocked)
   refuse_generated(before, request.moves, outcome.by_zone)
 
+  var notes = outcome.notes + leftovers.notes(files, before, request.moves)
   var all_patches = Patches(), report = List<Text>()
   for number, zone in before {
     transfers = outcome.by_zone[number]
@@ -38,11 +40,12 @@ pub fn make(files: Files, request: Request) -> Plan {
     serial = serials.next(zone.serial, request.today)
     rewrite.patch_zone(edit all_patches, files, zone, request.moves, transfers, serial)
     report.append(describe(zone, request.moves, transfers, serial))
+    if leftovers.signing_note(zone) is some(note) { notes.push(note) }
   }
 
   changed = serials_last(all_patches.apply(files), before)
   verify(files, changed, before, outcome.by_zone, request)
-  Plan { changed, report, notes: outcome.notes }
+  Plan { changed, report, notes }
 }
 
 // One record of a range can't be edited without the rest.

@@ -197,3 +197,17 @@ test "generated records keep their TTL, and the line after them its owner" {
       "{raised}$GENERATE 1-3 $ PTR h$.\n TXT x\n10 6 PTR www.a.org.\n",
     )
 }
+
+test "what the move doesn't cover is pointed out" {
+  files = files_of([
+    ("a.org", "{head}www A 10.0.0.1 ; 10.0.0.1\n TXT \"v=spf1 ip4:10.0.0.1\"\n RRSIG A 13"),
+    ("a.org.bak", "www A 10.0.0.1"),
+    ("named.conf", `masters { 10.0.0.1; };`),
+  ])
+  expect make(files, request_for("10.0.0.1=10.0.0.2 ::1=::2")).notes == [
+    "no address record has ::1",
+    "a.org:4: this TXT record still mentions 10.0.0.1",
+    "named.conf isn't part of a zone, and still mentions 10.0.0.1",
+    "a.org is signed, and has to be signed again",
+  ]
+}

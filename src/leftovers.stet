@@ -1,0 +1,78 @@
+// Finds what a move leaves for a person to look at.
+import addr { Addr }
+import ./catalog
+import ./moves { Moves }
+import ./zones { Files, Zone }
+
+const separators = ascii_set_where(c => c is not 'a'..='z' | 'A'..='Z' | '0'..='9' | '.' | ':')
+
+pub fn notes(files: Files, found: [Zone], moves: Moves) -> List<Text> {
+  unused_moves(found, moves) + in_records(found, moves) + in_other_files(files, found, moves)
+}
+
+// An old address that no host has may be a typing mistake.
+fn unused_moves(found: [Zone], moves: Moves) -> List<Text> {
+  var unused = Set.of(moves.new_by_old.keys())
+  for zone in found {
+    for line in zone.lines {
+      if line.record.content is :address(address) { _ = unused.swap_remove(address) }
+    }
+  }
+
+  moves.new_by_old.filter_map((from, _) => {
+    if unused.has(from) { "no address record has {from}" } else { none }
+  })
+}
+
+// An address in a record such as SPF may or may not mean the host, so it's left as it is.
+fn in_records(found: [Zone], moves: Moves) -> List<Text> {
+  var lines = Set<Text>()
+  for zone in found {
+    for line in zone.lines {
+      :other(type_name, data) = line.record.content else continue
+      address = first_mention(data, moves) else continue
+      lines.add("{line.place()}: this {type_name} record still mentions {address}")
+    }
+  }
+
+  lines.keys()
+}
+
+fn in_other_files(files: Files, found: [Zone], moves: Moves) -> List<Text> {
+  in_zones = catalog.sources(found)
+  files.filter_map((file, bytes) => {
+    if in_zones.has(file) or not catalog.is_live_text(file, bytes) { return none }
+    "{file} isn't part of a zone, and still mentions {try first_mention(bytes, moves)}"
+  })
+}
+
+// Returns the first old address in the text, which may be written as ip6:ADDRESS or ADDRESS:PORT.
+fn first_mention(text: [u8], moves: Moves) -> Addr? {
+  var rest = text
+  while not rest.is_empty() {
+    rest = rest[rest.skip(0, separators)..]
+    size = rest.find_in(separators) else rest.size
+    word = rest[..size].trim_chars(".")
+    rest = rest[size..]
+    for part in [word.strip_prefix("ip6:") else word] + word.split(':').list() {
+      if addr.parse(part) is some(address) and moves.is_moving(address) { return address }
+    }
+  }
+
+  none
+}
+
+// Signatures don't cover what has been edited.
+pub fn signing_note(changed: Zone) -> Text? {
+  is_signed = changed.lines.any(line => line.record.content is :other("RRSIG" | "ZONEMD", _))
+  if is_signed { "{changed.file} is signed, and has to be signed again" } else { none }
+}
+
+test "only a whole address counts as a mention" {
+  var moves = Moves()
+  moves.add_lines("m", "10.0.0.1 10.0.0.2\n2001:db8::1 ::2")
+  text =
+    each("ip4:10.0.0.1/32", "at 10.0.0.1.", "10.0.0.1:53", "ip6:2001:DB8:0::1", "[2001:db8::1]")
+  expect first_mention(text, moves) is not none
+  expect first_mention("10.0.0.11 110.0.0.1 10.0.0.1.a.org 10.0.0.2 2001:db8::1:1", moves) is none
+}
