@@ -211,3 +211,34 @@ test "what the move doesn't cover is pointed out" {
     "a.org is signed, and has to be signed again",
   ]
 }
+
+const every_feature = """
+  $ORIGIN 0.10.in-addr.arpa.
+  @ 1h IN SOA ns root ( 2026010100 ; serial
+    1 2 3 4 )
+  1.0 5 PTR w\\119w.a.org. ; web
+      TXT "a;b"
+  $GENERATE 7-8 $\{1,0,d}.0 CNAME $.0/25.1
+  $TTL 9
+  $INCLUDE hosts a.org.
+  2.0 NS b.
+  """
+
+// Any failure but a refusal would be a panic.
+test "a damaged zone is moved or refused" (damage: List<(u16, u8?)>) {
+  var bytes = copy every_feature.bytes
+  for (position, new_byte) in damage.first_items(3) {
+    at = Int(position) % bytes.size
+    if new_byte is some(byte) { bytes[at] = byte } else { _ = bytes.remove(at) }
+  }
+
+  var files = files_of([("hosts", "www A 10.0.0.1")])
+  files["zone"] = bytes
+  request = request_for("10.0.0.1=10.0.0.3")
+  plan = make(files, request) catch _ {
+    expect not damage.is_empty()
+    return
+  }
+
+  if damage.is_empty() { expect plan.changed.size == 2 }
+}
