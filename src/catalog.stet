@@ -1,7 +1,7 @@
 // Works out which files in a folder are zones, and what each zone is called.
 import ./includes
 import ./names { Name }
-import ./zones { Files, Refusal, Zone }
+import ./zones { Files, Line, Refusal, Zone, refusal }
 
 // What the user has said that a server's own configuration would tell us.
 pub data Layout { origins: Map<Text, Name> = Map(), server_folder: Text? = none }
@@ -93,8 +93,22 @@ pub fn load_zone(files: Files, file: Str, layout: Layout) -> Zone {
   folder = layout.server_folder
   if layout.origins.get(file) is some(origin) { return zones.load(files, file, origin, folder) }
   zones.load(files, file, none, folder) catch _ {
-    zones.load(files, file, origin_in_name(file), folder)
+    zone = zones.load(files, file, origin_in_name(file), folder)
+
+    // Under a wrong name, a reverse zone's records would be passed over without a word.
+    if zone.lines.any(is_stray_pointer) {
+      fail refusal("{file}: it has reverse records, so is it {zone.apex}? Name it with --origin")
+    }
+
+    zone
   }
+}
+
+// Whether the record looks like an address's, but is outside the reverse tree.
+fn is_stray_pointer(line: Line) -> Bool {
+  if line.record.content is not :pointer(_) { return false }
+  [top, .., lowest] = line.record.owner.labels() else return false
+  top != "arpa" and lowest.parse_digits(if lowest.size == 1 { 16 } else { 10 }) is not none
 }
 
 // Finds example.com in names such as example.com.zone and db.example.com. There's no answer for a

@@ -19,11 +19,18 @@ test "a zone's contents count for more than its file's name" {
 
 test "a name that can't be worked out has to be given" {
   file = each("db.192.0.2", "acme.zone")
-  expect survey([(file, soa)]) == ["{file}:1: @ is relative, and the zone's name isn't known"]
+  expect survey([(file, soa)])
+    == ["{file}:1: @ is relative, and the zone's name isn't known. Name it with --origin"]
   origins = Map.of_pairs([("{file}", names.parse_full("b.org") else panic("not a name"))])
   expect survey([(file, soa)], Layout { origins }) == ["{file} b.org."]
   expect survey([("a.org", soa)], Layout { origins })
     == ["{file}: --origin names it, but there's no such file"]
+}
+
+test "a reverse zone isn't given a wrong name from its file's" {
+  expect survey([("rev.192.0.2.txt", "{soa}{each("10", "f.0")} PTR a.org.")])
+    == ["rev.192.0.2.txt: it has reverse records, so is it rev.192.0.2.txt.? Name it with --origin"]
+  expect survey([("a.org", "{soa}_ipp._tcp PTR printer")]) == ["a.org a.org."]
 }
 
 test "backups and other files aren't zones" {

@@ -76,6 +76,10 @@ fn read_request(options: Options) -> Request {
 
 // Reads everything below the folder that isn't hidden or skipped.
 fn read_files(folder: io.Folder, skipped: [Text]) -> Files {
+  if skipped.first_where(name => not folder.exists(name.trim_suffix("/"))) is some(name) {
+    fail BadOption { message: "--skip names {name}, which isn't in the folder" }
+  }
+
   var files = Map<Text, List<u8>>()
   for entry in folder.walk(enter: name => is_wanted(name, skipped)) {
     if not is_wanted(entry.name, skipped) or entry.stat.kind is :folder { continue }

@@ -73,6 +73,8 @@ test "a wrong command line exits with 2" with scenarios {
   with_zones(() => {
     expect run_command("z") == failure(2, ["give at least one move, as OLD=NEW"])
     expect run_command("z ::1=x") == failure(2, ["x isn't an IP address"])
+    expect run_command("z ::1=::2 --skip a.ogr")
+      == failure(2, ["--skip names a.ogr, which isn't in the folder"])
     expect run_command("y ::1=::2") == failure(2, ["y: no such file or folder"])
     expect run_command("z ::1=::2 --origin a.org")
       == failure(2, ["expected --origin FILE=ZONE, but got a.org"])

@@ -14,7 +14,7 @@ Name is Shown {
 pub table BadName | message: Str {
   empty_label     | "has an empty label"
   bad_escape      | "has a broken escape"
-  no_origin       | "is relative, and the zone's name isn't known"
+  no_origin       | "is relative, and the zone's name isn't known. Name it with --origin"
 }
 
 const plain = ascii_set_where(c => c is 'a'..='z' | '0'..='9' | '-' | '_' | '*' | '/')

@@ -143,7 +143,8 @@ fn Reader.read_record(edit self, file: Str, bytes: [u8], entry: Entry, edit scop
 
   // With no other clue, a zone that starts with its full name gives its own origin.
   if scope.origin is none and type_name == "SOA" { scope.origin = owner }
-  origin = scope.origin else fail mistake(entry, "the zone's name isn't known")
+  origin =
+    scope.origin else fail mistake(entry, "the zone's name isn't known. Name it with --origin")
   words = values.map(value => value.of(bytes))
   content = read_content(entry, type_name, words, origin)
   if content is :authority(_) { @read_authority(entry, owner, stated_ttl, words) }
