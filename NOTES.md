@@ -1,7 +1,7 @@
 # Notes
 
 ## Open questions
-- **What should happen when a reverse record can't be moved,** because an unrelated host has the new address's record, or no zone here answers for it? For now the whole run is refused, since half a move is worse than none.
+- **What should happen when a reverse record can't be moved,** because an unrelated host has the new address's record, or no zone here answers for it? For now the whole run is refused, since half a move is worse than none, unless the user passes `--drop-blocked`. A placeholder such as pool-7.isp.example counts as an unrelated host.
 - **Is a serial that wraps around "higher"?** Nothing fits above 4294967295, so the next one is 1, which other servers take for newer (RFC 1982).
 
 ## Rules that must always hold
@@ -11,3 +11,24 @@
 4. Every address record of a moved host gets the new address, and its reverse record ends up in the most specific reverse zone.
 5. Everything else in a file stays as it was written, and no comment is lost.
 6. A move is never left half made: a refused run changes nothing, and an interrupted one is finished by the next.
+
+## Other rules
+- A serial that looks like YYYYMMDDnn jumps to today's date in UTC if that's higher. Any other goes up by one.
+- A zone whose records come out the same, as when one host's two addresses are swapped, isn't touched.
+- A move is within IPv4 or within IPv6. Several old addresses may move to one new one, and then the reverse record that's met first blocks those of unrelated hosts.
+- An address record is edited even if its host already has the new address, which leaves a duplicate that servers ignore.
+- A host that had no reverse record doesn't get one. A reverse record at an old address that names anyone else stays, with a note.
+- A reverse record stays where it is, and is copied, if its host will still have that address.
+- A moved reverse record keeps its TTL and the comment on its line. Comments on other lines stay where they are, and so does the comment of a record that's dropped or was already at its new address.
+- A new reverse record goes in the zone's own file, after the nearest lower name.
+- A reverse record goes where a lookup would find it. So if the /24 is in the folder, a classless zone is used only where the /24 has a CNAME record that leads to it.
+- Two files may hold views of one zone, and both are edited. A reverse record that would have to go into one of them is blocked.
+- Any zone that can't be read stops the run. So does an unknown record type, unless it's written as TYPEnnn.
+- A record that comes from `$GENERATE` is never edited. If it would have to be, the run is refused.
+- A file that another includes isn't a zone of its own unless `--origin` names it. A relative `$INCLUDE` path starts at the folder, or else beside the including file.
+- If an edit of an included file would be wrong for another zone that includes it, as with a shared SOA record, the run is refused.
+- Where servers differ, over TTLs in a zone with no `$TTL` and owners around an `$INCLUDE`, files are read as BIND reads them.
+- Backups are the files that end in `~`, `,v`, `.bak`, `.old`, `.orig`, `.save`, `.dpkg-old`, `.dpkg-dist`, `.rpmsave` or `.signed`. A copy with any other name is edited as a zone.
+- Symbolic links aren't followed, and each gets a note. A changed file is replaced, so its other hard links keep the old text.
+- A signed zone is edited with a note, and isn't signed again. A dynamic zone has to be frozen first.
+- An interrupted run leaves `.readdress` in the folder. The next run finishes it first, and stops there if it has the same moves. A file that was edited meanwhile is left for the user to merge.
