@@ -41,8 +41,8 @@ NOTES.md has the finer rules.
 **Proved**
 - The next serial always looks newer to other servers, and is a larger number unless the old one was 4294967295.
 - Given a list of lines with the owners, or TTLs, that they should have, the ones chosen to spell theirs out are just those needed for every line to be read rightly. Building that list and writing the text are checked at run time.
-- A reverse record is only admitted beside those of hosts from the same old address. Finding the records that are there is only tested.
-- The zone that's chosen for a name is the longest one that the name is in. Following CNAME records and delegations is only tested.
+- A new address counts as free for a host exactly when its reverse records, if any, all name other hosts from the same old address. Finding those records, and acting on the answer, are only tested.
+- The search among the zones' names returns the longest that matches. Listing those names, and following CNAME records and delegations, are only tested.
 - A dry run writes no file, and a save only begins for a plan that has been through the checks below.
 
 **Checked on every run,** by reading the edited zones back before anything is saved
