@@ -45,6 +45,10 @@ pub fn find_harm(
       and (now.serial == was.serial or serials.looks_newer(now.serial, was.serial))
   }
 
+  claim if result is none and now.records != was.records {
+    now.serial == serials.risen_once(was.serial, today)
+  }
+
   claim if result is none {
     every record in was.records {
       if record.content is :pointer(host) { moved.has(host) or now.records.has(record) }

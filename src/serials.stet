@@ -6,8 +6,23 @@ pub spec fn looks_newer(now: Int, was: Int) -> Bool {
   0 < now - was < 1 << 31 or was - now > 1 << 31
 }
 
-// A serial such as 2026113002 moves on to today's date. Any other goes up by one.
+// The one serial that follows `was`. One such as 2026113002 catches up with today's date, if other
+// servers would take that for newer. Any other goes up by one, and the largest wraps to 1.
+pub spec fn risen_once(was: Int, today: Date) -> Int {
+  if was == 4294967295 { return 1 }
+  dated = ((today.year * 100 + today.month) * 100 + today.day) * 100
+  if reads_as_date(was) and was < dated <= 4294967295 and looks_newer(dated, was) { return dated }
+  was + 1
+}
+
+// Whether the serial is YYYYMMDDnn, for a day since 1990.
+spec fn reads_as_date(serial: Int) -> Bool {
+  1990_01_01_00 <= serial <= 4294967295
+    and Date.of(serial / 1_000_000, serial % 1_000_000 / 10_000, serial % 10_000 / 100) is not none
+}
+
 pub fn next(serial: u32, today: Date) -> u32 {
+  claim result == risen_once(serial, today)
   claim looks_newer(result, serial)
   claim if serial < u32.max_value() { result > serial }
 
