@@ -1,6 +1,7 @@
 // Finds where an address's reverse record belongs, by the path that a lookup would take.
 import addr { Addr }
 import ./names { Name }
+import ./records { Record }
 import ./zones { Zone }
 
 // A name in one of the zones, which is given by its position.
@@ -12,42 +13,166 @@ pub data NoHome { reason: Text }
 // A zone for part of a /24, such as 64/26.2.0.192.in-addr.arpa (RFC 2317).
 data Block { apex: Name, first: u8, last: u8 }
 
-pub type Directory {
-  by_apex: Map<List<u8>, List<Size>> = Map(),  // Several files may each hold a view of one zone.
-  files: List<Text> = [],
-  cuts: List<Map<List<u8>, Name>> = [],  // For each zone, the names that it hands to another.
-  aliases: Map<Name, List<(Size, Name)>> = Map(),  // Each CNAME's zone and target, by its owner.
-  blocks: Map<List<Text>, List<Block>> = Map(),  // These are listed under their /24's labels.
+// Whether a server looks `name` up in the zone at `number`. That's the most specific zone that
+// holds it, as long as no other is as specific, and it hasn't handed the name on.
+pub spec fn answers_for(zones: [Zone], number: Int, name: Name) -> Bool {
+  0 <= number < zones.size
+    and is_within(name, zones[number].apex)
+    and (every other in 0..zones.size {
+      if other != number and is_within(name, zones[other].apex) {
+        zones[other].apex.key.size < zones[number].apex.key.size
+      }
+    })
+    and every line in zones[number].lines {
+      not (hands_on(zones[number], line.record) and is_within(name, line.record.owner))
+    }
 }
 
-pub fn Directory.new(zones: [Zone]) -> Directory {
-  var directory = Directory {}
-  for number, zone in zones {
-    var cuts = Map<List<u8>, Name>()
-    for line in zone.lines {
-      owner = line.record.owner
-      match line.record.content {
-        :alias(target) => directory.aliases.get_or_insert(owner, []).push((number, target))
-        :other("NS", _) if owner.key.size > zone.apex.key.size => cuts[owner.key] = owner
-        :other("DNAME", _) => cuts[owner.key] = owner
-        else => {}
-      }
-    }
+spec fn is_within(name: Name, top: Name) -> Bool {
+  top.key.size <= name.key.size and name.key[..top.key.size] == top.key
+}
 
-    directory.by_apex.get_or_insert(zone.apex.key, []).push(number)
-    directory.files.push(zone.file)
-    directory.cuts.push(cuts)
-    labels = zone.apex.labels()
-    if labels.size == 6 and block_range(labels[5]) is some((first, last)) {
-      directory.blocks.get_or_insert(labels[..5], []).push(Block { apex: zone.apex, first, last })
+spec fn hands_on(zone: Zone, record: Record) -> Bool {
+  record.content is :other(type_name, _)
+    and (type_name == "DNAME" or type_name == "NS" and record.owner.key.size > zone.apex.key.size)
+}
+
+pub spec fn has_alias_at(zone: Zone, name: Name) -> Bool {
+  any line in zone.lines {
+    line.record.owner == name and line.record.content is :alias(_)
+  }
+}
+
+pub type Directory {
+  pub readonly zones: [Zone],
+  by_apex: Map<List<u8>, List<Size>>,      // Several files may each hold a view of one zone.
+  cuts: List<Map<List<u8>, Name>>,         // For each zone, the names that it hands to another.
+  aliases: Map<Name, List<(Size, Name)>>,  // Each CNAME's zone and target, by its owner.
+  blocks: Map<List<Text>, List<Block>>,    // These are listed under their /24's labels.
+}
+  claim lists_apexes(@by_apex, @zones)
+  claim @cuts.size == @zones.size
+    and every number in 0..@zones.size { lists_cuts(@cuts[number], @zones[number]) }
+  claim lists_aliases(@aliases, @zones)
+
+pub fn Directory.new(zones: [Zone]) -> Directory {
+  claim identical(result.zones, zones)
+
+  Directory {
+    zones,
+    by_apex: index_apexes(zones),
+    cuts: zones.map(index_cuts),
+    aliases: index_aliases(zones),
+    blocks: index_blocks(zones),
+  }
+}
+
+spec fn lists_apexes(by_apex: Map<List<u8>, List<Size>>, zones: [Zone]) -> Bool {
+  (every number in 0..zones.size {
+    by_apex.get(zones[number].apex.key) is some(views) and views.has(number)
+  })
+    and every key, views in by_apex {
+      views.size > 0
+        and (views.size == 1 or views[0] != views[1])
+        and every view in views { view < zones.size and zones[view].apex.key == key }
+    }
+}
+
+fn index_apexes(zones: [Zone]) -> Map<List<u8>, List<Size>> {
+  claim lists_apexes(result, zones)
+
+  var by_apex = Map<List<u8>, List<Size>>()
+  for number, zone in zones {
+    invariant lists_apexes(by_apex, zones[..number])
+
+    by_apex.get_or_insert(zone.apex.key, []).push(number)
+  }
+
+  by_apex
+}
+
+spec fn lists_cuts(cuts: Map<List<u8>, Name>, zone: Zone) -> Bool {
+  (every line in zone.lines {
+    if hands_on(zone, line.record) { cuts.has(line.record.owner.key) }
+  })
+    and every key, _ in cuts {
+      any line in zone.lines { hands_on(zone, line.record) and line.record.owner.key == key }
+    }
+}
+
+fn index_cuts(zone: Zone) -> Map<List<u8>, Name> {
+  claim lists_cuts(result, zone)
+
+  var cuts = Map<List<u8>, Name>()
+  for line in zone.lines {
+    owner = line.record.owner
+    match line.record.content {
+      :other("NS", _) if owner.key.size > zone.apex.key.size => cuts[owner.key] = owner
+      :other("DNAME", _) => cuts[owner.key] = owner
+      else => {}
     }
   }
 
-  directory
+  cuts
+}
+
+spec fn is_listed(aliases: Map<Name, List<(Size, Name)>>, number: Int, owner: Name) -> Bool {
+  aliases.get(owner) is some(listed) and any alias in listed { alias.0 == number }
+}
+
+spec fn lists_aliases(aliases: Map<Name, List<(Size, Name)>>, zones: [Zone]) -> Bool {
+  (every number, zone in zones {
+    every line in zone.lines {
+      if line.record.content is :alias(_) { is_listed(aliases, number, line.record.owner) }
+    }
+  })
+    and every owner, listed in aliases {
+      every alias in listed { alias.0 < zones.size and has_alias_at(zones[alias.0], owner) }
+    }
+}
+
+fn index_aliases(zones: [Zone]) -> Map<Name, List<(Size, Name)>> {
+  claim lists_aliases(result, zones)
+
+  var aliases = Map<Name, List<(Size, Name)>>()
+  for number, zone in zones {
+    for line in zone.lines {
+      :alias(target) = line.record.content else continue
+      aliases.get_or_insert(line.record.owner, []).push((number, target))
+    }
+  }
+
+  aliases
+}
+
+fn index_blocks(zones: [Zone]) -> Map<List<Text>, List<Block>> {
+  var blocks = Map<List<Text>, List<Block>>()
+  for zone in zones {
+    labels = zone.apex.labels()
+    if labels.size == 6 and block_range(labels[5]) is some((first, last)) {
+      blocks.get_or_insert(labels[..5], []).push(Block { apex: zone.apex, first, last })
+    }
+  }
+
+  blocks
 }
 
 // Returns where a lookup of the address ends up, after any CNAME records (RFC 2317).
 pub fn Directory.home(self, address: Addr) -> Home {
+  // A record that's put there is found: no other zone, delegation or CNAME record hides it.
+  claim if succeeds {
+    answers_for(@zones, result.zone, result.name)
+      and not has_alias_at(@zones[result.zone], result.name)
+  }
+
+  // It's the address's own name, wherever that will do.
+  claim every number in 0..@zones.size {
+    if answers_for(@zones, number, plain_name(address))
+        and not has_alias_at(@zones[number], plain_name(address)) {
+      succeeds and result.zone == number and result.name == plain_name(address)
+    }
+  }
+
   var name = plain_name(address), seen = Set<Name>()
 
   // If the /24 is kept elsewhere, its CNAME records are taken to lead to the block in the usual
@@ -55,6 +180,13 @@ pub fn Directory.home(self, address: Addr) -> Home {
   _ = @zone_of(name) catch e { name = @names_in_blocks(address).first() else fail e }
 
   while not seen.has(name) {
+    invariant every number in 0..@zones.size {
+      if answers_for(@zones, number, plain_name(address))
+          and not has_alias_at(@zones[number], plain_name(address)) {
+        name == plain_name(address) and seen.is_empty()
+      }
+    }
+
     seen.add(name)
     zone = @zone_of(name)
     name = @alias_in(zone, name) else return Home { zone, name }
@@ -65,6 +197,8 @@ pub fn Directory.home(self, address: Addr) -> Home {
 
 // Returns every name under which some zone may hold a reverse record for the address.
 pub fn Directory.names_of(self, address: Addr) -> List<Name> {
+  claim result.has(plain_name(address))
+
   var found: List<Name> = [plain_name(address)] + @names_in_blocks(address), done = 0
   while done < found.size {
     if @aliases.get(found[done]) is some(aliases) {
@@ -108,19 +242,30 @@ fn block_range(label: Str) -> (u8, u8)? {
 fn is_subnet(first: Int, size: Int) -> Bool { 256 % size == 0 and first % size == 0 }
 
 fn Directory.zone_of(self, name: Name) -> Size {
+  claim if succeeds { answers_for(@zones, result, name) }
+  claim every number in 0..@zones.size {
+    if answers_for(@zones, number, name) { succeeds and result == number }
+  }
+
   size = longest_prefix(@by_apex, name.key) else fail NoHome { reason: "no zone here holds {name}" }
   views = @by_apex[name.key[..size]]
-  [zone] = views
-    else fail NoHome { reason: "{views.map(view => @files[view]).join(" and ")} both hold {name}" }
+  [zone] = views else fail NoHome {
+    reason: "{views.map(view => @zones[view].file).join(" and ")} both hold {name}",
+  }
 
   if longest_prefix(@cuts[zone], name.key) is some(cut) {
-    fail NoHome { reason: "{@files[zone]} hands {@cuts[zone][name.key[..cut]]} to another zone" }
+    fail NoHome {
+      reason: "{@zones[zone].file} hands {@cuts[zone][name.key[..cut]]} to another zone",
+    }
   }
 
   zone
 }
 
 fn Directory.alias_in(self, zone: Size, name: Name) -> Name? {
+  require zone < @zones.size
+  claim (result is not none) == has_alias_at(@zones[zone], name)
+
   aliases = try @aliases.get(name)
   (try aliases.first_where(alias => alias.0 == zone)).1
 }

@@ -1,18 +1,19 @@
 import ./zones
 
 // Takes each zone's name, which is also its file's, and its records.
-fn directory_of(texts: [(Str, Str)]) -> Directory {
-  Directory(texts.map(((apex, text)) => {
+fn zones_of(texts: [(Str, Str)]) -> List<Zone> {
+  texts.map(((apex, text)) => {
     files = Map.of_pairs([("{apex}", concat(["@ 60 SOA ns root 7 1 2 3 4\n NS ns\n", text]))])
     zones.load(files, apex, names.parse_full(apex))
-  }))
+  })
 }
 
 fn address_of(word: Str) -> Addr { addr.parse(word) else panic("not an address") }
 
 // Returns the position of the address's zone and the name in it, or why there's none.
 fn home_of(word: Str, texts: [(Str, Str)]) -> Text {
-  directory = directory_of(texts)
+  found = zones_of(texts)
+  directory = Directory(found)
   home = directory.home(address_of(word)) catch e { return e.reason }
   "{home.zone} {home.name}"
 }
@@ -52,7 +53,7 @@ test "CNAME records are followed" {
   expect home_of("10.0.0.5", texts) == "1 5.rev.a.org."
   expect home_of("10.0.0.6", texts) == "no zone here holds 6.rev.b.org."
   expect home_of("10.0.0.7", texts) == "the CNAME records at 7.0.0.10.in-addr.arpa. form a loop"
-  expect "{directory_of(texts).names_of(address_of("10.0.0.7"))}"
+  expect "{Directory(zones_of(texts)).names_of(address_of("10.0.0.7"))}"
     == "[7.0.0.10.in-addr.arpa., 8.0.0.10.in-addr.arpa.]"
 }
 
@@ -68,7 +69,7 @@ test "the smallest block holds an address if no zone here answers for its /24" {
   expect home_of("10.0.0.63", blocks) == "0 63.0/25.0.0.10.in-addr.arpa."
   expect home_of("10.0.0.64", blocks) == "1 64.64/26.0.0.10.in-addr.arpa."
   expect home_of("10.0.0.128", blocks) == "no zone here holds 128.0.0.10.in-addr.arpa."
-  expect directory_of(blocks).names_of(address_of("10.0.0.64")).size == 3
+  expect Directory(zones_of(blocks)).names_of(address_of("10.0.0.64")).size == 3
 
   with_parent = blocks + [("0.0.10.in-addr.arpa", "64/26 NS a.\n$GENERATE 64-127 $ CNAME $.64/26")]
   expect home_of("10.0.0.64", with_parent) == "1 64.64/26.0.0.10.in-addr.arpa."
