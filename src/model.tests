@@ -8,18 +8,22 @@ import ./zones { Files }
 // There are few of these, so that records and moves often meet.
 type Host = x | y | z
 
-table Spot | address: Str | owner: Str                | zone: Str {
-  a        | "10.0.0.1"   | "1.0.0.10.in-addr.arpa."  | "0.0.10.in-addr.arpa"
-  b        | "10.0.0.2"   | "2.0.0.10.in-addr.arpa."  | "0.0.10.in-addr.arpa"
-  c        | "10.0.1.1"   | "1.1.0.10.in-addr.arpa."  | "1.0.10.in-addr.arpa"
-  d        | "10.0.2.10"  | "10.2.0.10.in-addr.arpa." | "0.10.in-addr.arpa"
+// A CNAME record leads to the classless zone for `e`, and the folder has no zone for `f`.
+table Spot | address: Str | owner: Str                      | zone: Str {
+  a        | "10.0.0.1"   | "1.0.0.10.in-addr.arpa."        | "0.0.10.in-addr.arpa"
+  b        | "10.0.0.2"   | "2.0.0.10.in-addr.arpa."        | "0.0.10.in-addr.arpa"
+  c        | "10.0.1.1"   | "1.1.0.10.in-addr.arpa."        | "1.0.10.in-addr.arpa"
+  d        | "10.0.2.10"  | "10.2.0.10.in-addr.arpa."       | "0.10.in-addr.arpa"
+  e        | "10.0.1.65"  | "65.64-26.1.0.10.in-addr.arpa." | "64-26.1.0.10.in-addr.arpa"
+  f        | "10.9.0.1"   | "1.0.9.10.in-addr.arpa."        | "9.10.in-addr.arpa"
 }
 
 const all_zones: List<Text> = [
   "a.org", "0.10.in-addr.arpa", "0.0.10.in-addr.arpa", "1.0.10.in-addr.arpa",
+  "64-26.1.0.10.in-addr.arpa",
 ]
 
-type Fact = address(Host, Spot) | pointer(Spot, Host) | remark(Spot)
+type Fact = address(Host, Spot) | pointer(Spot, Host) | remark(Spot) | classless_link
 
 // A host brings a reverse record along with its address.
 type Item = host(Host, Spot) | lone(Fact)
@@ -43,6 +47,12 @@ fn plain(fact: Fact) -> Plain {
       data: "PTR {host}.a.org.",
     }
     :remark(spot) => Plain { zone: spot.zone, owner: spot.owner, ttl: 1, data: "TXT hello" }
+    :classless_link => Plain {
+      zone: "1.0.10.in-addr.arpa",
+      owner: "65.1.0.10.in-addr.arpa.",
+      ttl: 1,
+      data: "CNAME {Spot.e.owner}",
+    }
   }
 }
 
@@ -112,8 +122,8 @@ fn read_zone(zone: Str, text: Str) -> (Str, Set<Plain>) {
   (lines[0].words().list()[5], records)
 }
 
-// Returns what's true after the moves, or none if they'd displace an unrelated host.
-fn moved(facts: [Fact], moves: Map<Spot, Spot>) -> List<Fact>? {
+// Returns what's true after the moves, or none if a reverse record is blocked and can't be dropped.
+fn moved(facts: [Fact], moves: Map<Spot, Spot>, may_drop: Bool) -> List<Fact>? {
   var after = List<Fact>(), leaving = List<(Spot, Host)>()
   for fact in facts {
     if fact is :address(host, spot) { after.push(:address(host, moves.get(spot) else spot)) }
@@ -121,7 +131,7 @@ fn moved(facts: [Fact], moves: Map<Spot, Spot>) -> List<Fact>? {
 
   for fact in facts {
     match fact {
-      :address(_, _) => {}
+      :address(_, _) | :pointer(:f, _) => {}
       :pointer(spot, host) if moves.has(spot) and facts.has(:address(host, spot)) => {
         leaving.push((spot, host))
         if after.has(:address(host, spot)) { after.push(fact) }
@@ -130,12 +140,17 @@ fn moved(facts: [Fact], moves: Map<Spot, Spot>) -> List<Fact>? {
     }
   }
 
+  // Where old addresses merge, the one whose address record comes first has the new one.
+  leaving.sort_by(
+    ((from, _)) => facts.find_where(fact => fact is :address(_, at) and at == from) else 0
+  )
   for (from, host) in leaving {
     to = moves[from]
     is_taken =
       Host.all.any(other => after.has(:pointer(to, other)) and not facts.has(:address(other, from)))
-    if is_taken and not after.has(:pointer(to, host)) { return none }
-    after.push(:pointer(to, host))
+    is_blocked = to == :f or is_taken and not after.has(:pointer(to, host))
+    if is_blocked and not may_drop { return none }
+    if not is_blocked { after.push(:pointer(to, host)) }
   }
 
   after
@@ -145,8 +160,19 @@ fn records_in(zone: Str, facts: [Fact]) -> Set<Plain> {
   Set.of(facts.map(plain).filter(record => record.zone == zone))
 }
 
-test "a move does what the model does" (items: List<(Item, Style)>, pairs: List<(Spot, Spot)>) {
-  var styled = List<(Fact, Style)>()
+test "a move does what the model does" (
+  items: List<(Item, Style)>,
+  pairs: List<(Spot, Spot)>,
+  may_drop: Bool,
+) {
+  plain_style = Style {
+    is_full: false,
+    changes_origin: false,
+    sets_default_ttl: false,
+    has_comment: false,
+  }
+
+  var styled: List<(Fact, Style)> = [(:classless_link, plain_style)]
   for (item, style) in items {
     match item {
       :host(host, spot) =>
@@ -155,18 +181,18 @@ test "a move does what the model does" (items: List<(Item, Style)>, pairs: List<
     }
   }
 
-  // Which of two merging hosts is blocked depends on their order, so pointers.tests covers merges.
   var spot_moves = Map<Spot, Spot>(), moves = Moves()
   for (from, to) in pairs {
-    if from == to or spot_moves.has(from) or spot_moves.values().has(to) { continue }
+    if from == to or spot_moves.has(from) { continue }
     spot_moves[from] = to
     moves.add("{from.address}={to.address}")
   }
 
   files: Files = Map.of(all_zones, zone => (copy zone, write_zone(zone, styled).into_bytes()))
-  request = Request { moves, today: Date.of(2027, 1, 6) else panic("not a date") }
+  today = Date.of(2027, 1, 6) else panic("not a date")
+  request = Request { moves, today, if_blocked: if may_drop { :drop } else { :refuse } }
   before = styled.map(pair => pair.0)
-  after = moved(before, spot_moves) else {
+  after = moved(before, spot_moves, may_drop) else {
     reasons = {
       _ = plans.make(files, request)
       List<Text>()
@@ -174,7 +200,9 @@ test "a move does what the model does" (items: List<(Item, Style)>, pairs: List<
       e.reasons
     }
 
-    expect reasons.any(reason => reason.contains("that address belongs to"))
+    blocked = reasons.count(reason => reason.contains("that address belongs to"))
+    homeless = reasons.count(reason => reason.ends_with("no zone here holds {Spot.f.owner}"))
+    expect blocked + homeless > 0 and blocked + homeless == reasons.size - 1
     return
   }
 
@@ -188,7 +216,8 @@ test "a move does what the model does" (items: List<(Item, Style)>, pairs: List<
     all_text.add(text)
   }
 
-  for number, (_, style) in styled {
-    expect all_text.contains("; note {number}.") == style.has_comment
+  for number, (fact, style) in styled {
+    is_written = style.has_comment and all_zones.has(plain(fact).zone)
+    expect all_text.contains("; note {number}.") == is_written
   }
 }
