@@ -156,6 +156,27 @@ test "an owner is kept across an include, and a new record stays out of the incl
   ])[0] == (old_zone, "{raised}$INCLUDE more\n1 TXT x\n9 PTR www.a.org.\n")
 }
 
+// Moves a host's record from 1 to 9, and returns the new text, if any, of an included file.
+fn included_after(reverse: Str) -> Text? {
+  Map.of_pairs(changes("10.0.0.1=10.0.0.9", [
+    ("a.org", "{head}www A 10.0.0.1\n"),
+    (old_zone, "{head}{reverse}"),
+    ("more", " TXT x\n"),
+  ])).get("more")
+}
+
+test "an included file keeps the owner that it inherits from the including file" {
+  expect included_after("1 PTR www.a.org.\n5 PTR b.\n$INCLUDE more\n") == "5 TXT x\n"
+  expect included_after("5 PTR b.\n1 PTR www.a.org.\n$INCLUDE more\n") == "1 TXT x\n"
+  expect included_after("1 TXT y\n PTR www.a.org.\n$INCLUDE more\n5 PTR b.\n") is none
+}
+
+test "a file that's included twice doesn't inherit from itself" {
+  includes = "x TXT x\n$INCLUDE hosts\ny TXT y\n$INCLUDE hosts\n"
+  expect changes("10.0.0.1=10.0.0.2", [("a.org", "{head}{includes}"), ("hosts", " A 10.0.0.1\n")])
+    == [("a.org", "{raised}{includes}"), ("hosts", " A 10.0.0.2\n")]
+}
+
 test "a serial that an unchanged zone shares isn't raised" {
   expect changes("10.0.0.1=10.0.0.2", [
     ("a.org", "$INCLUDE soa\nwww A 10.0.0.1\n"),

@@ -8,8 +8,8 @@ import ./records { Record }
 import ./zones { Files, Line, Zone }
 
 // A record of the new zone. Its text comes from `source`. If it `is_new`, it follows the line
-// `place`, and otherwise it is that line.
-data Row { record: read Record, source: read Line, place: read Line, is_new: Bool }
+// `place`, and otherwise it is that line. `number` is the position of `place` in the old zone.
+data Row { record: read Record, source: read Line, place: read Line, number: Size, is_new: Bool }
 
 pub fn patch_zone(
   edit all_patches: Patches,
@@ -51,13 +51,19 @@ fn new_rows(zone: Zone, transfers: Transfers) -> List<Row> {
   var rows = List<Row>()
   for number, line in zone.lines {
     if not transfers.removed.has(number) {
-      rows.push(Row { record: line.record, source: line, place: line, is_new: false })
+      rows.push(Row { record: line.record, source: line, place: line, number, is_new: false })
     }
 
     following = followers.get(number) else continue
     for at in following {
       arrival = transfers.arrivals[at]
-      rows.push(Row { record: arrival.record, source: arrival.source, place: line, is_new: true })
+      rows.push(Row {
+        record: arrival.record,
+        source: arrival.source,
+        place: line,
+        number,
+        is_new: true,
+      })
     }
   }
 
@@ -99,32 +105,53 @@ fn ranked<T>(items: [T], name_of: fn(T) -> Name?) -> List<(List<(Int, Text)>, Si
   ranks
 }
 
-// An owner is inherited within one file, past anything that it includes or generates.
+// An owner is inherited within one reading of a file, past anything that it includes or generates.
 fn owners_to_state(zone: Zone, rows: [Row]) -> List<Bool> {
-  var positions = Map<Text, List<Size>>(), above = Map<Text, Name?>()
+  firsts = first_lines(zone)
+  var positions = Map<Size, List<Size>>()
   for at, row in rows {
-    if not row.place.is_generated { positions.get_or_insert(row.place.file, []).push(at) }
-  }
-
-  for line in zone.lines {
-    if not line.is_generated and not above.has(line.file) {
-      above[line.file] = if line.states_owner() { none } else { line.record.owner }
-    }
+    if not row.place.is_generated { positions.get_or_insert(firsts[row.number], []).push(at) }
   }
 
   var states = List.filled(rows.size, false)
-  for file, in_file in positions {
+  for first, in_file in positions {
     fields = in_file.map(at => {
       row = rows[at]
       Field { value: row.record.owner, is_stated: row.is_new or row.source.states_owner() }
     })
 
-    for nth, is_stated in inheritance.must_state(above[file], fields) {
+    for nth, is_stated in inheritance.must_state(owner_passed_in(zone, rows, first), fields) {
       states[in_file[nth]] = is_stated
     }
   }
 
   states
+}
+
+// Returns, for each line, the position of the first line from the same reading of its file.
+fn first_lines(zone: Zone) -> List<Size> {
+  var firsts = List<Size>()
+  for number, line in zone.lines {
+    if line.above is some(above) and zone.lines[above].file == line.file {
+      firsts.push(firsts[above])
+    } else {
+      firsts.push(number)
+    }
+  }
+
+  firsts
+}
+
+// If a file starts by inheriting its owner, returns the one that it will now get from the file
+// that includes it.
+fn owner_passed_in(zone: Zone, rows: [Row], first: Size) -> Name? {
+  if zone.lines[first].states_owner() { return none }
+  var number = first
+  loop {
+    number = try zone.lines[number].above
+    last = try rows[..rows.partition_point(row => row.number <= number)].last()
+    if last.number == number { return last.record.owner }
+  }
 }
 
 // Lines only inherit a TTL from one another until there's a default.

@@ -23,6 +23,8 @@ pub data Line {
   value_span: Span,    // The serial of an SOA record, and otherwise the last word.
   comments: List<Span>,
   states_ttl: Bool,
+  // The position of the line whose owner this one would inherit, which may be in an including file.
+  above: Size?,
   origin: Name,
   // While this is none, a line with no TTL inherits the last one that was stated.
   default_ttl: u32?,
@@ -41,7 +43,7 @@ pub data Refusal { reasons: List<Text> }
 pub fn refusal(take reason: Text) -> Refusal { Refusal { reasons: [reason] } }
 
 // What a line takes from those above it.
-data Scope { origin: Name?, owner: Name? = none }
+data Scope { origin: Name?, owner: Name? = none, above: Size? = none }
 
 data Reader {
   server_folder: Text?,
@@ -165,9 +167,12 @@ fn Reader.read_record(edit self, file: Str, bytes: [u8], entry: Entry, edit scop
     value_span: if content is :authority(_) { values[2] } else { fields[fields.size - 1] },
     comments: entry.comments,
     states_ttl: stated_ttl is not none,
+    above: scope.above,
     origin,
     default_ttl: @default_ttl,
   })
+
+  scope.above = @lines.size - 1
 }
 
 fn Reader.read_authority(edit self, entry: Entry, owner: Name, ttl: u32?, words: [[u8]]) {
