@@ -4,12 +4,14 @@ import time { Date }
 import ./moves { Moves }
 import ./names { Name }
 import ./records { Record }
+import ./rules
 import ./serials
 import ./zones { Zone }
 
 pub table Harm  | message: Str {
   lost_pointer  | "an unrelated host would lose its reverse record"
   wrong_records | "a record would change that shouldn't, or wouldn't change as it should"
+  wrong_owner   | "a line would inherit another owner or TTL"
   wrong_serial  | "its serial wouldn't rise exactly when its records change"
 }
 
@@ -27,41 +29,107 @@ pub fn moved_hosts(zones: [Zone], moves: Moves) -> Set<Name> {
   hosts
 }
 
-// What a name server would load from a zone's files.
-pub data Loaded { serial: u32, records: Set<Record> }
+// A zone, with its records ready to be looked up.
+type Loaded { zone: read Zone, records: Set<Record> }
+  claim every record: Record { @records.has(record) == rules.has_record(@zone, record) }
 
-pub fn loaded(zone: Zone) -> Loaded { Loaded { serial: zone.serial, records: zone.records() } }
+fn Loaded.new(zone: Zone) -> Loaded {
+  claim identical(result.zone, zone)
+
+  Loaded { zone, records: zone.records() }
+}
 
 // `wanted` has each record that the zone should end up with, including its owner and its TTL.
 pub fn find_harm(
-  was: Loaded,
-  now: Loaded,
+  was: Zone,
+  now: Zone,
   wanted: Set<Record>,
   moved: Set<Name>,
+  moves: Moves,
   today: Date,
 ) -> Harm? {
   claim if result is none {
-    (now.serial == was.serial) == (now.records == was.records)
-      and (now.serial == was.serial or serials.looks_newer(now.serial, was.serial))
-  }
-
-  claim if result is none and now.records != was.records {
-    now.serial == serials.risen_once(was.serial, today)
+    rules.serial_is_right(was, now, today)
+      and rules.is_readdressed(was, now, moves)
+      and rules.keeps_owners(was, now)
   }
 
   claim if result is none {
-    every record in was.records {
-      if record.content is :pointer(host) { moved.has(host) or now.records.has(record) }
+    (now.serial == was.serial) == rules.has_same_records(was, now)
+      and (now.serial == was.serial or serials.looks_newer(now.serial, was.serial))
+  }
+
+  claim if result is none {
+    every line in was.lines {
+      if line.record.content is :pointer(host) {
+        moved.has(host) or rules.has_record(now, line.record)
+      }
     }
   }
 
-  for record in was.records {
-    if record.content is :pointer(host) and not moved.has(host) and not now.records.has(record) {
+  before = Loaded(was)
+  after = Loaded(now)
+  for line in was.lines {
+    if line.record.content is :pointer(host)
+        and not moved.has(host)
+        and not after.records.has(line.record) {
       return :lost_pointer
     }
   }
 
-  if now.records != wanted { return :wrong_records }
-  serial = if now.records == was.records { was.serial } else { serials.next(was.serial, today) }
+  if after.records != wanted or not is_readdressed(was, after, moves) { return :wrong_records }
+  if lasting_owners(was, after) != lasting_owners(now, before) { return :wrong_owner }
+  serial = if has_same_records(before, after) {
+    was.serial
+  } else {
+    serials.next(was.serial, today)
+  }
+
   if now.serial == serial { none } else { :wrong_serial }
+}
+
+fn has_same_records(was: Loaded, now: Loaded) -> Bool {
+  claim result == rules.has_same_records(was.zone, now.zone)
+
+  was.records == now.records
+}
+
+fn is_readdressed(was: Zone, now: Loaded, moves: Moves) -> Bool {
+  claim result == rules.is_readdressed(was, now.zone, moves)
+
+  var expected = Set<Record>()
+  for at, line in was.lines {
+    invariant every record in expected {
+      any other in was.lines { rules.becomes(other.record, record, moves) }
+    }
+
+    invariant every other in was.lines[..at] {
+      other.record.content is :pointer(_)
+        or expected.has(at_new_address(other.record, moves))
+          and now.records.has(at_new_address(other.record, moves))
+    }
+
+    if line.record.content is :pointer(_) { continue }
+    record = at_new_address(line.record, moves)
+    if not now.records.has(record) { return false }
+    expected.put(record)
+  }
+
+  now.zone.lines.all(line => line.record.content is :pointer(_) or expected.has(line.record))
+}
+
+fn at_new_address(record: Record, moves: Moves) -> Record {
+  claim every other: Record { rules.becomes(record, other, moves) == (other == result) }
+
+  :address(address) = record.content else return record
+  Record { ..record, content: :address(moves.destination(address)) }
+}
+
+fn lasting_owners(zone: Zone, other: Loaded) -> List<(Name, u32)> {
+  claim result == rules.lasting_owners(zone, other.zone)
+
+  zone.lines.filter_map(line => {
+    is_lasting = line.record.content is not :pointer(_) or other.records.has(line.record)
+    if is_lasting { (copy line.record.owner, line.record.ttl) } else { none }
+  })
 }

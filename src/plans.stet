@@ -8,6 +8,7 @@ import ./patches { Patches }
 import ./pointers { IfBlocked, Transfers }
 import ./records { Record }
 import ./rewrite
+import ./rules
 import ./serials
 import ./zones { Files, Refusal, Zone, refusal }
 
@@ -22,8 +23,29 @@ pub data Request {
 // `notes` what a person should look at.
 pub data Plan { changed: Files, report: List<Text>, notes: List<Text> }
 
+// Whether saving `changed` over `files` makes the moves by the rules. It's about the zones that are
+// read from the two sets of files, and about nothing that the planner has worked out.
+pub spec fn keeps_rules(files: Files, changed: Files, request: Request) -> Bool {
+  catalog.load(files, request.layout) returns before
+    and each_zone_keeps_rules(before, files, changed, request)
+}
+
+spec fn each_zone_keeps_rules(
+  before: [Zone],
+  files: Files,
+  changed: Files,
+  request: Request,
+) -> Bool {
+  as_saved(files, changed) returns _ and every was in before {
+    catalog.load_zone(as_saved(files, changed), was.file, request.layout) returns now
+      and rules.serial_is_right(was, now, request.today)
+      and rules.is_readdressed(was, now, request.moves)
+      and rules.keeps_owners(was, now)
+  }
+}
+
 pub fn make(files: Files, request: Request) -> Plan {
-  claim if succeeds { verify(files: files, changed: result.changed) returned _ }
+  claim if succeeds { keeps_rules(files, result.changed, request) }
 
   before = catalog.load(files, request.layout)
   outcome = pointers.plan(before, request.moves, request.if_blocked)
@@ -78,18 +100,25 @@ fn serials_last(changed: Files, before: [Zone]) -> Files {
 
 // Reads every zone again from the new text, and refuses unless each is just what it should be.
 fn verify(files: Files, changed: Files, before: [Zone], transfers: [Transfers], request: Request) {
-  var new_files = copy files
-  for file, bytes in changed { new_files[file] = bytes }
+  claim if succeeds { each_zone_keeps_rules(before, files, changed, request) }
 
+  saved = as_saved(files, changed)
   moved = audit.moved_hosts(before, request.moves)
   for number, zone in before {
-    was = audit.loaded(zone)
-    now = audit.loaded(catalog.load_zone(new_files, zone.file, request.layout))
+    now = catalog.load_zone(saved, zone.file, request.layout)
     wanted = wanted_records(zone, request.moves, transfers[number])
-    if audit.find_harm(was, now, wanted, moved, request.today) is some(harm) {
+    if audit.find_harm(zone, now, wanted, moved, request.moves, request.today) is some(harm) {
       fail refusal("{zone.file} can't be edited safely: {harm.message}")
     }
   }
+}
+
+fn as_saved(files: Files, changed: Files) -> Files {
+  claim every file: Text { result.get(file) == (changed.get(file) else files.get(file)) }
+
+  var saved = copy files
+  for file, bytes in changed { saved[file] = bytes }
+  saved
 }
 
 fn wanted_records(zone: Zone, moves: Moves, transfers: Transfers) -> Set<Record> {
