@@ -6,27 +6,15 @@ import ./names { Name }
 import ./records { Record }
 import ./rules
 import ./serials
+import ./survey { Survey }
 import ./zones { Zone }
 
-pub table Harm  | message: Str {
-  lost_pointer  | "an unrelated host would lose its reverse record"
-  wrong_records | "a record would change that shouldn't, or wouldn't change as it should"
-  wrong_owner   | "a line would inherit another owner or TTL"
-  wrong_serial  | "its serial wouldn't rise exactly when its records change"
-}
-
-// Returns the names that have an address that's moving.
-pub fn moved_hosts(zones: [Zone], moves: Moves) -> Set<Name> {
-  var hosts = Set<Name>()
-  for zone in zones {
-    for line in zone.lines {
-      if line.record.content is :address(address) and moves.is_moving(address) {
-        hosts.add(line.record.owner)
-      }
-    }
-  }
-
-  hosts
+pub table Harm     | message: Str {
+  lost_pointer     | "a reverse record that has to stay would be lost"
+  outdated_pointer | "a reverse record would stay at an address that its host has left"
+  wrong_records    | "a record would change that shouldn't, or wouldn't change as it should"
+  wrong_owner      | "a line would inherit another owner or TTL"
+  wrong_serial     | "its serial wouldn't rise exactly when its records change"
 }
 
 // A zone, with its records ready to be looked up.
@@ -40,17 +28,10 @@ fn Loaded.new(zone: Zone) -> Loaded {
 }
 
 // `wanted` has each record that the zone should end up with, including its owner and its TTL.
-pub fn find_harm(
-  was: Zone,
-  now: Zone,
-  wanted: Set<Record>,
-  moved: Set<Name>,
-  moves: Moves,
-  today: Date,
-) -> Harm? {
+pub fn find_harm(was: Zone, now: Zone, wanted: Set<Record>, survey: Survey, today: Date) -> Harm? {
   claim if result is none {
     rules.serial_is_right(was, now, today)
-      and rules.is_readdressed(was, now, moves)
+      and rules.is_readdressed(was, now, survey.moves)
       and rules.keeps_owners(was, now)
   }
 
@@ -60,24 +41,16 @@ pub fn find_harm(
   }
 
   claim if result is none {
-    every line in was.lines {
-      if line.record.content is :pointer(host) {
-        moved.has(host) or rules.has_record(now, line.record)
-      }
-    }
+    rules.removes_just_the_outdated(survey.directory, survey.moves, was, now)
   }
 
   before = Loaded(was)
   after = Loaded(now)
-  for line in was.lines {
-    if line.record.content is :pointer(host)
-        and not moved.has(host)
-        and not after.records.has(line.record) {
-      return :lost_pointer
-    }
+  if check_removals(survey, was, after) is some(harm) { return harm }
+  if after.records != wanted or not is_readdressed(was, after, survey.moves) {
+    return :wrong_records
   }
 
-  if after.records != wanted or not is_readdressed(was, after, moves) { return :wrong_records }
   if lasting_owners(was, after) != lasting_owners(now, before) { return :wrong_owner }
   serial = if has_same_records(before, after) {
     was.serial
@@ -86,6 +59,21 @@ pub fn find_harm(
   }
 
   if now.serial == serial { none } else { :wrong_serial }
+}
+
+fn check_removals(survey: Survey, was: Zone, now: Loaded) -> Harm? {
+  claim (result is none)
+    == rules.removes_just_the_outdated(survey.directory, survey.moves, was, now.zone)
+
+  for line in was.lines {
+    if line.record.content is not :pointer(_) { continue }
+    is_kept = now.records.has(line.record)
+    if is_kept == survey.is_outdated(line.record) {
+      return if is_kept { :outdated_pointer } else { :lost_pointer }
+    }
+  }
+
+  none
 }
 
 fn has_same_records(was: Loaded, now: Loaded) -> Bool {

@@ -1,44 +1,60 @@
 import ./names
+import ./reverse { Directory }
 import ./zones
 
-fn load(serial: Int, text: Str) -> Zone {
-  files: zones.Files = Map.of_pairs([("z", concat(["@ 60 SOA ns root {serial} 1 2 3 4\n", text]))])
-  zones.load(files, "z", names.root())
+// The zones are for `a.`, for 10.0.0.0/16, and for two of the /24s in that.
+table Area | apex: Str             | original: Str {
+  forward  | "a"                   | "x A 10.0.0.1\n A 10.0.0.3\ny A 10.0.0.2\nz A 10.0.0.1"
+  wide     | "0.10.in-addr.arpa"   | ""
+  source   | "0.0.10.in-addr.arpa" | "1 PTR x.a.\n TXT t\n2 PTR y.a.\n3 PTR x.a.\n1 TXT t\n@ TXT t"
+  target   | "1.0.10.in-addr.arpa" | "2 PTR other."
 }
 
-const original = "1 PTR moved.\n TXT x\n2 PTR other."
+// What's left of the source zone once x.a. has left 10.0.0.1.
+const remaining = "1 TXT t\n2 PTR y.a.\n3 PTR x.a.\n1 TXT t\n@ TXT t"
 
-// Judges a change from `original`, in which only the host `moved.` is moving.
-fn judge(serial: Int, text: Str, wanted: Str) -> Harm? {
-  moved = Set.of([names.parse("moved.", none)])
+fn load(area: Area, serial: Int, text: Str) -> Zone {
+  files: zones.Files = Map.of_pairs([("z", concat(["@ 60 SOA ns root {serial} 1 2 3 4\n", text]))])
+  zones.load(files, "z", names.parse_full(area.apex))
+}
+
+// Judges a zone's new text, for a move from 10.0.0.1 to the address `to`.
+fn judge(area: Area, text: Str, serial: Int = 8, to: Str = "10.0.1.1") -> Harm? {
+  before = Area.all.map(other => load(other, 7, other.original))
+  var moves = Moves()
+  moves.add("10.0.0.1={to}")
+  directory = Directory(before)
+  now = load(area, serial, text)
   today = Date.of(2027, 1, 6) else panic("not a date")
-  find_harm(load(7, original), load(serial, text), load(0, wanted).records(), moved, Moves(), today)
+  find_harm(before[Int(area)], now, now.records(), Survey(directory, moves), today)
 }
 
 test "the serial has to rise once with a change, and stay without one" {
-  changed = "1 TXT x\n2 PTR other."
-  expect judge(7, original, original) is none and judge(8, changed, changed) is none
-  expect judge(8, original, original) == :wrong_serial
-  expect judge(each(6, 7, 9), changed, changed) == :wrong_serial
+  expect judge(:wide, "", 7) is none and judge(:source, remaining, 8) is none
+  expect judge(:wide, "", 8) == :wrong_serial
+  expect judge(:source, remaining, each(6, 7, 9)) == :wrong_serial
+}
+
+test "just the moving addresses have to change" {
+  readdressed = "x A 10.0.1.1\n A 10.0.0.3\ny A 10.0.0.2\nz A 10.0.1.1"
+  expect judge(:forward, readdressed) is none
+  (right, wrong) = each(("z A 10.0.1.1", "z A 10.0.0.1"), ("0.2", "1.1"), ("\ny", "\nw TXT t\ny"))
+  expect judge(:forward, readdressed.replace(right, wrong)) == :wrong_records
 }
 
 test "a line that would inherit another owner or TTL is noticed" {
-  expect judge(
-    8,
-    each(" TXT x\n2 PTR other.", "1 5 TXT x\n2 60 PTR other."),
-    "1 TXT x\n2 PTR other.",
-  ) == :wrong_records
+  expect judge(:source, " TXT t\n2 PTR y.a.\n3 PTR x.a.\n@ TXT t") == :wrong_records
+  expect judge(:source, "1 5 TXT t\n2 60 PTR y.a.\n3 PTR x.a.\n1 TXT t\n@ TXT t") == :wrong_records
+
+  // Here, duplicates leave the set of records just as it should be.
+  expect judge(:source, remaining.trim_prefix("1")) == :wrong_owner
 }
 
-test "an unrelated host's record can't be overwritten, even if that was the plan" {
-  changed = "1 TXT x\n2 PTR moved."
-  expect judge(8, changed, changed) == :lost_pointer
+test "an unrelated host's record can't be overwritten" {
+  expect judge(:source, remaining.replace("y.a.", "x.a.")) == :lost_pointer
 }
 
-test "another owner is noticed even if duplicates leave the set of records the same" {
-  today = Date.of(2027, 1, 6) else panic("not a date")
-  was = load(7, "1 TXT x\n2 PTR moved.\n TXT x\n2 TXT x")
-  now = load(8, "1 TXT x\n TXT x\n2 TXT x")
-  moved = Set.of([names.parse("moved.", none)])
-  expect find_harm(was, now, now.records(), moved, Moves(), today) == :wrong_owner
+test "a moved host's record goes from the address that it leaves, and from no other" {
+  expect judge(:source, remaining.replace("3 PTR x.a.\n", "")) == :lost_pointer
+  expect judge(:source, Area.source.original, 7) == :outdated_pointer
 }

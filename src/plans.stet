@@ -7,9 +7,11 @@ import ./moves { Moves }
 import ./patches { Patches }
 import ./pointers { IfBlocked, Transfers }
 import ./records { Record }
+import ./reverse { Directory }
 import ./rewrite
 import ./rules
 import ./serials
+import ./survey { Survey }
 import ./zones { Files, Refusal, Zone, refusal }
 
 pub data Request {
@@ -103,11 +105,12 @@ fn verify(files: Files, changed: Files, before: [Zone], transfers: [Transfers], 
   claim if succeeds { each_zone_keeps_rules(before, files, changed, request) }
 
   saved = as_saved(files, changed)
-  moved = audit.moved_hosts(before, request.moves)
+  directory = Directory(before)
+  survey = Survey(directory, request.moves)
   for number, zone in before {
     now = catalog.load_zone(saved, zone.file, request.layout)
     wanted = wanted_records(zone, request.moves, transfers[number])
-    if audit.find_harm(zone, now, wanted, moved, request.moves, request.today) is some(harm) {
+    if audit.find_harm(zone, now, wanted, survey, request.today) is some(harm) {
       fail refusal("{zone.file} can't be edited safely: {harm.message}")
     }
   }

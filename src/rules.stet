@@ -1,9 +1,11 @@
 // What a move has to do to a zone's records, stated for the prover. `was` is the zone as it's read
 // before the move, and `now` as it's read afterward. None of this runs: src/audit.stet checks it.
+import addr { Addr }
 import time { Date }
 import ./moves { Moves }
 import ./names { Name }
 import ./records { Record }
+import ./reverse { Directory }
 import ./serials
 import ./zones { Zone }
 
@@ -58,4 +60,55 @@ pub spec fn lasting_owners(zone: Zone, other: Zone) -> [(Name, u32)] {
   zone.lines
     .filter(line => line.record.content is not :pointer(_) or has_record(other, line.record))
     .map(line => (line.record.owner, line.record.ttl))
+}
+
+// The rest is about reverse records. `directory` has all the zones as they were, and `number` says
+// which of them `now` was.
+
+pub spec fn has_address(zones: [Zone], host: Name, address: Addr) -> Bool {
+  any zone in zones {
+    any line in zone.lines {
+      line.record.owner == host and line.record.content == :address(address)
+    }
+  }
+}
+
+pub spec fn is_name_of(directory: Directory, name: Name, address: Addr) -> Bool {
+  directory.names_of(address) returns _ and directory.names_of(address).has(name)
+}
+
+// Whether `record` is the reverse record of a host that's leaving the address `from`. Any other
+// reverse record is unrelated to the move, even if it names a host that has a moving address.
+pub spec fn follows_host(directory: Directory, moves: Moves, record: Record, from: Addr) -> Bool {
+  record.content is :pointer(host)
+    and moves.is_moving(from)
+    and has_address(directory.zones, host, from)
+    and is_name_of(directory, record.owner, from)
+}
+
+// Whether the reverse record's host has the record's address once the moves are made.
+pub spec fn is_true_afterward(directory: Directory, moves: Moves, record: Record) -> Bool {
+  record.content is :pointer(host) and any address: Addr {
+    has_address(directory.zones, host, address)
+      and is_name_of(directory, record.owner, moves.destination(address))
+  }
+}
+
+// A reverse record is removed exactly when its host is leaving that address for good.
+pub spec fn removes_just_the_outdated(
+  directory: Directory,
+  moves: Moves,
+  was: Zone,
+  now: Zone,
+) -> Bool {
+  every line in was.lines {
+    if line.record.content is :pointer(_) {
+      has_record(now, line.record) == not is_outdated(directory, moves, line.record)
+    }
+  }
+}
+
+pub spec fn is_outdated(directory: Directory, moves: Moves, record: Record) -> Bool {
+  (any from: Addr { follows_host(directory, moves, record, from) })
+    and not is_true_afterward(directory, moves, record)
 }
