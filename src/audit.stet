@@ -1,6 +1,7 @@
 // Compares a zone with what its edited files now say, before anything is saved. This shares no code
 // with the editing, so a slip there ends in a refusal and not in a damaged zone.
 import time { Date }
+import ./arrivals { Arrivals }
 import ./moves { Moves }
 import ./names { Name }
 import ./records { Record }
@@ -12,13 +13,16 @@ import ./zones { Zone }
 pub table Harm     | message: Str {
   lost_pointer     | "a reverse record that has to stay would be lost"
   outdated_pointer | "a reverse record would stay at an address that its host has left"
+  stray_pointer    | "a reverse record would appear where it doesn't belong"
+  shared_pointer   | "a reverse record would land beside an unrelated host's"
+  missing_pointer  | "a reverse record wouldn't reach its host's new address"
   wrong_records    | "a record would change that shouldn't, or wouldn't change as it should"
   wrong_owner      | "a line would inherit another owner or TTL"
   wrong_serial     | "its serial wouldn't rise exactly when its records change"
 }
 
 // A zone, with its records ready to be looked up.
-type Loaded { zone: read Zone, records: Set<Record> }
+pub type Loaded { pub readonly zone: read Zone, pub readonly records: Set<Record> }
   claim every record: Record { @records.has(record) == rules.has_record(@zone, record) }
 
 fn Loaded.new(zone: Zone) -> Loaded {
@@ -27,29 +31,34 @@ fn Loaded.new(zone: Zone) -> Loaded {
   Loaded { zone, records: zone.records() }
 }
 
-// `wanted` has each record that the zone should end up with, including its owner and its TTL.
-pub fn find_harm(was: Zone, now: Zone, wanted: Set<Record>, survey: Survey, today: Date) -> Harm? {
+// Judges `now`, which is what the survey's zone at `number` has become.
+pub fn find_harm(survey: Survey, number: Size, now: Zone, today: Date, may_drop: Bool) -> Harm? {
+  require number < survey.directory.zones.size
   claim if result is none {
-    rules.serial_is_right(was, now, today)
-      and rules.is_readdressed(was, now, survey.moves)
-      and rules.keeps_owners(was, now)
+    rules.are_kept(survey.directory, survey.moves, number, now, today, may_drop)
   }
 
+  // Other servers fetch the zone again exactly when its records have changed.
   claim if result is none {
-    (now.serial == was.serial) == rules.has_same_records(was, now)
-      and (now.serial == was.serial or serials.looks_newer(now.serial, was.serial))
+    was = survey.directory.zones[number]
+    if rules.has_same_records(was, now) {
+      now.serial == was.serial
+    } else {
+      serials.looks_newer(now.serial, was.serial)
+    }
   }
 
-  claim if result is none {
-    rules.removes_just_the_outdated(survey.directory, survey.moves, was, now)
-  }
-
+  was = survey.directory.zones[number]
   before = Loaded(was)
   after = Loaded(now)
   if check_removals(survey, was, after) is some(harm) { return harm }
-  if after.records != wanted or not is_readdressed(was, after, survey.moves) {
-    return :wrong_records
-  }
+
+  arrived = Arrivals(survey, number, now)
+  if not arrived.are_all_expected(before) { return :stray_pointer }
+  if not arrived.join_no_stranger(before) { return :shared_pointer }
+  if not arrived.are_complete(may_drop) { return :missing_pointer }
+
+  if not is_readdressed(was, after, survey.moves) { return :wrong_records }
 
   if lasting_owners(was, after) != lasting_owners(now, before) { return :wrong_owner }
   serial = if has_same_records(before, after) {

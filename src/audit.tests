@@ -2,12 +2,13 @@ import ./names
 import ./reverse { Directory }
 import ./zones
 
-// The zones are for `a.`, for 10.0.0.0/16, and for two of the /24s in that.
+// The zones are for `a.`, for 10.0.0.0/16, and for three of the /24s in that.
 table Area | apex: Str             | original: Str {
   forward  | "a"                   | "x A 10.0.0.1\n A 10.0.0.3\ny A 10.0.0.2\nz A 10.0.0.1"
   wide     | "0.10.in-addr.arpa"   | ""
   source   | "0.0.10.in-addr.arpa" | "1 PTR x.a.\n TXT t\n2 PTR y.a.\n3 PTR x.a.\n1 TXT t\n@ TXT t"
   target   | "1.0.10.in-addr.arpa" | "2 PTR other."
+  ready    | "3.0.10.in-addr.arpa" | "1 5 PTR x.a."
 }
 
 // What's left of the source zone once x.a. has left 10.0.0.1.
@@ -19,14 +20,20 @@ fn load(area: Area, serial: Int, text: Str) -> Zone {
 }
 
 // Judges a zone's new text, for a move from 10.0.0.1 to the address `to`.
-fn judge(area: Area, text: Str, serial: Int = 8, to: Str = "10.0.1.1") -> Harm? {
+fn judge(
+  area: Area,
+  text: Str,
+  serial: Int = 8,
+  to: Str = "10.0.1.1",
+  may_drop: Bool = false,
+) -> Harm? {
   before = Area.all.map(other => load(other, 7, other.original))
   var moves = Moves()
   moves.add("10.0.0.1={to}")
   directory = Directory(before)
   now = load(area, serial, text)
   today = Date.of(2027, 1, 6) else panic("not a date")
-  find_harm(before[Int(area)], now, now.records(), Survey(directory, moves), today)
+  find_harm(Survey(directory, moves), Int(area), now, today, may_drop)
 }
 
 test "the serial has to rise once with a change, and stay without one" {
@@ -57,4 +64,31 @@ test "an unrelated host's record can't be overwritten" {
 test "a moved host's record goes from the address that it leaves, and from no other" {
   expect judge(:source, remaining.replace("3 PTR x.a.\n", "")) == :lost_pointer
   expect judge(:source, Area.source.original, 7) == :outdated_pointer
+}
+
+test "a record has to arrive, with its TTL, and only once" {
+  expect judge(:target, "1 PTR x.a.\n2 PTR other.") is none
+  expect judge(:target, "2 PTR other.", 7, may_drop: each(false, true)) == :missing_pointer
+  expect judge(:target, "2 PTR other.\n1 5 PTR x.a.") == :stray_pointer
+  expect judge(:ready, "1 5 PTR x.a.", 7, "10.0.3.1") is none
+  expect judge(:ready, "1 5 PTR x.a.\n 60 PTR x.a.", 8, "10.0.3.1") == :shared_pointer
+}
+
+test "a record can't land in a less specific zone, at another name, or for a host that had none" {
+  expect judge(:wide, "1.1 PTR x.a.") == :stray_pointer
+  expect judge(:wide, "1.2 PTR x.a.", to: "10.0.2.1") is none
+  expect judge(:target, "2 PTR other.\n3 PTR x.a.") == :stray_pointer
+  expect judge(:target, "2 PTR other.\n1 PTR z.a.\n1 PTR x.a.") == :stray_pointer
+}
+
+test "a record can't arrive beside an unrelated host's" {
+  both = "2 PTR other.\n PTR x.a."
+  expect judge(:target, both, to: "10.0.1.2", may_drop: each(false, true)) == :shared_pointer
+}
+
+test "a blocked record may only be dropped if the user has said so" {
+  (area, text, serial, to) =
+    each((Area.target, "2 PTR other.", 7, "10.0.1.2"), (Area.source, remaining, 8, "10.9.0.1"))
+  expect judge(area, text, serial, to) == :missing_pointer
+  expect judge(area, text, serial, to, may_drop: true) is none
 }

@@ -38,11 +38,16 @@ spec fn each_zone_keeps_rules(
   changed: Files,
   request: Request,
 ) -> Bool {
-  as_saved(files, changed) returns _ and every was in before {
+  as_saved(files, changed) returns _ and every number, was in before {
     catalog.load_zone(as_saved(files, changed), was.file, request.layout) returns now
-      and rules.serial_is_right(was, now, request.today)
-      and rules.is_readdressed(was, now, request.moves)
-      and rules.keeps_owners(was, now)
+      and rules.are_kept(
+        Directory(before),
+        request.moves,
+        number,
+        now,
+        request.today,
+        request.if_blocked is :drop,
+      )
   }
 }
 
@@ -68,7 +73,7 @@ pub fn make(files: Files, request: Request) -> Plan {
   }
 
   changed = serials_last(all_patches.apply(files), before)
-  verify(files, changed, before, outcome.by_zone, request)
+  verify(files, changed, before, request)
   Plan { changed, report, notes }
 }
 
@@ -101,7 +106,7 @@ fn serials_last(changed: Files, before: [Zone]) -> Files {
 }
 
 // Reads every zone again from the new text, and refuses unless each is just what it should be.
-fn verify(files: Files, changed: Files, before: [Zone], transfers: [Transfers], request: Request) {
+fn verify(files: Files, changed: Files, before: [Zone], request: Request) {
   claim if succeeds { each_zone_keeps_rules(before, files, changed, request) }
 
   saved = as_saved(files, changed)
@@ -109,8 +114,8 @@ fn verify(files: Files, changed: Files, before: [Zone], transfers: [Transfers], 
   survey = Survey(directory, request.moves)
   for number, zone in before {
     now = catalog.load_zone(saved, zone.file, request.layout)
-    wanted = wanted_records(zone, request.moves, transfers[number])
-    if audit.find_harm(zone, now, wanted, survey, request.today) is some(harm) {
+    if audit.find_harm(survey, number, now, request.today, request.if_blocked is :drop)
+        is some(harm) {
       fail refusal("{zone.file} can't be edited safely: {harm.message}")
     }
   }

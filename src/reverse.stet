@@ -195,6 +195,10 @@ pub fn Directory.home(self, address: Addr) -> Home {
   fail NoHome { reason: "the CNAME records at {name} form a loop" }
 }
 
+pub fn Directory.home_if_any(self, address: Addr) -> Home? {
+  @home(address) catch _ { none }
+}
+
 // Returns every name under which some zone may hold a reverse record for the address.
 pub fn Directory.names_of(self, address: Addr) -> List<Name> {
   claim result.has(plain_name(address))

@@ -9,6 +9,27 @@ import ./reverse { Directory }
 import ./serials
 import ./zones { Zone }
 
+// `directory` has all the zones as they were, and `number` says which of them has become `now`.
+pub spec fn are_kept(
+  directory: Directory,
+  moves: Moves,
+  number: Int,
+  now: Zone,
+  today: Date,
+  may_drop: Bool,
+) -> Bool {
+  opaque
+
+  was = directory.zones.get(number) else return false
+  serial_is_right(was, now, today)
+    and is_readdressed(was, now, moves)
+    and keeps_owners(was, now)
+    and removes_just_the_outdated(directory, moves, was, now)
+    and adds_only_followers(directory, moves, number, was, now)
+    and joins_no_stranger(directory.zones, moves, was, now)
+    and receives_every_follower(directory, moves, may_drop, number, now)
+}
+
 pub spec fn has_record(zone: Zone, record: Record) -> Bool {
   any line in zone.lines { line.record == record }
 }
@@ -62,9 +83,6 @@ pub spec fn lasting_owners(zone: Zone, other: Zone) -> [(Name, u32)] {
     .map(line => (line.record.owner, line.record.ttl))
 }
 
-// The rest is about reverse records. `directory` has all the zones as they were, and `number` says
-// which of them `now` was.
-
 pub spec fn has_address(zones: [Zone], host: Name, address: Addr) -> Bool {
   any zone in zones {
     any line in zone.lines {
@@ -101,6 +119,8 @@ pub spec fn removes_just_the_outdated(
   was: Zone,
   now: Zone,
 ) -> Bool {
+  opaque
+
   every line in was.lines {
     if line.record.content is :pointer(_) {
       has_record(now, line.record) == not is_outdated(directory, moves, line.record)
@@ -111,4 +131,113 @@ pub spec fn removes_just_the_outdated(
 pub spec fn is_outdated(directory: Directory, moves: Moves, record: Record) -> Bool {
   (any from: Addr { follows_host(directory, moves, record, from) })
     and not is_true_afterward(directory, moves, record)
+}
+
+// Whether some zone has a reverse record, with this TTL, that follows `host` from the address.
+pub spec fn departs(directory: Directory, moves: Moves, host: Name, ttl: u32, from: Addr) -> Bool {
+  opaque
+
+  any zone in directory.zones, line in zone.lines {
+    line.record.content == :pointer(host)
+      and line.record.ttl == ttl
+      and follows_host(directory, moves, line.record, from)
+  }
+}
+
+// Each new reverse record follows its host from an old address, to where the new one is looked up.
+pub spec fn adds_only_followers(
+  directory: Directory,
+  moves: Moves,
+  number: Int,
+  was: Zone,
+  now: Zone,
+) -> Bool {
+  opaque
+
+  every line in now.lines {
+    if line.record.content is :pointer(host) and not has_record(was, line.record) {
+      is_follower(directory, moves, number, line.record.owner, host, line.record.ttl)
+    }
+  }
+}
+
+pub spec fn is_follower(
+  directory: Directory,
+  moves: Moves,
+  number: Int,
+  owner: Name,
+  host: Name,
+  ttl: u32,
+) -> Bool {
+  reverse.answers_for(directory.zones, number, owner) and any from: Addr {
+    departs(directory, moves, host, ttl, from)
+      and directory.home_if_any(moves.destination(from)) is some(home)
+      and home.zone == number
+      and home.name == owner
+  }
+}
+
+// A new reverse record only shares its name with those of other hosts from the same old address.
+pub spec fn joins_no_stranger(zones: [Zone], moves: Moves, was: Zone, now: Zone) -> Bool {
+  opaque
+
+  every line in now.lines {
+    if line.record.content is :pointer(_) and not has_record(was, line.record) {
+      every other in now.lines { may_stand_beside(zones, moves, line.record, other.record) }
+    }
+  }
+}
+
+pub spec fn may_stand_beside(zones: [Zone], moves: Moves, record: Record, other: Record) -> Bool {
+  if other == record or other.owner != record.owner { return true }
+  :pointer(neighbor) = other.content else return true
+  record.content is :pointer(host) and host != neighbor and any from: Addr {
+    moves.is_moving(from) and has_address(zones, host, from) and has_address(zones, neighbor, from)
+  }
+}
+
+// Each reverse record that follows its host gets there. The one exception is a record that the user
+// lets be dropped, because the new address has no home or an unrelated host has its record.
+pub spec fn receives_every_follower(
+  directory: Directory,
+  moves: Moves,
+  may_drop: Bool,
+  number: Int,
+  now: Zone,
+) -> Bool {
+  opaque
+
+  every host: Name, ttl: u32, from: Addr {
+    if departs(directory, moves, host, ttl, from) {
+      is_received(directory, moves, may_drop, number, now, host, from)
+    }
+  }
+}
+
+pub spec fn is_received(
+  directory: Directory,
+  moves: Moves,
+  may_drop: Bool,
+  number: Int,
+  now: Zone,
+  host: Name,
+  from: Addr,
+) -> Bool {
+  home = directory.home_if_any(moves.destination(from)) else return may_drop
+  home.zone != number or has_arrived(directory.zones, may_drop, now, home.name, host, from)
+}
+
+pub spec fn has_arrived(
+  zones: [Zone],
+  may_drop: Bool,
+  now: Zone,
+  name: Name,
+  host: Name,
+  from: Addr,
+) -> Bool {
+  any line in now.lines {
+    line.record.owner == name
+      and line.record.content is :pointer(named)
+      and (named == host or may_drop and not has_address(zones, named, from))
+  }
 }

@@ -4,7 +4,7 @@ import addr { Addr }
 import ./moves { Moves }
 import ./names { Name }
 import ./records { Record }
-import ./reverse { Directory }
+import ./reverse { Directory, Home }
 import ./rules { has_address, is_name_of }
 import ./zones { Zone }
 
@@ -14,15 +14,35 @@ data Hosting { host: Name, address: Addr }
 // What a reverse record says.
 data Pointer { owner: Name, host: Name }
 
+// A reverse record that follows its host. `home` is none if no zone answers for the new address.
+pub data Departure { host: Name, ttl: u32, from: Addr, home: Home? }
+
 pub type Survey {
   pub readonly directory: read Directory,
   pub readonly moves: read Moves,
-  // The old addresses that such a record would follow a host from.
+  moving: Set<Hosting>,
+  // The old addresses that such a record would follow its host from.
   leaving: Map<Pointer, List<Addr>>,
   true_afterward: Set<Pointer>,
+  departures: Map<Size?, List<Departure>>,  // These are listed under their new zone.
 }
+  claim every hosting: Hosting {
+    @moving.has(hosting)
+      == (@moves.is_moving(hosting.address)
+        and has_address(@directory.zones, hosting.host, hosting.address))
+  }
   claim lists_leaving(@leaving, @directory, @moves)
   claim lists_true_afterward(@true_afterward, @directory, @moves)
+  claim every zone, listed in @departures {
+    every departure in listed {
+      departure.home?.zone == zone and is_departure(@directory, @moves, departure)
+    }
+  }
+  claim every departure: Departure {
+    if is_departure(@directory, @moves, departure) {
+      @departures.get(departure.home?.zone) is some(listed) and listed.has(departure)
+    }
+  }
 
 pub fn Survey.new(directory: Directory, moves: Moves) -> Survey {
   claim identical(result.directory, directory) and identical(result.moves, moves)
@@ -32,7 +52,30 @@ pub fn Survey.new(directory: Directory, moves: Moves) -> Survey {
   moved_hosts = Set.of(moving.map(hosting => hosting.host))
   of_moved = find_hostings(directory.zones, (host, _) => moved_hosts.has(host))
   true_afterward = find_true_afterward(directory, moves, of_moved)
-  Survey { directory, moves, leaving, true_afterward }
+  departures =
+    find_departures(directory, moves, leaving).group_by(departure => departure.home?.zone)
+  Survey { directory, moves, moving: Set.of(moving), leaving, true_afterward, departures }
+}
+
+pub fn Survey.is_leaving(self, host: Name, from: Addr) -> Bool {
+  claim result == (@moves.is_moving(from) and has_address(@directory.zones, host, from))
+
+  @moving.has(Hosting { host, address: from })
+}
+
+// Returns the records that belong in a zone, or for none, those that have no home.
+pub fn Survey.bound_for(self, zone: Size?) -> [Departure] {
+  claim every departure in result {
+    departure.home?.zone == zone and is_departure(@directory, @moves, departure)
+  }
+
+  claim every departure: Departure {
+    if departure.home?.zone == zone and is_departure(@directory, @moves, departure) {
+      result.has(departure)
+    }
+  }
+
+  @departures.get(zone) else []
 }
 
 pub fn Survey.is_outdated(self, record: Record) -> Bool {
@@ -165,7 +208,7 @@ fn find_leaving(directory: Directory, moves: Moves, moving: [Hosting]) -> Map<Po
         is_listed(leaving, Pointer { owner: done, host: hosting.host }, hosting.address)
       }
 
-      leaving.get_or_insert(Pointer { owner, host: hosting.host }, []).push(hosting.address)
+      leaving.get_or_insert(Pointer { owner, host: copy hosting.host }, []).push(hosting.address)
     }
   }
 
@@ -225,4 +268,82 @@ fn find_true_afterward(directory: Directory, moves: Moves, hostings: [Hosting]) 
   }
 
   pointers
+}
+
+pub spec fn is_departure(directory: Directory, moves: Moves, departure: Departure) -> Bool {
+  rules.departs(directory, moves, departure.host, departure.ttl, departure.from)
+    and departure.home == directory.home_if_any(moves.destination(departure.from))
+}
+
+spec fn is_departure_of(
+  directory: Directory,
+  moves: Moves,
+  record: Record,
+  departure: Departure,
+) -> Bool {
+  record.content == :pointer(departure.host)
+    and record.ttl == departure.ttl
+    and rules.follows_host(directory, moves, record, departure.from)
+    and departure.home == directory.home_if_any(moves.destination(departure.from))
+}
+
+fn find_departures(
+  directory: Directory,
+  moves: Moves,
+  leaving: Map<Pointer, List<Addr>>,
+) -> List<Departure> {
+  proved require lists_leaving(leaving, directory, moves)
+  claim every departure: Departure {
+    result.has(departure) == is_departure(directory, moves, departure)
+  }
+
+  var found = List<Departure>()
+  for number, zone in directory.zones {
+    invariant every departure in found { is_departure(directory, moves, departure) }
+    invariant every done in directory.zones[..number], line in done.lines, departure: Departure {
+      if is_departure_of(directory, moves, line.record, departure) { found.has(departure) }
+    }
+
+    spec earlier = found
+    for at, line in zone.lines {
+      invariant every departure in found { is_departure(directory, moves, departure) }
+      invariant every departure in earlier { found.has(departure) }
+      invariant every done in zone.lines[..at], departure: Departure {
+        if is_departure_of(directory, moves, done.record, departure) { found.has(departure) }
+      }
+
+      found.append(departures_of(directory, moves, leaving, line.record))
+    }
+  }
+
+  found
+}
+
+fn departures_of(
+  directory: Directory,
+  moves: Moves,
+  leaving: Map<Pointer, List<Addr>>,
+  record: Record,
+) -> List<Departure> {
+  proved require lists_leaving(leaving, directory, moves)
+  claim every departure: Departure {
+    result.has(departure) == is_departure_of(directory, moves, record, departure)
+  }
+
+  :pointer(host) = record.content else return []
+  froms = leaving.get(Pointer { owner: record.owner, host }) else return []
+  var found = List<Departure>()
+  for at, from in froms {
+    invariant every departure in found { is_departure_of(directory, moves, record, departure) }
+    invariant every departure: Departure {
+      if is_departure_of(directory, moves, record, departure) and froms[..at].has(departure.from) {
+        found.has(departure)
+      }
+    }
+
+    home = directory.home_if_any(moves.destination(from))
+    found.push(Departure { host: copy host, ttl: record.ttl, from, home })
+  }
+
+  found
 }

@@ -1,0 +1,191 @@
+// Checks the reverse records that arrive in a zone against those that the survey says should.
+import addr { Addr }
+import ./audit { Loaded }
+import ./names { Name }
+import ./records { Record }
+import ./rules
+import ./survey { Departure, Survey, is_departure }
+import ./zones { Zone }
+
+// `now` is what the survey's zone at `number` has become. `expected` has the records that are bound
+// for it, and `present` the reverse records that it has at their names.
+pub type Arrivals {
+  pub readonly survey: read Survey,
+  pub readonly number: Size,
+  pub readonly now: read Zone,
+  expected: Map<Name, List<Departure>>,
+  present: Map<Name, List<Record>>,
+}
+  claim lists_expected(@expected, @survey, @number)
+  claim lists_present(@present, @now, @expected)
+
+pub fn Arrivals.new(survey: Survey, number: Size, now: Zone) -> Arrivals {
+  claim identical(result.survey, survey) and result.number == number and identical(result.now, now)
+
+  expected = find_expected(survey, number)
+  present = find_present(now, expected)
+  Arrivals { survey, number, now, expected, present }
+}
+
+pub fn Arrivals.are_all_expected(self, was: Loaded) -> Bool {
+  claim if result {
+    rules.adds_only_followers(@survey.directory, @survey.moves, @number, was.zone, @now)
+  }
+
+  @now.lines.all(line => was.records.has(line.record) or @is_expected(line.record))
+}
+
+fn Arrivals.is_expected(self, record: Record) -> Bool {
+  claim if result and record.content is :pointer(host) {
+    rules.is_follower(@survey.directory, @survey.moves, @number, record.owner, host, record.ttl)
+  }
+
+  :pointer(host) = record.content else return true
+  departures = @expected.get(record.owner) else return false
+  departures.any(departure => departure.host == host and departure.ttl == record.ttl)
+}
+
+pub fn Arrivals.join_no_stranger(self, was: Loaded) -> Bool {
+  claim if result {
+    rules.joins_no_stranger(@survey.directory.zones, @survey.moves, was.zone, @now)
+  }
+
+  @now.lines.all(line => was.records.has(line.record) or @joins_no_stranger(line.record))
+}
+
+fn Arrivals.joins_no_stranger(self, record: Record) -> Bool {
+  claim if result and record.content is :pointer(_) {
+    every line in @now.lines {
+      rules.may_stand_beside(@survey.directory.zones, @survey.moves, record, line.record)
+    }
+  }
+
+  if record.content is not :pointer(_) { return true }
+  departures = @expected.get(record.owner) else return false
+  neighbors = @present.get(record.owner) else return true
+  neighbors.all(other => other == record or share_an_address(@survey, record, other, departures))
+}
+
+fn share_an_address(
+  survey: Survey,
+  record: Record,
+  other: Record,
+  departures: [Departure],
+) -> Bool {
+  claim if result {
+    rules.may_stand_beside(survey.directory.zones, survey.moves, record, other)
+  }
+
+  record.content is :pointer(host)
+    and other.content is :pointer(neighbor)
+    and neighbor != host
+    and departures.any(
+      departure => survey.is_leaving(host, departure.from)
+        and survey.is_leaving(neighbor, departure.from)
+    )
+}
+
+pub fn Arrivals.are_complete(self, may_drop: Bool) -> Bool {
+  claim if result {
+    rules.receives_every_follower(@survey.directory, @survey.moves, may_drop, @number, @now)
+  }
+
+  homeless = @survey.bound_for(none)
+  if not may_drop and not homeless.is_empty() { return false }
+  is_complete = @expected.all(
+    (name, departures) => departures.all(departure => @has_arrived(name, departure, may_drop))
+  )
+
+  prove every host: Name, ttl: u32, from: Addr {
+    if is_complete and rules.departs(@survey.directory, @survey.moves, host, ttl, from) {
+      rules.is_received(@survey.directory, @survey.moves, may_drop, @number, @now, host, from)
+    }
+  } by {
+    // The departure that stands for this record is either homeless, or expected here, or bound for
+    // another zone.
+    home = @survey.directory.home_if_any(@survey.moves.destination(from))
+    departure = Departure { host, ttl, from, home }
+    prove is_departure(@survey.directory, @survey.moves, departure)
+    prove @survey.moves.is_moving(from)
+    prove if home is none { homeless.has(departure) }
+    prove if home is some(found) and found.zone == @number {
+      is_bound_for(@survey, departure, @number, found.name)
+    }
+  }
+
+  is_complete
+}
+
+fn Arrivals.has_arrived(self, name: Name, departure: Departure, may_drop: Bool) -> Bool {
+  claim if result and @survey.moves.is_moving(departure.from) {
+    rules.has_arrived(@survey.directory.zones, may_drop, @now, name, departure.host, departure.from)
+  }
+
+  records = @present.get(name) else return false
+  records.any(record => {
+    record.content is :pointer(host)
+      and (host == departure.host or may_drop and not @survey.is_leaving(host, departure.from))
+  })
+}
+
+spec fn is_bound_for(survey: Survey, departure: Departure, number: Int, name: Name) -> Bool {
+  is_departure(survey.directory, survey.moves, departure)
+    and departure.home is some(home)
+    and home.zone == number
+    and home.name == name
+}
+
+spec fn lists_expected(expected: Map<Name, List<Departure>>, survey: Survey, number: Int) -> Bool {
+  (every name, departures in expected {
+    every departure in departures { is_bound_for(survey, departure, number, name) }
+  })
+    and every name: Name, departure: Departure {
+      if is_bound_for(survey, departure, number, name) {
+        expected.get(name) is some(departures) and departures.has(departure)
+      }
+    }
+}
+
+fn find_expected(survey: Survey, number: Size) -> Map<Name, List<Departure>> {
+  claim lists_expected(result, survey, number)
+
+  survey.bound_for(number).group_by(departure => departure.home?.name else names.root())
+}
+
+spec fn lists_present(
+  present: Map<Name, List<Record>>,
+  now: Zone,
+  expected: Map<Name, List<Departure>>,
+) -> Bool {
+  (every name, records in present {
+    every record in records { record.owner == name and rules.has_record(now, record) }
+  })
+    and every line in now.lines {
+      if line.record.content is :pointer(_) and expected.has(line.record.owner) {
+        present.get(line.record.owner) is some(records) and records.has(line.record)
+      }
+    }
+}
+
+fn find_present(now: Zone, expected: Map<Name, List<Departure>>) -> Map<Name, List<Record>> {
+  claim lists_present(result, now, expected)
+
+  var present = Map<Name, List<Record>>()
+  for at, line in now.lines {
+    invariant every name, records in present {
+      every record in records { record.owner == name and rules.has_record(now, record) }
+    }
+
+    invariant every done in now.lines[..at] {
+      if done.record.content is :pointer(_) and expected.has(done.record.owner) {
+        present.get(done.record.owner) is some(records) and records.has(done.record)
+      }
+    }
+
+    if line.record.content is :pointer(_) and expected.has(line.record.owner) {
+      present.get_or_insert(line.record.owner, []).push(line.record)
+    }
+  }
+
+  present
+}
