@@ -19,38 +19,45 @@ pub table Harm     | message: Str {
   wrong_records    | "a record would change that shouldn't, or wouldn't change as it should"
   wrong_owner      | "a line would inherit another owner or TTL"
   wrong_serial     | "its serial wouldn't rise exactly when its records change"
+  wrong_text       | "text that has nothing to do with the move would change"
+  outside_zones    | "it isn't part of a zone"
 }
 
 // A zone, with its records ready to be looked up.
 pub type Loaded { pub readonly zone: read Zone, pub readonly records: Set<Record> }
   claim every record: Record { @records.has(record) == rules.has_record(@zone, record) }
 
-fn Loaded.new(zone: Zone) -> Loaded {
+pub fn Loaded.new(zone: Zone) -> Loaded {
   claim identical(result.zone, zone)
 
   Loaded { zone, records: zone.records() }
 }
 
-// Judges `now`, which is what the survey's zone at `number` has become.
-pub fn find_harm(survey: Survey, number: Size, now: Zone, today: Date, may_drop: Bool) -> Harm? {
-  require number < survey.directory.zones.size
+// Judges the records of `after`, which is what the survey's zone at `number` has become.
+pub fn find_harm(
+  survey: Survey,
+  number: Size,
+  before: Loaded,
+  after: Loaded,
+  today: Date,
+  may_drop: Bool,
+) -> Harm? {
+  proved require identical(survey.directory.zones.get(number), some(before.zone))
   claim if result is none {
-    rules.are_kept(survey.directory, survey.moves, number, now, today, may_drop)
+    rules.are_kept(survey.directory, survey.moves, number, after.zone, today, may_drop)
   }
 
   // Other servers fetch the zone again exactly when its records have changed.
   claim if result is none {
-    was = survey.directory.zones[number]
-    if rules.has_same_records(was, now) {
-      now.serial == was.serial
+    if rules.has_same_records(before.zone, after.zone) {
+      after.zone.serial == before.zone.serial
     } else {
-      serials.looks_newer(now.serial, was.serial)
+      serials.looks_newer(after.zone.serial, before.zone.serial)
     }
   }
 
-  was = survey.directory.zones[number]
-  before = Loaded(was)
-  after = Loaded(now)
+  was = before.zone
+  now = after.zone
   if check_removals(survey, was, after) is some(harm) { return harm }
 
   arrived = Arrivals(survey, number, now)
@@ -59,7 +66,6 @@ pub fn find_harm(survey: Survey, number: Size, now: Zone, today: Date, may_drop:
   if not arrived.are_complete(may_drop) { return :missing_pointer }
 
   if not is_readdressed(was, after, survey.moves) { return :wrong_records }
-
   if lasting_owners(was, after) != lasting_owners(now, before) { return :wrong_owner }
   serial = if has_same_records(before, after) {
     was.serial

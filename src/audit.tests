@@ -33,7 +33,14 @@ fn judge(
   directory = Directory(before)
   now = load(area, serial, text)
   today = Date.of(2027, 1, 6) else panic("not a date")
-  find_harm(Survey(directory, moves), Int(area), now, today, may_drop)
+  find_harm(
+    Survey(directory, moves),
+    Int(area),
+    Loaded(before[Int(area)]),
+    Loaded(now),
+    today,
+    may_drop,
+  )
 }
 
 test "the serial has to rise once with a change, and stay without one" {

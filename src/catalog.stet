@@ -47,7 +47,13 @@ pub fn load(files: Files, layout: Layout) -> List<Zone> {
 }
 
 // Returns every file that's part of a zone.
-pub fn sources(found: [Zone]) -> Set<Text> { Set.of(found.flat_map(zone => zone.sources.keys())) }
+pub fn sources(found: [Zone]) -> Set<Text> {
+  claim every file in result {
+    any zone in found { zone.sources.has(file) }
+  }
+
+  Set.of(found.flat_map(zone => zone.sources.keys()))
+}
 
 // Whether the file could be one that people keep by hand and a server reads.
 pub fn is_live_text(file: Str, bytes: [u8]) -> Bool {

@@ -70,7 +70,8 @@ pub fn Patches.apply(self, files: Files) -> Files {
     var patched = List<u8>(), done = 0
     for span in texts.keys().sorted_by(span => (span.start, span.end)) {
       patched.extend(bytes[done..span.start])
-      is_after_unended_line = span.start == bytes.size and not patched.ends_with("\n")
+      has_text = patched.size > syntax.text_start(bytes)
+      is_after_unended_line = span.start == bytes.size and has_text and not patched.ends_with("\n")
       if is_after_unended_line { patched.extend(line_break(bytes)) }
       patched.extend(texts[span])
       done = span.end

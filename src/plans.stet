@@ -1,6 +1,6 @@
 // Turns the moves into new contents for the zone files. Nothing here touches the disk.
 import time { Date }
-import ./audit
+import ./audit { Harm, Loaded }
 import ./catalog { Layout }
 import ./leftovers
 import ./moves { Moves }
@@ -12,6 +12,7 @@ import ./rewrite
 import ./rules
 import ./serials
 import ./survey { Survey }
+import ./wording
 import ./zones { Files, Refusal, Zone, refusal }
 
 pub data Request {
@@ -30,6 +31,13 @@ pub data Plan { changed: Files, report: List<Text>, notes: List<Text> }
 pub spec fn keeps_rules(files: Files, changed: Files, request: Request) -> Bool {
   catalog.load(files, request.layout) returns before
     and each_zone_keeps_rules(before, files, changed, request)
+    and are_in_zones(changed, before)
+}
+
+spec fn are_in_zones(changed: Files, before: [Zone]) -> Bool {
+  every file, _ in changed {
+    any zone in before { zone.sources.has(file) }
+  }
 }
 
 spec fn each_zone_keeps_rules(
@@ -40,6 +48,7 @@ spec fn each_zone_keeps_rules(
 ) -> Bool {
   as_saved(files, changed) returns _ and every number, was in before {
     catalog.load_zone(as_saved(files, changed), was.file, request.layout) returns now
+      and wording.is_kept(was, now, files, changed, request.moves)
       and rules.are_kept(
         Directory(before),
         request.moves,
@@ -108,17 +117,33 @@ fn serials_last(changed: Files, before: [Zone]) -> Files {
 // Reads every zone again from the new text, and refuses unless each is just what it should be.
 fn verify(files: Files, changed: Files, before: [Zone], request: Request) {
   claim if succeeds { each_zone_keeps_rules(before, files, changed, request) }
+  claim if succeeds { are_in_zones(changed, before) }
+
+  sources = catalog.sources(before)
+  for file, _ in changed {
+    if not sources.has(file) { fail unsafe_edit(file, :outside_zones) }
+  }
 
   saved = as_saved(files, changed)
   directory = Directory(before)
   survey = Survey(directory, request.moves)
+  may_drop = request.if_blocked is :drop
   for number, zone in before {
-    now = catalog.load_zone(saved, zone.file, request.layout)
-    if audit.find_harm(survey, number, now, request.today, request.if_blocked is :drop)
-        is some(harm) {
-      fail refusal("{zone.file} can't be edited safely: {harm.message}")
+    edited = catalog.load_zone(saved, zone.file, request.layout)
+    was = Loaded(zone)
+    now = Loaded(edited)
+    if audit.find_harm(survey, number, was, now, request.today, may_drop) is some(harm) {
+      fail unsafe_edit(zone.file, harm)
+    }
+
+    if not wording.check(was, now, files, changed, request.moves) {
+      fail unsafe_edit(zone.file, :wrong_text)
     }
   }
+}
+
+fn unsafe_edit(file: Str, harm: Harm) -> Refusal {
+  refusal("{file} can't be edited safely: {harm.message}")
 }
 
 fn as_saved(files: Files, changed: Files) -> Files {

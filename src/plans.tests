@@ -177,6 +177,15 @@ test "a file that's included twice doesn't inherit from itself" {
     == [("a.org", "{raised}{includes}"), ("hosts", " A 10.0.0.2\n")]
 }
 
+test "a record that replaces a file's only line doesn't bring a blank line" {
+  expect changes("10.0.0.1=10.0.0.9", [
+    ("a.org", "{head}www A 10.0.0.1\n"),
+    (old_zone, "$INCLUDE soa\n$INCLUDE more\n"),
+    ("soa", head),
+    ("more", "1 PTR www.a.org."),
+  ])[1] == ("more", "9 PTR www.a.org.\n")
+}
+
 test "a serial that an unchanged zone shares isn't raised" {
   expect changes("10.0.0.1=10.0.0.2", [
     ("a.org", "$INCLUDE soa\nwww A 10.0.0.1\n"),

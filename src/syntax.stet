@@ -16,10 +16,14 @@ pub data Mistake { line_number: Int, message: Text }
 const word_ends = ascii_set(" \t\r\n;()")
 const byte_order_mark: [u8] = [0xef, 0xbb, 0xbf]
 
+pub fn text_start(bytes: [u8]) -> Size {
+  if bytes.starts_with(byte_order_mark) { byte_order_mark.size } else { 0 }
+}
+
 // Returns the entries that have any words.
 pub fn entries(bytes: [u8]) -> List<Entry> {
   var found = List<Entry>(), line_number = 1
-  var at = if bytes.starts_with(byte_order_mark) { byte_order_mark.size } else { 0 }
+  var at = text_start(bytes)
   while at < bytes.size {
     entry = read_entry(bytes, at, line_number)
     at = entry.span.end

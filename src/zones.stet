@@ -9,8 +9,14 @@ import ./syntax { Entry, Mistake, Span }
 // Each file's contents, by its name in the folder.
 pub type Files = Map<Text, List<u8>>
 
-// `sources` has `file` and all that it includes.
-pub data Zone { file: Text, sources: Set<Text>, apex: Name, serial: u32, lines: List<Line> }
+// `sources` has `file` and all that it includes, each with the positions of its lines.
+pub data Zone {
+  file: Text,
+  sources: Map<Text, List<Size>>,
+  apex: Name,
+  serial: u32,
+  lines: List<Line>,
+}
 
 // A record, with where and how it's written.
 pub data Line {
@@ -48,7 +54,7 @@ data Scope { origin: Name?, owner: Name? = none, above: Size? = none }
 data Reader {
   server_folder: Text?,
   open_files: List<Text> = [],
-  sources: Set<Text> = Set(),
+  sources: Map<Text, List<Size>> = Map(),
   lines: List<Line> = [],
   authority: (Name, u32)? = none,  // The SOA record's owner and serial.
   default_ttl: u32? = none,
@@ -65,7 +71,7 @@ pub fn load(files: Files, file: Str, take origin: Name?, server_folder: Str? = n
 
 fn Reader.read_file(edit self, files: Files, file: Str, take scope: Scope) {
   bytes = files[file]
-  @sources.add(file)
+  _ = @sources.get_or_insert(file, [])
   @open_files.push(file)
   {
     for entry in syntax.entries(bytes) {
@@ -173,6 +179,7 @@ fn Reader.read_record(edit self, file: Str, bytes: [u8], entry: Entry, edit scop
   })
 
   scope.above = @lines.size - 1
+  @sources[file].push(@lines.size - 1)
 }
 
 fn Reader.read_authority(edit self, entry: Entry, owner: Name, ttl: u32?, words: [[u8]]) {

@@ -1,0 +1,63 @@
+import ./names
+import ./zones
+
+const original = """
+  $TTL 60
+  @ SOA ns root ( 7   ; serial
+      1 2 3 4 )
+
+  ; Rack 1
+  1    PTR x. ; web
+       TXT "a"
+  www  IN A 10.0.0.1    ; moving
+  ftp  IN AAAA ::A
+  """
+
+fn load(files: Files) -> Zone { zones.load(files, "z", names.root()) }
+
+// Whether the check accepts these replacements in the text, when 10.0.0.1 is moving.
+fn accepts(replacements: [(Str, Str)]) -> Bool {
+  var text = "{original}", moves = Moves()
+  for (from, to) in replacements {
+    expect text.count(from) == 1
+    text = text.replace(from, to)
+  }
+
+  moves.add("10.0.0.1=10.0.0.200")
+  files: Files = Map.of_pairs([("z", copy original.bytes)])
+  changed: Files = Map.of_pairs([("z", text.into_bytes())])
+  was = load(files)
+  now = load(changed)
+  check(Loaded(was), Loaded(now), files, changed, moves)
+}
+
+test "what a move writes is accepted" {
+  expect accepts([("7   ;", "10  ;"), ("10.0.0.1    ;", "10.0.0.200  ;")])
+  expect accepts([("1    PTR x. ; web\n     TXT", "; web\n1    60 TXT")])
+  expect accepts([("::A", "::A\n2 PTR x. ; web\n")])
+}
+
+test "a line that's lost, added or moved is noticed" {
+  expect not accepts([each(("; Rack 1\n", ""), ("\n\n", "\n"), ("\nftp  IN AAAA ::A", "\n"))])
+  expect not accepts([("www", each("; web\nwww", "\nwww", "$TTL 60\nwww", "1 PTR x.\nwww"))])
+  expect not accepts([("; Rack 1\n", ""), ("www", "; Rack 1\nwww")])
+  expect not accepts([("1    PTR x. ; web\n ", "; other\n1")])
+}
+
+test "a line that means the same but is written another way is noticed" {
+  expect not accepts([
+    each(
+      ("$TTL 60", "$TTL 1m"),
+      ("::A", "::a"),
+      ("::A", "::A "),
+      ("ftp  IN", "ftp IN"),
+      ("ftp  IN", "FTP  IN"),
+      ("www  IN", "www  "),
+      ("www  IN", "www  1m IN"),
+      ("    ; moving", ""),
+      ("moving\n", "moving\r\n"),
+      ("   ; serial", ""),
+      ("     TXT", "1\tTXT"),
+    ),
+  ])
+}
