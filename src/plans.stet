@@ -2,6 +2,7 @@
 import time { Date }
 import ./audit { Harm, Loaded }
 import ./catalog { Layout }
+import ./comments
 import ./leftovers
 import ./moves { Moves }
 import ./patches { Patches }
@@ -32,6 +33,7 @@ pub spec fn keeps_rules(files: Files, changed: Files, request: Request) -> Bool 
   catalog.load(files, request.layout) returns before
     and each_zone_keeps_rules(before, files, changed, request)
     and are_in_zones(changed, before)
+    and comments.are_kept(files, changed)
 }
 
 spec fn are_in_zones(changed: Files, before: [Zone]) -> Bool {
@@ -117,7 +119,9 @@ fn serials_last(changed: Files, before: [Zone]) -> Files {
 // Reads every zone again from the new text, and refuses unless each is just what it should be.
 fn verify(files: Files, changed: Files, before: [Zone], request: Request) {
   claim if succeeds { each_zone_keeps_rules(before, files, changed, request) }
-  claim if succeeds { are_in_zones(changed, before) }
+  claim if succeeds {
+    are_in_zones(changed, before) and comments.are_kept(files, changed)
+  }
 
   sources = catalog.sources(before)
   for file, _ in changed {
@@ -139,6 +143,10 @@ fn verify(files: Files, changed: Files, before: [Zone], request: Request) {
     if not wording.check(was, now, files, changed, request.moves) {
       fail unsafe_edit(zone.file, :wrong_text)
     }
+  }
+
+  if comments.find_lost(files, changed) is some(comment) {
+    fail refusal("the zones can't be edited safely: this comment would be lost: {comment}")
   }
 }
 
