@@ -31,6 +31,20 @@ pub fn find(folder: io.Folder) -> Journal? {
 
 // Writes the drafts and then the journal. It doesn't touch the zone files.
 pub fn begin(folder: io.Folder, take moves: Set<Text>, files: Files, plan: Plan) -> Journal {
+  // The drafts hold the plan's text, and the journal lists each of its files.
+  claim before io.Folder.stage(_, file, text, _, _, _, _) {
+    plan.changed.get(file) is some(planned) and planned == text
+  }
+
+  claim if succeeds {
+    result.targets.map(target => target.file) == plan.changed.keys()
+  }
+
+  // The point of no return only comes when there's a draft of every file, and they've been synced.
+  claim before io.Folder.save(_, _, _, _, _) {
+    io.Folder.stage.calls.size == plan.changed.size and io.Folder.sync_tree returned _
+  }
+
   targets = plan.changed.map((file, _) => Target { file, original_hash: hash(files[file]) })
   write_drafts(folder, targets, plan.changed) catch e {
     discard(folder)
@@ -76,6 +90,15 @@ pub fn finish(folder: io.Folder, journal: Journal) {
 // Returns false if the target has been edited. The two files are swapped where the disk can do
 // that, so that an edit made at the last moment is still there to be noticed and put back.
 fn install(folder: io.Folder, draft: Str, target: Target) -> Bool {
+  // A file is only replaced once it has been seen to be the one that the draft was made from.
+  claim before io.Folder.swap(_, _, file, _) {
+    has_original(file: file, target: target) returned true
+  }
+
+  claim before io.Folder.rename(_, _, file, _, _) {
+    has_original(file: file, target: target) returned true
+  }
+
   is_installed = not folder.exists(draft) or has_original(folder, draft, target)
   if is_installed { return true }
   if not has_original(folder, target.file, target) { return false }

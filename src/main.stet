@@ -14,9 +14,20 @@ import ./names
 import ./plans { Request }
 import ./zones { Files, Refusal, refusal }
 
-// Only a plan that has passed its checks is saved, and only through the journal.
-claim before journal.begin(_, _, originals, saved) { plans.make(files: originals) returned saved }
+// All that's saved is the plan for the files that were read and the moves that were asked for.
+claim before journal.begin(_, _, originals, saved) {
+  (last read_files returned read and identical(read, originals))
+    and any read_request(_) returned request { plans.make(originals, request) returned saved }
+}
 
+// Only `readdress` changes the folder, and a dry run never calls it.
+claim never uses files except [files.read, io.Folder.lock, readdress]
+
+claim before readdress(_, _) {
+  any cli.read<Options>(_, _, _, _, _) returned options { not options.dry_run }
+}
+
+// It only does so through the journal.
 claim never uses files except [
   files.read,
   io.Folder.open_to_edit,

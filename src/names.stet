@@ -26,25 +26,45 @@ pub fn parse(word: [u8], origin: read Name?) -> Name {
   if word == ".".bytes { return root() }
   if word == "@".bytes { return origin else fail BadName.no_origin }
 
-  var key = List<u8>(), label = List<u8>(), at = 0
+  var labels = List<u8>(), at = 0
+  labels.reserve(word.size + 1)
   while at < word.size {
     if word[at] == '.' {
-      if label.is_empty() { fail BadName.empty_label }
-      key = label + ['.'] + key
-      label = []
+      if labels.is_empty() or labels.last() == '.' { fail BadName.empty_label }
+      labels.push('.')
       at += 1
     } else {
       (byte, size) = first_byte(word[at..]) else fail BadName.bad_escape
       lower = byte.lower_ascii()
-      if plain.has(lower) { label.push(lower) } else { label.extend("\\{Int(lower).zero_pad(3)}") }
+      if plain.has(lower) {
+        labels.push(lower)
+      } else {
+        labels.extend("\\{Int(lower).zero_pad(3)}")
+      }
+
       at += size
     }
   }
 
-  if key.is_empty() and label.is_empty() { fail BadName.empty_label }
-  if label.is_empty() { return Name { key } }
+  if labels.is_empty() { fail BadName.empty_label }
+  if labels.last() == '.' { return Name { key: with_reversed([], labels) } }
   base = origin else fail BadName.no_origin
-  Name { key: concat([base.key, label, ".", key]) }
+  labels.push('.')
+  Name { key: with_reversed(base.key, labels) }
+}
+
+// Returns `start`, followed by the labels in the opposite order. Each of them ends with a dot.
+fn with_reversed(start: [u8], labels: [u8]) -> List<u8> {
+  var joined = List<u8>(), rest = labels
+  joined.reserve(start.size + labels.size)
+  joined.extend(start)
+  while not rest.is_empty() {
+    last_start = if rest[..rest.size - 1].find_last('.') is some(dot) { dot + 1 } else { 0 }
+    joined.extend(rest[last_start..])
+    rest = rest[..last_start]
+  }
+
+  joined
 }
 
 // Reads a name that's complete with or without its last dot, as a person would give a zone's.
@@ -64,7 +84,9 @@ fn first_byte(text: [u8]) -> (u8, Int)? {
 pub fn Name.is_within(self, zone: Name) -> Bool { @key.starts_with(zone.key) }
 
 // Returns the labels from the root down.
-pub fn Name.labels(self) -> List<Text> { labels_of(@key) }
+pub fn Name.labels(self) -> List<Text> {
+  @key.split('.').filter(label => not label.is_empty()).map(label => label.utf8_lossy())
+}
 
 // Returns a key that sorts names as a person would list them in a reverse zone, with 9 before 10.
 pub fn Name.rank(self) -> List<(Int, Text)> { @labels().map(label => (label.size, copy label)) }
@@ -76,8 +98,4 @@ pub fn Name.relative_to(self, origin: Name) -> Text {
   if @key.strip_prefix(origin.key) is some(rest) { written_labels(rest) } else { "{self}" }
 }
 
-fn labels_of(key: [u8]) -> List<Text> {
-  key.split('.').filter(label => not label.is_empty()).map(label => label.utf8_lossy())
-}
-
-fn written_labels(key: [u8]) -> Text { labels_of(key).reversed().join(".") }
+fn written_labels(key: [u8]) -> Text { with_reversed([], key).trim_chars(".").utf8_lossy() }

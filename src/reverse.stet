@@ -218,6 +218,7 @@ pub fn Directory.names_of(self, address: Addr) -> List<Name> {
 // Returns the address's name in each block that covers it, from the smallest block up.
 fn Directory.names_in_blocks(self, address: Addr) -> List<Name> {
   :v4(bits) = address else return []
+  if @blocks.is_empty() { return [] }
   blocks = @blocks.get(plain_name(address).labels()[..5]) else return []
   octet = bits % 256
   blocks
