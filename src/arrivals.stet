@@ -14,7 +14,7 @@ pub type Arrivals {
   pub readonly number: Size,
   pub readonly now: read Zone,
   expected: Map<Name, List<Departure>>,
-  present: Map<Name, List<Record>>,
+  present: Map<Name, List<read Record>>,
 }
   claim lists_expected(@expected, @survey, @number)
   claim lists_present(@present, @now, @expected)
@@ -153,7 +153,7 @@ fn find_expected(survey: Survey, number: Size) -> Map<Name, List<Departure>> {
 }
 
 spec fn lists_present(
-  present: Map<Name, List<Record>>,
+  present: Map<Name, List<read Record>>,
   now: Zone,
   expected: Map<Name, List<Departure>>,
 ) -> Bool {
@@ -167,10 +167,11 @@ spec fn lists_present(
     }
 }
 
-fn find_present(now: Zone, expected: Map<Name, List<Departure>>) -> Map<Name, List<Record>> {
+fn find_present(now: Zone, expected: Map<Name, List<Departure>>) -> Map<Name, List<read Record>> {
+  from now
   claim lists_present(result, now, expected)
 
-  var present = Map<Name, List<Record>>()
+  var present = Map<Name, List<read Record>>()
   for at, line in now.lines {
     invariant every name, records in present {
       every record in records { record.owner == name and rules.has_record(now, record) }

@@ -24,13 +24,16 @@ pub table Harm     | message: Str {
 }
 
 // A zone, with its records ready to be looked up.
-pub type Loaded { pub readonly zone: read Zone, pub readonly records: Set<Record> }
+pub type Loaded { pub readonly zone: read Zone, pub readonly records: Set<read Record> }
   claim every record: Record { @records.has(record) == rules.has_record(@zone, record) }
 
 pub fn Loaded.new(zone: Zone) -> Loaded {
   claim identical(result.zone, zone)
 
-  Loaded { zone, records: zone.records() }
+  var records = Set<read Record>()
+  records.reserve(zone.lines.size)
+  for line in zone.lines { records.put(line.record) }
+  Loaded { zone, records }
 }
 
 // Judges the records of `after`, which is what the survey's zone at `number` has become.
@@ -128,11 +131,11 @@ fn at_new_address(record: Record, moves: Moves) -> Record {
   Record { ..record, content: :address(moves.destination(address)) }
 }
 
-fn lasting_owners(zone: Zone, other: Loaded) -> List<(Name, u32)> {
+fn lasting_owners(zone: Zone, other: Loaded) -> List<(read Name, u32)> {
   claim result == rules.lasting_owners(zone, other.zone)
 
   zone.lines.filter_map(line => {
     is_lasting = line.record.content is not :pointer(_) or other.records.has(line.record)
-    if is_lasting { (copy line.record.owner, line.record.ttl) } else { none }
+    if is_lasting { (line.record.owner, line.record.ttl) } else { none }
   })
 }

@@ -73,9 +73,7 @@ pub fn make(files: Files, request: Request) -> Plan {
   var all_patches = Patches(), report = List<Text>()
   for number, zone in before {
     transfers = outcome.by_zone[number]
-
-    // Moves can cancel out, as when a host's two addresses are swapped.
-    if wanted_records(zone, request.moves, transfers) == zone.records() { continue }
+    if not changes_records(zone, request.moves, transfers) { continue }
 
     serial = serials.next(zone.serial, request.today)
     rewrite.patch_zone(edit all_patches, files, zone, request.moves, transfers, serial)
@@ -162,13 +160,12 @@ fn as_saved(files: Files, changed: Files) -> Files {
   saved
 }
 
-fn wanted_records(zone: Zone, moves: Moves, transfers: Transfers) -> Set<Record> {
-  var wanted = Set.of(transfers.arrivals.map(arrival => arrival.record))
-  for number, line in zone.lines {
-    if not transfers.removed.has(number) { wanted.add(readdressed(line.record, moves)) }
-  }
+fn changes_records(zone: Zone, moves: Moves, transfers: Transfers) -> Bool {
+  if not transfers.removed.is_empty() or not transfers.arrivals.is_empty() { return true }
 
-  wanted
+  // Moves can cancel out, as when a host's two addresses are swapped.
+  zone.lines.any(line => line.record.content is :address(address) and moves.is_moving(address))
+    and Set.of(zone.lines.map(line => readdressed(line.record, moves))) != zone.records()
 }
 
 fn readdressed(record: Record, moves: Moves) -> Record {

@@ -9,13 +9,13 @@ import ./rules { has_address, is_name_of }
 import ./zones { Zone }
 
 // What an address record says.
-data Hosting { host: Name, address: Addr }
+data Hosting { host: read Name, address: Addr }
 
 // What a reverse record says.
 data Pointer { owner: Name, host: Name }
 
 // A reverse record that follows its host. `home` is none if no zone answers for the new address.
-pub data Departure { host: Name, ttl: u32, from: Addr, home: Home? }
+pub data Departure { host: read Name, ttl: u32, from: Addr, home: Home? }
 
 pub type Survey {
   pub readonly directory: read Directory,
@@ -292,6 +292,7 @@ fn find_departures(
   moves: Moves,
   leaving: Map<Pointer, List<Addr>>,
 ) -> List<Departure> {
+  from directory
   proved require lists_leaving(leaving, directory, moves)
   claim every departure: Departure {
     result.has(departure) == is_departure(directory, moves, departure)
@@ -325,6 +326,7 @@ fn departures_of(
   leaving: Map<Pointer, List<Addr>>,
   record: Record,
 ) -> List<Departure> {
+  from record
   proved require lists_leaving(leaving, directory, moves)
   claim every departure: Departure {
     result.has(departure) == is_departure_of(directory, moves, record, departure)
@@ -342,7 +344,7 @@ fn departures_of(
     }
 
     home = directory.home_if_any(moves.destination(from))
-    found.push(Departure { host: copy host, ttl: record.ttl, from, home })
+    found.push(Departure { host, ttl: record.ttl, from, home })
   }
 
   found
