@@ -272,3 +272,46 @@ test "a damaged zone is moved or refused" (damage: List<(u16, u8?)>) {
 
   if damage.is_empty() { expect plan.changed.size == 2 }
 }
+
+// The proofs show that `verify` enforces the rules. This shows that the rules leave no room: it
+// spoils a right answer in every place, as a slip in the planner or the editing might.
+test "no line or character of a plan can be spoiled unnoticed" {
+  files = files_of([
+    ("a.org", "{head}www A 10.0.0.1 ; a\n A 10.0.0.3\nftp A 10.0.0.2\n MX 1 www\n"),
+    (old_zone, "{head}; b\n1 PTR www.a.org. ; c\n TXT d\n2 PTR ftp.a.org. ; e\n3 PTR www.a.org.\n"),
+    (new_zone, "{head}\n2 PTR ftp.a.org.\n9 5 PTR f.\n"),
+  ])
+  request = request_for("10.0.0.1=10.0.1.1 10.0.0.2=10.0.1.2")
+  before = catalog.load(files, request.layout)
+  changed = make(files, request).changed
+  file = each("a.org", old_zone, new_zone)
+  text = changed[file].utf8_lossy()
+
+  var spoiled: List<Text> = [files[file].utf8_lossy()]
+  for at, byte in text.bytes {
+    if at == 0 or text[at - 1] == '\n' {
+      spoiled.push("{text[..at]}{text[at..].cut('\n').1 else ""}")
+    }
+
+    if not byte.is_space() {
+      spoiled.push("{text[..at]}{if byte == '4' { 5 } else { 4 }}{text[at + 1..]}")
+    }
+  }
+
+  for wrong in spoiled {
+    var proposed = copy changed
+    proposed[file] = copy wrong.bytes
+    expect verify(files, proposed, before, request) fails zones.Refusal { .. }
+  }
+}
+
+test "a plan can't touch a file that isn't part of a zone" {
+  files = files_of([("a.org", head), ("notes", "a")])
+  request = request_for("10.0.0.1=10.0.0.2")
+  expect verify(
+    files,
+    files_of([("notes", "b")]),
+    catalog.load(files, request.layout),
+    request,
+  ) fails zones.Refusal { reasons: ["notes can't be edited safely: it isn't part of a zone"] }
+}
