@@ -60,29 +60,19 @@ fn Arrivals.joins_no_stranger(self, record: Record) -> Bool {
     }
   }
 
-  if record.content is not :pointer(_) { return true }
+  :pointer(host) = record.content else return true
   departures = @expected.get(record.owner) else return false
   neighbors = @present.get(record.owner) else return true
-  neighbors.all(other => other == record or share_an_address(@survey, record, other, departures))
+  froms =
+    departures.filter_map(departure => if departure.host == host { departure.from } else { none })
+  neighbors.all(other => other == record or share_an_address(@survey, host, other, froms))
 }
 
-fn share_an_address(
-  survey: Survey,
-  record: Record,
-  other: Record,
-  departures: [Departure],
-) -> Bool {
-  claim if result {
-    rules.may_stand_beside(survey.directory.zones, survey.moves, record, other)
-  }
-
-  record.content is :pointer(host)
-    and other.content is :pointer(neighbor)
+// Whether `other` names a second host that leaves one of the addresses along with `host`.
+fn share_an_address(survey: Survey, host: Name, other: Record, froms: [Addr]) -> Bool {
+  other.content is :pointer(neighbor)
     and neighbor != host
-    and departures.any(
-      departure => survey.is_leaving(host, departure.from)
-        and survey.is_leaving(neighbor, departure.from)
-    )
+    and froms.any(from => survey.is_leaving(host, from) and survey.is_leaving(neighbor, from))
 }
 
 pub fn Arrivals.are_complete(self, may_drop: Bool) -> Bool {
