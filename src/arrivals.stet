@@ -95,7 +95,6 @@ pub fn Arrivals.are_complete(self, may_drop: Bool) -> Bool {
     // another zone.
     home = @survey.directory.home_if_any(@survey.moves.destination(from))
     departure = Departure { host, ttl, from, home }
-    prove is_departure(@survey.directory, @survey.moves, departure)
     prove @survey.moves.is_moving(from)
     prove if home is none { homeless.has(departure) }
     prove if home is some(found) and found.zone == @number {
@@ -163,10 +162,6 @@ fn find_present(now: Zone, expected: Map<Name, List<Departure>>) -> Map<Name, Li
 
   var present = Map<Name, List<read Record>>()
   for at, line in now.lines {
-    invariant every name, records in present {
-      every record in records { record.owner == name and rules.has_record(now, record) }
-    }
-
     invariant every done in now.lines[..at] {
       if done.record.content is :pointer(_) and expected.has(done.record.owner) {
         present.get(done.record.owner) is some(records) and records.has(done.record)

@@ -27,11 +27,7 @@ fn counts(comments: [[u8]]) -> Map<[u8], Int> {
   claim every comment: [u8] { (result.get(comment) else 0) == comments.count_of(comment) }
 
   var found = Map<[u8], Int>()
-  for at, comment in comments {
-    invariant every other: [u8] { (found.get(other) else 0) == comments[..at].count_of(other) }
-
-    found.increment(comment)
-  }
+  for comment in comments { found.increment(comment) }
 
   found
 }

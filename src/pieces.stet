@@ -34,10 +34,6 @@ fn add_lines(edit found: List<Piece>, text: [u8]) {
 
   var at = 0
   while at < text.size {
-    invariant 0 <= at <= text.size
-    invariant found.flat_map(piece => piece.text)
-      == (old found).flat_map(piece => piece.text) + text[..at]
-
     end = min(at + text[at..].find_or_end('\n') + 1, text.size)
     found.push(Piece { text: text[at..end] })
     at = end

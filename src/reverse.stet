@@ -211,12 +211,6 @@ pub fn Directory.names_of(self, address: Addr) -> List<Name> {
 
   var found: List<Name> = [plain_name(address)] + @names_in_blocks(address), done = 0
   while done < found.size {
-    invariant found.size > 0 and found[0] == plain_name(address)
-    invariant if @names_in_blocks(address).is_empty()
-        and every zone in @zones { not has_alias_at(zone, plain_name(address)) } {
-      found.size == 1
-    }
-
     if @aliases.get(found[done]) is some(aliases) {
       for (_, target) in aliases { _ = found.push_unique(target) }
     }

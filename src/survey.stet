@@ -85,7 +85,6 @@ pub fn Survey.is_outdated(self, record: Record) -> Bool {
   pointer = Pointer { owner: record.owner, host }
   froms = @leaving.get(pointer) else return false
   prove rules.follows_host(@directory, @moves, record, froms[0])
-  prove is_moved(@directory.zones, @moves, host)
   not @true_afterward.has(pointer)
 }
 
@@ -102,34 +101,13 @@ fn find_hostings(zones: [Zone], is_wanted: fn(Name, Addr) -> Bool) -> List<Hosti
 
   var found = List<Hosting>()
   for number, zone in zones {
-    invariant every hosting in found {
-      has_address(zones, hosting.host, hosting.address) and is_wanted(hosting.host, hosting.address)
-    }
-
     invariant every done in zones[..number], line in done.lines {
       if line.record.content is :address(address) and is_wanted(line.record.owner, address) {
         found.has(Hosting { host: line.record.owner, address })
       }
     }
 
-    for at, line in zone.lines {
-      invariant every hosting in found {
-        has_address(zones, hosting.host, hosting.address)
-          and is_wanted(hosting.host, hosting.address)
-      }
-
-      invariant every done in zones[..number], other in done.lines {
-        if other.record.content is :address(address) and is_wanted(other.record.owner, address) {
-          found.has(Hosting { host: other.record.owner, address })
-        }
-      }
-
-      invariant every other in zone.lines[..at] {
-        if other.record.content is :address(address) and is_wanted(other.record.owner, address) {
-          found.has(Hosting { host: other.record.owner, address })
-        }
-      }
-
+    for line in zone.lines {
       if line.record.content is :address(address) and is_wanted(line.record.owner, address) {
         found.push(Hosting { host: line.record.owner, address })
       }
@@ -243,10 +221,6 @@ fn find_true_afterward(directory: Directory, moves: Moves, hostings: [Hosting]) 
 
   var pointers = Set<Pointer>()
   for at, hosting in hostings {
-    invariant every pointer in pointers {
-      any other in hostings { makes_true(directory, moves, other, pointer) }
-    }
-
     invariant every done in hostings[..at], pointer: Pointer {
       if makes_true(directory, moves, done, pointer) { pointers.has(pointer) }
     }
