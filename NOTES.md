@@ -7,7 +7,7 @@
 ## Rules that must always hold
 1. A zone's serial rises exactly once if its records changed, and otherwise stays put.
 2. Removing or adding a line never changes the owner, or the TTL, that another line inherits.
-3. A reverse record belonging to an unrelated host is never overwritten or removed.
+3. A reverse record belonging to an unrelated host is never overwritten or removed, and no new one is put beside it.
 4. Every address record of a moved host gets the new address, and its reverse record ends up in the most specific reverse zone.
 5. Everything else in a file stays as it was written, and no comment is lost.
 6. A move is never left half made: a refused run changes nothing, and an interrupted one is finished by the next.
@@ -25,6 +25,7 @@
 - Two files may hold views of one zone, and both are edited. A reverse record that would have to go into one of them is blocked.
 - Any zone that can't be read stops the run. So does an unknown record type, unless it's written as TYPEnnn.
 - A record that comes from `$GENERATE` is never edited. If it would have to be, the run is refused.
+- An included file whose first line inherits its owner gets that owner written in, if the move changes the line above the `$INCLUDE`.
 - A file that another includes isn't a zone of its own unless `--origin` names it. A relative `$INCLUDE` path starts at the folder, or else beside the including file.
 - If an edit of an included file would be wrong for another zone that includes it, as with a shared SOA record, the run is refused.
 - Where servers differ, over TTLs in a zone with no `$TTL` and owners around an `$INCLUDE`, files are read as BIND reads them.

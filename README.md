@@ -38,22 +38,34 @@ NOTES.md has the finer rules.
 
 ## How sure it is
 
-**Proved**
+**Checked on every run.** Before anything is saved, the edited zones are read back and compared with the old ones, without taking the planner's word for anything. It's proved that no plan is saved without these checks, and that one which passes them keeps these rules, for zones of any size (`keeps_rules` in src/plans.stet):
+- A zone's serial rises exactly once if its records changed, and otherwise stays put. One rise is to the next number or to today's date, as NOTES.md says.
+- Every moving address is replaced. Reverse records and the serial aside, no record is lost, added or otherwise changed.
+- Every line that stays has the owner and the TTL that it had.
+- A reverse record is removed exactly when its host leaves that address for good. So an unrelated host's is never lost, and nor is a moved host's at another address.
+- A moved host's reverse record ends up in the most specific zone for the new address. It may be missing only with `--drop-blocked`, and then only if it's blocked.
+- No other reverse record appears. A new one has its old TTL, and only shares its name with those of hosts that had an old address in common with its own.
+- The rest of each file is the same, byte for byte and in order. A line that stays may only gain an owner or a TTL, or get its new address or serial, with the spaces that pad those, or a line break if it ended the file. A removed record may leave its comments behind. A file that isn't part of a zone isn't changed.
+- No comment is lost, though one may go to another changed file.
+
+The planner and the editing aren't proved to meet these rules, so a slip in them would show as a refusal that says "can't be edited safely".
+
+**Proved,** with no check at run time
 - The next serial always looks newer to other servers, and is a larger number unless the old one was 4294967295.
-- Given a list of lines with the owners, or TTLs, that they should have, the ones chosen to spell theirs out are just those needed for every line to be read rightly. Building that list and writing the text are checked at run time.
-- A new address counts as free for a host exactly when its reverse records, if any, all name other hosts from the same old address. Finding those records, and acting on the answer, are only tested.
-- The search among the zones' names returns the longest that matches. Listing those names, and following CNAME records and delegations, are only tested.
-- A dry run writes no file, and a save only begins for a plan that has been through the checks below.
+- The place that's chosen for a reverse record is in the one most specific zone that holds its name, and no delegation or CNAME record hides it. It's the address's own name wherever that will do. Only a CNAME record or a classless zone gives an address another name.
+- Given a list of lines with the owners, or TTLs, that they should have, the ones chosen to spell theirs out are just those needed. Building that list is only tested.
+- A new address counts as free for a host exactly when its reverse records, if any, all name other hosts from the same old address.
+- A dry run writes no file. In a real run, the drafts that are saved hold the checked text. A draft only replaces a file that has been compared with the one it was made from.
 
-**Checked on every run,** by reading the edited zones back before anything is saved
-- A zone's serial rises exactly once if its records changed, and otherwise stays put.
-- Each zone has exactly the planned records, with their owners and TTLs.
-- No reverse record of a host that isn't moving is lost.
-
-These use the program's own zone reader, which hasn't been compared with a name server's.
+**Where the proofs stop**
+- They're about zones as this program reads them. Its reader is only tested, and hasn't been compared with a name server's. The same goes for telling which files are zones.
+- Where a CNAME record or a classless zone leads is only tested, and the planner and the checks share that lookup.
+- The checks compare a line that was rewritten by a short function, and find comments by another. Those two are only tested.
+- They take the command line and the folder's contents as they were read, and end where the drafts are put in place.
 
 **Only tested**
-- Reading zone files, telling which files are zones, and keeping comments and layout.
-- Which reverse records move and where, against a plain model on generated zones.
+- That a fair move is made and not refused, against a plain model and on generated untidy folders.
+- Which host gets the reverse record where addresses merge, where a new line goes and how it's spelled, that a comment goes with its record, and that an owner or a TTL is only added where it's needed.
+- The report and the notes.
 - That a kill, a power cut, a failing disk, a second run or an edit by hand during a save loses nothing, by simulation.
-- Size: 64,000 hosts in 1,000 zones move in about 2 seconds and 200 MB.
+- Size: 64,000 hosts in 1,000 zones move in about 2 seconds and 220 MB, which was measured by hand.

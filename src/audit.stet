@@ -1,5 +1,6 @@
-// Compares a zone with what its edited files now say, before anything is saved. This shares no code
-// with the editing, so a slip there ends in a refusal and not in a damaged zone.
+// Checks a zone's edited records against src/rules.stet, before anything is saved. This uses
+// nothing that the planner has decided, so a slip there ends in a refusal and not in a damaged
+// zone.
 import time { Date }
 import ./arrivals { Arrivals }
 import ./moves { Moves }
