@@ -63,8 +63,9 @@ fn Arrivals.joins_no_stranger(self, record: Record) -> Bool {
   :pointer(host) = record.content else return true
   departures = @expected.get(record.owner) else return false
   neighbors = @present.get(record.owner) else return true
-  froms =
-    departures.filter_map(departure => if departure.host == host { departure.from } else { none })
+
+  // Either host's record may have come from the address that they share.
+  froms = Set.of(departures.map(departure => departure.from)).keys()
   neighbors.all(other => other == record or share_an_address(@survey, host, other, froms))
 }
 

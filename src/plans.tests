@@ -131,6 +131,13 @@ test "a zone that loses and gains records has its serial raised once" {
   ])[0] == (old_zone, "{raised}1 PTR y.a.org.\n2 PTR x.a.org.\n")
 }
 
+test "hosts that share an address merge, even if one's record comes from another" {
+  expect changes("10.0.0.1=10.0.0.5 10.0.0.2=10.0.0.5", [
+    ("a.org", "{head}x A 10.0.0.1\n A 10.0.0.2\ny A 10.0.0.2\n"),
+    (old_zone, "{head}1 PTR x.a.org.\n2 PTR y.a.org.\n"),
+  ])[0] == (old_zone, "{raised}5 PTR x.a.org.\n5 PTR y.a.org.\n")
+}
+
 test "a change in an included file raises the serial of each zone that includes it" {
   texts: List<(Str, Str)> = [
     ("a.org", "{head}$INCLUDE hosts\n$INCLUDE hosts lab\n"),
