@@ -75,3 +75,12 @@ test "the smallest block holds an address if no zone here answers for its /24" {
   expect home_of("10.0.0.64", with_parent) == "1 64.64/26.0.0.10.in-addr.arpa."
   expect home_of("10.0.0.63", with_parent) == "2 63.0.0.10.in-addr.arpa."
 }
+
+test "a block isn't used if the zones here send the lookup somewhere else" {
+  block: (Str, Str) = ("64/26.0.0.10.in-addr.arpa", "")
+  view: (Str, Str) = ("0.0.10.in-addr.arpa", "65 PTR other.")
+  expect home_of("10.0.0.65", [block, view, view]).ends_with("both hold 65.0.0.10.in-addr.arpa.")
+
+  parent: (Str, Str) = ("0.10.in-addr.arpa", each("65.0 NS elsewhere.", "0 DNAME elsewhere."))
+  expect home_of("10.0.0.65", [block, parent]).ends_with("to another zone")
+}
