@@ -43,6 +43,26 @@ pub spec fn has_alias_at(zone: Zone, name: Name) -> Bool {
   }
 }
 
+// Whether the zone at `number` holds the name, and no other zone here is more specific.
+spec fn is_closest(zones: [Zone], number: Int, name: Name) -> Bool {
+  0 <= number < zones.size
+    and is_within(name, zones[number].apex)
+    and every other in 0..zones.size {
+      if is_within(name, zones[other].apex) {
+        zones[other].apex.key.size <= zones[number].apex.key.size
+      }
+    }
+}
+
+// Whether the zone delegates a whole network that the name is in, such as its /24.
+spec fn delegates_above(zone: Zone, name: Name) -> Bool {
+  any line in zone.lines {
+    line.record.content is :other("NS", _)
+      and is_within(name, line.record.owner)
+      and zone.apex.key.size < line.record.owner.key.size < name.key.size
+  }
+}
+
 pub type Directory {
   pub readonly zones: [Zone],
   by_apex: Map<List<u8>, List<Size>>,      // Several files may each hold a view of one zone.
@@ -170,6 +190,16 @@ pub fn Directory.home(self, address: Addr) -> Home {
     if answers_for(@zones, number, plain_name(address))
         and not has_alias_at(@zones[number], plain_name(address)) {
       succeeds and result.zone == number and result.name == plain_name(address)
+    }
+  }
+
+  // It's only another name if each view of the closest zone here sends the lookup on.
+  claim every number in 0..@zones.size {
+    if succeeds
+        and result.name != plain_name(address)
+        and is_closest(@zones, number, plain_name(address)) {
+      has_alias_at(@zones[number], plain_name(address))
+        or delegates_above(@zones[number], plain_name(address))
     }
   }
 
