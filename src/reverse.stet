@@ -54,9 +54,9 @@ spec fn is_closest(zones: [Zone], number: Int, name: Name) -> Bool {
     }
 }
 
-// Whether the zone delegates a whole network that the name is in, such as its /24.
-spec fn delegates_above(zone: Zone, name: Name) -> Bool {
-  any line in zone.lines {
+// Whether the zone has a CNAME record at the name, or delegates a whole network that it's in.
+spec fn sends_on(zone: Zone, name: Name) -> Bool {
+  has_alias_at(zone, name) or any line in zone.lines {
     line.record.content is :other("NS", _)
       and is_within(name, line.record.owner)
       and zone.apex.key.size < line.record.owner.key.size < name.key.size
@@ -66,7 +66,7 @@ spec fn delegates_above(zone: Zone, name: Name) -> Bool {
 pub type Directory {
   pub readonly zones: [Zone],
   by_apex: Map<List<u8>, List<Size>>,      // Several files may each hold a view of one zone.
-  cuts: List<Map<List<u8>, Name>>,         // For each zone, the names that it hands to another.
+  cuts: List<Map<List<u8>, Record>>,       // For each zone, the records that hand a name on.
   aliases: Map<Name, List<(Size, Name)>>,  // Each CNAME's zone and target, by its owner.
   blocks: Map<List<Text>, List<Block>>,    // These are listed under their /24's labels.
 }
@@ -111,24 +111,24 @@ fn index_apexes(zones: [Zone]) -> Map<List<u8>, List<Size>> {
   by_apex
 }
 
-spec fn lists_cuts(cuts: Map<List<u8>, Name>, zone: Zone) -> Bool {
+spec fn lists_cuts(cuts: Map<List<u8>, Record>, zone: Zone) -> Bool {
   (every line in zone.lines {
     if hands_on(zone, line.record) { cuts.has(line.record.owner.key) }
   })
-    and every key, _ in cuts {
-      any line in zone.lines { hands_on(zone, line.record) and line.record.owner.key == key }
+    and every key, cut in cuts {
+      cut.owner.key == key and hands_on(zone, cut) and any line in zone.lines { line.record == cut }
     }
 }
 
-fn index_cuts(zone: Zone) -> Map<List<u8>, Name> {
+fn index_cuts(zone: Zone) -> Map<List<u8>, Record> {
   claim lists_cuts(result, zone)
 
-  var cuts = Map<List<u8>, Name>()
+  var cuts = Map<List<u8>, Record>()
   for line in zone.lines {
     owner = line.record.owner
     match line.record.content {
-      :other("NS", _) if owner.key.size > zone.apex.key.size => cuts[owner.key] = owner
-      :other("DNAME", _) => cuts[owner.key] = owner
+      :other("NS", _) if owner.key.size > zone.apex.key.size => cuts[owner.key] = line.record
+      :other("DNAME", _) => cuts[owner.key] = line.record
       else => {}
     }
   }
@@ -198,16 +198,12 @@ pub fn Directory.home(self, address: Addr) -> Home {
     if succeeds
         and result.name != plain_name(address)
         and is_closest(@zones, number, plain_name(address)) {
-      has_alias_at(@zones[number], plain_name(address))
-        or delegates_above(@zones[number], plain_name(address))
+      sends_on(@zones[number], plain_name(address))
     }
   }
 
   var name = plain_name(address), seen = Set<Name>()
-
-  // If the /24 is kept elsewhere, its CNAME records are taken to lead to the block in the usual
-  // way.
-  _ = @zone_of(name) catch e { name = @names_in_blocks(address).first() else fail e }
+  _ = @zone_of(name) catch e { name = @reachable_block_name(address) else fail e }
 
   while not seen.has(name) {
     invariant every number in 0..@zones.size {
@@ -223,6 +219,37 @@ pub fn Directory.home(self, address: Addr) -> Home {
   }
 
   fail NoHome { reason: "the CNAME records at {name} form a loop" }
+}
+
+// Returns the address's name in the smallest block that no zone here keeps a lookup from.
+fn Directory.reachable_block_name(self, address: Addr) -> Name? {
+  claim every number in 0..@zones.size {
+    if result is not none and is_closest(@zones, number, plain_name(address)) {
+      sends_on(@zones[number], plain_name(address))
+    }
+  }
+
+  name = plain_name(address)
+  in_blocks = @names_in_blocks(address)
+  size = longest_prefix(@by_apex, name.key) else return in_blocks.first()
+  views = @by_apex[name.key[..size]]
+  prove every number in 0..@zones.size {
+    if is_closest(@zones, number, name) { views.has(number) }
+  } by {
+    prove is_within(name, @zones[views[0]].apex)
+    prove @zones[number].apex.key == name.key[..size]
+  }
+
+  in_blocks.first_where(target => views.all(view => @may_lead_to(view, name, target)))
+}
+
+// If the /24 is kept elsewhere, its CNAME records are taken to lead to a block in the usual way.
+fn Directory.may_lead_to(self, zone: Size, name: Name, target: Name) -> Bool {
+  require zone < @zones.size
+  claim if result { sends_on(@zones[zone], name) }
+
+  cut = longest_prefix(@cuts[zone], name.key) else return @alias_in(zone, name) == target
+  cut < name.key.size and @cuts[zone][name.key[..cut]].content is :other("NS", _)
 }
 
 pub fn Directory.home_if_any(self, address: Addr) -> Home? {
@@ -296,7 +323,7 @@ fn Directory.zone_of(self, name: Name) -> Size {
 
   if longest_prefix(@cuts[zone], name.key) is some(cut) {
     fail NoHome {
-      reason: "{@zones[zone].file} hands {@cuts[zone][name.key[..cut]]} to another zone",
+      reason: "{@zones[zone].file} hands {@cuts[zone][name.key[..cut]].owner} to another zone",
     }
   }
 

@@ -84,3 +84,12 @@ test "a block isn't used if the zones here send the lookup somewhere else" {
   parent: (Str, Str) = ("0.10.in-addr.arpa", each("65.0 NS elsewhere.", "0 DNAME elsewhere."))
   expect home_of("10.0.0.65", [block, parent]).ends_with("to another zone")
 }
+
+test "a block is used if every view leads to it, or leaves the /24 to others" {
+  block: (Str, Str) = ("64/26.0.0.10.in-addr.arpa", "")
+  view: (Str, Str) = ("0.10.in-addr.arpa", each("65.0 CNAME 65.64/26.0", "0 NS elsewhere."))
+  expect home_of("10.0.0.65", [block, view, view]) == "0 65.64/26.0.0.10.in-addr.arpa."
+
+  other: (Str, Str) = ("0.10.in-addr.arpa", each("", "65.0 CNAME elsewhere."))
+  expect home_of("10.0.0.65", [block, view, other]).ends_with("both hold 65.0.0.10.in-addr.arpa.")
+}
