@@ -118,6 +118,21 @@ test "whatever fails, running the command again makes the move exactly once" wit
   })
 }
 
+test "a run that loses its report says that it's done before it forgets the move" with scenarios {
+  with_zones(() => {
+    var killed = CommandResult {}
+    simulate(
+      replay: "error(Stdout.write_unbuffered, 1, failed(other)), crash(Disk.open, 10)",
+      () => {
+        killed = run_command("z 10.0.0.1=10.0.0.2 10.0.0.2=10.0.0.3")
+      },
+    )
+
+    expect read_file("z/.readdress/journal") is none
+    expect killed.stderr.contains("the work is done")
+  })
+}
+
 test "whatever fails, the next run sees all of a move or none" with scenarios {
   with_zones(() => {
     check_all_or_nothing("z 10.0.0.1=10.0.0.2", reads: ["z ::1=::2", "z -n 10.0.0.2=10.0.0.3"])
