@@ -153,6 +153,10 @@ fn readdress(options: Options, request: Request) {
 
 // The journal goes last, so it's always safe to repeat a run that was killed before its report.
 fn complete(folder: io.Folder, begun: Journal) {
+  claim before journal.discard(_) {
+    journal.finish returned _ and (io.write_stdout returned _ or say called)
+  }
+
   journal.finish(folder, begun)
   lost: LostOutput? = {
     print(summary(begun.report, begun.targets.size, "changed"))
