@@ -60,7 +60,7 @@ Options is cli.Cli {
 }
 
 data BadOption { message: Text }
-data LostOutput { cause: io.Error }
+data LostOutput {}
 
 fn read_request(options: Options) -> Request {
   var wanted = Moves()
@@ -177,7 +177,10 @@ fn summary(report: [Text], file_count: Int, verb: Str) -> List<u8> {
 }
 
 fn print(output: [u8]) {
-  io.write_stdout(output) catch cause { fail LostOutput { cause } }
+  io.write_stdout(output) catch e {
+    say("the work is done, but its report was lost: {e.unquoted()}")
+    fail LostOutput {}
+  }
 }
 
 fn say(message: Str) { Log.line("readdress: {system.unquoted_line(message)}") }
@@ -199,7 +202,7 @@ fn main() -> u8 {
       BadOption(e) => stop(2, [e.message])
       io.Error(e) => stop(2, ["{e.unquoted()}"])
       Unfinished(e) => stop(3, [e.reason, "the move isn't finished. Run the command again"])
-      LostOutput(e) => stop(4, ["the work is done, but its report was lost: {e.cause.unquoted()}"])
+      LostOutput(_) => 4
     }
   }
 

@@ -108,7 +108,9 @@ test "whatever fails, running the command again makes the move exactly once" wit
     command = "z 10.0.0.1=10.0.0.2 10.0.0.2=10.0.0.3"
     var first = CommandResult {}
     simulate(() => { first = run_command(command) })
-    said_done = first.exit_code is 0 | 4 or first.stdout.contains("2 files changed")
+    said_done = first.exit_code is 0 | 4
+      or first.stdout.contains("2 files changed")
+      or first.stderr.contains("the work is done")
     if not said_done {
       expect run_command(command).stdout.ends_with("2 files changed\n")
     }
