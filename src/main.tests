@@ -161,19 +161,23 @@ test "an edit by hand during a run isn't overwritten" with scenarios {
   })
 }
 
+fn kill_between_files(command: Str) {
+  journal_path = "z/.readdress/journal"
+  for operation in 1..=max_operations {
+    _ = sim.pause_at_file_operation(operation, 1m, () => run_command(command), sim.kill)
+    if read_file("z/a.org") != forward(7, "10.0.0.1") { break }
+
+    // The next try starts afresh, until one is killed between the two files.
+    if read_file(journal_path) is not none { scenarios.remove_file(journal_path) }
+  }
+
+  expect read_file("z/more/b.org") == forward(7, "10.0.0.1")
+}
+
 test "an edit after a crash holds up the rest until its draft is removed" with scenarios {
   with_zones(() => {
     command = "z 10.0.0.1=10.0.0.2"
-    journal_path = "z/.readdress/journal"
-    for operation in 1..=max_operations {
-      _ = sim.pause_at_file_operation(operation, 1m, () => run_command(command), sim.kill)
-      if read_file("z/a.org") != forward(7, "10.0.0.1") { break }
-
-      // The next try starts afresh, until one is killed between the two files.
-      if read_file(journal_path) is not none { scenarios.remove_file(journal_path) }
-    }
-
-    expect read_file("z/more/b.org") == forward(7, "10.0.0.1")
+    kill_between_files(command)
     expect run_command("{command} -n").exit_code == 1
     write_file("z/more/b.org", forward(20, "10.0.0.2"))
     expect run_command(command).exit_code == 3
@@ -181,6 +185,20 @@ test "an edit after a crash holds up the rest until its draft is removed" with s
     expect run_command(command).exit_code == 0
     expect read_file("z/a.org") == forward(8, "10.0.0.2")
     expect read_file("z/more/b.org") == forward(20, "10.0.0.2")
+  })
+}
+
+test "a file that's put back after a crash isn't taken for a changed one" with scenarios {
+  with_zones(() => {
+    command = "z 10.0.0.1=10.0.0.2"
+    kill_between_files(command)
+    write_file("z/a.org", forward(7, "10.0.0.1"))
+    expect run_command(command).exit_code == 3
+    expect read_file("z/more/b.org") == forward(7, "10.0.0.1")
+
+    scenarios.remove_file("z/.readdress/journal")
+    expect run_command(command).exit_code == 0
+    for file in ["z/a.org", "z/more/b.org"] { expect read_file(file) == forward(8, "10.0.0.2") }
   })
 }
 
