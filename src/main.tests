@@ -202,6 +202,35 @@ test "a file that's put back after a crash isn't taken for a changed one" with s
   })
 }
 
+type Tidying = restore_first | restore_second | restore_both | remove_drafts
+
+test "however a crash is tidied up, a rerun only succeeds with the whole move made" with scenarios {
+  set_time_limit(120s)
+  with_zones(() => {
+    command = "z 10.0.0.1=10.0.0.2"
+    files: List<Text> = ["z/a.org", "z/more/b.org"]
+    original = forward(7, "10.0.0.1")
+    operation = each(1..=max_operations)
+    _ = sim.pause_at_file_operation(operation, 1m, () => run_command(command), sim.kill)
+    match each(Tidying.all) {
+      :restore_first => write_file(files[0], original)
+      :restore_second => write_file(files[1], original)
+      :restore_both => for file in files { write_file(file, original) }
+      :remove_drafts => for draft in ["z/.readdress/0", "z/.readdress/1"] {
+        if read_file(draft) is not none { scenarios.remove_file(draft) }
+      }
+    }
+
+    tidied = files.map(file => read_file(file))
+    rerun = run_command(command)
+    if rerun.exit_code == 0 {
+      for file in files { expect read_file(file) == forward(8, "10.0.0.2") }
+    } else {
+      expect rerun.exit_code == 3 and files.map(file => read_file(file)) == tidied
+    }
+  })
+}
+
 test "a blocked reverse record stops the run, unless it may be dropped" with scenarios {
   with_zones(() => {
     reverse = "@ 60 SOA ns root 7 1 2 3 4\n1 PTR www.a.org.\n2 PTR other.\n"
