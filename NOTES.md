@@ -21,7 +21,7 @@
 - A reverse record stays where it is, and is copied, if its host will still have that address.
 - A moved reverse record keeps its TTL and the comment on its line. Comments on other lines stay where they are, and so does the comment of a record that's dropped or was already at its new address.
 - A new reverse record goes in the zone's own file, after the nearest lower name.
-- A reverse record goes where a lookup would find it. So if the /24 is in the folder, a classless zone is used only where the /24 has a CNAME record that leads to it.
+- A reverse record goes where a lookup would find it. So if the /24 is in the folder, a classless zone is used only where every view of the /24 has a CNAME record that leads to it.
 - Two files may hold views of one zone, and both are edited. A reverse record that would have to go into one of them is blocked.
 - Any zone that can't be read stops the run. So does an unknown record type, unless it's written as TYPEnnn.
 - A record that comes from `$GENERATE` is never edited. If it would have to be, the run is refused.
@@ -32,4 +32,4 @@
 - Backups are the files that end in `~`, `,v`, `.bak`, `.old`, `.orig`, `.save`, `.dpkg-old`, `.dpkg-dist`, `.rpmsave` or `.signed`. A copy with any other name is edited as a zone.
 - Symbolic links aren't followed, and each gets a note. A changed file is replaced, so its other hard links keep the old text.
 - A signed zone is edited with a note, and isn't signed again. A dynamic zone has to be frozen first.
-- An interrupted run leaves `.readdress` in the folder. The next run finishes it first, and stops there if it has the same moves. A file that was edited meanwhile is left for the user to merge.
+- An interrupted run leaves `.readdress` in the folder. The next run finishes it first, and stops there if it has the same moves. A file that was edited meanwhile is left for the user to merge. One that was put back as it was before the move stops the run, until the user puts back the rest and removes `.readdress`.

@@ -71,6 +71,15 @@ fn write_drafts(folder: io.Folder, targets: [Target], changed: Files) {
 // Puts the drafts that are left in place. It never replaces a file that someone has edited since.
 pub fn finish(folder: io.Folder, journal: Journal) {
   {
+    for number, target in journal.targets {
+      if is_used(folder, draft_name(number), target) and has_original(folder, target.file, target) {
+        fail Unfinished {
+          reason: "{target.file} is as it was before the move, and its draft is gone. "
+            + "To start again, put the other files back too, and remove {drafts}",
+        }
+      }
+    }
+
     // A run that failed to sync these may have left them in memory only.
     folder.save(journal_file, bytes.encode(journal))
     for number, target in journal.targets {
@@ -99,8 +108,7 @@ fn install(folder: io.Folder, draft: Str, target: Target) -> Bool {
     has_original(file: file, target: target) returned true
   }
 
-  is_installed = not folder.exists(draft) or has_original(folder, draft, target)
-  if is_installed { return true }
+  if is_used(folder, draft, target) { return true }
   if not has_original(folder, target.file, target) { return false }
 
   if not folder.swap(draft, target.file) {
@@ -111,6 +119,11 @@ fn install(folder: io.Folder, draft: Str, target: Target) -> Bool {
   }
 
   true
+}
+
+// A draft that has been put in place is gone, or has been swapped with the original.
+fn is_used(folder: io.Folder, draft: Str, target: Target) -> Bool {
+  not folder.exists(draft) or has_original(folder, draft, target)
 }
 
 // Removes the journal of a finished run, or the drafts of one that never saved its journal.
