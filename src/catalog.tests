@@ -38,6 +38,13 @@ test "backups and other files aren't zones" {
     == ["the folder has no zone files"]
 }
 
+test "a byte-order mark or a NUL byte doesn't hide a zone" {
+  expect survey([("soa", soa), ("a.org", "$INCLUDE soa"), ("b.org", "\u{feff}$INCLUDE soa")])
+    == ["a.org a.org.", "b.org b.org."]
+  expect survey([("a.org", soa), ("b.org", "{soa}; \0")])
+    == ["b.org: it has a NUL byte, so it isn't plain text. Mend it, or leave it out with --skip"]
+}
+
 test "every broken zone is reported" {
   expect survey([("a.org", "@ INN SOA a b 1 2 3 4 5"), ("b.org", soa), ("c.org", "{soa}x")])
     == ["a.org:1: INN isn't a record type", "c.org:2: the record has no type"]
