@@ -45,6 +45,30 @@ test "a byte-order mark or a NUL byte doesn't hide a zone" {
     == ["b.org: it has a NUL byte, so it isn't plain text. Mend it, or leave it out with --skip"]
 }
 
+test "however a zone is spelled or encoded, it's read or refused" {
+  authority = each("@ 1 IN SOA", "@ 1 soa", "@ 1 TYPE6", "@ ( 1\nSOA )")
+  start = each("{authority} a b 7 1 2 3 4", "$INCLUDE soa")
+  text = "{each("", "; top\n")}{start}\nx TXT y\n".replace("\n", each("\n", "\r\n", "\r"))
+  utf16_le = concat([[0xff, 0xfe], text.bytes.flat_map(byte => concat([[byte, 0]]))])
+  utf16_be = concat([[0xfe, 0xff], text.bytes.flat_map(byte => concat([[0, byte]]))])
+  files: Files = Map.of_pairs([
+    ("soa", concat([soa])),
+    ("a.org", concat(["$INCLUDE soa"])),
+    (
+      "b.org",
+      each(concat([text]), concat(["\u{feff}", text]), concat([text, "\0"]), utf16_le, utf16_be),
+    ),
+  ])
+
+  found = load(files, Layout {}) catch e {
+    expect e.reasons.size == 1 and e.reasons[0].starts_with("b.org:")
+    expect files["b.org"].has(0) or not text.has('\n')
+    return
+  }
+
+  expect found.map(zone => (zone.file, zone.lines.size)) == [("a.org", 1), ("b.org", 2)]
+}
+
 test "every broken zone is reported" {
   expect survey([("a.org", "@ INN SOA a b 1 2 3 4 5"), ("b.org", soa), ("c.org", "{soa}x")])
     == ["a.org:1: INN isn't a record type", "c.org:2: the record has no type"]
