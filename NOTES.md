@@ -23,7 +23,7 @@
 - A new reverse record goes in the zone's own file, after the nearest lower name.
 - A reverse record goes where a lookup would find it. So if the /24 is in the folder, a classless zone is used only where every view of the /24 has a CNAME record that leads to it.
 - Two files may hold views of one zone, and both are edited. A reverse record that would have to go into one of them is blocked.
-- Any zone that can't be read stops the run. So does an unknown record type, unless it's written as TYPEnnn.
+- Any zone that can't be read stops the run. So does an unknown record type, unless it's written as TYPEnnn, and so does a file that has both a zone's text and NUL bytes, such as UTF-16 or a tar archive.
 - A record that comes from `$GENERATE` is never edited. If it would have to be, the run is refused.
 - An included file whose first line inherits its owner gets that owner written in, if the move changes the line above the `$INCLUDE`.
 - A file that another includes isn't a zone of its own unless `--origin` names it. A relative `$INCLUDE` path starts at the folder, or else beside the including file.

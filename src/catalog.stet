@@ -1,6 +1,7 @@
 // Works out which files in a folder are zones, and what each zone is called.
 import ./includes
 import ./names { Name }
+import ./records
 import ./zones { Files, Line, Refusal, Zone, refusal }
 
 // What the user has said that a server's own configuration would tell us.
@@ -12,7 +13,7 @@ const copy_endings: List<Text> = [
 ]
 
 const zone_endings: List<Text> = [".zone", ".db", ".hosts", ".rev", ".dns"]
-const separators = ascii_set(" \t\r()")
+const separators = ascii_set(" \t()")
 
 // Reads every zone. If any can't be read, the refusal names them all.
 pub fn load(files: Files, layout: Layout) -> List<Zone> {
@@ -56,16 +57,24 @@ pub fn sources(found: [Zone]) -> Set<Text> {
 }
 
 // Whether the file could be one that people keep by hand and a server reads.
-pub fn is_live_text(file: Str, bytes: [u8]) -> Bool {
-  not copy_endings.any(ending => file.ends_with(ending)) and not bytes.has(0)
-}
+pub fn is_live_text(file: Str, bytes: [u8]) -> Bool { not is_copy(file) and not bytes.has(0) }
+
+fn is_copy(file: Str) -> Bool { copy_endings.any(ending => file.ends_with(ending)) }
 
 // This is loose on purpose, so that a zone with a mistake in it is refused and not passed over.
 fn looks_like_zone(file: Str, bytes: [u8]) -> Bool {
-  is_live_text(file, bytes) and bytes.split('\n').any(line => {
+  is_binary = bytes.has(0)
+  not is_copy(file) and loose_text(bytes).split('\n').any(line => {
     words = first_words(line)
-    words.any(word => word.equals_no_case_ascii("SOA")) or is_include(words)
+    if is_binary and words.size == 1 { return false }  // A lone word may be there by chance.
+    words.any(word => records.parse_type(word) == "SOA") or is_include(words)
   })
+}
+
+// Undoes what could hide a word: a byte-order mark, the NULs of UTF-16, and CR as a line break.
+fn loose_text(bytes: [u8]) -> List<u8> {
+  start = bytes.find_where(byte => byte < 0x80) else bytes.size
+  bytes[start..].replace("\0", "").replace("\r", "\n")
 }
 
 fn is_include(words: [[u8]]) -> Bool {
@@ -73,7 +82,7 @@ fn is_include(words: [[u8]]) -> Bool {
 }
 
 fn included_by(files: Files, file: Str, layout: Layout) -> List<Text> {
-  files[file].split('\n').filter_map(line => {
+  loose_text(files[file]).split('\n').filter_map(line => {
     words = first_words(line)
     if not is_include(words) { return none }
     includes.resolve(files, file, words[1], layout.server_folder)
@@ -96,6 +105,12 @@ fn first_words(line: [u8]) -> List<[u8]> {
 
 // The file's name is only a guess, so it counts only if the contents don't give the origin.
 pub fn load_zone(files: Files, file: Str, layout: Layout) -> Zone {
+  if files[file].has(0) {
+    fail refusal(
+      "{file}: it has a NUL byte, so it isn't plain text. Mend it, or leave it out with --skip"
+    )
+  }
+
   folder = layout.server_folder
   if layout.origins.get(file) is some(origin) { return zones.load(files, file, origin, folder) }
   zones.load(files, file, none, folder) catch _ {
