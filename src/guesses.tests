@@ -1,0 +1,62 @@
+import time { Date }
+import ./catalog { Layout }
+import ./moves { Moves }
+import ./names
+import ./plans { Request }
+import ./zones { Files }
+
+const head = "@ 60 SOA ns root 7 1 2 3 4\n"
+
+table Role | apex: Str             | before: Str           | after: Str {
+  forward  | "acme.org"            | "www A 10.0.0.1"      | "www A 10.0.1.2"
+  source   | "0.0.10.in-addr.arpa" | "1 PTR www.acme.org." | ""
+  target   | "1.0.10.in-addr.arpa" | ""                    | "2 PTR www.acme.org.\n"
+  wide     | "10.in-addr.arpa"     | ""                    | ""
+}
+
+type Ending = moved | half_moved | asked_for_origin
+
+// Moves a host in a folder where one zone is in `file`, and the rest are named after their zones.
+fn move_with(role: Role, file: Str, extra: [(Str, Str)] = [], has_origin: Bool = false) -> Ending {
+  file_names = Role.all.map(other => "{if other == role { file } else { other.apex }}")
+  var files: Files =
+    Map.of(Role.all, other => (copy file_names[Int(other)], concat([head, other.before])))
+  for (name, text) in extra { files[name] = copy text.bytes }
+
+  var moves = Moves(), layout = Layout {}
+  moves.add("10.0.0.1=10.0.1.2")
+  if has_origin {
+    layout.origins[file] = names.parse_full(role.apex) else panic("not a name")
+  }
+
+  today = Date.of(2027, 1, 6) else panic("not a date")
+  plan = plans.make(files, Request { moves, today, layout }) catch e {
+    expect e.reasons.all(reason => reason.starts_with("{file}:") and reason.ends_with("--origin"))
+    return :asked_for_origin
+  }
+
+  is_whole = Role.all.all(other => {
+    name = file_names[Int(other)]
+    (plan.changed.get(name) else files[name]).cut('\n').1 == other.after.bytes
+  })
+
+  if is_whole { :moved } else { :half_moved }
+}
+
+test "a file's name that isn't quite its zone's doesn't leave a move half made" {
+  (role, file) = each(
+    (Role.source, "pri.0.0.10.in-addr.arpa"),
+    (Role.target, "1.0.10.in-addr.arpa.txt"),
+    (Role.target, "10.0.1.reverse"),
+    (Role.forward, "acme.org.txt"),
+    (Role.forward, "acme.fwd"),
+  )
+  expect move_with(role, file) == :asked_for_origin
+  expect move_with(role, file, has_origin: true) == :moved
+}
+
+test "nor does a zone that another includes whole" {
+  second_domain: List<(Str, Str)> = [("b.org", "$ORIGIN b.org.\n$INCLUDE acme.org")]
+  expect move_with(:forward, "acme.org", second_domain) == :asked_for_origin
+  expect move_with(:forward, "acme.org", second_domain, has_origin: true) == :moved
+}
