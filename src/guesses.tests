@@ -60,3 +60,13 @@ test "nor does a zone that another includes whole" {
   expect move_with(:forward, "acme.org", second_domain) == :asked_for_origin
   expect move_with(:forward, "acme.org", second_domain, has_origin: true) == :moved
 }
+
+test "whatever is around a zone's name in its file's, the move is whole or --origin is asked for" {
+  role = each(Role.all)
+  start = each("", "db.", "x/", "pri.", "named.", "zone_", "int-")
+  ending = each("", ".zone", ".db", ".txt", ".zone.txt", ".internal", "-ext", "_2")
+  is_usual = start is "" | "db." | "x/" and ending is "" | ".zone" | ".db"
+  file = "{start}{role.apex}{ending}"
+  expect move_with(role, file) == if is_usual { Ending.moved } else { Ending.asked_for_origin }
+  expect move_with(role, file, has_origin: true) == :moved
+}
