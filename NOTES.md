@@ -26,6 +26,7 @@
 - Any zone that can't be read stops the run. So does an unknown record type, unless it's written as TYPEnnn, and so does a file that has both a zone's text and NUL bytes, such as UTF-16 or a tar archive.
 - A record that comes from `$GENERATE` is never edited. If it would have to be, the run is refused.
 - An included file whose first line inherits its owner gets that owner written in, if the move changes the line above the `$INCLUDE`.
+- A name that's guessed from a file's has to be confirmed with `--origin` if it looks wrong. That's when it looks like a reverse zone's and no address leads to it, as with `pri.2.0.192.in-addr.arpa`, or when an old address's reverse record suggests another, as www.acme.org does for the www in `acme.org.txt`. The second also goes for an included file that has the SOA record.
 - A file that another includes isn't a zone of its own unless `--origin` names it. A relative `$INCLUDE` path starts at the folder, or else beside the including file.
 - If an edit of an included file would be wrong for another zone that includes it, as with a shared SOA record, the run is refused.
 - Where servers differ, over TTLs in a zone with no `$TTL` and owners around an `$INCLUDE`, files are read as BIND reads them.

@@ -114,7 +114,8 @@ pub fn load_zone(files: Files, file: Str, layout: Layout) -> Zone {
   folder = layout.server_folder
   if layout.origins.get(file) is some(origin) { return zones.load(files, file, origin, folder) }
   zones.load(files, file, none, folder) catch _ {
-    zone = zones.load(files, file, origin_in_name(file), folder)
+    var zone = zones.load(files, file, origin_in_name(file), folder)
+    zone.is_name_guessed = true
 
     // Under a wrong name, a reverse zone's records would be passed over without a word.
     if zone.lines.any(is_stray_pointer) {

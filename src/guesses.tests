@@ -70,3 +70,17 @@ test "whatever is around a zone's name in its file's, the move is whole or --ori
   expect move_with(role, file) == if is_usual { Ending.moved } else { Ending.asked_for_origin }
   expect move_with(role, file, has_origin: true) == :moved
 }
+
+test "an odd name isn't doubted without a reason" {
+  extra: List<(Str, Str)> = [
+    ("2.0.10.in-addr.arpa", "{head}1 CNAME 1.acme"),
+    ("acme.2.0.10.in-addr.arpa", head),
+    ("64-26.3.0.10.in-addr.arpa", head),
+    ("8.b.d.0.1.0.0.2.ip6.arpa", head),
+    ("4.4.e164.arpa", head),
+    ("ip6.acme.org", head),
+    ("acme.org.internal", "{head}www A 10.0.0.1"),
+    ("old/0.0.10.in-addr.arpa", "{head}1 PTR www.b.org.\n PTR ftp.acme.net.\n PTR acme.b.net."),
+  ]
+  expect move_with(:forward, "acme.org", extra) == :moved
+}

@@ -3,6 +3,7 @@ import time { Date }
 import ./audit { Harm, Loaded }
 import ./catalog { Layout }
 import ./comments
+import ./guesses
 import ./leftovers
 import ./moves { Moves }
 import ./patches { Patches }
@@ -67,6 +68,7 @@ pub fn make(files: Files, request: Request) -> Plan {
 
   before = catalog.load(files, request.layout)
   outcome = pointers.plan(before, request.moves, request.if_blocked)
+  guesses.check(before, request.layout, outcome.strangers)
   refuse_generated(before, request.moves, outcome.by_zone)
 
   var notes = outcome.notes + leftovers.notes(files, before, request.moves)

@@ -16,7 +16,11 @@ pub data Transfers {
 // A new record, and the line that it's a copy of.
 pub data Arrival { record: Record, source: Line }
 
-pub data Outcome { by_zone: List<Transfers>, notes: List<Text> = [] }
+pub data Outcome {
+  by_zone: List<Transfers>,
+  strangers: Map<Addr, List<Name>> = Map(),  // Whose records stay at each old address.
+  notes: List<Text> = [],
+}
 
 // What to do with a record that can't be moved.
 pub type IfBlocked = refuse | drop
@@ -86,6 +90,7 @@ fn Planner.depart(edit self, zones: [Zone], moves: Moves) -> List<(Addr, Pointer
         if not hosts.has(pointer.host) {
           place = zones[pointer.zone].lines[pointer.line].place()
           @outcome.notes.push("{place}: {pointer.host} isn't a host at {from}, so its record stays")
+          @outcome.strangers.get_or_insert(from, []).push(pointer.host)
           continue
         }
 

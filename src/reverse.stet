@@ -292,7 +292,7 @@ fn Directory.names_in_blocks(self, address: Addr) -> List<Name> {
 
 // Reads a label such as 64/26, 64-26 or 64-127. After a hyphen, the number is the last address if
 // that makes a whole subnet, and otherwise a prefix length if that does.
-fn block_range(label: Str) -> (u8, u8)? {
+pub fn block_range(label: Str) -> (u8, u8)? {
   at = try label.bytes.find_where(byte => byte is '/' | '-')
   first = try u8.of(try label[..at].parse_digits(10))
   second = try u8.of(try label[at + 1..].parse_digits(10))

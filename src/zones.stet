@@ -16,6 +16,7 @@ pub data Zone {
   apex: Name,
   serial: u32,
   lines: List<Line>,
+  is_name_guessed: Bool = false,  // Whether it was read under a name that came from its file's.
 }
 
 // A record, with where and how it's written.
