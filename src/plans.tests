@@ -249,6 +249,24 @@ test "what the move doesn't cover is pointed out" {
   ]
 }
 
+fn notes_of(written_moves: Str, texts: [(Str, Str)]) -> List<Text> {
+  make(files_of(texts), Request { ..request_for(written_moves), if_blocked: :drop }).notes
+}
+
+test "a moved host's reverse record is pointed out if no lookup here leads to it" {
+  apex = each("acme.{old_zone}", "rev.a.org")
+  expect notes_of("10.0.0.1=10.0.1.2", [
+    ("a.org", "{head}www A 10.0.0.1\n"),
+    ("0.10.in-addr.arpa", "{head}{each("0 NS elsewhere.", "0 DNAME rev.a.org.")}"),
+    ("r", "$ORIGIN {apex}.\n{head}1 PTR www.a.org."),
+  ]) == ["r:4: no address of www.a.org. is known to lead here, so its record stays"]
+}
+
+test "so is one at an old address that no host here has" {
+  expect notes_of("10.0.0.1=10.0.0.2", [(old_zone, "{head}1 PTR b.")])
+    .has("{old_zone}:3: b. isn't a host at 10.0.0.1, so its record stays")
+}
+
 const every_feature = """
   $ORIGIN 0.10.in-addr.arpa.
   @ 1h IN SOA ns root ( 2026010100 ; serial
