@@ -206,7 +206,8 @@ test "a move does what the model does" (
     return
   }
 
-  changed = plans.make(files, request).changed
+  plan = plans.make(files, request)
+  changed = plan.changed
   var all_text = ""
   for zone in all_zones {
     text = (changed.get(zone) else files[zone]).utf8_lossy()
@@ -214,6 +215,19 @@ test "a move does what the model does" (
     expect changed.has(zone) == has_changed
     expect read_zone(zone, text) == (if has_changed { "8" } else { "7" }, records_in(zone, after))
     all_text.add(text)
+  }
+
+  // Each reverse record that's left wrong gets a note, if its address or its host is moving.
+  for spot in Spot.all.filter(spot => spot != :f) {
+    for host in Host.all {
+      is_wrong = after.has(:pointer(spot, host)) and not after.has(:address(host, spot))
+      is_moving = spot_moves.any((from, _) => from == spot or before.has(:address(host, from)))
+      if is_wrong and is_moving {
+        expect plan.notes.any(
+          note => note.starts_with("{spot.zone}:") and note.contains(" {host}.a.org. ")
+        )
+      }
+    }
   }
 
   for number, (fact, style) in styled {
