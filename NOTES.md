@@ -18,6 +18,7 @@
 - A move is within IPv4 or within IPv6. Several old addresses may move to one new one, and then the reverse record that's met first blocks those of unrelated hosts.
 - An address record is edited even if its host already has the new address, which leaves a duplicate that servers ignore.
 - A host that had no reverse record doesn't get one. A reverse record at an old address that names anyone else stays, with a note.
+- A moved host's reverse record stays, with a note, if none of its addresses is known to lead there. DNAME records aren't followed.
 - A reverse record stays where it is, and is copied, if its host will still have that address.
 - A moved reverse record keeps its TTL and the comment on its line. Comments on other lines stay where they are, and so does the comment of a record that's dropped or was already at its new address.
 - A new reverse record goes in the zone's own file, after the nearest lower name.

@@ -30,6 +30,7 @@ data Pointer { zone: Size, line: Size, host: Name }
 data Planner {
   directory: Directory,
   hosts: Map<Addr, Set<Name>> = Map(),  // The hosts at each address that's moving.
+  moved_hosts: Set<Name> = Set(),
   pointers: Map<Name, List<Pointer>> = Map(),  // Every reverse record, by its owner.
   occupants: Map<Home, List<Name>> = Map(),  // The hosts that each new address's records will name.
   outcome: Outcome,
@@ -66,6 +67,7 @@ fn Planner.new(zones: [Zone], moves: Moves) -> Planner {
       match line.record.content {
         :address(address) if moves.is_moving(address) => {
           planner.hosts.get_or_insert(address, Set()).add(line.record.owner)
+          planner.moved_hosts.add(line.record.owner)
         }
         :pointer(host) => {
           pointer = Pointer { zone: zone_number, line: line_number, host }
@@ -76,17 +78,22 @@ fn Planner.new(zones: [Zone], moves: Moves) -> Planner {
     }
   }
 
+  for from, to in moves.new_by_old {
+    if from != to { _ = planner.hosts.get_or_insert(from, Set()) }
+  }
+
   planner
 }
 
 // Removes the records that name a host at the address it's leaving, and returns them.
 fn Planner.depart(edit self, zones: [Zone], moves: Moves) -> List<(Addr, Pointer)> {
   still_true = @true_after_move(zones, moves)
-  var departed = List<(Addr, Pointer)>()
+  var departed = List<(Addr, Pointer)>(), reached = Set<(Size, Size)>()
   for from, hosts in @hosts {
     for owner in @directory.names_of(from) {
       pointers = @pointers.get(owner) else continue
       for pointer in pointers {
+        reached.add((pointer.zone, pointer.line))
         if not hosts.has(pointer.host) {
           place = zones[pointer.zone].lines[pointer.line].place()
           @outcome.notes.push("{place}: {pointer.host} isn't a host at {from}, so its record stays")
@@ -102,17 +109,31 @@ fn Planner.depart(edit self, zones: [Zone], moves: Moves) -> List<(Addr, Pointer
     }
   }
 
+  // Any other record of a moved host may be its old address's, by a way that isn't known here.
+  for owner, pointers in @pointers {
+    for pointer in pointers {
+      if reached.has((pointer.zone, pointer.line)) or not @moved_hosts.has(pointer.host) {
+        continue
+      }
+
+      if still_true.has((owner, pointer.host)) { continue }
+      place = zones[pointer.zone].lines[pointer.line].place()
+      @outcome.notes.push(
+        "{place}: no address of {pointer.host} is known to lead here, so its record stays"
+      )
+    }
+  }
+
   departed
 }
 
 // Returns the owner and host of each reverse record that would be right for a moved host afterward.
 // A host's old record still is if another of its addresses moves there.
 fn Planner.true_after_move(self, zones: [Zone], moves: Moves) -> Set<(Name, Name)> {
-  var moved_hosts = Set<Name>(), pairs = Set<(Name, Name)>()
-  for _, hosts in @hosts { moved_hosts.add_all(hosts) }
+  var pairs = Set<(Name, Name)>()
   for zone in zones {
     for line in zone.lines {
-      if line.record.content is :address(address) and moved_hosts.has(line.record.owner) {
+      if line.record.content is :address(address) and @moved_hosts.has(line.record.owner) {
         for owner in @directory.names_of(moves.destination(address)) {
           pairs.add((owner, copy line.record.owner))
         }
