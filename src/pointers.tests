@@ -65,3 +65,9 @@ test "a record stays if its host will still be at that address" {
   expect decide("0.1=0.2 0.2=0.3", forward, "1 PTR x.a.\n2 PTR x.a.") == ["-1", "+3 x.a."]
   expect decide("0.1=0.5", forward, "1 CNAME 2\n2 PTR x.a.") == ["+5 x.a."]
 }
+
+test "a blocked record that stays isn't said to be dropped" {
+  [note] = decide("0.1=9.9 0.2=0.1", "x A 10.0.0.1\n A 10.0.0.2", "1 PTR x.a.", :drop)
+    else panic("the record stays, with one note")
+  expect note.ends_with("It stays, since its host will still have that address")
+}
