@@ -97,5 +97,11 @@ test "no check refuses a move in an untidy folder" (
   }
 
   today = Date.of(2027, 1, 6) else panic("not a date")
-  expect plans.make(files, Request { moves, today, if_blocked: :drop }) succeeds
+  plan = plans.make(files, Request { moves, today, if_blocked: :drop })
+
+  // What a note says of a record is what happens to it.
+  for note in plan.notes {
+    is_removed = plan.report.any(line => line.starts_with("{note.cut(' ').0} removed"))
+    expect is_removed == note.ends_with("It's dropped")
+  }
 }
