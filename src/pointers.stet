@@ -47,7 +47,14 @@ pub fn plan(zones: [Zone], moves: Moves, if_blocked: IfBlocked) -> Outcome {
       reason = "{place}: the reverse record of {pointer.host} can't move to {to}, since {e.reason}"
       match if_blocked {
         :refuse => reasons.push(reason)
-        :drop => planner.outcome.notes.push("{reason}. It's dropped")
+        :drop if planner.is_removed(pointer) => {
+          planner.outcome.notes.push("{reason}. It's dropped")
+        }
+        :drop => {
+          planner.outcome.notes.push(
+            "{reason}. It stays, since its host will still have that address"
+          )
+        }
       }
     }
   }
@@ -88,16 +95,13 @@ fn Planner.new(zones: [Zone], moves: Moves) -> Planner {
 // Removes the records that name a host at the address it's leaving, and returns them.
 fn Planner.depart(edit self, zones: [Zone], moves: Moves) -> List<(Addr, Pointer)> {
   still_true = @true_after_move(zones, moves)
-  var departed = List<(Addr, Pointer)>(), reached = Set<(Size, Size)>()
+  var departed = List<(Addr, Pointer)>(), strangers = Map<Pointer, Addr>()
   for from, hosts in @hosts {
     for owner in @directory.names_of(from) {
       pointers = @pointers.get(owner) else continue
       for pointer in pointers {
-        reached.add((pointer.zone, pointer.line))
         if not hosts.has(pointer.host) {
-          place = zones[pointer.zone].lines[pointer.line].place()
-          @outcome.notes.push("{place}: {pointer.host} isn't a host at {from}, so its record stays")
-          @outcome.strangers.get_or_insert(from, []).push(pointer.host)
+          strangers[pointer] = from
           continue
         }
 
@@ -109,22 +113,38 @@ fn Planner.depart(edit self, zones: [Zone], moves: Moves) -> List<(Addr, Pointer
     }
   }
 
-  // Any other record of a moved host may be its old address's, by a way that isn't known here.
+  @note_staying(zones, strangers, still_true)
+  departed
+}
+
+// Points out the records that stay at an old address, and any of a moved host's that may be its old
+// address's by a way that isn't known here.
+fn Planner.note_staying(
+  edit self,
+  zones: [Zone],
+  strangers: Map<Pointer, Addr>,
+  still_true: Set<(Name, Name)>,
+) {
   for owner, pointers in @pointers {
     for pointer in pointers {
-      if reached.has((pointer.zone, pointer.line)) or not @moved_hosts.has(pointer.host) {
+      if @is_removed(pointer) { continue }
+      reason = if strangers.get(pointer) is some(from) {
+        @outcome.strangers.get_or_insert(from, []).push(pointer.host)
+        "{pointer.host} isn't a host at {from}"
+      } else if @moved_hosts.has(pointer.host) and not still_true.has((owner, pointer.host)) {
+        "no address of {pointer.host} is known to lead here"
+      } else {
         continue
       }
 
-      if still_true.has((owner, pointer.host)) { continue }
       place = zones[pointer.zone].lines[pointer.line].place()
-      @outcome.notes.push(
-        "{place}: no address of {pointer.host} is known to lead here, so its record stays"
-      )
+      @outcome.notes.push("{place}: {reason}, so its record stays")
     }
   }
+}
 
-  departed
+fn Planner.is_removed(self, pointer: Pointer) -> Bool {
+  @outcome.by_zone[pointer.zone].removed.has(pointer.line)
 }
 
 // Returns the owner and host of each reverse record that would be right for a moved host afterward.
@@ -165,8 +185,7 @@ fn Planner.arrive(edit self, zones: [Zone], pointer: Pointer, from: Addr, to: Ad
 
 fn Planner.staying_at(self, home: Home) -> List<Name> {
   pointers = @pointers.get(home.name) else return []
-  removed = @outcome.by_zone[home.zone].removed
-  staying = pointers.filter(pointer => pointer.zone == home.zone and not removed.has(pointer.line))
+  staying = pointers.filter(pointer => pointer.zone == home.zone and not @is_removed(pointer))
   staying.map(pointer => pointer.host)
 }
 

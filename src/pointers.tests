@@ -71,3 +71,7 @@ test "a blocked record that stays isn't said to be dropped" {
     else panic("the record stays, with one note")
   expect note.ends_with("It stays, since its host will still have that address")
 }
+
+test "a record that two old addresses lead to isn't said to stay if it moves" {
+  expect decide("0.1=0.5 0.2=0.6", two_hosts, "1 CNAME 2\n2 PTR y.a.") == ["-2", "+6 y.a."]
+}
