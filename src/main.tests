@@ -81,6 +81,18 @@ test "a wrong command line exits with 2" with scenarios {
   })
 }
 
+test "a second file of moves, a second origin or an empty --skip isn't ignored" with scenarios {
+  with_zones(() => {
+    write_file("first", "10.0.0.1 10.0.0.2")
+    write_file("second", "10.0.0.2 10.0.0.1")
+    expect run_command("z -m first -m second").exit_code == 2
+    expect run_command("z -m first --origin a.org=a.org --origin a.org=c.org")
+      == failure(2, ["--origin names two zones for a.org"])
+    expect run_command("z -m first --skip={each("", "/")}").exit_code == 2
+    expect read_file("z/a.org") == forward(7, "10.0.0.1")
+  })
+}
+
 test "the move is made even if nobody reads the report" with scenarios {
   with_zones(() => {
     process = start_command("z 10.0.0.1=10.0.1.2")
