@@ -93,6 +93,26 @@ test "a second file of moves, a second origin or an empty --skip isn't ignored" 
   })
 }
 
+test "an option that's given twice counts both times, or is refused" with scenarios {
+  (option, first, second) = each(
+    ("--moves", "first", "second"),
+    ("--origin", "a.org=c.org", "a.org=d.org"),
+    ("--origin", "a.org=c.org", "more/b.org=d.org"),
+    ("--server-folder", "/one", "/two"),
+    ("--skip", "a.org", "more"),
+  )
+
+  with_zones(() => {
+    write_file("first", "::1 ::2")
+    write_file("second", "::3 ::4")
+    write_file("z/c.org", forward(7, "10.0.0.1"))
+    if option == "--server-folder" { write_file("z/d.org", "$INCLUDE /one/c.org") }
+    command = "z -n 10.0.0.1=10.0.0.2"
+    expect run_command("{command} {option} {first} {option} {second}")
+      == run_command("{command} {option} {second} {option} {first}")
+  })
+}
+
 test "the move is made even if nobody reads the report" with scenarios {
   with_zones(() => {
     process = start_command("z 10.0.0.1=10.0.1.2")
