@@ -20,7 +20,7 @@ That prints a report and a diff for the zones in example/. Without `--dry-run` i
 | `--server-folder PATH` | Says where the server sees FOLDER, for `$INCLUDE` lines with full paths. |
 | `--skip NAME` | Leaves out a file or a subfolder. |
 
-FILE in `--origin` and NAME are relative to FOLDER. All moves happen at once, so hosts can swap addresses.
+FILE in `--origin` and NAME are relative to FOLDER. Only those two options can be repeated, and a file has one `--origin`. All moves happen at once, so hosts can swap addresses.
 
 Any file below FOLDER that has an SOA record is a zone, apart from hidden files and backups such as `*.bak`. A zone's name comes from `--origin`, or from its own `$ORIGIN` or SOA line, or else from a file name such as `example.com.zone` or `db.example.com`. `$ORIGIN`, `$TTL`, `$INCLUDE`, `$GENERATE` and classless reverse zones (RFC 2317) are understood.
 

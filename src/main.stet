@@ -73,8 +73,13 @@ fn read_request(options: Options) -> Request {
   var layout = Layout { server_folder: options.server_folder }
   for written in options.origins {
     (file, zone) = written.cut_last('=')
-    layout.origins[file] = names.parse_full(zone else "")
+    origin = names.parse_full(zone else "")
       else fail BadOption { message: "expected --origin FILE=ZONE, but got {written}" }
+    if layout.origins.get(file) is some(other) and other != origin {
+      fail BadOption { message: "--origin names two zones for {file}" }
+    }
+
+    layout.origins[file] = origin
   }
 
   Request {
@@ -87,7 +92,8 @@ fn read_request(options: Options) -> Request {
 
 // Reads everything below the folder that isn't hidden or skipped.
 fn read_files(folder: io.Folder, skipped: [Text]) -> Files {
-  if skipped.first_where(name => not folder.exists(name.trim_suffix("/"))) is some(name) {
+  if skipped.first_where(name => name is "" | "/" or not folder.exists(name.trim_suffix("/")))
+      is some(name) {
     fail BadOption { message: "--skip names {name}, which isn't in the folder" }
   }
 
@@ -191,7 +197,7 @@ fn stop(exit_code: u8, messages: [Text]) -> u8 {
 }
 
 fn main() -> u8 {
-  options = cli.read<Options>("readdress") catch e { return cli.report(e) }
+  options = cli.read<Options>("readdress", reject_repeats: true) catch e { return cli.report(e) }
   {
     request = read_request(options)
     if options.dry_run { preview(options, request) } else { readdress(options, request) }
