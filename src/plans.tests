@@ -124,6 +124,15 @@ test "a record that's already at the new address is left, and so is the old one'
   ]) == [(old_zone, "{raised}; web\n"), ("a.org", "{raised}www A 10.0.1.10\n")]
 }
 
+test "a stale copy in a wider zone doesn't stand in for the record that's in use" {
+  expect changes("10.0.0.1=10.0.0.2", [
+    ("a.org", "{head}www A 10.0.0.1\n"),
+    ("10.in-addr.arpa", "{head}1.0.0 1w PTR www.a.org. ; stale\n"),
+    (old_zone, "{head}1 PTR www.a.org. ; web\n"),
+  ])[..2]
+    == [(old_zone, "{raised}2 PTR www.a.org. ; web\n"), ("10.in-addr.arpa", "{raised}; stale\n")]
+}
+
 test "a zone that loses and gains records has its serial raised once" {
   expect changes("10.0.0.1=10.0.0.2 10.0.0.2=10.0.0.1", [
     ("a.org", "{head}x A 10.0.0.1\ny A 10.0.0.2\n"),
