@@ -133,6 +133,22 @@ test "a stale copy in a wider zone doesn't stand in for the record that's in use
     == [(old_zone, "{raised}2 PTR www.a.org. ; web\n"), ("10.in-addr.arpa", "{raised}; stale\n")]
 }
 
+test "wherever a record's copies are, the one that a lookup finds is moved" {
+  is_classless = each(false, true)
+  var texts: List<(Text, Text)> = [
+    ("a.org", "{head}www A 10.0.0.1\n"),
+    ("10.in-addr.arpa", "{head}1.0.0 1 PTR www.a.org.\n"),
+    ("2.0.10.in-addr.arpa", "{head}1.{old_zone}. 2 PTR www.a.org.\n"),
+    ("0-25.{old_zone}", "{head}1 3 PTR www.a.org.\n"),
+    (old_zone, if is_classless { "{head}1 CNAME 1.0-25\n" } else { "{head}1 4 PTR www.a.org.\n" }),
+    (new_zone, head),
+  ]
+  texts.swap(0, each(0..6))
+  in_order = texts.map(pair => (pair.0[..], pair.1[..]))
+  expect Map.of_pairs(changes("10.0.0.1=10.0.1.1", in_order))[new_zone]
+    == "{raised}1 {if is_classless { 3 } else { 4 }} PTR www.a.org.\n"
+}
+
 test "a zone that loses and gains records has its serial raised once" {
   expect changes("10.0.0.1=10.0.0.2 10.0.0.2=10.0.0.1", [
     ("a.org", "{head}x A 10.0.0.1\ny A 10.0.0.2\n"),
