@@ -20,7 +20,7 @@
 - A host that had no reverse record doesn't get one. A reverse record at an old address that names anyone else stays, with a note.
 - A moved host's reverse record stays, with a note, if none of its addresses is known to lead there. DNAME records aren't followed.
 - A reverse record stays where it is, and is copied, if its host will still have that address.
-- A moved reverse record keeps its TTL and the comment on its line. Comments on other lines stay where they are, and so does the comment of a record that's dropped or was already at its new address.
+- A moved reverse record keeps its TTL and the comment on its line. If it has copies in several zones, all are removed, and the one that a lookup finds is moved. Comments on other lines stay where they are, and so does the comment of a record that's dropped or was already at its new address.
 - A new reverse record goes in the zone's own file, after the nearest lower name.
 - A reverse record goes where a lookup would find it. So if the /24 is in the folder, a classless zone is used only where every view of the /24 has a CNAME record that leads to it.
 - Two files may hold views of one zone, and both are edited. A reverse record that would have to go into one of them is blocked.

@@ -92,11 +92,14 @@ fn Planner.new(zones: [Zone], moves: Moves) -> Planner {
   planner
 }
 
-// Removes the records that name a host at the address it's leaving, and returns them.
+// Removes the records that name a host at the address it's leaving, and returns them. Those that no
+// lookup finds come last, so that a stale copy can't take the place of the record that's in use.
 fn Planner.depart(edit self, zones: [Zone], moves: Moves) -> List<(Addr, Pointer)> {
   still_true = @true_after_move(zones, moves)
-  var departed = List<(Addr, Pointer)>(), strangers = Map<Pointer, Addr>()
+  var departed = List<(Addr, Pointer)>(), hidden = List<(Addr, Pointer)>()
+  var strangers = Map<Pointer, Addr>()
   for from, hosts in @hosts {
+    home = @directory.home_if_any(from)
     for owner in @directory.names_of(from) {
       pointers = @pointers.get(owner) else continue
       for pointer in pointers {
@@ -105,7 +108,8 @@ fn Planner.depart(edit self, zones: [Zone], moves: Moves) -> List<(Addr, Pointer
           continue
         }
 
-        departed.push((from, pointer))
+        is_hidden = home is not none and home != Home { zone: pointer.zone, name: owner }
+        if is_hidden { hidden.push((from, pointer)) } else { departed.push((from, pointer)) }
         if not still_true.has((owner, pointer.host)) {
           @outcome.by_zone[pointer.zone].removed.add(pointer.line)
         }
@@ -114,7 +118,7 @@ fn Planner.depart(edit self, zones: [Zone], moves: Moves) -> List<(Addr, Pointer
   }
 
   @note_staying(zones, strangers, still_true)
-  departed
+  departed + hidden
 }
 
 // Points out the records that stay at an old address, and any of a moved host's that may be its old
