@@ -69,6 +69,25 @@ test "one broken zone stops the whole run, unless it's hidden or skipped" with s
   })
 }
 
+test "a skipped zone's records don't change without a note" with scenarios {
+  with_zones(() => {
+    is_moving = each(false, true)
+    write_file("z/hosts", "ftp A {if is_moving { "10.0.0.1" } else { "10.0.0.9" }}\n")
+    write_file("z/common", "$INCLUDE hosts\n")
+    write_file("z/c.org", "{forward(7, "10.0.0.1")}$INCLUDE common\n")
+    included = each("hosts", "common")
+    for zone in ["z/a.org", "z/more/b.org"] {
+      write_file(zone, "{forward(7, "10.0.0.1")}$INCLUDE {included}\n")
+    }
+
+    note =
+      "readdress: note: hosts changes. If a skipped zone includes it, raise that zone's serial\n"
+    skipping = each("", " --skip a.org", " --skip more")
+    expect run_command("z 10.0.0.1=10.0.0.2{skipping}").stderr
+      == if is_moving and skipping != "" { note } else { "" }
+  })
+}
+
 test "a wrong command line exits with 2" with scenarios {
   with_zones(() => {
     expect run_command("z") == failure(2, ["give at least one move, as OLD=NEW"])
