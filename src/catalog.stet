@@ -5,7 +5,11 @@ import ./records
 import ./zones { Files, Line, Refusal, Zone, refusal }
 
 // What the user has said that a server's own configuration would tell us.
-pub data Layout { origins: Map<Text, Name> = Map(), server_folder: Text? = none }
+pub data Layout {
+  origins: Map<Text, Name> = Map(),
+  server_folder: Text? = none,
+  has_skipped: Bool = false,
+}
 
 // Backups, and files that a server or a signer writes.
 const copy_endings: List<Text> = [

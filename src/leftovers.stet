@@ -62,6 +62,14 @@ fn first_mention(text: [u8], moves: Moves) -> Addr? {
   none
 }
 
+// A zone that wasn't read may include one of the files that change.
+pub fn sharing_notes(found: [Zone], changed: Files) -> List<Text> {
+  included = Set.of(found.flat_map(zone => zone.sources.keys().filter(file => file != zone.file)))
+  changed.keys()
+    .filter(file => included.has(file))
+    .map(file => "{file} changes. If a skipped zone includes it, raise that zone's serial")
+}
+
 // Signatures don't cover what has been edited.
 pub fn signing_note(changed: Zone) -> Text? {
   is_signed = changed.lines.any(line => line.record.content is :other("RRSIG" | "ZONEMD", _))

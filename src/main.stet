@@ -70,7 +70,11 @@ fn read_request(options: Options) -> Request {
     fail BadOption { message: "give at least one move, as OLD=NEW" }
   }
 
-  var layout = Layout { server_folder: options.server_folder }
+  var layout = Layout {
+    server_folder: options.server_folder,
+    has_skipped: not options.skipped.is_empty(),
+  }
+
   for written in options.origins {
     (file, zone) = written.cut_last('=')
     origin = names.parse_full(zone else "")

@@ -85,6 +85,7 @@ pub fn make(files: Files, request: Request) -> Plan {
 
   changed = serials_last(all_patches.apply(files), before)
   verify(files, changed, before, request)
+  if request.layout.has_skipped { notes.append(leftovers.sharing_notes(before, changed)) }
   Plan { changed, report, notes }
 }
 
