@@ -85,3 +85,11 @@ test "an include that's missing or in a loop is refused" {
   expect survey([("a.org", "{soa}$INCLUDE a.org"), ("b.org", soa)])
     == ["a.org: it's only reached by a loop of includes"]
 }
+
+test "a leftover file that includes another is named when it stops the run" {
+  expect survey([("a.org", "{soa}$INCLUDE x"), ("x", "w A 10.0.0.1"), ("unused", "$INCLUDE x")])
+    == [
+      "x:1: w is relative, and the zone's name isn't known. Name it with --origin",
+      "unused: it's read as a zone. If it isn't one, leave it out with --skip",
+    ]
+}
