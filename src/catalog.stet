@@ -34,7 +34,13 @@ pub fn load(files: Files, layout: Layout) -> List<Zone> {
   parts = Set.of(candidates.flat_map(file => included_by(files, file, layout)))
   for file in candidates {
     if parts.has(file) and not layout.origins.has(file) { continue }
-    found.push(load_zone(files, file, layout)) catch e { reasons.extend(e.reasons) }
+    found.push(load_zone(files, file, layout)) catch e {
+      reasons.extend(e.reasons)
+      is_named = e.reasons.any(reason => reason.starts_with("{file}:"))
+      if not is_named and origin_in_name(file) is none {
+        reasons.push("{file}: it's read as a zone. If it isn't one, leave it out with --skip")
+      }
+    }
   }
 
   if reasons.is_empty() {
