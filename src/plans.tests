@@ -292,6 +292,19 @@ test "so is one at an old address that no host here has" {
     .has("{old_zone}:3: b. isn't a host at 10.0.0.1, so its record stays")
 }
 
+test "a changed zone gets a note if it's signed, in its own file or in one beside it" {
+  signatures = each("", " RRSIG A 13", " ZONEMD 7 1 1 00")
+  beside = each("a.org.signed", "a.org.bak", "b.org.signed")
+  notes = notes_of("10.0.0.1=10.0.0.2", [
+    ("a.org", "{head}www A 10.0.0.1\n{signatures}"),
+    ("b.org", head),
+    (beside, head),
+  ])
+  is_signed = signatures != "" or beside == "a.org.signed"
+  expect notes.join("")
+    == if is_signed { "a.org is signed, and has to be signed again" } else { "" }
+}
+
 const every_feature = """
   $ORIGIN 0.10.in-addr.arpa.
   @ 1h IN SOA ns root ( 2026010100 ; serial
