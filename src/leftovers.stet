@@ -71,8 +71,9 @@ pub fn sharing_notes(found: [Zone], changed: Files) -> List<Text> {
 }
 
 // Signatures don't cover what has been edited.
-pub fn signing_note(changed: Zone) -> Text? {
-  is_signed = changed.lines.any(line => line.record.content is :other("RRSIG" | "ZONEMD", _))
+pub fn signing_note(files: Files, changed: Zone) -> Text? {
+  is_signed = files.has("{changed.file}.signed")
+    or changed.lines.any(line => line.record.content is :other("RRSIG" | "ZONEMD", _))
   if is_signed { "{changed.file} is signed, and has to be signed again" } else { none }
 }
 

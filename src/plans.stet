@@ -80,7 +80,7 @@ pub fn make(files: Files, request: Request) -> Plan {
     serial = serials.next(zone.serial, request.today)
     rewrite.patch_zone(edit all_patches, files, zone, request.moves, transfers, serial)
     report.append(describe(zone, request.moves, transfers, serial))
-    if leftovers.signing_note(zone) is some(note) { notes.push(note) }
+    if leftovers.signing_note(files, zone) is some(note) { notes.push(note) }
   }
 
   changed = serials_last(all_patches.apply(files), before)
