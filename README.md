@@ -22,7 +22,7 @@ That prints a report and a diff for the zones in example/. Without `--dry-run` i
 
 FILE in `--origin` and NAME are relative to FOLDER. Only those two options can be repeated, and a file has one `--origin`. All moves happen at once, so hosts can swap addresses.
 
-Any file below FOLDER that has an SOA record is a zone, apart from hidden files and backups such as `*.bak`. A zone's name comes from `--origin`, or from its own `$ORIGIN` or SOA line, or else from a file name such as `example.com.zone` or `db.example.com`. `$ORIGIN`, `$TTL`, `$INCLUDE`, `$GENERATE` and classless reverse zones (RFC 2317) are understood.
+Any file below FOLDER that has an SOA record is a zone, apart from hidden files and backups such as `*.bak`. A zone's name comes from `--origin`, or from its own `$ORIGIN` or SOA line, or else from a file name such as `example.com.zone` or `db.example.com`. Not every wrong guess can be noticed, so check the names in a dry run. `$ORIGIN`, `$TTL`, `$INCLUDE`, `$GENERATE` and classless reverse zones (RFC 2317) are understood.
 
 A reverse record moves if it names a host that has the old address. It's blocked if the new address's record names an unrelated host, or if no single zone in the folder answers for the new address. Notes on standard error point out what's left for you, such as an SPF record that mentions an old address.
 
@@ -44,7 +44,7 @@ NOTES.md has the finer rules.
 - Every line that stays has the owner and the TTL that it had.
 - A reverse record is removed exactly when its host leaves that address for good. So an unrelated host's is never lost, and nor is a moved host's at another address.
 - A moved host's reverse record ends up in the most specific zone for the new address. It may be missing only with `--drop-blocked`, and then only if it's blocked.
-- No other reverse record appears. A new one has its old TTL, and only shares its name with those of hosts that had an old address in common with its own.
+- No other reverse record appears. A new one has the TTL of one of its old copies, and only shares its name with those of hosts that had an old address in common with its own.
 - The rest of each file is the same, byte for byte and in order. A line that stays may only gain an owner or a TTL, or get its new address or serial, with the spaces that pad those, or a line break if it ended the file. A removed record may leave its comments behind. A file that isn't part of a zone isn't changed.
 - No comment is lost, though one may go to another changed file.
 
@@ -52,20 +52,21 @@ The planner and the editing aren't proved to meet these rules, so a slip in them
 
 **Proved,** with no check at run time
 - The next serial always looks newer to other servers, and is a larger number unless the old one was 4294967295.
-- The place that's chosen for a reverse record is in the one most specific zone that holds its name, and no delegation or CNAME record hides it. It's the address's own name wherever that will do. Only a CNAME record or a classless zone gives an address another name.
+- The place that's chosen for a reverse record is in the one most specific zone that holds its name, and no delegation or CNAME record in that zone hides it. It's the address's own name wherever that will do. If a zone here holds that name, another is only chosen if every view of the closest one has a CNAME record there, or delegates the network. Only a CNAME record or a classless zone gives an address another name.
 - Given a list of lines with the owners, or TTLs, that they should have, the ones chosen to spell theirs out are just those needed. Building that list is only tested.
 - A new address counts as free for a host exactly when its reverse records, if any, all name other hosts from the same old address.
 - A dry run writes no file. In a real run, the drafts that are saved hold the checked text. A draft only replaces a file that has been compared with the one it was made from.
+- A run that completes its moves only forgets them after it has printed its report, or a message in its place.
 
 **Where the proofs stop**
-- They're about zones as this program reads them. Its reader is only tested, and hasn't been compared with a name server's. The same goes for telling which files are zones.
+- They're about zones as this program reads them. Its reader is only tested, and hasn't been compared with a name server's. The same goes for telling which files are zones, and what each is called. A zone that's skipped isn't covered, even if it includes a file that changes.
 - Where a CNAME record or a classless zone leads is only tested, and the planner and the checks share that lookup.
 - The checks compare a line that was rewritten by a short function, and find comments by another. Those two are only tested.
 - They take the command line and the folder's contents as they were read, and end where the drafts are put in place.
 
 **Only tested**
 - That a fair move is made and not refused, against a plain model and on generated untidy folders.
-- Which host gets the reverse record where addresses merge, where a new line goes and how it's spelled, that a comment goes with its record, and that an owner or a TTL is only added where it's needed.
+- Which host gets the reverse record where addresses merge, which of a record's copies is moved, where a new line goes and how it's spelled, that a comment goes with its record, and that an owner or a TTL is only added where it's needed.
 - The report and the notes.
-- That a kill, a power cut, a failing disk, a second run or an edit by hand during a save loses nothing, by simulation.
-- Size: 64,000 hosts in 1,000 zones move in about 2 seconds and 220 MB, which was measured by hand.
+- That a kill, a power cut, a failing disk, a second run or an edit by hand during a save loses nothing, and that a rerun notices a file that was put back, by simulation.
+- Size: 64,000 hosts in 1,000 zones move in about 2 seconds and 220 MB, which was measured by hand. Each record of a `$GENERATE` line is held in memory, with no limit, and five million take 4 GB.
