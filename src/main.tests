@@ -88,6 +88,75 @@ test "a skipped zone's records don't change without a note" with scenarios {
   })
 }
 
+const head = "$TTL 1h\n@ IN SOA ns.isp.net. root.isp.net. 1 2 3 4 5\n"
+const shared_host = "www A 10.0.0.1\n"
+
+// Runs a test's commands on a machine where a.org includes its host from another file.
+fn with_shared_host(scene: fn()) {
+  zone = "{head}$INCLUDE hosts.inc\n"
+  files: List<(Str, [u8])> = [("z/a.org.zone", zone), ("z/hosts.inc", shared_host)]
+  scenarios.run(main, autostart: false, files: files, scene)
+}
+
+// The refusal for these pairs of a skipped file and one that it includes.
+fn refusal_for(pairs: [(Str, Str)]) -> CommandResult {
+  reasons: List<Text> =
+    pairs.map(((zone, file)) => "{zone} is skipped, but it includes {file}, which would change")
+  advice = "to go on, stop skipping the zone. If it's only a copy, give it a backup's name, "
+    + "such as *.bak, or move it out of the folder"
+  lines = reasons + [advice, "nothing was changed"]
+  failure(1, lines.map(line => line[..]))
+}
+
+test "a file that a skipped zone includes isn't changed" with scenarios {
+  with_shared_host(() => {
+    write_file("z/b.org.zone", "{head}$INCLUDE hosts.inc\n")
+    write_file("z/0.0.10.in-addr.arpa.zone", "{head}1 PTR www.b.org.\n")
+    expect run_command("z 10.0.0.1=10.0.0.2 --skip b.org.zone{each("", " --dry-run")}")
+      == refusal_for([("b.org.zone", "hosts.inc")])
+    expect run_command("z 10.0.0.1=10.0.0.2") == CommandResult {
+      stdout: """
+        0.0.10.in-addr.arpa.zone: 0.0.10.in-addr.arpa. serial 1 -> 2
+        0.0.10.in-addr.arpa.zone:3: removed 1.0.0.10.in-addr.arpa. PTR www.b.org.
+        0.0.10.in-addr.arpa.zone: added 2.0.0.10.in-addr.arpa. PTR www.b.org.
+        a.org.zone: a.org. serial 1 -> 2
+        hosts.inc:1: www.a.org. 10.0.0.1 -> 10.0.0.2
+        b.org.zone: b.org. serial 1 -> 2
+        hosts.inc:1: www.b.org. 10.0.0.1 -> 10.0.0.2
+        4 files changed
+
+        """,
+    }
+  })
+}
+
+test "nor is one that a broken zone in a skipped folder reaches through another" with scenarios {
+  with_shared_host(() => {
+    write_file("z/later/b.org.zone", "{head}oops NOSUCHTYPE 1\n$INCLUDE later/all.inc\n")
+    write_file("z/later/all.inc", "$INCLUDE hosts.inc\n")
+    expect run_command("z 10.0.0.1=10.0.0.2 --skip later --dry-run")
+      == refusal_for([("later/all.inc", "hosts.inc"), ("later/b.org.zone", "hosts.inc")])
+  })
+}
+
+test "anything else that's skipped gets no refusal and no note" with scenarios {
+  with_shared_host(() => {
+    write_file("z/a.org.zone", "{head}$INCLUDE hosts.inc\n$INCLUDE ns.inc\n")
+    write_file("z/ns.inc", "@ NS ns.isp.net.\n")
+    write_file("z/README", "Hosts are in hosts.inc.\n")
+    write_file("z/later/b.org.zone", "{head}$INCLUDE ns.inc\n$INCLUDE missing.inc\n{shared_host}")
+    write_file("z/later/a.org.zone.bak", "{head}$INCLUDE hosts.inc\n")
+    expect run_command("z 10.0.0.1=10.0.0.2 --skip later --skip README") == CommandResult {
+      stdout: """
+        a.org.zone: a.org. serial 1 -> 2
+        hosts.inc:1: www.a.org. 10.0.0.1 -> 10.0.0.2
+        2 files changed
+
+        """,
+    }
+  })
+}
+
 test "a wrong command line exits with 2" with scenarios {
   with_zones(() => {
     expect run_command("z") == failure(2, ["give at least one move, as OLD=NEW"])
