@@ -69,22 +69,29 @@ test "one broken zone stops the whole run, unless it's hidden or skipped" with s
   })
 }
 
-test "a skipped zone's records don't change without a note" with scenarios {
+test "a zone's serial rises once if its records change, even if it's skipped" with scenarios {
   with_zones(() => {
     is_moving = each(false, true)
-    write_file("z/hosts", "ftp A {if is_moving { "10.0.0.1" } else { "10.0.0.9" }}\n")
+    hosts = "ftp A {if is_moving { "10.0.0.1" } else { "10.0.0.9" }}\n"
+    write_file("z/hosts", hosts)
     write_file("z/common", "$INCLUDE hosts\n")
     write_file("z/c.org", "{forward(7, "10.0.0.1")}$INCLUDE common\n")
-    included = each("hosts", "common")
-    for zone in ["z/a.org", "z/more/b.org"] {
-      write_file(zone, "{forward(7, "10.0.0.1")}$INCLUDE {included}\n")
+    include = "$INCLUDE {each("hosts", "common")}\n"
+    zones: List<Text> = ["z/a.org", "z/more/b.org"]
+    original = "{forward(7, "10.0.0.1")}{include}"
+    for zone in zones { write_file(zone, original) }
+
+    skipping = each("", " --skip a.org", " --skip more")
+    run = run_command("z 10.0.0.1=10.0.0.2{skipping}")
+    for zone in zones {
+      has_changed = read_file(zone) != original or read_file("z/hosts") != hosts
+      if has_changed {
+        expect read_file(zone) == "{forward(8, "10.0.0.2")}{include}"
+      }
     }
 
-    note =
-      "readdress: note: hosts changes. If a skipped zone includes it, raise that zone's serial\n"
-    skipping = each("", " --skip a.org", " --skip more")
-    expect run_command("z 10.0.0.1=10.0.0.2{skipping}").stderr
-      == if is_moving and skipping != "" { note } else { "" }
+    is_refused = is_moving and skipping != ""
+    expect run.exit_code == Int(is_refused) and run.stderr.is_empty() != is_refused
   })
 }
 
@@ -153,6 +160,94 @@ test "anything else that's skipped gets no refusal and no note" with scenarios {
         2 files changed
 
         """,
+    }
+  })
+}
+
+// The files that a drawn folder adds to a.org's. They may include one another, and a.org's own.
+table Extra | path: Str          | is_skipped_zone: Bool {
+  beside    | "b.org"            | true
+  below     | "more/c.org"       | true
+  deeper    | "more/x/d (e).org" | true
+  backup    | "f.org.bak"        | false
+  old_copy  | "more/g.org~"      | false
+  hidden    | "more/.h.org"      | false
+  in_hidden | ".git/i.org"       | false
+}
+
+type Included = extra(Extra) | hosts | whole_zone | unchanged | missing
+
+fn Included.path(self) -> Str {
+  match self {
+    :extra(file) => file.path
+    :hosts => "hosts.inc"
+    :whole_zone => "a.org.zone"
+    :unchanged => "ns.inc"
+    :missing => "missing.inc"
+  }
+}
+
+table Spelling | template: Str {
+  plain        | `$INCLUDE "PATH"`
+  with_origin  | "$include\t\"./PATH\" lab ; hosts.inc"
+  full_path    | `$INCLUDE "/etc/bind/PATH"`
+  folded       | "$INCLUDE ( ; ns.inc\n\n  \"PATH\" )"
+  commented    | `; $INCLUDE PATH`
+}
+
+table Flaw     | line: Str {
+  sound        | ""
+  unknown_type | "oops NOSUCHTYPE 1"
+  open_quote   | `a TXT "b`
+  open_bracket | "a TXT ( b"
+  nul          | "\0"
+}
+
+// Returns what `file` includes through any number of files, by a search that's plainly complete.
+fn reached_from(file: Extra, links: [(Extra, Included)]) -> Set<Included> {
+  var reached = Set<Included>()
+  for _ in Extra.all {
+    for (from, to) in links {
+      if from == file or reached.has(:extra(from)) { reached.add(to) }
+    }
+  }
+
+  if reached.has(:whole_zone) { reached.add(:hosts) }
+  reached
+}
+
+test "a run is refused just when it would change a skipped zone's records" (
+  includes: List<(Extra, Included, Spelling)>,
+  flaws: [Flaw; 7],
+) with scenarios {
+  with_shared_host(() => {
+    write_file("z/a.org.zone", "{head}$INCLUDE hosts.inc\n$INCLUDE ns.inc\n")
+    write_file("z/ns.inc", "@ NS ns.isp.net.\n")
+    for file in Extra.all {
+      lines = includes
+        .filter(include => include.0 == file)
+        .map(((_, to, spelling)) => { spelling.template.replace("PATH", to.path()) })
+
+      write_file("z/{file.path}", "{head}{flaws[Int(file)].line}\n{lines.join("\n")}")
+    }
+
+    links = includes.filter(include => include.2 != :commented).map(((from, to, _)) => (from, to))
+    var pairs = List<(Str, Str)>()
+    for file in Extra.all {
+      for changing in [Included.hosts, Included.whole_zone] {
+        if file.is_skipped_zone and reached_from(file, links).has(changing) {
+          pairs.push((file.path, changing.path()))
+        }
+      }
+    }
+
+    run = run_command("z 10.0.0.1=10.0.0.2 --skip b.org --skip more --server-folder /etc/bind")
+    if pairs.is_empty() {
+      expect run.exit_code == 0 and run.stderr == ""
+      expect read_file("z/hosts.inc") == "www A 10.0.0.2\n"
+    } else {
+      expect run == refusal_for(pairs)
+      expect read_file("z/hosts.inc") == shared_host
     }
   })
 }
