@@ -1,5 +1,5 @@
 // Works out which files in a folder are zones, and what each zone is called.
-import ./includes
+import ./includes { separators }
 import ./names { Name }
 import ./records
 import ./zones { Files, Line, Refusal, Zone, refusal }
@@ -17,7 +17,6 @@ const copy_endings: List<Text> = [
 ]
 
 const zone_endings: List<Text> = [".zone", ".db", ".hosts", ".rev", ".dns"]
-const separators = ascii_set(" \t()")
 
 // Reads every zone. If any can't be read, the refusal names them all.
 pub fn load(files: Files, layout: Layout) -> List<Zone> {
@@ -73,11 +72,15 @@ fn is_copy(file: Str) -> Bool { copy_endings.any(ending => file.ends_with(ending
 
 // This is loose on purpose, so that a zone with a mistake in it is refused and not passed over.
 fn looks_like_zone(file: Str, bytes: [u8]) -> Bool {
+  not is_copy(file) and (mentions_soa(bytes) or not includes.paths_in(bytes).is_empty())
+}
+
+fn mentions_soa(bytes: [u8]) -> Bool {
   is_binary = bytes.has(0)
-  not is_copy(file) and loose_text(bytes).split('\n').any(line => {
+  loose_text(bytes).split('\n').any(line => {
     words = first_words(line)
     if is_binary and words.size == 1 { return false }  // A lone word may be there by chance.
-    words.any(word => records.parse_type(word) == "SOA") or is_include(words)
+    words.any(word => records.parse_type(word) == "SOA")
   })
 }
 
@@ -87,16 +90,9 @@ fn loose_text(bytes: [u8]) -> List<u8> {
   bytes[start..].replace("\0", "").replace("\r", "\n")
 }
 
-fn is_include(words: [[u8]]) -> Bool {
-  words.size > 1 and words[0].equals_no_case_ascii("$INCLUDE")
-}
-
 fn included_by(files: Files, file: Str, layout: Layout) -> List<Text> {
-  loose_text(files[file]).split('\n').filter_map(line => {
-    words = first_words(line)
-    if not is_include(words) { return none }
-    includes.resolve(files, file, words[1], layout.server_folder)
-  })
+  includes.paths_in(files[file])
+    .filter_map(path => includes.resolve(files, file, path, layout.server_folder))
 }
 
 // Returns enough words to include a record's type, which may follow an owner, a TTL and a class.

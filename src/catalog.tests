@@ -47,7 +47,7 @@ test "a byte-order mark or a NUL byte doesn't hide a zone" {
 
 test "however a zone is spelled or encoded, it's read or refused" {
   authority = each("@ 1 IN SOA", "@ 1 soa", "@ 1 TYPE6", "@ ( 1\nSOA )")
-  start = each("{authority} a b 7 1 2 3 4", "$INCLUDE soa")
+  start = each("{authority} a b 7 1 2 3 4", "$INCLUDE soa", "$INCLUDE (\nsoa )")
   text = "{each("", "; top\n")}{start}\nx TXT y\n".replace("\n", each("\n", "\r\n", "\r"))
   utf16_le = concat([[0xff, 0xfe], text.bytes.flat_map(byte => concat([[byte, 0]]))])
   utf16_be = concat([[0xfe, 0xff], text.bytes.flat_map(byte => concat([[0, byte]]))])
@@ -77,6 +77,7 @@ test "every broken zone is reported" {
 test "an included file is part of a zone, even if it has the SOA record" {
   expect survey([("soa.inc", soa), ("a.org", "$INCLUDE soa.inc"), ("b.org", "$include soa.inc")])
     == ["a.org a.org.", "b.org b.org."]
+  expect survey([("our soa", soa), ("a.org", `$INCLUDE "our soa"`)]) == ["a.org a.org."]
 }
 
 test "an include that's missing or in a loop is refused" {

@@ -1,5 +1,74 @@
-// Finds the file that an $INCLUDE line names.
+// Finds a file's $INCLUDE lines, and the files that they name.
+import ./syntax
 import ./zones { Files }
+
+pub const separators = ascii_set(" \t()")
+
+// Collects the path of each $INCLUDE line from a file's pieces, without holding the rest of it.
+// Each line is judged by itself, so that no mistake hides a later one, and nor does a byte-order
+// mark, the NULs of UTF-16, or CR as a line break.
+pub type Finder {
+  paths: Set<List<u8>> = Set(),
+  line: List<u8> = [],  // The line so far, without its indent.
+  state: State = :file_start,
+  is_path_below: Bool = false,  // Whether an $INCLUDE has opened a bracket before its path.
+}
+
+type State = file_start | indent | directive | other_line
+
+pub fn Finder.new() -> Finder { Finder {} }
+
+pub fn Finder.add(edit self, piece: [u8]) {
+  for byte in piece {
+    match @state {
+      _ if byte is '\n' | '\r' => @end_line()
+      :other_line => {}
+      :file_start if byte >= 0x80 => {}
+      _ if byte == 0 => {}
+      :directive => @line.push(byte)
+      _ if separators.has(byte) => @state = :indent
+      _ if byte == '$' or @is_path_below => {
+        @state = :directive
+        @line.push(byte)
+      }
+      else => @state = :other_line
+    }
+  }
+}
+
+fn Finder.end_line(edit self) {
+  @state = :indent
+  if @line.is_empty() { return }
+
+  line = replace(edit @line, [])
+  keyword = loose_word(line)
+  is_include = keyword.equals_no_case_ascii("$INCLUDE")
+  if not is_include and not @is_path_below { return }
+
+  start = if is_include { line.skip(keyword.size, separators) } else { 0 }
+  if start == line.size or line[start] == ';' {
+    if is_include { @is_path_below = line[..start].has('(') }
+    return
+  }
+
+  rest = line[start..]
+  @paths.add(if syntax.word_end(rest, 0) is some(end) { rest[..end] } else { loose_word(rest) })
+  @is_path_below = false
+}
+
+fn loose_word(text: [u8]) -> [u8] { text[..text.find_in(separators) else text.size].cut(';').0 }
+
+pub fn Finder.finish(edit self) -> List<List<u8>> {
+  @end_line()
+  @paths.keys()
+}
+
+// Returns the path of each $INCLUDE line, as it's written.
+pub fn paths_in(bytes: [u8]) -> List<List<u8>> {
+  var finder = Finder()
+  finder.add(bytes)
+  finder.finish()
+}
 
 // Returns the file's name in the folder, if it's there. A relative path starts at the folder, as it
 // would if that's the server's working directory, or else beside `including`. A full path has to
@@ -36,4 +105,29 @@ test "a path is relative to the folder, to the including file or to the server's
   expect resolve(files, "acme/z", "hosts", none) == "acme/hosts"
   expect resolve(files, "acme/z", "/etc/bind/acme/ns", "/etc/bind/") == "acme/ns"
   expect resolve(files, "acme/z", each("../../ns", "/ns", "/etc/bind2/ns"), "/etc/bind") is none
+}
+
+test "every include is found, however the file is spelled, broken or cut into pieces" {
+  text = """
+    $INCLUDE a;x
+    ; $INCLUDE x
+    t TXT "open $INCLUDE x
+     $include\t"b ;(c)" x
+    $INCLUDE "d x
+    $INCLUDE ( ; x
+    ; x
+      e ) x
+    $INCLUDE
+    x
+    $INCLUDES x
+    $INCLUDE (
+    $INCLUDE(f)
+    """.replace("\n", each("\n", "\r\n", "\r"))
+  utf16 = concat([[0xff, 0xfe], text.bytes.flat_map(byte => concat([[byte, 0]]))])
+  var finder = Finder()
+  for piece in each(concat([text]), concat(["\u{feff}", text]), utf16).chunks(each(1, 7, 999)) {
+    finder.add(piece)
+  }
+
+  expect finder.finish().map(path => path.utf8_lossy()).join("|") == `a|"b ;(c)"|"d|e|f`
 }

@@ -67,7 +67,7 @@ fn read_entry(bytes: [u8], start: Size, line_number: Int) -> Entry {
 }
 
 // Returns none if a quote is still open at the end of the line.
-fn word_end(bytes: [u8], start: Size) -> Size? {
+pub fn word_end(bytes: [u8], start: Size) -> Size? {
   var at = start, is_quoted = false
   while at < bytes.size and bytes[at] != '\n' and (is_quoted or not word_ends.has(bytes[at])) {
     if bytes[at] == '"' { is_quoted = not is_quoted }
