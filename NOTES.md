@@ -3,13 +3,12 @@
 ## Open questions
 - **What should happen when a reverse record can't be moved,** because an unrelated host has the new address's record, or no zone here answers for it? For now the whole run is refused, since half a move is worse than none, unless the user passes `--drop-blocked`. A placeholder such as pool-7.isp.example counts as an unrelated host.
 - **Is a serial that wraps around "higher"?** Nothing fits above 4294967295, so the next one is 1, which other servers take for newer (RFC 1982).
-- **May a file that a skipped zone includes be changed?** For now it is, with a note, and that zone's serial is left for the user to raise. Refusing would keep rule 1 for that zone too, but a skipped backup would then stop the run.
 - **Should a reverse record move if no zone here has its host,** as when a customer keeps the forward zone elsewhere? For now it counts as unrelated, and stays with a note. So does one that names a CNAME of the host, or a name that only a wildcard covers.
 - **Should DNAME records be followed?** For now a reverse record behind one stays with a note, and a new address behind one is blocked.
 - **Should records that no server answers with count?** For now an address record outside its file's zone is edited and takes its host's reverse record along, and a moved host's reverse record moves even from a zone that a more specific one hides. They could be left with a note instead.
 
 ## Rules that must always hold
-1. A zone's serial rises exactly once if its records changed, and otherwise stays put.
+1. A zone's serial rises exactly once if its records changed, and otherwise stays put. That goes for a skipped zone too, so nothing that it includes may change. The only exceptions are a skipped file that can't be opened and a symbolic link, which get notes.
 2. Removing or adding a line never changes the owner, or the TTL, that another line inherits.
 3. A reverse record belonging to an unrelated host is never overwritten or removed, and no new one is put beside it.
 4. Every address record of a moved host gets the new address, and its reverse record ends up in the most specific reverse zone.
@@ -37,6 +36,9 @@
 - Where servers differ, over TTLs in a zone with no `$TTL` and owners around an `$INCLUDE`, files are read as BIND reads them.
 - Backups are the files that end in `~`, `,v`, `.bak`, `.old`, `.orig`, `.save`, `.dpkg-old`, `.dpkg-dist`, `.rpmsave` or `.signed`. A copy with any other name is edited as a zone.
 - A zone that's skipped counts as kept elsewhere. So a wider reverse zone gets its new records, unless it delegates them.
-- Symbolic links aren't followed, and each gets a note. A changed file is replaced, so its other hard links keep the old text.
+- Any skipped file that has an `$INCLUDE` line counts as a zone, whatever else is in it, unless it's hidden or a backup. Its includes are followed through every kind of file, hidden ones and backups too.
+- A skipped file, subfolder or link that can't be opened gets a note only if an included file changes.
+- A zone that's read can't include a skipped file, and `--origin` can't name one.
+- Symbolic links aren't followed, and each one that isn't skipped gets a note. A changed file is replaced, so its other hard links keep the old text.
 - A zone that has signatures, or a `.signed` file beside it, is edited with a note, and isn't signed again. A dynamic zone has to be frozen first.
 - An interrupted run leaves `.readdress` in the folder. The next run finishes it first, and stops there if it has the same moves. A file that was edited meanwhile is left for the user to merge. One that was put back as it was before the move stops the run, until the user puts back the rest and removes `.readdress`.

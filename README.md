@@ -24,6 +24,8 @@ FILE in `--origin` and NAME are relative to FOLDER. Only those two options can b
 
 Any file below FOLDER that has an SOA record is a zone, apart from hidden files and backups such as `*.bak`. A zone's name comes from `--origin`, or from its own `$ORIGIN` or SOA line, or else from a file name such as `example.com.zone` or `db.example.com`. Not every wrong guess can be noticed, so check the names in a dry run. `$ORIGIN`, `$TTL`, `$INCLUDE`, `$GENERATE` and classless reverse zones (RFC 2317) are understood.
 
+A run is refused if it would change a file that a skipped zone includes, directly or through other files, since that zone's serial wouldn't rise. Stop skipping the zone or, if it's only a copy, give it a backup's name or move it out of the folder.
+
 A reverse record moves if it names a host that has the old address. It's blocked if the new address's record names an unrelated host, or if no single zone in the folder answers for the new address. Notes on standard error point out what's left for you, such as an SPF record that mentions an old address.
 
 | Exit code | Meaning |
@@ -55,11 +57,12 @@ The planner and the editing aren't proved to meet these rules, so a slip in them
 - The place that's chosen for a reverse record is in the one most specific zone that holds its name, and no delegation or CNAME record in that zone hides it. It's the address's own name wherever that will do. If a zone here holds that name, another is only chosen if every view of the closest one has a CNAME record there, or delegates the network. Only a CNAME record or a classless zone gives an address another name.
 - Given a list of lines with the owners, or TTLs, that they should have, the ones chosen to spell theirs out are just those needed. Building that list is only tested.
 - A new address counts as free for a host exactly when its reverse records, if any, all name other hosts from the same old address.
+- No plan is saved that changes a file which a skipped zone includes, through any number of other files, given the `$INCLUDE` lines that were found. Finding the skipped zones, those lines and the files that they name is only tested.
 - A dry run writes no file. In a real run, the drafts that are saved hold the checked text. A draft only replaces a file that has been compared with the one it was made from.
 - A run that completes its moves only forgets them after it has printed its report, or a message in its place.
 
 **Where the proofs stop**
-- They're about zones as this program reads them. Its reader is only tested, and hasn't been compared with a name server's. The same goes for telling which files are zones, and what each is called. A zone that's skipped isn't covered, even if it includes a file that changes.
+- They're about zones as this program reads them. Its reader is only tested, and hasn't been compared with a name server's. The same goes for telling which files are zones, and what each is called.
 - Where a CNAME record or a classless zone leads is only tested, and the planner and the checks share that lookup.
 - The checks compare a line that was rewritten by a short function, and find comments by another. Those two are only tested.
 - They take the command line and the folder's contents as they were read, and end where the drafts are put in place.

@@ -5,11 +5,7 @@ import ./records
 import ./zones { Files, Line, Refusal, Zone, refusal }
 
 // What the user has said that a server's own configuration would tell us.
-pub data Layout {
-  origins: Map<Text, Name> = Map(),
-  server_folder: Text? = none,
-  has_skipped: Bool = false,
-}
+pub data Layout { origins: Map<Text, Name> = Map(), server_folder: Text? = none }
 
 // Backups, and files that a server or a signer writes.
 const copy_endings: List<Text> = [
@@ -68,7 +64,9 @@ pub fn sources(found: [Zone]) -> Set<Text> {
 // Whether the file could be one that people keep by hand and a server reads.
 pub fn is_live_text(file: Str, bytes: [u8]) -> Bool { not is_copy(file) and not bytes.has(0) }
 
-fn is_copy(file: Str) -> Bool { copy_endings.any(ending => file.ends_with(ending)) }
+pub fn is_copy(file: Str) -> Bool { copy_endings.any(ending => file.ends_with(ending)) }
+
+pub fn is_hidden(file: Str) -> Bool { file.starts_with(".") or file.contains("/.") }
 
 // This is loose on purpose, so that a zone with a mistake in it is refused and not passed over.
 fn looks_like_zone(file: Str, bytes: [u8]) -> Bool {

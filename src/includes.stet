@@ -70,18 +70,24 @@ pub fn paths_in(bytes: [u8]) -> List<List<u8>> {
   finder.finish()
 }
 
-// Returns the file's name in the folder, if it's there. A relative path starts at the folder, as it
-// would if that's the server's working directory, or else beside `including`. A full path has to
-// be below `server_folder`, which is where the server sees the folder.
+// Returns the file's name in the folder, if it's there.
 pub fn resolve(files: Files, including: Str, word: [u8], server_folder: Str?) -> Text? {
-  path = try word.trim_chars("\"").utf8()
-  candidates: List<Text> = if path.starts_with("/") {
-    [try path.strip_prefix("{(try server_folder).trim_suffix("/")}/")]
+  candidates(including, word, server_folder).first_where(name => files.has(name))
+}
+
+// Returns the names to try, in order. A relative path starts at the folder, as it would if that's
+// the server's working directory, or else beside `including`. A full path has to be below
+// `server_folder`, which is where the server sees the folder.
+pub fn candidates(including: Str, word: [u8], server_folder: Str?) -> List<Text> {
+  path = word.trim_chars("\"").utf8() else return []
+  paths: List<Text> = if path.starts_with("/") {
+    top = server_folder else return []
+    [path.strip_prefix("{top.trim_suffix("/")}/") else return []]
   } else {
     [path, "{including}/../{path}"]
   }
 
-  candidates.filter_map(normalized).first_where(name => files.has(name))
+  paths.filter_map(normalized)
 }
 
 // Returns none if the path leaves the folder.

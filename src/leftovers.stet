@@ -2,6 +2,7 @@
 import addr { Addr }
 import ./catalog
 import ./moves { Moves }
+import ./skips { Skipped }
 import ./zones { Files, Zone }
 
 const separators = ascii_set_where(c => c is not 'a'..='z' | 'A'..='Z' | '0'..='9' | '.' | ':')
@@ -62,12 +63,14 @@ fn first_mention(text: [u8], moves: Moves) -> Addr? {
   none
 }
 
-// A zone that wasn't read may include one of the files that change.
-pub fn sharing_notes(found: [Zone], changed: Files) -> List<Text> {
+// A skipped zone that couldn't be opened may include one of the files that change.
+pub fn sharing_notes(found: [Zone], changed: Files, skipped: Skipped) -> List<Text> {
+  if skipped.unopened.is_empty() { return [] }
   included = Set.of(found.flat_map(zone => zone.sources.keys().filter(file => file != zone.file)))
-  changed.keys()
+  warnings = changed.keys()
     .filter(file => included.has(file))
     .map(file => "{file} changes. If a skipped zone includes it, raise that zone's serial")
+  if warnings.is_empty() { [] } else { skipped.unopened + warnings }
 }
 
 // Signatures don't cover what has been edited.

@@ -12,12 +12,17 @@ import ./journal { Journal, Unfinished }
 import ./moves { BadMove, Moves }
 import ./names
 import ./plans { Request }
+import ./skips
 import ./zones { Files, Refusal, refusal }
 
 // All that's saved is the plan for the files that were read and the moves that were asked for.
 claim before journal.begin(_, _, originals, saved) {
   (last read_files returned read and identical(read, originals))
-    and any read_request(_) returned request { plans.make(originals, request) returned saved }
+    and any read_request(_) returned request {
+      any skips.read(_, _, _, _) returned skipped {
+        plans.make(originals, request, skipped) returned saved
+      }
+    }
 }
 
 // Only `readdress` changes the folder, and a dry run never calls it.
@@ -70,11 +75,7 @@ fn read_request(options: Options) -> Request {
     fail BadOption { message: "give at least one move, as OLD=NEW" }
   }
 
-  var layout = Layout {
-    server_folder: options.server_folder,
-    has_skipped: not options.skipped.is_empty(),
-  }
-
+  var layout = Layout { server_folder: options.server_folder }
   for written in options.origins {
     (file, zone) = written.cut_last('=')
     origin = names.parse_full(zone else "")
@@ -115,8 +116,7 @@ fn read_files(folder: io.Folder, skipped: [Text]) -> Files {
 }
 
 fn is_wanted(name: Str, skipped: [Text]) -> Bool {
-  is_hidden = name.starts_with(".") or name.contains("/.")
-  not is_hidden and not skipped.any(other => other.trim_suffix("/") == name)
+  not catalog.is_hidden(name) and not skips.is_named(name, skipped)
 }
 
 fn preview(options: Options, request: Request) {
@@ -129,7 +129,8 @@ fn preview(options: Options, request: Request) {
   }
 
   files = read_files(folder, options.skipped)
-  plan = plans.make(files, request)
+  skipped = skips.read(folder, options.skipped, files, options.server_folder)
+  plan = plans.make(files, request, skipped)
   for note in plan.notes { say("note: {note}") }
 
   var output = summary(plan.report, plan.changed.size, "would change")
@@ -155,7 +156,8 @@ fn readdress(options: Options, request: Request) {
 
   journal.discard(folder)
   files = read_files(folder, options.skipped)
-  plan = plans.make(files, request)
+  skipped = skips.read(folder, options.skipped, files, options.server_folder)
+  plan = plans.make(files, request, skipped)
   for note in plan.notes { say("note: {note}") }
   if plan.changed.is_empty() { return print(summary([], 0, "changed")) }
   complete(folder, journal.begin(folder, these_moves, files, plan))

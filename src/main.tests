@@ -1,4 +1,5 @@
 // These tests run the real main on a simulated machine.
+import file_details
 import sim
 import server/scenarios {
   CommandResult, check_all_or_nothing, check_concurrent, read_file, run_command, start_command,
@@ -161,6 +162,30 @@ test "anything else that's skipped gets no refusal and no note" with scenarios {
 
         """,
     }
+  })
+}
+
+test "what's skipped and can't be opened gets a note, if an included file changes" with scenarios {
+  with_shared_host(() => {
+    write_file("z/c.org.zone", "{head}ftp A 10.0.0.3\n")
+    write_file("z/later/b.org.zone", "{head}$INCLUDE .parts/all\n")
+    write_file("z/.parts/all", "$INCLUDE hosts.inc\n")
+    (denied, unopened) = each(
+      ("later", "later"),
+      ("later/b.org.zone", "later/b.org.zone"),
+      (".parts/all", ".parts/all"),
+      (".parts", ".parts/all"),
+    )
+
+    top: Path = "z"
+    file_details.chmod(top.inside(denied) else panic("not a path"), 0)
+    expect run_command("z 10.0.0.3=10.0.0.4 --skip later").stderr == ""
+    run = run_command("z 10.0.0.1=10.0.0.2 --skip later")
+    expect run.exit_code == 0 and run.stderr == """
+      readdress: note: {unopened} couldn't be opened: access is denied
+      readdress: note: hosts.inc changes. If a skipped zone includes it, raise that zone's serial
+
+      """
   })
 }
 

@@ -13,6 +13,7 @@ import ./reverse { Directory }
 import ./rewrite
 import ./rules
 import ./serials
+import ./skips { Skipped }
 import ./survey { Survey }
 import ./wording
 import ./zones { Files, Refusal, Zone, refusal }
@@ -63,8 +64,9 @@ spec fn each_zone_keeps_rules(
   }
 }
 
-pub fn make(files: Files, request: Request) -> Plan {
+pub fn make(files: Files, request: Request, skipped: Skipped = Skipped {}) -> Plan {
   claim if succeeds { keeps_rules(files, result.changed, request) }
+  claim if succeeds { skipped.is_spared(result.changed) }
 
   before = catalog.load(files, request.layout)
   outcome = pointers.plan(before, request.moves, request.if_blocked)
@@ -84,8 +86,9 @@ pub fn make(files: Files, request: Request) -> Plan {
   }
 
   changed = serials_last(all_patches.apply(files), before)
+  skipped.refuse_changes(changed)
   verify(files, changed, before, request)
-  if request.layout.has_skipped { notes.append(leftovers.sharing_notes(before, changed)) }
+  notes.append(leftovers.sharing_notes(before, changed, skipped))
   Plan { changed, report, notes }
 }
 

@@ -33,6 +33,22 @@ ls -l zones/a.org.zone | grep -q '^-rw-r-----'
 test -L zones/b.org.zone
 test "$(ls -A zones | wc -l)" -eq 2
 
+# Nothing that's skipped stops a run, not even a link, a pipe or a large file.
+mkdir zones/later
+printf '$INCLUDE hosts\n' >> zones/a.org.zone
+printf 'ftp A 10.0.0.3\n' > zones/hosts
+mkfifo zones/later/pipe
+truncate -s 100M zones/later/image
+expect_exit 0 "$PROGRAM" zones 10.0.0.3=10.0.0.4 --skip later --skip b.org.zone
+expect_text err "b.org.zone isn't a plain file"
+expect_text err "later/pipe isn't a plain file"
+expect_text err 'hosts changes. If a skipped zone includes it'
+
+# A skipped file is searched to its end.
+printf '\n$INCLUDE hosts\n' >> zones/later/image
+expect_exit 1 "$PROGRAM" zones 10.0.0.4=10.0.0.5 --skip later
+expect_text err 'later/image is skipped, but it includes hosts'
+
 expect_exit 2 "$PROGRAM" missing 10.0.0.1=10.0.0.2
 expect_text err 'no such file or folder'
 

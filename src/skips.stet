@@ -1,0 +1,126 @@
+// Finds what the files that --skip leaves out include. A skipped zone's serial is never raised, so
+// nothing that it includes may change.
+import io
+import ./catalog
+import ./includes { Finder }
+import ./zones { Files, Refusal }
+
+pub data Skipped {
+  // The skipped files that have an $INCLUDE, and so would otherwise be taken for zones.
+  zones: List<Text> = [],
+  // What each of those includes directly, and so on for each file that's reached.
+  includes: Map<Text, List<Text>> = Map(),
+  // A note for each file or subfolder that may have includes which aren't known.
+  unopened: List<Text> = [],
+}
+
+// `names` are those given to --skip, and `files` are the ones that were read.
+pub fn read(folder: io.Folder, names: [Text], files: Files, server_folder: Str?) -> Skipped {
+  var skipped = Skipped {}
+  if names.is_empty() { return skipped }
+
+  entries = folder.walk(
+    enter: name => not catalog.is_hidden(name),
+    on_failure: (name, e) => skipped.unopened.push(unopened_note(name, e)),
+  )
+  left_out = Set.of(entries.filter_map(entry => {
+    is_listed = entry.stat.kind is not :folder and not catalog.is_hidden(entry.name)
+    if is_listed and is_named(entry.name, names) { copy entry.name } else { none }
+  }))
+
+  // A hidden file or a backup isn't a zone, but a zone's includes may lead through one.
+  counted = left_out.keys().filter(file => not catalog.is_copy(file))
+  var pending = counted.reversed()
+  while pending.pop() is some(file) {
+    if skipped.includes.has(file) { continue }
+    paths = paths_in(folder, files, file) catch e {
+      skipped.unopened.push(unopened_note(file, e))
+      []
+    }
+
+    included = paths.filter_map(path => {
+      includes.candidates(file, path, server_folder).first_where(name => {
+        files.has(name) or left_out.has(name) or may_be_hidden_file(folder, name)
+      })
+    })
+
+    pending.extend(included)
+    skipped.includes[file] = included
+  }
+
+  skipped.zones = counted.filter(file => not skipped.includes[file].is_empty())
+  skipped
+}
+
+// Whether the file is one of `names`, or is in a subfolder that is.
+pub fn is_named(file: Str, names: [Text]) -> Bool {
+  names.any(name => {
+    rest = file.strip_prefix(name.trim_suffix("/")) else return false
+    rest.is_empty() or rest.starts_with("/")
+  })
+}
+
+// A file may have been skipped for its size, so it's read a piece at a time.
+fn paths_in(folder: io.Folder, files: Files, file: Str) -> List<List<u8>> {
+  if files.get(file) is some(bytes) { return includes.paths_in(bytes) }
+  var finder = Finder()
+  folder.open(file).read_with(piece => finder.add(piece))
+  finder.finish()
+}
+
+// If that can't be told, the file gets its note when it can't be opened either.
+fn may_be_hidden_file(folder: io.Folder, name: Str) -> Bool {
+  catalog.is_hidden(name) and (folder.exists(name) catch _ { true })
+}
+
+fn unopened_note(name: Str, e: io.Error) -> Text {
+  if e.reason is :link | :not_file {
+    "{name} isn't a plain file, so it wasn't read"
+  } else {
+    "{name} couldn't be opened: {e.reason}"
+  }
+}
+
+// Returns the file and all that it includes, directly or through other files.
+pub fn Skipped.sources(self, file: Str) -> Set<Text> {
+  claim result.has(file)
+  claim every source in result {
+    if @includes.get(source) is some(included) {
+      every other in included { result.has(other) }
+    }
+  }
+
+  var found = Set<Text>(), pending: List<Text> = ["{file}"]
+  while pending.pop() is some(source) {
+    invariant found.has(file) or pending.has("{file}")
+    invariant every done in found {
+      if @includes.get(done) is some(included) {
+        every other in included { found.has(other) or pending.has(other) }
+      }
+    }
+
+    if found.add(source) and @includes.get(source) is some(included) { pending.extend(included) }
+  }
+
+  found
+}
+
+pub spec fn Skipped.is_spared(self, changed: Files) -> Bool {
+  every zone in @zones, file, _ in changed { not @sources(zone).has(file) }
+}
+
+pub fn Skipped.refuse_changes(self, changed: Files) {
+  claim succeeds == @is_spared(changed)
+
+  reasons = @zones.flat_map(zone => {
+    sources = @sources(zone)
+    changed.keys()
+      .filter(file => sources.has(file))
+      .map(file => "{zone} is skipped, but it includes {file}, which would change")
+  })
+
+  if not reasons.is_empty() { fail Refusal { reasons: reasons + [advice] } }
+}
+
+const advice = "to go on, stop skipping the zone. If it's only a copy, give it a backup's name, "
+  + "such as *.bak, or move it out of the folder"
