@@ -2,6 +2,7 @@
 import ./includes { separators }
 import ./names { Name }
 import ./records
+import ./skips { Skipped }
 import ./zones { Files, Line, Refusal, Zone, refusal }
 
 // What the user has said that a server's own configuration would tell us.
@@ -15,7 +16,7 @@ const copy_endings: List<Text> = [
 const zone_endings: List<Text> = [".zone", ".db", ".hosts", ".rev", ".dns"]
 
 // Reads every zone. If any can't be read, the refusal names them all.
-pub fn load(files: Files, layout: Layout) -> List<Zone> {
+pub fn load(files: Files, layout: Layout, skipped: Skipped = Skipped {}) -> List<Zone> {
   var found = List<Zone>(), reasons = List<Text>()
   for file, _ in layout.origins {
     if not files.has(file) {
@@ -24,8 +25,11 @@ pub fn load(files: Files, layout: Layout) -> List<Zone> {
   }
 
   // A file that another includes is part of that zone, unless the user has named a zone for it.
-  candidates =
-    files.keys().filter(file => layout.origins.has(file) or looks_like_zone(file, files[file]))
+  candidates = files.keys().filter(file => {
+    layout.origins.has(file)
+      or looks_like_zone(file, files[file]) and not is_skipped_part(files, file, skipped)
+  })
+
   parts = Set.of(candidates.flat_map(file => included_by(files, file, layout)))
   for file in candidates {
     if parts.has(file) and not layout.origins.has(file) { continue }
@@ -71,6 +75,12 @@ pub fn is_hidden(file: Str) -> Bool { file.starts_with(".") or file.contains("/.
 // This is loose on purpose, so that a zone with a mistake in it is refused and not passed over.
 fn looks_like_zone(file: Str, bytes: [u8]) -> Bool {
   not is_copy(file) and (mentions_soa(bytes) or not includes.paths_in(bytes).is_empty())
+}
+
+// Whether a skipped zone includes the file, and it has no SOA record to make it a zone by itself.
+fn is_skipped_part(files: Files, file: Str, skipped: Skipped) -> Bool {
+  skipped.includes.has(file)
+    and not skipped.sources(file).any(source => files.has(source) and mentions_soa(files[source]))
 }
 
 fn mentions_soa(bytes: [u8]) -> Bool {

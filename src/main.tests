@@ -147,6 +147,25 @@ test "nor is one that a broken zone in a skipped folder reaches through another"
   })
 }
 
+test "a file that's only a part of a skipped zone isn't taken for a zone" with scenarios {
+  with_shared_host(() => {
+    write_file("z/b.org.zone", "{head}$INCLUDE all.inc\n")
+    write_file("z/all.inc", "$INCLUDE more.inc\n")
+    write_file("z/more.inc", "$INCLUDE hosts.inc\n")
+    write_file("z/c.org.zone", "{head}ftp A 10.0.0.3\n")
+    expect run_command("z 10.0.0.1=10.0.0.2 --skip b.org.zone")
+      == refusal_for([("b.org.zone", "hosts.inc")])
+    expect run_command("z 10.0.0.3=10.0.0.4 --skip b.org.zone").exit_code == 0
+
+    // One that leads to an SOA record is still read, so that its hosts aren't passed over.
+    write_file("z/b.org.zone", "$INCLUDE d.org.zone\n")
+    write_file("z/d.org.zone", "$INCLUDE soa.inc\n$INCLUDE all.inc\nmail A 10.0.0.5\n")
+    write_file("z/soa.inc", head)
+    expect run_command("z 10.0.0.5=10.0.0.6 --skip b.org.zone")
+      == refusal_for([("b.org.zone", "d.org.zone"), ("b.org.zone", "soa.inc")])
+  })
+}
+
 test "anything else that's skipped gets no refusal and no note" with scenarios {
   with_shared_host(() => {
     write_file("z/a.org.zone", "{head}$INCLUDE hosts.inc\n$INCLUDE ns.inc\n")

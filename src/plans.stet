@@ -31,8 +31,8 @@ pub data Plan { changed: Files, report: List<Text>, notes: List<Text> }
 
 // Whether saving `changed` over `files` makes the moves by the rules. It's about the zones that are
 // read from the two sets of files, and about nothing that the planner has worked out.
-pub spec fn keeps_rules(files: Files, changed: Files, request: Request) -> Bool {
-  catalog.load(files, request.layout) returns before
+pub spec fn keeps_rules(files: Files, changed: Files, request: Request, skipped: Skipped) -> Bool {
+  catalog.load(files, request.layout, skipped) returns before
     and each_zone_keeps_rules(before, files, changed, request)
     and are_in_zones(changed, before)
     and comments.are_kept(files, changed)
@@ -65,10 +65,10 @@ spec fn each_zone_keeps_rules(
 }
 
 pub fn make(files: Files, request: Request, skipped: Skipped = Skipped {}) -> Plan {
-  claim if succeeds { keeps_rules(files, result.changed, request) }
+  claim if succeeds { keeps_rules(files, result.changed, request, skipped) }
   claim if succeeds { skipped.is_spared(result.changed) }
 
-  before = catalog.load(files, request.layout)
+  before = catalog.load(files, request.layout, skipped)
   outcome = pointers.plan(before, request.moves, request.if_blocked)
   guesses.check(before, request.layout, outcome.strangers)
   refuse_generated(before, request.moves, outcome.by_zone)
