@@ -1,6 +1,7 @@
 # Notes
 
 ## Open questions
+- **Should a run be refused if a skipped zone's `$INCLUDE` path can't be followed,** as with `/etc/bind/hosts.inc` and no `--server-folder`, or `../zones/hosts.inc`? Nothing here says whether that's the folder's hosts.inc. If it is, rule 1 is broken for that zone, and if it isn't, nothing skipped may stop the run. For now the run goes on, with a note if the path ends in the name of a file that changes.
 - **What should happen when a reverse record can't be moved,** because an unrelated host has the new address's record, or no zone here answers for it? For now the whole run is refused, since half a move is worse than none, unless the user passes `--drop-blocked`. A placeholder such as pool-7.isp.example counts as an unrelated host.
 - **Is a serial that wraps around "higher"?** Nothing fits above 4294967295, so the next one is 1, which other servers take for newer (RFC 1982).
 - **Should a reverse record move if no zone here has its host,** as when a customer keeps the forward zone elsewhere? For now it counts as unrelated, and stays with a note. So does one that names a CNAME of the host, or a name that only a wildcard covers.

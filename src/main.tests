@@ -208,6 +208,19 @@ test "what's skipped and can't be opened gets a note, if an included file change
   })
 }
 
+test "a skipped zone's path that may lead back to a changing file gets a note" with scenarios {
+  with_shared_host(() => {
+    path = each("/etc/bind/hosts.inc", "../z/hosts.inc")
+    others = "$INCLUDE /etc/bind/ns.inc\n$INCLUDE missing/hosts.inc\n"
+    write_file("z/b.org.zone", "{head}$INCLUDE {path}\n{others}")
+    run = run_command("z 10.0.0.1=10.0.0.2 --skip b.org.zone")
+    expect run.exit_code == 0
+    expect run.stderr
+      == "readdress: note: b.org.zone includes {path}. "
+        + "If that's hosts.inc, which changes, raise the skipped zone's serial\n"
+  })
+}
+
 // The files that a drawn folder adds to a.org's. They may include one another, and a.org's own.
 table Extra | path: Str          | is_skipped_zone: Bool {
   beside    | "b.org"            | true

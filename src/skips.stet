@@ -6,12 +6,14 @@ import ./includes { Finder }
 import ./zones { Files, Refusal }
 
 pub data Skipped {
-  // The skipped files that have an $INCLUDE, and so would otherwise be taken for zones.
+  // The skipped files that include another, and so would otherwise be taken for zones.
   zones: List<Text> = [],
   // What each of those includes directly, and so on for each file that's reached.
   includes: Map<Text, List<Text>> = Map(),
   // A note for each file or subfolder that may have includes which aren't known.
   unopened: List<Text> = [],
+  // Each file that includes a path by way of somewhere outside the folder, with that path.
+  outside: List<(Text, Text)> = [],
 }
 
 // `names` are those given to --skip, and `files` are the ones that were read.
@@ -38,11 +40,19 @@ pub fn read(folder: io.Folder, names: [Text], files: Files, server_folder: Str?)
       []
     }
 
-    included = paths.filter_map(path => {
-      includes.candidates(file, path, server_folder).first_where(name => {
+    var included = List<Text>()
+    for path in paths {
+      found = includes.candidates(file, path, server_folder).first_where(name => {
         files.has(name) or left_out.has(name) or may_be_hidden_file(folder, name)
       })
-    })
+
+      written = path.trim_chars("\"").utf8_lossy()
+      if found is some(name) {
+        included.push(name)
+      } else if written.starts_with("../") or written.starts_with("/") and server_folder is none {
+        skipped.outside.push((copy file, written))
+      }
+    }
 
     pending.extend(included)
     skipped.includes[file] = included
@@ -103,6 +113,15 @@ pub fn Skipped.sources(self, file: Str) -> Set<Text> {
   }
 
   found
+}
+
+// A path that can't be followed may still be the server's way to a file that changes.
+pub fn Skipped.outside_notes(self, changed: Files) -> List<Text> {
+  @outside.flat_map(((including, path)) => {
+    changed.keys().filter(file => path.ends_with("/{file}")).map(file => {
+      "{including} includes {path}. If that's {file}, which changes, raise the skipped zone's serial"
+    })
+  })
 }
 
 pub spec fn Skipped.is_spared(self, changed: Files) -> Bool {
