@@ -237,6 +237,33 @@ fn reasons(written_moves: Str, texts: [(Str, Str)]) -> List<Text> {
   []
 }
 
+test "a host whose name is in quotes takes its reverse record along" {
+  (owner, origin, target) =
+    each((`"www"`, "a.org.", "www.a.org."), ("www", `"a.org."`, `"www.a.org."`))
+  start = "$ORIGIN {origin}\n{owner} A"
+  plan = make(
+    files_of([("a.org", "{head}{start} 10.0.0.1\n"), (old_zone, "{head}1 PTR {target}\n")]),
+    request_for("10.0.0.1=10.0.0.2"),
+  )
+
+  expect plan.changed
+    == files_of([("a.org", "{raised}{start} 10.0.0.2\n"), (old_zone, "{raised}2 PTR www.a.org.\n")])
+  expect plan.report == [
+    "a.org: a.org. serial 7 -> 8",
+    "a.org:4: www.a.org. 10.0.0.1 -> 10.0.0.2",
+    "{old_zone}: {old_zone}. serial 7 -> 8",
+    "{old_zone}:3: removed 1.{old_zone}. PTR www.a.org.",
+    "{old_zone}: added 2.{old_zone}. PTR www.a.org.",
+  ]
+}
+
+test "a stranger's reverse record blocks a move, even if its owner is in quotes" {
+  expect reasons("10.0.0.1=10.0.0.2", [
+    ("a.org", "{head}www A 10.0.0.1\n"),
+    (old_zone, "{head}1 PTR www.a.org.\n\"2\" PTR other.com.\n"),
+  ]).any(reason => reason.ends_with("that address belongs to other.com. in {old_zone}"))
+}
+
 test "a generated record isn't moved, passed over or displaced" {
   hosts = "{head}h1 A 10.0.0.1\n$GENERATE 2-3 h$ A 10.0.0.$\n"
   forward: (Str, Str) = ("a.org", hosts)
