@@ -15,6 +15,7 @@
 4. Every address record of a moved host gets the new address, and its reverse record ends up in the most specific reverse zone.
 5. Everything else in a file stays as it was written, and no comment is lost.
 6. A move is never left half made: a refused run changes nothing, and an interrupted one is finished by the next.
+7. Putting quotes around a name never changes which records move, or whether a run is refused.
 
 ## Other rules
 - A serial that looks like YYYYMMDDnn jumps to today's date in UTC if that's higher. Any other goes up by one.
@@ -29,6 +30,7 @@
 - A reverse record goes where a lookup would find it. So if the /24 is in the folder, a classless zone is used only where every view of the /24 has a CNAME record that leads to it.
 - Two files may hold views of one zone, and both are edited. A reverse record that would have to go into one of them is blocked.
 - Any zone that can't be read stops the run. So does an unknown record type, unless it's written as TYPEnnn, and so does a file that has both a zone's text and NUL bytes, such as UTF-16 or a tar archive.
+- A name that's wholly in double quotes is the same name as without them, wherever a zone file has one. Any other quote, such as an escaped one, is part of the name. A line that stays keeps its quotes, and reports, notes and new reverse records spell the name without them.
 - A record that comes from `$GENERATE` is never edited. If it would have to be, the run is refused.
 - An included file whose first line inherits its owner gets that owner written in, if the move changes the line above the `$INCLUDE`.
 - A name that's guessed from a file's has to be confirmed with `--origin` if it looks wrong. That's when it looks like a reverse zone's and no address leads to it, as with `pri.2.0.192.in-addr.arpa`, or when an old address's reverse record suggests another, as www.acme.org does for the www in `acme.org.txt`. The second also goes for an included file that has the SOA record.

@@ -71,5 +71,6 @@ The planner and the editing aren't proved to meet these rules, so a slip in them
 - That a fair move is made and not refused, against a plain model and on generated untidy folders.
 - Which host gets the reverse record where addresses merge, which of a record's copies is moved, where a new line goes and how it's spelled, that a comment goes with its record, and that an owner or a TTL is only added where it's needed.
 - The report and the notes.
+- That quotes around names change nothing, by making generated moves with and without them.
 - That a kill, a power cut, a failing disk, a second run or an edit by hand during a save loses nothing, and that a rerun notices a file that was put back, by simulation.
 - Size: 64,000 hosts in 1,000 zones move in about 2 seconds and 220 MB, which was measured by hand. Each record of a `$GENERATE` line is held in memory, with no limit, and five million take 4 GB.

@@ -257,6 +257,13 @@ test "a host whose name is in quotes takes its reverse record along" {
   ]
 }
 
+test "a new reverse record has no quotes, even if its host's name needed them" {
+  expect changes("10.0.0.1=10.0.0.2", [
+    ("a.org", "{head}a\\032b A 10.0.0.1\n"),
+    (old_zone, "{head}\"1\" PTR \"a b.a.org.\"\n TXT x\n\"3\" PTR \"c.\"\n"),
+  ])[0] == (old_zone, "{raised}1 TXT x\n2 PTR a\\032b.a.org.\n\"3\" PTR \"c.\"\n")
+}
+
 test "a stranger's reverse record blocks a move, even if its owner is in quotes" {
   expect reasons("10.0.0.1=10.0.0.2", [
     ("a.org", "{head}www A 10.0.0.1\n"),

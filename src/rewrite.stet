@@ -5,6 +5,7 @@ import ./names { Name }
 import ./patches { Patches, Wording }
 import ./pointers { Arrival, Transfers }
 import ./records { Record }
+import ./syntax
 import ./zones { Files, Line, Zone }
 
 // A record of the new zone. Its text comes from `source`. If it `is_new`, it follows the line
@@ -167,13 +168,18 @@ fn new_value(files: Files, row: Row, moves: Moves, serial: u32) -> Text? {
   match row.record.content {
     :address(address) if moves.is_moving(address) => "{moves.destination(address)}"
     :authority(_) => "{serial}"
-    :pointer(host) if row.is_new and not reads_as(files, row, host) => "{host}"
+    :pointer(host) if row.is_new => respelled(files, row, host)
     else => none
   }
 }
 
-// Whether the row's last word still names the host, under the origin of its new place.
-fn reads_as(files: Files, row: Row, host: Name) -> Bool {
+// Returns none if the row's last word has no quotes, and still names the host under the origin of
+// its new place. Otherwise it's spelled as it was inside its quotes, or else in full.
+fn respelled(files: Files, row: Row, host: Name) -> Text? {
   word = row.source.value_span.of(files[row.source.file])
-  (names.parse(word, row.place.origin) == host) catch _ { false }
+  bare = syntax.unquoted(word)
+  is_one_word = syntax.word_end(bare, 0) == bare.size
+  names_host = (names.parse(bare, row.place.origin) == host) catch _ { false }
+  if not is_one_word or not names_host { return "{host}" }
+  if bare == word { none } else { bare.utf8() else "{host}" }
 }

@@ -66,6 +66,17 @@ fn read_entry(bytes: [u8], start: Size, line_number: Int) -> Entry {
   Entry { line_number, span: Span { start, end: at }, words, comments }
 }
 
+// Returns what's inside a word that's wholly in double quotes, and any other word as it is.
+pub fn unquoted(word: [u8]) -> [u8] {
+  if not word.starts_with("\"") { return word }
+  var at = 1
+  while at < word.size and word[at] != '"' {
+    at += if word[at] == '\\' { 2 } else { 1 }
+  }
+
+  if at == word.size - 1 { word[1..at] } else { word }
+}
+
 // Returns none if a quote is still open at the end of the line.
 pub fn word_end(bytes: [u8], start: Size) -> Size? {
   var at = start, is_quoted = false

@@ -15,6 +15,15 @@ test "quotes and escapes hide what's special" {
   expect outline(`a TXT "x; (y \" z" b\;c k="1 2"`) == [`1: a|TXT|"x; (y \" z"|b\;c|k="1 2"`]
 }
 
+test "only a word that's wholly in quotes loses them" {
+  for inside in ["", "a", "a b", `a\"`, `\"a\"`, `a\\`] {
+    expect unquoted("\"{inside}\"") == inside.bytes
+  }
+
+  word = each("a", `"`, `"a".b`, `a."b"`, `"a"."b"`, `\"a\"`, `"a\"`)
+  expect unquoted(word) == word.bytes
+}
+
 test "a byte-order mark isn't part of the first word" {
   expect outline("\u{feff}$TTL 1h") == ["1: $TTL|1h"]
 }

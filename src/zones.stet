@@ -112,7 +112,7 @@ fn Reader.read_directive(edit self, files: Files, file: Str, entry: Entry, edit 
 // Reads each record that the line stands for, as if it had been written out.
 fn Reader.read_generated(edit self, file: Str, entry: Entry, words: [[u8]], scope: Scope) {
   range = generate.parse_range(words[1]) else fail mistake(entry, "the range isn't understood")
-  template = concat([joined(words[2..words.size - 1]), " ", words[words.size - 1].trim_chars("\"")])
+  template = concat([joined(words[2..words.size - 1]), " ", syntax.unquoted(words[words.size - 1])])
   var inner = copy scope
   for counter in Int(range.first)..=range.last by range.step {
     text =
@@ -242,7 +242,9 @@ fn joined(words: [[u8]]) -> List<u8> {
 }
 
 fn read_name(entry: Entry, word: [u8], origin: read Name?) -> Name {
-  names.parse(word, origin) catch e { fail mistake(entry, "{word.utf8_lossy()} {e.message}") }
+  names.parse(syntax.unquoted(word), origin) catch e {
+    fail mistake(entry, "{word.utf8_lossy()} {e.message}")
+  }
 }
 
 fn read_ttl(entry: Entry, word: [u8]) -> u32 {

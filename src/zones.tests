@@ -31,6 +31,12 @@ test "an indented line inherits the owner, across comments and changes of origin
   ]
 }
 
+test "quotes around a name aren't part of it, but escaped ones are" {
+  expect meaning(`"@" CNAME "\"a\""`) == [`example.com. 60 \034a\034.example.com.`]
+  expect meaning(`$GENERATE 1-1 "h$" CNAME "a$\""`) == [`h1.example.com. 60 a1\034.example.com.`]
+  expect reason("{soa}\"\" NS a") == `z:2: "" has an empty label`
+}
+
 test "an owner may look like a type, a class or a TTL" {
   expect meaning("a in a 192.0.2.1\nin 5 IN MX 1 a\n10 IN 1m PTR a.\n 10 PTR b") == [
     "a.example.com. 60 192.0.2.1",
