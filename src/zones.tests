@@ -71,6 +71,17 @@ test "a $GENERATE line stands for records, and leaves the owner alone" {
     == "z:2: 10.0.0.256 isn't an address for an A record"
 }
 
+test "a $GENERATE line can't stand for more than a million records, counting by its step" {
+  // The template's mistake would be met at the first record, if the range got that far.
+  line = "{soa}$GENERATE RANGE h$ A x"
+  too_long = each("1-2540000000", "0-1000000", "0-4294967295", "5-2000005/2")
+  expect reason(line.replace("RANGE", too_long))
+    == "z:2: the range stands for more than 1,000,000 records"
+  longest = each("1-1000000", "4293967296-4294967295", "5-2000004/2")
+  expect reason(line.replace("RANGE", longest)) == "z:2: x isn't an address for an A record"
+  expect meaning("$GENERATE 0-2000000/500000 h$ CNAME www").size == 5
+}
+
 test "a mistake is refused with its place" {
   expect reason("{soa} www IN A 192.0.2.1") == "z:2: www isn't a record type"
   expect reason("{soa}a A ::1") == "z:2: ::1 isn't an address for an A record"
