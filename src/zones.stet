@@ -111,6 +111,9 @@ fn Reader.read_directive(edit self, files: Files, file: Str, entry: Entry, edit 
 
 // Reads each record that the line stands for, as if it had been written out.
 fn Reader.read_generated(edit self, file: Str, entry: Entry, words: [[u8]], scope: Scope) {
+  // However the line is written, and even if it's refused, it can't fill the memory with records.
+  claim @lines.size <= old @lines.size + 1_000_000
+
   range = generate.parse_range(words[1]) else fail mistake(entry, "the range isn't understood")
   template = concat([joined(words[2..words.size - 1]), " ", syntax.unquoted(words[words.size - 1])])
   var inner = copy scope
@@ -140,6 +143,8 @@ fn Reader.read_generated(edit self, file: Str, entry: Entry, words: [[u8]], scop
 }
 
 fn Reader.read_record(edit self, file: Str, bytes: [u8], entry: Entry, edit scope: Scope) {
+  claim @lines.size == old @lines.size + Int(succeeds)
+
   states_owner = entry.words[0].start == entry.span.start
   if states_owner {
     scope.owner = read_name(entry, entry.words[0].of(bytes), scope.origin)
