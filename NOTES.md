@@ -7,6 +7,7 @@
 - **Should a reverse record move if no zone here has its host,** as when a customer keeps the forward zone elsewhere? For now it counts as unrelated, and stays with a note. So does one that names a CNAME of the host, or a name that only a wildcard covers.
 - **Should DNAME records be followed?** For now a reverse record behind one stays with a note, and a new address behind one is blocked.
 - **Should records that no server answers with count?** For now an address record outside its file's zone is edited and takes its host's reverse record along, and a moved host's reverse record moves even from a zone that a more specific one hides. They could be left with a note instead.
+- **Should a folder's `$GENERATE` lines have a limit between them?** For now only each line has one, so several of the longest can still use up the memory.
 
 ## Rules that must always hold
 1. A zone's serial rises exactly once if its records changed, and otherwise stays put. That goes for a skipped zone too, so nothing that it includes may change. The only exceptions are a skipped file that can't be opened and a symbolic link, which get notes.

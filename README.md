@@ -22,7 +22,7 @@ That prints a report and a diff for the zones in example/. Without `--dry-run` i
 
 FILE in `--origin` and NAME are relative to FOLDER. Only those two options can be repeated, and a file has one `--origin`. All moves happen at once, so hosts can swap addresses.
 
-Any file below FOLDER that has an SOA record is a zone, apart from hidden files and backups such as `*.bak`. A zone's name comes from `--origin`, or from its own `$ORIGIN` or SOA line, or else from a file name such as `example.com.zone` or `db.example.com`. Not every wrong guess can be noticed, so check the names in a dry run. `$ORIGIN`, `$TTL`, `$INCLUDE`, `$GENERATE` and classless reverse zones (RFC 2317) are understood.
+Any file below FOLDER that has an SOA record is a zone, apart from hidden files and backups such as `*.bak`. A zone's name comes from `--origin`, or from its own `$ORIGIN` or SOA line, or else from a file name such as `example.com.zone` or `db.example.com`. Not every wrong guess can be noticed, so check the names in a dry run. `$ORIGIN`, `$TTL`, `$INCLUDE`, `$GENERATE` and classless reverse zones (RFC 2317) are understood. A `$GENERATE` line may stand for up to 1,000,000 records, counting by its step. A longer one makes its zone unreadable, so the run is refused.
 
 A run is refused if it would change a file that a skipped zone includes, directly or through other files, since that zone's serial wouldn't rise. Stop skipping the zone or, if it's only a copy, give it a backup's name or move it out of the folder.
 
@@ -58,6 +58,7 @@ The planner and the editing aren't proved to meet these rules, so a slip in them
 - Given a list of lines with the owners, or TTLs, that they should have, the ones chosen to spell theirs out are just those needed. Building that list is only tested.
 - A new address counts as free for a host exactly when its reverse records, if any, all name other hosts from the same old address.
 - No plan is saved that changes a file which a skipped zone includes, through any number of other files, given the `$INCLUDE` lines that were found. Finding the skipped zones, those lines and the files that they name is only tested.
+- Reading one `$GENERATE` line never adds more than 1,000,000 records to its zone. That a line within the limit is read in full, and a longer one refused at once, is only tested.
 - A dry run writes no file. In a real run, the drafts that are saved hold the checked text. A draft only replaces a file that has been compared with the one it was made from.
 - A run that completes its moves only forgets them after it has printed its report, or a message in its place.
 
@@ -73,4 +74,4 @@ The planner and the editing aren't proved to meet these rules, so a slip in them
 - The report and the notes.
 - That quotes around names change nothing, by making generated moves with and without them.
 - That a kill, a power cut, a failing disk, a second run or an edit by hand during a save loses nothing, and that a rerun notices a file that was put back, by simulation.
-- Size: 64,000 hosts in 1,000 zones move in about 2 seconds and 220 MB, which was measured by hand. Each record of a `$GENERATE` line is held in memory, with no limit, and five million take 4 GB.
+- Size: 64,000 hosts in 1,000 zones move in about 2 seconds and 220 MB, which was measured by hand. Each record of a `$GENERATE` line is held in memory, so the longest line takes about 4 seconds and 900 MB, and several lines add up. Skipped files are searched for includes without being held in memory, at up to 3 seconds for each GB.

@@ -1,6 +1,11 @@
 // The ranges and templates of BIND's $GENERATE lines, which stand for many records each.
 
+// The most records that one line may stand for. Each of them is held in memory.
+pub const max_records = 1_000_000
+
 pub data Range { first: u32, last: u32, step: u32 }
+
+pub fn Range.count(self) -> Int { (Int(@last) - @first) / @step + 1 }
 
 // Reads FIRST-LAST or FIRST-LAST/STEP.
 pub fn parse_range(word: [u8]) -> Range? {

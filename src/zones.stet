@@ -115,9 +115,18 @@ fn Reader.read_generated(edit self, file: Str, entry: Entry, words: [[u8]], scop
   claim @lines.size <= old @lines.size + 1_000_000
 
   range = generate.parse_range(words[1]) else fail mistake(entry, "the range isn't understood")
+  count = range.count()
+  if count > generate.max_records {
+    limit = generate.max_records.with_commas()
+    fail mistake(entry, "the range stands for more than {limit} records")
+  }
+
   template = concat([joined(words[2..words.size - 1]), " ", syntax.unquoted(words[words.size - 1])])
   var inner = copy scope
-  for counter in Int(range.first)..=range.last by range.step {
+  for done in 0..count {
+    invariant @lines.size == old @lines.size + done
+
+    counter = range.first + done * range.step
     text =
       generate.expand(template, counter) else fail mistake(entry, "a modifier isn't understood")
     {
