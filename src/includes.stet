@@ -3,6 +3,7 @@ import ./syntax
 import ./zones { Files }
 
 pub const separators = ascii_set(" \t()")
+const line_breaks = ascii_set("\r\n")
 
 // Collects the path of each $INCLUDE line from a file's pieces, without holding the rest of it.
 // Each line is judged by itself, so that no mistake hides a later one, and nor does a byte-order
@@ -19,10 +20,13 @@ type State = file_start | indent | directive | other_line
 pub fn Finder.new() -> Finder { Finder {} }
 
 pub fn Finder.add(edit self, piece: [u8]) {
-  for byte in piece {
+  var at = 0
+  while at < piece.size {
+    if @state is :other_line { at += piece[at..].find_in(line_breaks) else return }
+    byte = piece[at]
+    at += 1
     match @state {
-      _ if byte is '\n' | '\r' => @end_line()
-      :other_line => {}
+      _ if line_breaks.has(byte) => @end_line()
       :file_start if byte >= 0x80 => {}
       _ if byte == 0 => {}
       :directive => @line.push(byte)
