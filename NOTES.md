@@ -2,11 +2,6 @@
 
 ## Open questions
 - **Should a run be refused if a skipped zone's `$INCLUDE` path can't be followed,** as with `/etc/bind/hosts.inc` and no `--server-folder`, or `../zones/hosts.inc`? Nothing here says whether that's the folder's hosts.inc. If it is, rule 1 is broken for that zone, and if it isn't, nothing skipped may stop the run. For now the run goes on, with a note if the path ends in the name of a file that changes.
-- **What should happen when a reverse record can't be moved,** because an unrelated host has the new address's record, or no zone here answers for it? For now the whole run is refused, since half a move is worse than none, unless the user passes `--drop-blocked`. A placeholder such as pool-7.isp.example counts as an unrelated host.
-- **Is a serial that wraps around "higher"?** Nothing fits above 4294967295, so the next one is 1, which other servers take for newer (RFC 1982).
-- **Should a reverse record move if no zone here has its host,** as when a customer keeps the forward zone elsewhere? For now it counts as unrelated, and stays with a note. So does one that names a CNAME of the host, or a name that only a wildcard covers.
-- **Should DNAME records be followed?** For now a reverse record behind one stays with a note, and a new address behind one is blocked.
-- **Should records that no server answers with count?** For now an address record outside its file's zone is edited and takes its host's reverse record along, and a moved host's reverse record moves even from a zone that a more specific one hides. They could be left with a note instead.
 - **Should a folder's `$GENERATE` lines have a limit between them?** For now only each line has one, so several of the longest can still use up the memory.
 
 ## Rules that must always hold
@@ -19,12 +14,16 @@
 7. Putting quotes around a name never changes which records move, or whether a run is refused.
 
 ## Other rules
-- A serial that looks like YYYYMMDDnn jumps to today's date in UTC if that's higher. Any other goes up by one.
+- A serial that looks like YYYYMMDDnn jumps to today's date in UTC if that's higher. Any other goes up by one, and the one after 4294967295 is 1, which other servers take for newer (RFC 1982).
 - A zone whose records come out the same, as when one host's two addresses are swapped, isn't touched.
+- A blocked reverse record refuses the whole run, unless `--drop-blocked` is given. A placeholder such as pool-7.isp.example counts as an unrelated host.
 - A move is within IPv4 or within IPv6. Several old addresses may move to one new one, and then the reverse record that's met first blocks those of unrelated hosts.
 - An address record is edited even if its host already has the new address, which leaves a duplicate that servers ignore.
 - A host that had no reverse record doesn't get one. A reverse record at an old address that names anyone else stays, with a note.
-- A moved host's reverse record stays, with a note, if none of its addresses is known to lead there. DNAME records aren't followed.
+- A reverse record whose host has no address record here stays, with a note. That includes one that names a CNAME of the host, or a name that only a wildcard covers.
+- A moved host's reverse record stays, with a note, if none of its addresses is known to lead there.
+- DNAME records aren't followed. A reverse record behind one stays with a note, and a new address behind one is blocked.
+- An address record outside its file's zone is edited and takes its reverse record along. A moved host's reverse record moves even from a zone that a more specific one hides.
 - A reverse record stays where it is, and is copied, if its host will still have that address.
 - A moved reverse record keeps its TTL and the comment on its line. If it has copies in several zones, all are removed, and the one that a lookup finds is moved. Comments on other lines stay where they are, and so does the comment of a record that's dropped or was already at its new address.
 - A new reverse record goes in the zone's own file, after the nearest lower name.

@@ -149,6 +149,19 @@ test "wherever a record's copies are, the one that a lookup finds is moved" {
     == "{raised}1 {if is_classless { 3 } else { 4 }} PTR www.a.org.\n"
 }
 
+test "an address outside its file's zone takes its reverse record along, from a hidden zone too" {
+  expect changes("10.0.0.1=10.0.0.2", [
+    ("a.org", "{head}www.b.org. A 10.0.0.1\n"),
+    ("10.in-addr.arpa", "{head}1.0.0 PTR www.b.org.\n"),
+    (old_zone, head),
+  ])
+    == [
+      (old_zone, "{raised}2 PTR www.b.org.\n"),
+      ("10.in-addr.arpa", raised),
+      ("a.org", "{raised}www.b.org. A 10.0.0.2\n"),
+    ]
+}
+
 test "a zone that loses and gains records has its serial raised once" {
   expect changes("10.0.0.1=10.0.0.2 10.0.0.2=10.0.0.1", [
     ("a.org", "{head}x A 10.0.0.1\ny A 10.0.0.2\n"),
