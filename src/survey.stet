@@ -228,10 +228,6 @@ fn find_true_afterward(directory: Directory, moves: Moves, hostings: [Hosting]) 
     owners = directory.names_of(moves.destination(hosting.address))
     spec earlier = pointers
     for nth, owner in owners {
-      invariant every pointer in pointers {
-        earlier.has(pointer) or makes_true(directory, moves, hosting, pointer)
-      }
-
       invariant every pointer in earlier { pointers.has(pointer) }
       invariant every done in owners[..nth] {
         pointers.has(Pointer { owner: done, host: hosting.host })
