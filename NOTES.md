@@ -1,17 +1,19 @@
 # Notes
 
 ## Open questions
-- **Should a run be refused if a skipped zone's `$INCLUDE` path can't be followed,** as with `/etc/bind/hosts.inc` and no `--server-folder`, or `../zones/hosts.inc`? Nothing here says whether that's the folder's hosts.inc. If it is, rule 1 is broken for that zone, and if it isn't, nothing skipped may stop the run. For now the run goes on, with a note if the path ends in the name of a file that changes.
-- **Should a folder's `$GENERATE` lines have a limit between them?** For now only each line has one, so several of the longest can still use up the memory.
+- **Should `--skip` leave out a part of the list that can be read?** The ticket says that an `include` is followed wherever it stands, and only excuses one that's missing, outside the folder or can't be opened. So for now it's read, with a note, and its zones are edited unless their own files are skipped.
+- **Should a zone of `type mirror`, `stub`, `static-stub` or `forward` block a new reverse record,** as a secondary does? A lookup may not find the record there either. For now they're passed over, since the ticket doesn't name them.
+- **Should a run be refused if a skipped zone's `$INCLUDE` can't be followed, and ends in the name of a file that only includes a changing one?** If it is that file, rule 1 is broken for the zone. For now only the changing file's own name counts.
 
 ## Rules that must always hold
-1. A zone's serial rises exactly once if its records changed, and otherwise stays put. That goes for a skipped zone too, so nothing that it includes may change. The only exceptions are a skipped file that can't be opened and a symbolic link, which get notes.
+1. A zone's serial rises exactly once if its records changed, and otherwise stays put. That goes for a skipped zone too, so nothing that it includes may change. It holds however many zones or views share a file. The only exceptions are a skipped file that can't be opened and a symbolic link, which get notes.
 2. Removing or adding a line never changes the owner, or the TTL, that another line inherits.
 3. A reverse record belonging to an unrelated host is never overwritten or removed, and no new one is put beside it.
 4. Every address record of a moved host gets the new address, and its reverse record ends up in the most specific reverse zone.
 5. Everything else in a file stays as it was written, and no comment is lost.
 6. A move is never left half made: a refused run changes nothing, and an interrupted one is finished by the next.
 7. Putting quotes around a name never changes which records move, or whether a run is refused.
+8. With `--config`, only files of the listed primary zones change, and each zone is read under its listed name.
 
 ## Other rules
 - A serial that looks like YYYYMMDDnn jumps to today's date in UTC if that's higher. Any other goes up by one, and the one after 4294967295 is 1, which other servers take for newer (RFC 1982).
@@ -31,17 +33,34 @@
 - Two files may hold views of one zone, and both are edited. A reverse record that would have to go into one of them is blocked.
 - Any zone that can't be read stops the run. So does an unknown record type, unless it's written as TYPEnnn, and so does a file that has both a zone's text and NUL bytes, such as UTF-16 or a tar archive.
 - A name that's wholly in double quotes is the same name as without them, wherever a zone file has one. Any other quote, such as an escaped one, is part of the name. A line that stays keeps its quotes, and reports, notes and new reverse records spell the name without them.
+- The limit on `$GENERATE` is for each line, and a folder's lines have none between them.
 - A record that comes from `$GENERATE` is never edited. If it would have to be, the run is refused.
 - An included file whose first line inherits its owner gets that owner written in, if the move changes the line above the `$INCLUDE`.
 - A name that's guessed from a file's has to be confirmed with `--origin` if it looks wrong. That's when it looks like a reverse zone's and no address leads to it, as with `pri.2.0.192.in-addr.arpa`, or when an old address's reverse record suggests another, as www.acme.org does for the www in `acme.org.txt`. The second also goes for an included file that has the SOA record.
-- A file that another includes isn't a zone of its own unless `--origin` names it. If only skipped zones include it, it's a zone just if it leads to an SOA record. A relative `$INCLUDE` path starts at the folder, or else beside the including file.
+- Without `--config`, a file that another includes isn't a zone of its own unless `--origin` names it. If only skipped zones include it, it's a zone just if it leads to an SOA record. A relative `$INCLUDE` path starts at the folder, or else beside the including file.
 - If an edit of an included file would be wrong for another zone that includes it, as with a shared SOA record, the run is refused.
 - Where servers differ, over TTLs in a zone with no `$TTL` and owners around an `$INCLUDE`, files are read as BIND reads them.
-- Backups are the files that end in `~`, `,v`, `.bak`, `.old`, `.orig`, `.save`, `.dpkg-old`, `.dpkg-dist`, `.rpmsave` or `.signed`. A copy with any other name is edited as a zone.
-- A zone that's skipped counts as kept elsewhere. So a wider reverse zone gets its new records, unless it delegates them.
-- Any skipped file that has an `$INCLUDE` line counts as a zone, whatever else is in it, unless it's hidden or a backup. Its includes are followed through every kind of file, hidden ones and backups too.
+- Backups are the files that end in `~`, `,v`, `.bak`, `.old`, `.orig`, `.save`, `.dpkg-old`, `.dpkg-dist`, `.rpmsave` or `.signed`. Without `--config`, a copy with any other name is edited as a zone.
+- Without `--config`, a zone that's skipped counts as kept elsewhere. So a wider reverse zone gets its new records, unless it delegates them.
+- Without `--config`, any skipped file that has an `$INCLUDE` line counts as a zone, whatever else is in it, unless it's hidden or a backup. Its includes are followed through every kind of file, hidden ones and backups too.
+- A skipped zone's `$INCLUDE` path can't be followed if it leads to no file here, and either has `../` in it or is a full path with no `--server-folder`. The run is refused if such a path ends in a changing file's whole name within the folder. A full path outside `--server-folder` is another file.
 - A skipped file, subfolder or link that can't be opened gets a note only if an included file changes.
 - A zone that's read can't include a skipped file, and `--origin` can't name one.
 - Symbolic links aren't followed, and each one that isn't skipped gets a note. A changed file is replaced, so its other hard links keep the old text.
 - A zone that has signatures, or a `.signed` file beside it, is edited with a note, and isn't signed again. A dynamic zone has to be frozen first.
 - An interrupted run leaves `.readdress` in the folder. The next run finishes it first, and stops there if it has the same moves. A file that was edited meanwhile is left for the user to merge. One that was put back as it was before the move stops the run, until the user puts back the rest and removes `.readdress`.
+
+### With `--config`
+- The list's keywords and classes are read in any case, with or without quotes. A zone that gives no class has its view's.
+- It counts as broken syntax if a `;` is missing before a statement that matters here, if `type`, `file` or `directory` is given twice, or if an included file isn't made of whole statements.
+- A zone is listed twice if one view has its name twice, whatever the types. As in BIND, a `hint` or a `redirect` zone may stand beside another kind. The top of the list counts as a view.
+- A relative `directory` starts at the folder. A path that leaves the folder and comes back is followed if `--server-folder` shows that it does.
+- A listed file, and what it includes, is read even if it's hidden or has a backup's name. A link counts as a file that can't be opened.
+- A zone whose SOA record isn't at its listed name stops the run.
+- Zones that share a file are reported in the alphabetical order of their names.
+- A file is shared if it's part of two listed zones that are read, even by `$INCLUDE`. A new reverse record that would have to be added to one is blocked, but one that's already there will do.
+- A skipped or secondary zone blocks a new reverse record whichever view it's in, and also if it hides a CNAME record on the way. One with the same name as the zone that's edited doesn't block it.
+- `--skip` takes a path as the list writes it, or a name in the folder. If a name could be either, and the listed file can be read, it means the one in the folder. To skip a listed `X.signed` is to skip X.
+- If every primary zone is skipped, the run is refused.
+- A zone that's listed as `X.signed` gets the note on signing, even if that file isn't there.
+- A file or a subfolder that no zone reaches and that can't be opened gets a note.
