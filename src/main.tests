@@ -208,16 +208,33 @@ test "what's skipped and can't be opened gets a note, if an included file change
   })
 }
 
-test "a skipped zone's path that may lead back to a changing file gets a note" with scenarios {
+test "a skipped zone's path that may lead back to a changing file stops the run" with scenarios {
   with_shared_host(() => {
-    path = each("/etc/bind/hosts.inc", "../z/hosts.inc")
-    others = "$INCLUDE /etc/bind/ns.inc\n$INCLUDE missing/hosts.inc\n"
-    write_file("z/b.org.zone", "{head}$INCLUDE {path}\n{others}")
-    run = run_command("z 10.0.0.1=10.0.0.2 --skip b.org.zone")
-    expect run.exit_code == 0
-    expect run.stderr
-      == "readdress: note: b.org.zone includes {path}. "
-        + "If that's hosts.inc, which changes, raise the skipped zone's serial\n"
+    path = each("/etc/bind/hosts.inc", "../z/hosts.inc", "./../z/hosts.inc")
+    (file, includer) = each(("b.org.zone", "it"), (".all", "its part .all"))
+    write_file("z/b.org.zone", "{head}$INCLUDE .all\n")
+    write_file("z/{file}", "{head}$INCLUDE {path}\n")
+    expect run_command("z 10.0.0.1=10.0.0.2 --skip b.org.zone") == failure(1, [
+      "b.org.zone is skipped, but {includer} includes {path}. That may be hosts.inc, which would change",
+      "to go on, stop skipping the zone, or show which file it means: write the path in full, and give --server-folder",
+      "nothing was changed",
+    ])
+    expect read_file("z/hosts.inc") == shared_host
+  })
+}
+
+test "a skipped zone's path to some other file doesn't" with scenarios {
+  with_shared_host(() => {
+    (path, option) = each(
+      ("/etc/bind/ns.inc", ""),
+      ("/etc/bind/myhosts.inc", ""),
+      ("missing/hosts.inc", ""),
+      ("/srv/hosts.inc", " --server-folder /etc/bind"),
+    )
+
+    write_file("z/b.org.zone", "{head}$INCLUDE {path}\n")
+    run = run_command("z 10.0.0.1=10.0.0.2 --skip b.org.zone{option}")
+    expect run.exit_code == 0 and run.stderr == ""
   })
 }
 

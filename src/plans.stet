@@ -88,7 +88,7 @@ pub fn make(files: Files, request: Request, skipped: Skipped = Skipped {}) -> Pl
   changed = serials_last(all_patches.apply(files), before)
   skipped.refuse_changes(changed)
   verify(files, changed, before, request)
-  notes.append(leftovers.sharing_notes(before, changed, skipped) + skipped.outside_notes(changed))
+  notes.append(leftovers.sharing_notes(before, changed, skipped))
   Plan { changed, report, notes }
 }
 

@@ -12,8 +12,8 @@ pub data Skipped {
   includes: Map<Text, List<Text>> = Map(),
   // A note for each file or subfolder that may have includes which aren't known.
   unopened: List<Text> = [],
-  // Each file that includes a path by way of somewhere outside the folder, with that path.
-  outside: List<(Text, Text)> = [],
+  // The paths that each file includes, and that can't be followed but may lead into the folder.
+  unfollowed: Map<Text, List<Text>> = Map(),
 }
 
 // `names` are those given to --skip, and `files` are the ones that were read.
@@ -49,8 +49,8 @@ pub fn read(folder: io.Folder, names: [Text], files: Files, server_folder: Str?)
       written = path.trim_chars("\"").utf8_lossy()
       if found is some(name) {
         included.push(name)
-      } else if written.starts_with("../") or written.starts_with("/") and server_folder is none {
-        skipped.outside.push((copy file, written))
+      } else if written.contains("../") or written.starts_with("/") and server_folder is none {
+        skipped.unfollowed.get_or_insert(file, []).push(written)
       }
     }
 
@@ -58,7 +58,8 @@ pub fn read(folder: io.Folder, names: [Text], files: Files, server_folder: Str?)
     skipped.includes[file] = included
   }
 
-  skipped.zones = counted.filter(file => not skipped.includes[file].is_empty())
+  skipped.zones =
+    counted.filter(file => not skipped.includes[file].is_empty() or skipped.unfollowed.has(file))
   skipped
 }
 
@@ -115,17 +116,14 @@ pub fn Skipped.sources(self, file: Str) -> Set<Text> {
   found
 }
 
-// A path that can't be followed may still be the server's way to a file that changes.
-pub fn Skipped.outside_notes(self, changed: Files) -> List<Text> {
-  @outside.flat_map(((including, path)) => {
-    changed.keys().filter(file => path.ends_with("/{file}")).map(file => {
-      "{including} includes {path}. If that's {file}, which changes, raise the skipped zone's serial"
-    })
-  })
-}
-
+// No skipped zone includes a file that changes, or a path that may be the server's way to one.
 pub spec fn Skipped.is_spared(self, changed: Files) -> Bool {
-  every zone in @zones, file, _ in changed { not @sources(zone).has(file) }
+  every zone in @zones, source in @sources(zone) {
+    not changed.has(source)
+      and if @unfollowed.get(source) is some(paths) {
+        every path in paths, file, _ in changed { not ends_in(path, file) }
+      }
+  }
 }
 
 pub fn Skipped.refuse_changes(self, changed: Files) {
@@ -139,7 +137,30 @@ pub fn Skipped.refuse_changes(self, changed: Files) {
   })
 
   if not reasons.is_empty() { fail Refusal { reasons: reasons + [advice] } }
+
+  doubts = @zones.flat_map(
+    zone => @sources(zone).keys().flat_map(source => @doubts(zone, source, changed))
+  )
+  if not doubts.is_empty() { fail Refusal { reasons: doubts + [path_advice] } }
 }
+
+// Returns a reason for each changing file that `source`, which is a part of `zone`, may include.
+fn Skipped.doubts(self, zone: Str, source: Str, changed: Files) -> List<Text> {
+  paths = @unfollowed.get(source) else return []
+  includer = if source == zone { "it" } else { "its part {source}" }
+  paths.flat_map(path => {
+    changed.keys().filter(file => ends_in(path, file)).map(file => {
+      "{zone} is skipped, but {includer} includes {path}. That may be {file}, which would change"
+    })
+  })
+}
+
+fn ends_in(path: Str, file: Str) -> Bool {
+  path.strip_suffix(file) is some(start) and start.ends_with("/")
+}
+
+const path_advice = "to go on, stop skipping the zone, or show which file it means: "
+  + "write the path in full, and give --server-folder"
 
 const advice = "to go on, stop skipping the zone. If it's only a copy, give it a backup's name, "
   + "such as *.bak, or move it out of the folder"
