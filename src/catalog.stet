@@ -1,12 +1,12 @@
 // Works out which files in a folder are zones, and what each zone is called.
-import ./includes { separators }
+import ./includes { Search, separators }
 import ./names { Name }
 import ./records
 import ./skips { Skipped }
 import ./zones { Files, Line, Refusal, Zone, refusal }
 
 // What the user has said that a server's own configuration would tell us.
-pub data Layout { origins: Map<Text, Name> = Map(), server_folder: Text? = none }
+pub data Layout { origins: Map<Text, Name> = Map(), search: Search = Search {} }
 
 // Backups, and files that a server or a signer writes.
 const copy_endings: List<Text> = [
@@ -100,7 +100,7 @@ fn loose_text(bytes: [u8]) -> List<u8> {
 
 fn included_by(files: Files, file: Str, layout: Layout) -> List<Text> {
   includes.paths_in(files[file])
-    .filter_map(path => includes.resolve(files, file, path, layout.server_folder))
+    .filter_map(path => includes.resolve(files, file, path, layout.search))
 }
 
 // Returns enough words to include a record's type, which may follow an owner, a TTL and a class.
@@ -125,10 +125,10 @@ pub fn load_zone(files: Files, file: Str, layout: Layout) -> Zone {
     )
   }
 
-  folder = layout.server_folder
-  if layout.origins.get(file) is some(origin) { return zones.load(files, file, origin, folder) }
-  zones.load(files, file, none, folder) catch _ {
-    var zone = zones.load(files, file, origin_in_name(file), folder)
+  search = layout.search
+  if layout.origins.get(file) is some(origin) { return zones.load(files, file, origin, search) }
+  zones.load(files, file, none, search) catch _ {
+    var zone = zones.load(files, file, origin_in_name(file), search)
     zone.is_name_guessed = true
 
     // Under a wrong name, a reverse zone's records would be passed over without a word.

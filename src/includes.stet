@@ -74,24 +74,47 @@ pub fn paths_in(bytes: [u8]) -> List<List<u8>> {
   finder.finish()
 }
 
-// Returns the file's name in the folder, if it's there.
-pub fn resolve(files: Files, including: Str, word: [u8], server_folder: Str?) -> Text? {
-  candidates(including, word, server_folder).first_where(name => files.has(name))
+// What's known of where the server looks for a file.
+pub data Search {
+  server_folder: Text? = none,  // Where the server sees the folder.
+  directory: Text? = none,      // Where a relative path starts. Only the server's list can tell.
 }
 
-// Returns the names to try, in order. A relative path starts at the folder, as it would if that's
-// the server's working directory, or else beside `including`. A full path has to be below
-// `server_folder`, which is where the server sees the folder.
-pub fn candidates(including: Str, word: [u8], server_folder: Str?) -> List<Text> {
+// Returns the file's name in the folder, if it's there.
+pub fn resolve(files: Files, including: Str, word: [u8], search: Search) -> Text? {
+  candidates(including, word, search).first_where(name => files.has(name))
+}
+
+// Returns the names to try, in order. If the server's directory isn't known, a relative path starts
+// at the folder, or else beside `including`. A full path has to be below the server's folder.
+pub fn candidates(including: Str, word: [u8], search: Search) -> List<Text> {
   path = word.trim_chars("\"").utf8() else return []
+  if search.directory is some(directory) {
+    return [locate(path, directory, search.server_folder) else return []]
+  }
+
   paths: List<Text> = if path.starts_with("/") {
-    top = server_folder else return []
+    top = search.server_folder else return []
     [path.strip_prefix("{top.trim_suffix("/")}/") else return []]
   } else {
     [path, "{including}/../{path}"]
   }
 
   paths.filter_map(normalized)
+}
+
+// Returns the name in the folder that the server means by `path`, or none if that may be outside
+// it.
+pub fn locate(path: Str, directory: Str, server_folder: Str?) -> Text? {
+  joined = followed(followed(server_folder else ".", directory), path)
+  top = server_folder else return if joined.starts_with("/") { none } else { normalized(joined) }
+  start = try normalized(top)
+  full = try normalized(joined)
+  if start.is_empty() { full } else { "{try full.strip_prefix("{start}/")}" }
+}
+
+fn followed(start: Str, path: Str) -> Text {
+  if path.starts_with("/") { "{path}" } else { "{start}/{path}" }
 }
 
 // Returns none if the path leaves the folder.
@@ -111,10 +134,28 @@ fn normalized(path: Str) -> Text? {
 test "a path is relative to the folder, to the including file or to the server's folder" {
   var files = Map<Text, List<u8>>()
   for name in ["ns", "acme/ns", "acme/hosts"] { files[name] = [] }
-  expect resolve(files, "acme/z", each("ns", "./ns", "../ns", `"ns"`), none) == "ns"
-  expect resolve(files, "acme/z", "hosts", none) == "acme/hosts"
-  expect resolve(files, "acme/z", "/etc/bind/acme/ns", "/etc/bind/") == "acme/ns"
-  expect resolve(files, "acme/z", each("../../ns", "/ns", "/etc/bind2/ns"), "/etc/bind") is none
+  expect resolve(files, "acme/z", each("ns", "./ns", "../ns", `"ns"`), Search {}) == "ns"
+  expect resolve(files, "acme/z", "hosts", Search {}) == "acme/hosts"
+
+  search = Search { server_folder: each("/etc/bind", "/etc/bind/") }
+  expect resolve(files, "acme/z", "/etc/bind/acme/ns", search) == "acme/ns"
+  expect resolve(files, "acme/z", each("../../ns", "/ns", "/etc/bind2/ns"), search) is none
+}
+
+test "if the server's directory is known, a relative path starts there and nowhere else" {
+  expect candidates("acme/z", "ns", Search { directory: each(".", "") }) == ["ns"]
+  expect candidates("acme/z", `"ns"`, Search { directory: "live/" }) == ["live/ns"]
+  expect locate("../ns", "live", none) == "ns"
+  expect locate(each("../../ns", "/ns"), "live", none) is none
+  expect locate("ns", "/etc/bind", none) is none
+}
+
+test "the server's folder shows where its directory is" {
+  top = each("/etc/bind", "/etc//bind/")
+  expect locate("ns", each("/etc/bind", "/etc/bind/", ".", "../bind"), top) == "ns"
+  expect locate(each("bind/a/ns", "/etc/bind/a/ns", "../etc/bind/./a/ns"), "/etc", top) == "a/ns"
+  expect locate(each("ns", "/etc/bind2/ns", "/etc/bind/../ns"), "/var/cache/bind", top) is none
+  expect locate("ns", "/var/named", "/") == "var/named/ns"
 }
 
 test "every include is found, however the file is spelled, broken or cut into pieces" {

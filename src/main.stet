@@ -8,6 +8,7 @@ import printf
 import system
 import time
 import ./catalog { Layout }
+import ./includes { Search }
 import ./journal { Journal, Unfinished }
 import ./moves { BadMove, Moves }
 import ./names
@@ -75,7 +76,7 @@ fn read_request(options: Options) -> Request {
     fail BadOption { message: "give at least one move, as OLD=NEW" }
   }
 
-  var layout = Layout { server_folder: options.server_folder }
+  var layout = Layout { search: Search { server_folder: options.server_folder } }
   for written in options.origins {
     (file, zone) = written.cut_last('=')
     origin = names.parse_full(zone else "")
@@ -129,7 +130,7 @@ fn preview(options: Options, request: Request) {
   }
 
   files = read_files(folder, options.skipped)
-  skipped = skips.read(folder, options.skipped, files, options.server_folder)
+  skipped = skips.read(folder, options.skipped, files, request.layout.search)
   plan = plans.make(files, request, skipped)
   for note in plan.notes { say("note: {note}") }
 
@@ -156,7 +157,7 @@ fn readdress(options: Options, request: Request) {
 
   journal.discard(folder)
   files = read_files(folder, options.skipped)
-  skipped = skips.read(folder, options.skipped, files, options.server_folder)
+  skipped = skips.read(folder, options.skipped, files, request.layout.search)
   plan = plans.make(files, request, skipped)
   for note in plan.notes { say("note: {note}") }
   if plan.changed.is_empty() { return print(summary([], 0, "changed")) }

@@ -2,7 +2,7 @@
 // nothing that it includes may change.
 import io
 import ./catalog
-import ./includes { Finder }
+import ./includes { Finder, Search }
 import ./zones { Files, Refusal }
 
 pub data Skipped {
@@ -17,7 +17,7 @@ pub data Skipped {
 }
 
 // `names` are those given to --skip, and `files` are the ones that were read.
-pub fn read(folder: io.Folder, names: [Text], files: Files, server_folder: Str?) -> Skipped {
+pub fn read(folder: io.Folder, names: [Text], files: Files, search: Search) -> Skipped {
   var skipped = Skipped {}
   if names.is_empty() { return skipped }
 
@@ -42,14 +42,15 @@ pub fn read(folder: io.Folder, names: [Text], files: Files, server_folder: Str?)
 
     var included = List<Text>()
     for path in paths {
-      found = includes.candidates(file, path, server_folder).first_where(name => {
+      found = includes.candidates(file, path, search).first_where(name => {
         files.has(name) or left_out.has(name) or may_be_hidden_file(folder, name)
       })
 
       written = path.trim_chars("\"").utf8_lossy()
       if found is some(name) {
         included.push(name)
-      } else if written.contains("../") or written.starts_with("/") and server_folder is none {
+      } else if written.contains("../")
+          or written.starts_with("/") and search.server_folder is none {
         skipped.unfollowed.get_or_insert(file, []).push(written)
       }
     }

@@ -1,7 +1,7 @@
 // Reads a zone as a name server would, and keeps where each record came from.
 import addr
 import ./generate
-import ./includes
+import ./includes { Search }
 import ./names { Name }
 import ./records { Content, Record }
 import ./syntax { Entry, Mistake, Span }
@@ -53,7 +53,7 @@ pub fn refusal(take reason: Text) -> Refusal { Refusal { reasons: [reason] } }
 data Scope { origin: Name?, owner: Name? = none, above: Size? = none }
 
 data Reader {
-  server_folder: Text?,
+  search: Search,
   open_files: List<Text> = [],
   sources: Map<Text, List<Size>> = Map(),
   lines: List<Line> = [],
@@ -63,8 +63,8 @@ data Reader {
 }
 
 // Reads the zone in `file`, starting with `origin`, if that's known.
-pub fn load(files: Files, file: Str, take origin: Name?, server_folder: Str? = none) -> Zone {
-  var reader = Reader { server_folder }
+pub fn load(files: Files, file: Str, take origin: Name?, search: Search = Search {}) -> Zone {
+  var reader = Reader { search }
   reader.read_file(files, file, Scope { origin })
   (apex, serial) = reader.authority else fail refusal("{file}: there's no SOA record")
   Zone { file, sources: take reader.sources, apex, serial, lines: take reader.lines }
@@ -96,7 +96,7 @@ fn Reader.read_directive(edit self, files: Files, file: Str, entry: Entry, edit 
     ("$TTL", 2) => @default_ttl = read_ttl(entry, words[1])
     ("$GENERATE", 5..=7) => @read_generated(file, entry, words, scope)
     ("$INCLUDE", 2 | 3) => {
-      included = includes.resolve(files, file, words[1], @server_folder)
+      included = includes.resolve(files, file, words[1], @search)
         else fail mistake(entry, "{words[1].utf8_lossy()} isn't among the folder's files")
       if @open_files.has(included) { fail mistake(entry, "{included} includes itself") }
 
