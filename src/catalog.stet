@@ -1,12 +1,17 @@
 // Works out which files in a folder are zones, and what each zone is called.
 import ./includes { Search, separators }
+import ./listing { Listed, Listing }
 import ./names { Name }
 import ./records
 import ./skips { Skipped }
 import ./zones { Files, Line, Refusal, Zone, refusal }
 
-// What the user has said that a server's own configuration would tell us.
-pub data Layout { origins: Map<Text, Name> = Map(), search: Search = Search {} }
+// What's known of the folder from the server's own list, or else from what the user has said.
+pub data Layout {
+  origins: Map<Text, Name> = Map(),
+  search: Search = Search {},
+  listing: Listing? = none,
+}
 
 // Backups, and files that a server or a signer writes.
 const copy_endings: List<Text> = [
@@ -17,6 +22,59 @@ const zone_endings: List<Text> = [".zone", ".db", ".hosts", ".rev", ".dns"]
 
 // Reads every zone. If any can't be read, the refusal names them all.
 pub fn load(files: Files, layout: Layout, skipped: Skipped = Skipped {}) -> List<Zone> {
+  // With a list, they're just the listed zones, each under its listed name.
+  claim if succeeds and layout.listing is some(listing) { are_as_listed(result, listing.zones) }
+
+  if layout.listing is some(listing) {
+    load_all_listed(files, listing.zones, layout.search)
+  } else {
+    discover(files, layout, skipped)
+  }
+}
+
+spec fn are_as_listed(found: [Zone], listed: [Listed]) -> Bool {
+  found.size == listed.size and every at, zone in found {
+    zone.file == listed[at].file and zone.apex == listed[at].name
+  }
+}
+
+fn load_all_listed(files: Files, listed: [Listed], search: Search) -> List<Zone> {
+  claim if succeeds { are_as_listed(result, listed) }
+
+  var found = List<Zone>(), reasons = Set<Text>()
+  for zone in listed {
+    found.push(load_listed(files, zone.file, zone.name, search)) catch e {
+      reasons.extend(e.reasons)
+    }
+  }
+
+  if found.size < listed.size { fail Refusal { reasons: reasons.keys() } }
+  found
+}
+
+fn load_listed(files: Files, file: Str, name: Name, search: Search) -> Zone {
+  claim if succeeds { result.file == file and result.apex == name }
+
+  refuse_binary(files, file)
+  zone = zones.load(files, file, name, search)
+  if zone.apex != name {
+    fail refusal("{file}: it's listed as {name}, but its SOA record is for {zone.apex}")
+  }
+
+  zone
+}
+
+// Reads a zone again from edited files, in the way that it was read before.
+pub fn reload(files: Files, zone: Zone, layout: Layout) -> Zone {
+  if layout.listing is none {
+    load_zone(files, zone.file, layout)
+  } else {
+    load_listed(files, zone.file, zone.apex, layout.search)
+  }
+}
+
+// With no list, the zones are told by their contents.
+fn discover(files: Files, layout: Layout, skipped: Skipped) -> List<Zone> {
   var found = List<Zone>(), reasons = List<Text>()
   for file, _ in layout.origins {
     if not files.has(file) {
@@ -117,14 +175,17 @@ fn first_words(line: [u8]) -> List<[u8]> {
   words
 }
 
-// The file's name is only a guess, so it counts only if the contents don't give the origin.
-pub fn load_zone(files: Files, file: Str, layout: Layout) -> Zone {
+fn refuse_binary(files: Files, file: Str) {
   if files[file].has(0) {
     fail refusal(
       "{file}: it has a NUL byte, so it isn't plain text. Mend it, or leave it out with --skip"
     )
   }
+}
 
+// The file's name is only a guess, so it counts only if the contents don't give the origin.
+fn load_zone(files: Files, file: Str, layout: Layout) -> Zone {
+  refuse_binary(files, file)
   search = layout.search
   if layout.origins.get(file) is some(origin) { return zones.load(files, file, origin, search) }
   zones.load(files, file, none, search) catch _ {

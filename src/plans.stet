@@ -51,7 +51,7 @@ spec fn each_zone_keeps_rules(
   request: Request,
 ) -> Bool {
   as_saved(files, changed) returns _ and every number, was in before {
-    catalog.load_zone(as_saved(files, changed), was.file, request.layout) returns now
+    catalog.reload(as_saved(files, changed), was, request.layout) returns now
       and wording.is_kept(was, now, files, changed, request.moves)
       and rules.are_kept(
         Directory(before),
@@ -70,7 +70,7 @@ pub fn make(files: Files, request: Request, skipped: Skipped = Skipped {}) -> Pl
 
   before = catalog.load(files, request.layout, skipped)
   outcome = pointers.plan(before, request.moves, request.if_blocked)
-  guesses.check(before, request.layout, outcome.strangers)
+  if request.layout.listing is none { guesses.check(before, request.layout, outcome.strangers) }
   refuse_generated(before, request.moves, outcome.by_zone)
 
   var notes = outcome.notes + leftovers.notes(files, before, request.moves)
@@ -137,7 +137,7 @@ fn verify(files: Files, changed: Files, before: [Zone], request: Request) {
   survey = Survey(directory, request.moves)
   may_drop = request.if_blocked is :drop
   for number, zone in before {
-    edited = catalog.load_zone(saved, zone.file, request.layout)
+    edited = catalog.reload(saved, zone, request.layout)
     was = Loaded(zone)
     now = Loaded(edited)
     if audit.find_harm(survey, number, was, now, request.today, may_drop) is some(harm) {

@@ -1,0 +1,88 @@
+// Plans moves among zones whose files and names are given, as the server's list gives them.
+import time { Date }
+import ./catalog { Layout }
+import ./includes { Search }
+import ./listing { Listed, Listing }
+import ./moves { Moves }
+import ./names { Name }
+import ./plans { Request }
+import ./zones { Files }
+
+const head = "$TTL 60\n@ SOA ns root 7 1 2 3 4\n"
+const raised = "$TTL 60\n@ SOA ns root 8 1 2 3 4\n"
+
+fn name_of(text: Str) -> Name { names.parse_full(text) else panic("not a name") }
+
+// `listed` has each zone as FILE=ZONE.
+fn request_for(written_moves: Str, listed: Str) -> Request {
+  var moves = Moves()
+  for move in written_moves.words() { moves.add(move) }
+  zones = listed.words().map(pair => {
+    (file, name) = pair.cut('=')
+    Listed { file, name: name_of(name else "") }
+  })
+
+  layout = Layout { search: Search { directory: "." }, listing: Listing { zones } }
+  Request { moves, today: Date.of(2027, 1, 6) else panic("not a date"), layout }
+}
+
+// Returns each changed file's name and new text, in order, or else the reasons for the refusal.
+fn outcome(request: Request, texts: [(Str, Str)]) -> List<Text> {
+  files: Files = Map.of(texts, ((file, text)) => ("{file}", copy text.bytes))
+  plan = plans.make(files, request) catch e { return e.reasons }
+  plan.changed.map((file, bytes) => "{file}: {bytes.utf8_lossy()}").sorted()
+}
+
+test "a listed zone has its listed name, and no other file is a zone" {
+  file = each("b.org.zone", "db.10.0", "a.bak", ".a")
+  expect outcome(request_for("10.0.0.1=10.0.0.2", "{file}=a.org rev=0.0.10.in-addr.arpa"), [
+    (file, "{head}$INCLUDE hosts\n"),
+    ("hosts", "www A 10.0.0.1\n"),
+    ("rev", "{head}1 PTR www.a.org.\n"),
+    ("a.org", "{head}ftp A 10.0.0.1\n$INCLUDE hosts\n"),
+    ("c.org", "{head}oops\n"),
+  ])
+    == [
+      "{file}: {raised}$INCLUDE hosts\n",
+      "hosts: www A 10.0.0.2\n",
+      "rev: {raised}2 PTR www.a.org.\n",
+    ]
+}
+
+test "a listed name isn't doubted, whatever the files are called" {
+  expect outcome(request_for("10.0.0.1=10.0.0.2", "a=a.org rev=0.0.10.in-addr.arpa"), [
+    ("a", "$INCLUDE b.org.txt\n"),
+    ("b.org.txt", "{head}www A 10.0.0.1\n"),
+    ("rev", "{head}1 PTR www.b.org.\n"),
+  ]) == ["b.org.txt: {raised}www A 10.0.0.2\n"]
+}
+
+test "a file that holds another zone than the listed one is refused" {
+  expect outcome(request_for("::1=::2", "z=a.org z=b.org"), [("z", "$ORIGIN a.org.\n{head}")])
+    == ["z: it's listed as b.org., but its SOA record is for a.org."]
+}
+
+test "a mistake in a shared file is reported once" {
+  expect outcome(request_for("::1=::2", "z=a.org z=b.org"), [("z", "{head}oops")])
+    == ["z:3: the record has no type"]
+}
+
+test "a shared file is edited once, and its serial rises once" {
+  expect outcome(request_for("::1=::2", "z=a.org z=b.org z=c.org"), [("z", "{head}@ AAAA ::1\n")])
+    == ["z: {raised}@ AAAA ::2\n"]
+}
+
+test "an edit that's wrong for one of a file's zones is refused" {
+  request =
+    request_for("10.0.0.1=10.0.0.2", "a=a.org rev=0.0.10.in-addr.arpa rev=1.0.10.in-addr.arpa")
+  expect outcome(request, [
+    ("a", "{head}www A 10.0.0.1\n"),
+    ("rev", "{head}1 PTR www.a.org.\n2.0.0.10.in-addr.arpa. PTR www.a.org.\n"),
+  ]) == ["rev can't be edited safely: a reverse record that has to stay would be lost"]
+
+  // The swap leaves a.org's records as they were, but not b.org's.
+  swapped = "{head}@ AAAA ::1\na.org. AAAA ::2\n"
+  [reason] = outcome(request_for("::1=::2 ::2=::1", "z=a.org z=b.org"), [("z", swapped)])
+    else panic("there's one reason")
+  expect reason.ends_with("its serial wouldn't rise exactly when its records change")
+}
