@@ -8,11 +8,13 @@ import printf
 import system
 import time
 import ./catalog { Layout }
+import ./config { Source }
 import ./includes { Search }
 import ./journal { Journal, Unfinished }
+import ./listing { Unopened }
 import ./moves { BadMove, Moves }
 import ./names
-import ./plans { Request }
+import ./plans { Plan, Request }
 import ./skips
 import ./zones { Files, Refusal, refusal }
 
@@ -20,8 +22,10 @@ import ./zones { Files, Refusal, refusal }
 claim before journal.begin(_, _, originals, saved) {
   (last read_files returned read and identical(read, originals))
     and any read_request(_) returned request {
-      any skips.read(_, _, _, _) returned skipped {
-        plans.make(originals, request, skipped) returned saved
+      any read_layout(_, _, _) returned layout {
+        any skips.read(_, _, _, _) returned skipped {
+          plans.make(originals, Request { ..request, layout }, skipped) returned saved
+        }
       }
     }
 }
@@ -48,6 +52,7 @@ data Options {
   folder: cli.File,
   pairs: List<Text>,
   moves_file: cli.File?,  // read moves from FILE, which has OLD NEW on each line
+  config: cli.File?,      // take the zones from the name server's list, such as named.conf
   dry_run: Bool,          // show the changes as a diff, and save nothing
   drop_blocked: Bool,     // remove a reverse record that can't be moved, and go on
   origins: List<Text>,    // name the zone in a file that doesn't say, as FILE=ZONE
@@ -59,6 +64,7 @@ Options is cli.Cli {
   folder as "FOLDER",
   pairs as "MOVE",
   moves_file as "-m --moves FILE",
+  config as "--config FILE",
   dry_run as "-n --dry-run",
   origins as "--origin FILE=ZONE",
   server_folder as "--server-folder PATH",
@@ -74,6 +80,14 @@ fn read_request(options: Options) -> Request {
   if options.moves_file is some(file) { wanted.add_lines(file.text(), io.read_text(file.path())) }
   if wanted.new_by_old.is_empty() {
     fail BadOption { message: "give at least one move, as OLD=NEW" }
+  }
+
+  if options.config is not none and not options.origins.is_empty() {
+    fail BadOption { message: "--origin can't be given with --config, whose list names the zones" }
+  }
+
+  if options.config is not none and not options.skipped.is_empty() {
+    fail BadOption { message: "--skip can't be given with --config yet" }
   }
 
   var layout = Layout { search: Search { server_folder: options.server_folder } }
@@ -96,12 +110,30 @@ fn read_request(options: Options) -> Request {
   }
 }
 
-// Reads everything below the folder that isn't hidden or skipped.
-fn read_files(folder: io.Folder, skipped: [Text]) -> Files {
+fn make_plan(folder: io.Folder, options: Options, request: Request) -> (Files, Plan) {
+  layout = read_layout(folder, options, request.layout)
+  files = read_files(folder, options.skipped, layout)
+  skipped = skips.read(folder, options.skipped, files, layout.search)
+  plan = plans.make(files, Request { ..request, layout }, skipped)
+  for note in plan.notes { say("note: {note}") }
+  (files, plan)
+}
+
+// Returns what the server's list says, or if there's none, what the command line has `given`.
+fn read_layout(folder: io.Folder, options: Options, given: Layout) -> Layout {
+  file = options.config else return given
+  list = Source { name: file.text(), bytes: io.read(file.path()) }
+  listing.read(folder, list, options.server_folder)
+}
+
+// Reads what the list leads to, or else everything below the folder that isn't hidden or skipped.
+fn read_files(folder: io.Folder, skipped: [Text], layout: Layout) -> Files {
   if skipped.first_where(name => name is "" | "/" or not folder.exists(name.trim_suffix("/")))
       is some(name) {
     fail BadOption { message: "--skip names {name}, which isn't in the folder" }
   }
+
+  if layout.listing is some(listed) { return listed.read_files(folder, layout.search) }
 
   var files = Map<Text, List<u8>>()
   for entry in folder.walk(enter: name => is_wanted(name, skipped)) {
@@ -129,10 +161,7 @@ fn preview(options: Options, request: Request) {
     fail refusal("an earlier run was interrupted. Run it again without --dry-run")
   }
 
-  files = read_files(folder, options.skipped)
-  skipped = skips.read(folder, options.skipped, files, request.layout.search)
-  plan = plans.make(files, request, skipped)
-  for note in plan.notes { say("note: {note}") }
+  (files, plan) = make_plan(folder, options, request)
 
   var output = summary(plan.report, plan.changed.size, "would change")
   for file, bytes in plan.changed {
@@ -156,10 +185,7 @@ fn readdress(options: Options, request: Request) {
   }
 
   journal.discard(folder)
-  files = read_files(folder, options.skipped)
-  skipped = skips.read(folder, options.skipped, files, request.layout.search)
-  plan = plans.make(files, request, skipped)
-  for note in plan.notes { say("note: {note}") }
+  (files, plan) = make_plan(folder, options, request)
   if plan.changed.is_empty() { return print(summary([], 0, "changed")) }
   complete(folder, journal.begin(folder, these_moves, files, plan))
 }
@@ -213,6 +239,7 @@ fn main() -> u8 {
       Refusal(e) => stop(1, e.reasons + ["nothing was changed"])
       BadMove(e) => stop(2, [e.message])
       BadOption(e) => stop(2, [e.message])
+      Unopened(e) => stop(2, [e.message])
       io.Error(e) => stop(2, ["{e.unquoted()}"])
       Unfinished(e) => stop(3, [e.reason, "the move isn't finished. Run the command again"])
       LostOutput(_) => 4

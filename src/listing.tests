@@ -1,0 +1,189 @@
+// These tests run the real main with --config, on a simulated machine.
+import file_details
+import server/scenarios { CommandResult, read_file, run_command, write_file }
+import ./main
+
+const head = "$TTL 1h\n@ IN SOA ns.isp.net. root.isp.net. 1 2 3 4 5\n"
+const raised = "$TTL 1h\n@ IN SOA ns.isp.net. root.isp.net. 2 2 3 4 5\n"
+const www = "{head}www A 10.0.0.1\n"
+const usual = "z --config z/named.conf 10.0.0.1=10.0.0.2"
+
+fn primary(name: Str, file: Str) -> Text { "zone \"{name}\" \{ type master; file \"{file}\"; };\n" }
+
+// Runs a command among these files, and checks that just those which its report names have changed.
+fn run_among(files: [(Str, Str)], command: Str = usual) -> CommandResult {
+  for (file, text) in files { write_file(file, text) }
+  run = run_command(command)
+  for (file, text) in files {
+    is_reported = run.stdout.lines().any(line => line.starts_with("{file.trim_prefix("z/")}:"))
+    expect (read_file(file) != text) == is_reported
+  }
+
+  run
+}
+
+fn with_machine(scene: fn()) { scenarios.run(main.main, autostart: false, scene) }
+
+fn failure(exit_code: Int, messages: [Str]) -> CommandResult {
+  CommandResult { exit_code, stderr: messages.map(message => "readdress: {message}\n").join("") }
+}
+
+fn refused(reason: Str) -> CommandResult { failure(1, [reason, "nothing was changed"]) }
+
+fn deny(file: Str) {
+  top: Path = "z"
+  file_details.chmod(top.inside(file) else panic("not a path"), 0)
+}
+
+const stock_list = `
+  // The stock layout.
+  options {
+    directory "/var/cache/bind";
+    response-policy { zone "a.org"; };
+  };
+  logging { channel log { file "/var/log/named.log"; }; };
+  include "/etc/bind/named.conf.local";
+  zone "." { type hint; file "/usr/share/dns/root.hints"; };
+  zone "localhost" { type master; file "/etc/bind/db.local"; };
+  `
+
+const local_list = `
+  zone "a.org" IN {
+    allow-transfer { 10.9.9.9; };  # zone "x" {
+    file "/etc/bind/acme.txt";
+    type primary;
+  };
+  /* zone "gone.org" {
+    type master; file "/etc/bind/a.org.zone"; }; */
+  zone 0.0.10.in-addr.arpa { type master; file "/etc/bind/db.10.0.0"; };
+  zone "1.0.10.in-addr.arpa." { type master; file "/etc/bind/db.10.0.1"; };
+  zone "b.org" { type slave; masters { 10.9.9.9; }; file "/etc/bind/b.org.zone"; };
+  `
+
+test "a stock folder needs no --skip or --origin" with scenarios {
+  with_machine(() => {
+    run = run_among(
+      [
+        ("z/named.conf", stock_list),
+        ("z/named.conf.local", local_list),
+        ("z/db.local", "{head}@ A 127.0.0.1\n"),
+        ("z/acme.txt", www),
+        ("z/a.org.zone", www),
+        ("z/b.org.zone", "{head}shop A 10.0.0.1\n"),
+        ("z/db.10.0.0", "{head}1 PTR www.a.org.\n"),
+        ("z/db.10.0.1", head),
+        ("z/README", "Raise the SOA serial after each edit.\n"),
+      ],
+      "z --config z/named.conf --server-folder /etc/bind 10.0.0.1=10.0.1.7",
+    )
+
+    expect run.exit_code == 0 and run.stdout == """
+      acme.txt: a.org. serial 1 -> 2
+      acme.txt:3: www.a.org. 10.0.0.1 -> 10.0.1.7
+      db.10.0.0: 0.0.10.in-addr.arpa. serial 1 -> 2
+      db.10.0.0:3: removed 1.0.0.10.in-addr.arpa. PTR www.a.org.
+      db.10.0.1: 1.0.10.in-addr.arpa. serial 1 -> 2
+      db.10.0.1: added 7.1.0.10.in-addr.arpa. PTR www.a.org.
+      3 files changed
+
+      """
+  })
+}
+
+test "each zone of a shared file is reported once, however many views have it" with scenarios {
+  with_machine(() => {
+    views = `
+      view "inside" { match-clients { 10/8; }; include "zones.conf"; };
+      view "outside" IN { match-clients { any; }; include "zones.conf"; };
+      `
+    list = primary("b.org", "parked")
+      + primary("a.org", "parked")
+      + primary("0.0.10.in-addr.arpa", "rev")
+    expect run_among([
+      ("z/named.conf", views),
+      ("z/zones.conf", list),
+      ("z/parked", www),
+      ("z/rev", "{head}1 PTR www.b.org.\n"),
+    ])
+      == CommandResult {
+        stdout: """
+          parked: a.org. serial 1 -> 2
+          parked:3: www.a.org. 10.0.0.1 -> 10.0.0.2
+          parked: b.org. serial 1 -> 2
+          parked:3: www.b.org. 10.0.0.1 -> 10.0.0.2
+          rev: 0.0.10.in-addr.arpa. serial 1 -> 2
+          rev:3: removed 1.0.0.10.in-addr.arpa. PTR www.b.org.
+          rev: added 2.0.0.10.in-addr.arpa. PTR www.b.org.
+          2 files changed
+
+          """,
+      }
+
+    expect read_file("z/parked") == "{raised}www A 10.0.0.2\n"
+  })
+}
+
+test "a relative path starts at the directory, wherever that's given, and nowhere else"
+    with scenarios {
+  with_machine(() => {
+    list = primary("a.org", "more/.a") + `options { directory "live"; };`
+    zone = "{head}$INCLUDE .hosts\n"
+    files: List<(Str, Str)> = [
+      ("z/named.conf", list),
+      ("z/live/more/.a", zone),
+      ("z/live/more/.hosts", "www A 10.0.0.1\n"),
+      ("z/.hosts", "www A 10.0.0.1\n"),
+    ]
+
+    expect run_among(files) == refused("live/more/.a:3: .hosts isn't among the folder's files")
+    write_file("z/live/.hosts", "www A 10.0.0.1\n")
+    expect run_among(files).exit_code == 0 and read_file("z/live/.hosts") == "www A 10.0.0.2\n"
+  })
+}
+
+test "a listed file that isn't to be had stops the run, with the list's line" with scenarios {
+  with_machine(() => {
+    (path, exit_code, trouble) = each(
+      ("b.org.zone", 1, "is missing"),
+      ("a/b", 1, "is missing"),
+      ("../b", 1, "is outside the folder"),
+      ("/etc/b", 1, "is outside the folder"),
+      ("secret", 2, "can't be opened: access is denied"),
+    )
+
+    write_file("z/secret", "")
+    deny("secret")
+    list = primary("a.org", "a") + each(primary("b.org", path), "include \"{path}\";")
+    run = run_among(
+      [("z/named.conf", list), ("z/a", www)],
+      "{usual}{each("", " --server-folder /etc/bind")}",
+    )
+    expect run.exit_code == exit_code and run.stdout == ""
+    expect run.stderr.starts_with("readdress: z/named.conf:2: {path} {trouble}")
+  })
+}
+
+test "a list needs a primary zone, and each of those a file" with scenarios {
+  with_machine(() => {
+    expect run_among([
+      ("z/named.conf", each("", `zone a.org { type slave; file a; };`)),
+      ("z/a", www),
+    ]) == refused("z/named.conf: the list has no primary zone")
+    expect run_among([("z/named.conf", primary("a.org", "a") + `zone b.org { type primary; };`)])
+      == refused("z/named.conf:2: b.org. is primary, but has no file")
+  })
+}
+
+test "--config is given once, without --origin, and has to be readable" with scenarios {
+  with_machine(() => {
+    list = primary("a.org", "a")
+    files: List<(Str, Str)> = [("z/named.conf", list), ("z/a", www)]
+    command = each(
+      "{usual} --config z/named.conf",
+      "{usual} --origin a=a.org",
+      "z --config y ::1=::2",
+      "z --config z ::1=::2",
+    )
+    expect run_among(files, command).exit_code == 2
+  })
+}
