@@ -2,9 +2,10 @@
 import io
 import system { FsError }
 import ./catalog { Layout }
-import ./config { Entry, Mention, Source }
+import ./config { Config, Mention, Source }
 import ./includes { Search }
 import ./names { Name }
+import ./skips
 import ./zones { Files, Refusal, refusal }
 
 // A primary zone, with its file's name in the folder.
@@ -13,53 +14,123 @@ pub data Listed { file: Text, name: Name }
 pub data Listing {
   // The zones that are read and may be edited, in the order that they're reported.
   zones: List<Listed>,
+  // The files of the primary zones that are skipped, where they're in the folder.
+  skipped_files: List<Text> = [],
+  // All that --skip leaves out, by its name in the folder.
+  left_out: List<Text> = [],
+  notes: List<Text> = [],
 }
 
 // A file that the list names is there, but can't be opened.
 pub data Unopened { message: Text }
 
-data Reader { folder: read io.Folder, server_folder: Str? }
+data Reader {
+  folder: read io.Folder,
+  server_folder: Str?,
+  skipped: [Text],                  // What --skip was given.
+  also_skipped: Set<Text> = Set(),  // The files that it means by the list's own words for them.
+  paths: Set<Text> = Set(),         // Each path as the list writes it.
+  notes: Set<Text> = Set(),
+}
 
-pub fn read(folder: io.Folder, list: Source, server_folder: Str?) -> Layout {
-  var reader = Reader { folder, server_folder }
+pub fn read(folder: io.Folder, list: Source, skipped: [Text], server_folder: Str?) -> Layout {
+  var reader = Reader { folder, server_folder, skipped }
   found = config.read(list, (include, directory) => reader.read_include(include, directory))
+  primaries = reader.find_zones(found)
+  if not found.zones.any(entry => entry.kind() is :primary) {
+    fail refusal("{list.name}: the list has no primary zone")
+  }
 
-  var listed = Set<Listed>(), reasons = Set<Text>()
-  for entry in found.zones {
-    if entry.kind() is not :primary { continue }
-    {
-      listed.add(Listed { file: reader.find_zone(entry, found.directory), name: entry.name })
-    } catch Refusal(e) {
-      reasons.extend(e.reasons)
+  left_out = skipped.filter(name => not reader.paths.has(name) or is_in(folder, name))
+    + reader.also_skipped.keys()
+  var zones = List<Listed>(), skipped_files = Set<Text>()
+  for zone in primaries.keys().sorted_by(zone => (copy zone.file, "{zone.name}")) {
+    if skips.is_named(zone.file, left_out) {
+      skipped_files.add(zone.file)
+    } else {
+      zones.push(zone)
     }
   }
 
-  if not reasons.is_empty() { fail Refusal { reasons: reasons.keys() } }
-  if listed.is_empty() { fail refusal("{list.name}: the list has no primary zone") }
+  if zones.is_empty() { fail refusal("{list.name}: every primary zone is skipped") }
   Layout {
     search: Search { server_folder, directory: found.directory },
-    listing: Listing { zones: listed.keys().sorted_by(zone => (copy zone.file, "{zone.name}")) },
+    listing: Listing {
+      zones,
+      skipped_files: skipped_files.keys(),
+      left_out,
+      notes: reader.notes.keys(),
+    },
   }
 }
 
-fn Reader.read_include(self, include: Mention, directory: Str) -> Source {
-  name = @find(include, include.word, directory)
+// An include is followed even if it's skipped, since its zones may share files with the others.
+fn Reader.read_include(edit self, include: Mention, directory: Str) -> Source? {
+  @paths.add(include.word)
+  (some(name), true) = @find(include, include.word, directory) else return none
+  if skips.is_named(name, @skipped) or @also_skipped.has(name) {
+    @notes.add("{include.place}: {name} is part of the list, so it's read in spite of --skip")
+  }
+
   Source { name, bytes: @folder.read(name) }
 }
 
-// A signer writes X.signed from X, which is the one that's kept by hand.
-fn Reader.find_zone(self, entry: Entry, directory: Str) -> Text {
-  given = entry.file else fail refusal("{entry.place}: {entry.name} is primary, but has no file")
-  @find(given, given.word.strip_suffix(".signed") else given.word, directory)
+// Returns each primary zone whose file is in the folder, whether or not that's skipped.
+fn Reader.find_zones(edit self, found: Config) -> Set<Listed> {
+  var listed = Set<Listed>(), reasons = Set<Text>()
+  for entry in found.zones {
+    if entry.file is some(given) { @paths.add(given.word) }
+    if entry.kind() is not :primary { continue }
+    given = entry.file else {
+      reasons.add("{entry.place}: {entry.name} is primary, but has no file")
+      continue
+    }
+
+    // A signer writes X.signed from X, which is the one that's kept by hand.
+    path = given.word.strip_suffix(".signed") else given.word
+    (file, _) = @find(given, path, found.directory) catch Refusal(e) {
+      reasons.extend(e.reasons)
+      continue
+    }
+
+    if file is some(name) { listed.add(Listed { file: name, name: entry.name }) }
+  }
+
+  if not reasons.is_empty() { fail Refusal { reasons: reasons.keys() } }
+  listed
 }
 
-// Returns the name in the folder of `path`, which `given` stands for.
-fn Reader.find(self, given: Mention, path: Str, directory: Str) -> Text {
+// Looks for `path`, which `given` stands for. Returns its name if it's in the folder, and whether
+// it can be opened. It's a failure that it can't, unless it's skipped.
+fn Reader.find(edit self, given: Mention, path: Str, directory: Str) -> (Text?, Bool) {
   file = includes.locate(path, directory, @server_folder)
-  trouble = @trouble_with(file) else return file else panic("a file that opens has a name")
-  reason = "{given.place}: {file else path} {trouble.text()}"
-  if trouble is :unopened(_) { fail Unopened { message: reason } }
-  fail refusal(reason)
+  trouble = @trouble_with(file)
+  is_named = file is some(name) and skips.is_named(name, @skipped)
+  is_skipped = is_named or @is_skipped_as_listed(given, directory, trouble is none)
+  found = if file is some(name) and (trouble is none or is_in(@folder, name)) { file } else { none }
+  if is_skipped and not is_named and found is some(name) { @also_skipped.add(name) }
+
+  problem = trouble else return (found, true)
+  reason = "{given.place}: {file else path} {problem.text()}"
+  if not is_skipped {
+    message = "{reason}. To go on without it, pass --skip {given.word}"
+    if problem is :unopened(_) { fail Unopened { message } }
+    fail refusal(message)
+  }
+
+  @notes.add("{reason}. It's skipped")
+  (found, false)
+}
+
+// A name that the folder has means that file first, which may be an old copy of the listed one.
+fn Reader.is_skipped_as_listed(self, given: Mention, directory: Str, is_readable: Bool) -> Bool {
+  @skipped.has(given.word) and not (is_readable and is_in(@folder, given.word))
+    or includes.locate(given.word, directory, @server_folder) is some(name)
+      and skips.is_named(name, @skipped)
+}
+
+fn is_in(folder: io.Folder, name: Str) -> Bool {
+  folder.exists(name) catch _ { false }
 }
 
 type Trouble = missing | outside | unplaced | unopened(FsError)
@@ -91,7 +162,9 @@ pub fn Listing.read_files(self, folder: io.Folder, search: Search) -> Files {
     files[file] = folder.read(file)
     included =
       includes.paths_in(files[file]).flat_map(path => includes.candidates(file, path, search))
-    pending.extend(included.filter(name => is_plain_file(folder, name)))
+    pending.extend(
+      included.filter(name => not skips.is_named(name, @left_out) and is_plain_file(folder, name))
+    )
   }
 
   files

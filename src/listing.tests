@@ -187,3 +187,147 @@ test "--config is given once, without --origin, and has to be readable" with sce
     expect run_among(files, command).exit_code == 2
   })
 }
+
+test "a key file is left out by the list's own path, and a signed zone is edited by hand"
+    with scenarios {
+  with_machine(() => {
+    list = `include "/etc/rndc.key"; options { directory "/var/named/live"; };`
+      + primary("a.org", "a.signed")
+    run = run_among(
+      [
+        ("named.conf", list),
+        ("z/live/a", "{head}$INCLUDE hosts.inc\n"),
+        ("z/live/a.signed", www),
+        ("z/live/hosts.inc", "www A 10.0.0.1\n"),
+        ("z/hosts.inc", "old A 10.0.0.1\n"),
+        ("z/live/a.org.2026", "{head}$INCLUDE hosts.inc\n$INCLUDE live/hosts.inc\n"),
+      ],
+      "z --config named.conf --server-folder /var/named --skip /etc/rndc.key 10.0.0.1=10.0.0.2",
+    )
+
+    expect run.exit_code == 0 and run.stdout == """
+      live/a: a.org. serial 1 -> 2
+      live/hosts.inc:1: www.a.org. 10.0.0.1 -> 10.0.0.2
+      2 files changed
+
+      """
+    expect run.stderr == """
+      readdress: note: named.conf:1: /etc/rndc.key is outside the folder. It's skipped
+
+      """
+  })
+}
+
+test "a listed file that isn't to be had only gets a note if it's skipped" with scenarios {
+  with_machine(() => {
+    write_file("z/secret", "")
+    deny("secret")
+    path =
+      each("b", "./b", "b.signed", "../b", "/etc/b", "/etc/bind/b", "secret", "/etc/bind/secret")
+    list = primary("a.org", "a") + each(primary("b.org", path), "include \"{path}\";")
+    run = run_among(
+      [("z/named.conf", list), ("z/a", www)],
+      "{usual} --server-folder /etc/bind --skip {path}",
+    )
+    expect run.exit_code == 0 and read_file("z/a") == "{raised}www A 10.0.0.2\n"
+    expect run.stderr.lines() is [note] and note.starts_with("readdress: note: z/named.conf:2: ")
+  })
+}
+
+test "--skip takes a name in the folder first, or else a path of the list's" with scenarios {
+  with_machine(() => {
+    list = `options { directory "live"; };`
+      + primary("a.org", "a")
+      + primary("b.org", "more/b.signed")
+      + primary("c.org", "/etc/bind/live/more/b")
+    (name, zone_count) = each(
+      ("live/more/b", 1),
+      ("live/more/", 1),
+      ("live/more/b.signed", 1),
+      ("more/b.signed", 1),
+      ("/etc/bind/live/more/b", 1),
+      ("a", 3),
+    )
+
+    files: List<(Str, Str)> = [
+      ("z/named.conf", list),
+      ("z/a", www),
+      ("z/live/a", www),
+      ("z/live/more/b", www),
+      ("z/live/more/b.signed", www),
+    ]
+
+    command = "{usual} --server-folder /etc/bind --skip"
+    expect run_among(files, "{command} {each("more/c", "/etc/bind/a")}").exit_code == 2
+    expect run_among(files, "{command} live")
+      == refused("z/named.conf: every primary zone is skipped")
+    expect run_among(files, "{command} {name}").stdout.count(" serial ") == zone_count
+  })
+}
+
+test "a part of the list that can be read is read, even if it's skipped" with scenarios {
+  with_machine(() => {
+    files: List<(Str, Str)> = [
+      ("z/named.conf", `include "./more";`),
+      ("z/more", primary("a.org", "a")),
+      ("z/a", www),
+    ]
+    run = run_among(files, "{usual} --skip {each("more", "./more")}")
+    expect run.exit_code == 0 and read_file("z/a") != www
+    expect run.stderr
+      == "readdress: note: z/named.conf:1: more is part of the list, so it's read in spite of --skip\n"
+  })
+}
+
+// Moves a host that a.org includes, while b.org is skipped and has this line.
+fn run_skipping(line: Str, options: Str = "") -> CommandResult {
+  run_among(
+    [
+      ("z/named.conf", primary("a.org", "a") + primary("b.org", "b.bak")),
+      ("z/a", "{head}$INCLUDE hosts.inc\n"),
+      ("z/b.bak", "{head}{line}\n"),
+      ("z/all.inc", "$INCLUDE hosts.inc\n"),
+      ("z/hosts.inc", "www A 10.0.0.1\n"),
+    ],
+    "{usual} --skip b.bak{options}",
+  )
+}
+
+test "what a skipped zone includes isn't changed, whatever its file is called" with scenarios {
+  with_machine(() => {
+    expect run_skipping("$INCLUDE {each("hosts.inc", "all.inc")}") == failure(1, [
+      "b.bak is skipped, but it includes hosts.inc, which would change",
+      "to go on, stop skipping the zone, or take it off the server's list",
+      "nothing was changed",
+    ])
+
+    run = run_skipping("$INCLUDE {each("/etc/bind", "../z")}/hosts.inc")
+    expect run.exit_code == 1 and run.stderr.contains("That may be hosts.inc, which would change")
+  })
+}
+
+test "a skipped file that isn't listed is no zone, and a zone can't include one" with scenarios {
+  with_machine(() => {
+    expect run_skipping("", " --skip all.inc").exit_code == 0
+    expect run_skipping("", " --skip hosts.inc")
+      == refused("a:3: hosts.inc isn't among the folder's files")
+  })
+}
+
+test "a skipped zone that can't be opened gets a warning if an included file changes"
+    with scenarios {
+  with_machine(() => {
+    write_file("z/b", head)
+    deny("b")
+    run = run_among(
+      [
+        ("z/named.conf", primary("a.org", "a") + primary("b.org", "b")),
+        ("z/a", "{head}$INCLUDE hosts.inc\n"),
+        ("z/hosts.inc", "www A 10.0.0.1\n"),
+      ],
+      "{usual} --skip b",
+    )
+    expect run.exit_code == 0
+      and run.stderr.contains("hosts.inc changes. If a skipped zone includes it")
+  })
+}

@@ -86,10 +86,6 @@ fn read_request(options: Options) -> Request {
     fail BadOption { message: "--origin can't be given with --config, whose list names the zones" }
   }
 
-  if options.config is not none and not options.skipped.is_empty() {
-    fail BadOption { message: "--skip can't be given with --config yet" }
-  }
-
   var layout = Layout { search: Search { server_folder: options.server_folder } }
   for written in options.origins {
     (file, zone) = written.cut_last('=')
@@ -112,8 +108,9 @@ fn read_request(options: Options) -> Request {
 
 fn make_plan(folder: io.Folder, options: Options, request: Request) -> (Files, Plan) {
   layout = read_layout(folder, options, request.layout)
-  files = read_files(folder, options.skipped, layout)
-  skipped = skips.read(folder, options.skipped, files, layout.search)
+  left_out = layout.listing?.left_out else options.skipped
+  files = read_files(folder, left_out, layout)
+  skipped = skips.read(folder, left_out, files, layout)
   plan = plans.make(files, Request { ..request, layout }, skipped)
   for note in plan.notes { say("note: {note}") }
   (files, plan)
@@ -123,7 +120,9 @@ fn make_plan(folder: io.Folder, options: Options, request: Request) -> (Files, P
 fn read_layout(folder: io.Folder, options: Options, given: Layout) -> Layout {
   file = options.config else return given
   list = Source { name: file.text(), bytes: io.read(file.path()) }
-  listing.read(folder, list, options.server_folder)
+  layout = listing.read(folder, list, options.skipped, options.server_folder)
+  for note in layout.listing?.notes else [] { say("note: {note}") }
+  layout
 }
 
 // Reads what the list leads to, or else everything below the folder that isn't hidden or skipped.

@@ -1,12 +1,12 @@
 // Finds what the files that --skip leaves out include. A skipped zone's serial is never raised, so
 // nothing that it includes may change.
 import io
-import ./catalog
+import ./catalog { Layout }
 import ./includes { Finder, Search }
 import ./zones { Files, Refusal }
 
 pub data Skipped {
-  // The skipped files that include another, and so would otherwise be taken for zones.
+  // The files of the skipped zones that include another. With no list, any that does is a zone.
   zones: List<Text> = [],
   // What each of those includes directly, and so on for each file that's reached.
   includes: Map<Text, List<Text>> = Map(),
@@ -14,11 +14,24 @@ pub data Skipped {
   unopened: List<Text> = [],
   // The paths that each file includes, and that can't be followed but may lead into the folder.
   unfollowed: Map<Text, List<Text>> = Map(),
+  // Whether the zones come from the server's list.
+  is_listed: Bool = false,
 }
 
 // `names` are those given to --skip, and `files` are the ones that were read.
-pub fn read(folder: io.Folder, names: [Text], files: Files, search: Search) -> Skipped {
-  var skipped = Skipped {}
+pub fn read(folder: io.Folder, names: [Text], files: Files, layout: Layout) -> Skipped {
+  var skipped = Skipped { is_listed: layout.listing is not none }
+  if layout.listing is some(listing) {
+    skipped.follow(
+      folder,
+      files,
+      layout.search,
+      listing.skipped_files,
+      name => may_exist(folder, name),
+    )
+    return skipped
+  }
+
   if names.is_empty() { return skipped }
 
   entries = folder.walk(
@@ -32,36 +45,46 @@ pub fn read(folder: io.Folder, names: [Text], files: Files, search: Search) -> S
 
   // A hidden file or a backup isn't a zone, but a zone's includes may lead through one.
   counted = left_out.keys().filter(file => not catalog.is_copy(file))
+  skipped.follow(folder, files, layout.search, counted, name => {
+    files.has(name) or left_out.has(name) or catalog.is_hidden(name) and may_exist(folder, name)
+  })
+
+  skipped
+}
+
+// Finds all that the files in `counted` include, directly or not.
+fn Skipped.follow(
+  edit self,
+  folder: io.Folder,
+  files: Files,
+  search: Search,
+  counted: [Text],
+  exists: fn(Str) -> Bool,
+) {
   var pending = counted.reversed()
   while pending.pop() is some(file) {
-    if skipped.includes.has(file) { continue }
+    if @includes.has(file) { continue }
     paths = paths_in(folder, files, file) catch e {
-      skipped.unopened.push(unopened_note(file, e))
+      @unopened.push(unopened_note(file, e))
       []
     }
 
     var included = List<Text>()
     for path in paths {
-      found = includes.candidates(file, path, search).first_where(name => {
-        files.has(name) or left_out.has(name) or may_be_hidden_file(folder, name)
-      })
-
       written = path.trim_chars("\"").utf8_lossy()
-      if found is some(name) {
+      if includes.candidates(file, path, search).first_where(name => exists(name)) is some(name) {
         included.push(name)
       } else if written.contains("../")
           or written.starts_with("/") and search.server_folder is none {
-        skipped.unfollowed.get_or_insert(file, []).push(written)
+        @unfollowed.get_or_insert(file, []).push(written)
       }
     }
 
     pending.extend(included)
-    skipped.includes[file] = included
+    @includes[file] = included
   }
 
-  skipped.zones =
-    counted.filter(file => not skipped.includes[file].is_empty() or skipped.unfollowed.has(file))
-  skipped
+  @zones = counted.filter(file => not @includes[file].is_empty() or @unfollowed.has(file))
 }
 
 // Whether the file is one of `names`, or is in a subfolder that is.
@@ -81,8 +104,8 @@ fn paths_in(folder: io.Folder, files: Files, file: Str) -> List<List<u8>> {
 }
 
 // If that can't be told, the file gets its note when it can't be opened either.
-fn may_be_hidden_file(folder: io.Folder, name: Str) -> Bool {
-  catalog.is_hidden(name) and (folder.exists(name) catch _ { true })
+fn may_exist(folder: io.Folder, name: Str) -> Bool {
+  folder.exists(name) catch _ { true }
 }
 
 fn unopened_note(name: Str, e: io.Error) -> Text {
@@ -137,6 +160,7 @@ pub fn Skipped.refuse_changes(self, changed: Files) {
       .map(file => "{zone} is skipped, but it includes {file}, which would change")
   })
 
+  advice = if @is_listed { listed_advice } else { copy_advice }
   if not reasons.is_empty() { fail Refusal { reasons: reasons + [advice] } }
 
   doubts = @zones.flat_map(
@@ -163,5 +187,8 @@ fn ends_in(path: Str, file: Str) -> Bool {
 const path_advice = "to go on, stop skipping the zone, or show which file it means: "
   + "write the path in full, and give --server-folder"
 
-const advice = "to go on, stop skipping the zone. If it's only a copy, give it a backup's name, "
-  + "such as *.bak, or move it out of the folder"
+const listed_advice = "to go on, stop skipping the zone, or take it off the server's list"
+
+const copy_advice =
+  "to go on, stop skipping the zone. If it's only a copy, give it a backup's name, "
+    + "such as *.bak, or move it out of the folder"
