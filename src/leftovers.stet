@@ -1,6 +1,6 @@
 // Finds what a move leaves for a person to look at.
 import addr { Addr }
-import ./catalog
+import ./catalog { Layout }
 import ./moves { Moves }
 import ./skips { Skipped }
 import ./zones { Files, Zone }
@@ -43,9 +43,27 @@ fn in_other_files(files: Files, found: [Zone], moves: Moves) -> List<Text> {
   in_zones = catalog.sources(found)
   files.filter_map((file, bytes) => {
     if in_zones.has(file) or not catalog.is_live_text(file, bytes) { return none }
-    "{file} isn't part of a zone, and still mentions {try first_mention(bytes, moves)}"
+    mention_note(file, try first_mention(bytes, moves))
   })
 }
+
+pub fn mention_note(file: Str, address: Addr) -> Text {
+  "{file} isn't part of a zone, and still mentions {address}"
+}
+
+// Finds the first old address in a file's pieces, holding only the word that a piece ends in.
+pub type Mentions { first: Addr? = none, held: List<u8> = [] }
+
+pub fn Mentions.new() -> Mentions { Mentions {} }
+
+pub fn Mentions.add(edit self, piece: [u8], moves: Moves) {
+  if @first is not none { return }
+  end = piece.find_last_where(byte => separators.has(byte)) else return @held.extend(piece)
+  @first = first_mention(concat([@held, piece[..end]]), moves)
+  @held = copy piece[end..]
+}
+
+pub fn Mentions.finish(self, moves: Moves) -> Addr? { @first else first_mention(@held, moves) }
 
 // Returns the first old address in the text, which may be written as ip6:ADDRESS or ADDRESS:PORT.
 fn first_mention(text: [u8], moves: Moves) -> Addr? {
@@ -74,8 +92,9 @@ pub fn sharing_notes(found: [Zone], changed: Files, skipped: Skipped) -> List<Te
 }
 
 // Signatures don't cover what has been edited.
-pub fn signing_note(files: Files, changed: Zone) -> Text? {
+pub fn signing_note(files: Files, layout: Layout, changed: Zone) -> Text? {
   is_signed = files.has("{changed.file}.signed")
+    or layout.listing is some(listing) and listing.signed.has(changed.file)
     or changed.lines.any(line => line.record.content is :other("RRSIG" | "ZONEMD", _))
   if is_signed { "{changed.file} is signed, and has to be signed again" } else { none }
 }
@@ -87,4 +106,12 @@ test "only a whole address counts as a mention" {
     each("ip4:10.0.0.1/32", "at 10.0.0.1.", "10.0.0.1:53", "ip6:2001:DB8:0::1", "[2001:db8::1]")
   expect first_mention(text, moves) is not none
   expect first_mention("10.0.0.11 110.0.0.1 10.0.0.1.a.org 10.0.0.2 2001:db8::1:1", moves) is none
+}
+
+test "a mention is found however the file is cut into pieces" {
+  var moves = Moves(), mentions = Mentions()
+  moves.add_lines("m", "10.0.0.1 10.0.0.2\n10.0.0.3 10.0.0.4")
+  text = "110.0.0.3 10.0.0.33 10.0.0.1{each("", " 10.0.0.3 x")}"
+  for piece in text.bytes.chunks(each(1..40)) { mentions.add(piece, moves) }
+  expect mentions.finish(moves) == addr.parse("10.0.0.1")
 }

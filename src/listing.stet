@@ -18,6 +18,8 @@ pub data Listing {
   skipped_files: List<Text> = [],
   // All that --skip leaves out, by its name in the folder.
   left_out: List<Text> = [],
+  // The zones' files that are listed as X.signed, or have such a file beside them.
+  signed: Set<Text> = Set(),
   notes: List<Text> = [],
 }
 
@@ -30,6 +32,7 @@ data Reader {
   skipped: [Text],                  // What --skip was given.
   also_skipped: Set<Text> = Set(),  // The files that it means by the list's own words for them.
   paths: Set<Text> = Set(),         // Each path as the list writes it.
+  signed: Set<Text> = Set(),
   notes: Set<Text> = Set(),
 }
 
@@ -59,6 +62,7 @@ pub fn read(folder: io.Folder, list: Source, skipped: [Text], server_folder: Str
       zones,
       skipped_files: skipped_files.keys(),
       left_out,
+      signed: reader.signed,
       notes: reader.notes.keys(),
     },
   }
@@ -93,7 +97,9 @@ fn Reader.find_zones(edit self, found: Config) -> Set<Listed> {
       continue
     }
 
-    if file is some(name) { listed.add(Listed { file: name, name: entry.name }) }
+    name = file else continue
+    listed.add(Listed { file: name, name: entry.name })
+    if path != given.word or is_in(@folder, "{name}.signed") { @signed.add(name) }
   }
 
   if not reasons.is_empty() { fail Refusal { reasons: reasons.keys() } }

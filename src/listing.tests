@@ -87,6 +87,11 @@ test "a stock folder needs no --skip or --origin" with scenarios {
       3 files changed
 
       """
+    expect run.stderr == """
+      readdress: note: a.org.zone isn't part of a zone, and still mentions 10.0.0.1
+      readdress: note: b.org.zone isn't part of a zone, and still mentions 10.0.0.1
+
+      """
   })
 }
 
@@ -213,6 +218,8 @@ test "a key file is left out by the list's own path, and a signed zone is edited
       """
     expect run.stderr == """
       readdress: note: named.conf:1: /etc/rndc.key is outside the folder. It's skipped
+      readdress: note: live/a is signed, and has to be signed again
+      readdress: note: hosts.inc isn't part of a zone, and still mentions 10.0.0.1
 
       """
   })
@@ -220,10 +227,13 @@ test "a key file is left out by the list's own path, and a signed zone is edited
 
 test "a listed file that isn't to be had only gets a note if it's skipped" with scenarios {
   with_machine(() => {
-    write_file("z/secret", "")
-    deny("secret")
     path =
       each("b", "./b", "b.signed", "../b", "/etc/b", "/etc/bind/b", "secret", "/etc/bind/secret")
+    if path.ends_with("secret") {
+      write_file("z/secret", "")
+      deny("secret")
+    }
+
     list = primary("a.org", "a") + each(primary("b.org", path), "include \"{path}\";")
     run = run_among(
       [("z/named.conf", list), ("z/a", www)],
@@ -329,5 +339,40 @@ test "a skipped zone that can't be opened gets a warning if an included file cha
     )
     expect run.exit_code == 0
       and run.stderr.contains("hosts.inc changes. If a skipped zone includes it")
+  })
+}
+
+test "a file that no zone reaches can't stop the run" with scenarios {
+  with_machine(() => {
+    for file in ["z/keys/k", "z/rndc.key"] { write_file(file, "") }
+    for file in ["keys", "rndc.key"] { deny(file) }
+    run = run_among(
+      [
+        ("z/named.conf", primary("a.org", "a")),
+        ("z/a", www),
+        ("z/a.bak", www),
+        ("z/a.jnl", "{www}\0"),
+        ("z/.a", www),
+        ("z/later/a", www),
+        ("z/b.org.zone", "{www}oops (\n$INCLUDE b.org.zone\n$INCLUDE a\n"),
+      ],
+      "{usual} --skip later",
+    )
+
+    expect run.exit_code == 0 and run.stderr == """
+      readdress: note: keys couldn't be opened: access is denied
+      readdress: note: b.org.zone isn't part of a zone, and still mentions 10.0.0.1
+      readdress: note: rndc.key couldn't be opened: access is denied
+
+      """
+  })
+}
+
+test "a signed file gets one note, however it's listed" with scenarios {
+  with_machine(() => {
+    (listed, beside) = each(("a.signed", "z/other"), ("a", "z/a.signed"))
+    list = primary("a.org", listed) + primary("b.org", listed)
+    expect run_among([("z/named.conf", list), ("z/a", www), (beside, "")]).stderr
+      == "readdress: note: a is signed, and has to be signed again\n"
   })
 }

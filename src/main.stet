@@ -16,6 +16,7 @@ import ./moves { BadMove, Moves }
 import ./names
 import ./plans { Plan, Request }
 import ./skips
+import ./unlisted
 import ./zones { Files, Refusal, refusal }
 
 // All that's saved is the plan for the files that were read and the moves that were asked for.
@@ -113,6 +114,10 @@ fn make_plan(folder: io.Folder, options: Options, request: Request) -> (Files, P
   skipped = skips.read(folder, left_out, files, layout)
   plan = plans.make(files, Request { ..request, layout }, skipped)
   for note in plan.notes { say("note: {note}") }
+  if layout.listing is not none {
+    for note in unlisted.notes(folder, left_out, files, request.moves) { say("note: {note}") }
+  }
+
   (files, plan)
 }
 
@@ -135,8 +140,8 @@ fn read_files(folder: io.Folder, skipped: [Text], layout: Layout) -> Files {
   if layout.listing is some(listed) { return listed.read_files(folder, layout.search) }
 
   var files = Map<Text, List<u8>>()
-  for entry in folder.walk(enter: name => is_wanted(name, skipped)) {
-    if not is_wanted(entry.name, skipped) or entry.stat.kind is :folder { continue }
+  for entry in folder.walk(enter: name => skips.is_wanted(name, skipped)) {
+    if not skips.is_wanted(entry.name, skipped) or entry.stat.kind is :folder { continue }
     if entry.stat.kind is :file {
       files[entry.name] = folder.read(entry.name)
     } else {
@@ -145,10 +150,6 @@ fn read_files(folder: io.Folder, skipped: [Text], layout: Layout) -> Files {
   }
 
   files
-}
-
-fn is_wanted(name: Str, skipped: [Text]) -> Bool {
-  not catalog.is_hidden(name) and not skips.is_named(name, skipped)
 }
 
 fn preview(options: Options, request: Request) {

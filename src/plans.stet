@@ -74,7 +74,7 @@ pub fn make(files: Files, request: Request, skipped: Skipped = Skipped {}) -> Pl
   refuse_generated(before, request.moves, outcome.by_zone)
 
   var notes = outcome.notes + leftovers.notes(files, before, request.moves)
-  var all_patches = Patches(), report = List<Text>()
+  var all_patches = Patches(), report = List<Text>(), signing_notes = Set<Text>()
   for number, zone in before {
     transfers = outcome.by_zone[number]
     if not changes_records(zone, request.moves, transfers) { continue }
@@ -82,13 +82,13 @@ pub fn make(files: Files, request: Request, skipped: Skipped = Skipped {}) -> Pl
     serial = serials.next(zone.serial, request.today)
     rewrite.patch_zone(edit all_patches, files, zone, request.moves, transfers, serial)
     report.append(describe(zone, request.moves, transfers, serial))
-    if leftovers.signing_note(files, zone) is some(note) { notes.push(note) }
+    if leftovers.signing_note(files, request.layout, zone) is some(note) { signing_notes.add(note) }
   }
 
   changed = serials_last(all_patches.apply(files), before)
   skipped.refuse_changes(changed)
   verify(files, changed, before, request)
-  notes.append(leftovers.sharing_notes(before, changed, skipped))
+  notes.append(signing_notes.keys() + leftovers.sharing_notes(before, changed, skipped))
   Plan { changed, report, notes }
 }
 

@@ -87,6 +87,10 @@ fn Skipped.follow(
   @zones = counted.filter(file => not @includes[file].is_empty() or @unfollowed.has(file))
 }
 
+pub fn is_wanted(file: Str, names: [Text]) -> Bool {
+  not catalog.is_hidden(file) and not is_named(file, names)
+}
+
 // Whether the file is one of `names`, or is in a subfolder that is.
 pub fn is_named(file: Str, names: [Text]) -> Bool {
   names.any(name => {
@@ -108,7 +112,7 @@ fn may_exist(folder: io.Folder, name: Str) -> Bool {
   folder.exists(name) catch _ { true }
 }
 
-fn unopened_note(name: Str, e: io.Error) -> Text {
+pub fn unopened_note(name: Str, e: io.Error) -> Text {
   if e.reason is :link | :not_file {
     "{name} isn't a plain file, so it wasn't read"
   } else {
