@@ -42,8 +42,11 @@ fn Arrivals.is_expected(self, record: Record) -> Bool {
 
   :pointer(host) = record.content else return true
   departures = @expected.get(record.owner) else return false
-  departures.any(departure => departure.host == host and departure.ttl == record.ttl)
+  not @is_all_shared()
+    and departures.any(departure => departure.host == host and departure.ttl == record.ttl)
 }
+
+fn Arrivals.is_all_shared(self) -> Bool { @survey.directory.zones[@number].is_all_shared }
 
 pub fn Arrivals.join_no_stranger(self, was: Loaded) -> Bool {
   claim if result {
@@ -83,9 +86,10 @@ pub fn Arrivals.are_complete(self, may_drop: Bool) -> Bool {
 
   homeless = @survey.bound_for(none)
   if not may_drop and not homeless.is_empty() { return false }
-  is_complete = @expected.all(
-    (name, departures) => departures.all(departure => @has_arrived(name, departure, may_drop))
-  )
+  is_complete = may_drop and @is_all_shared()
+    or @expected.all(
+      (name, departures) => departures.all(departure => @has_arrived(name, departure, may_drop))
+    )
 
   prove every host: Name, ttl: u32, from: Addr {
     if is_complete and rules.departs(@survey.directory, @survey.moves, host, ttl, from) {

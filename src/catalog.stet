@@ -49,7 +49,23 @@ fn load_all_listed(files: Files, listed: [Listed], search: Search) -> List<Zone>
   }
 
   if found.size < listed.size { fail Refusal { reasons: reasons.keys() } }
+  mark_shared(edit found)
   found
+}
+
+fn mark_shared(edit found: List<Zone>) {
+  var zone_counts = Map<Text, Int>()
+  for zone in found {
+    for file, _ in zone.sources { zone_counts.increment(file) }
+  }
+
+  for edit zone in found {
+    zone.shared_files = Set.of(zone.sources.keys().filter(file => zone_counts[file] > 1))
+
+    // A new record always follows one that's written out.
+    zone.is_all_shared =
+      zone.lines.all(line => line.is_generated or zone.shared_files.has(line.file))
+  }
 }
 
 fn load_listed(files: Files, file: Str, name: Name, search: Search) -> Zone {

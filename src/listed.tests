@@ -6,6 +6,7 @@ import ./listing { Listed, Listing }
 import ./moves { Moves }
 import ./names { Name }
 import ./plans { Request }
+import ./pointers { IfBlocked }
 import ./zones { Files }
 
 const head = "$TTL 60\n@ SOA ns root 7 1 2 3 4\n"
@@ -78,11 +79,57 @@ test "an edit that's wrong for one of a file's zones is refused" {
   expect outcome(request, [
     ("a", "{head}www A 10.0.0.1\n"),
     ("rev", "{head}1 PTR www.a.org.\n2.0.0.10.in-addr.arpa. PTR www.a.org.\n"),
-  ]) == ["rev can't be edited safely: a reverse record that has to stay would be lost"]
+  ])
+    == [
+      "rev, as 1.0.10.in-addr.arpa., can't be edited safely: a reverse record that has to stay would be lost",
+    ]
 
   // The swap leaves a.org's records as they were, but not b.org's.
   swapped = "{head}@ AAAA ::1\na.org. AAAA ::2\n"
   [reason] = outcome(request_for("::1=::2 ::2=::1", "z=a.org z=b.org"), [("z", swapped)])
     else panic("there's one reason")
   expect reason.ends_with("its serial wouldn't rise exactly when its records change")
+}
+
+// The list has a.org, the wide reverse zone that its host is in, and these zones.
+fn request_with(written_move: Str, listed: Str, if_blocked: IfBlocked = :refuse) -> Request {
+  Request { ..request_for(written_move, "a=a.org rev=10.in-addr.arpa {listed}"), if_blocked }
+}
+
+const host_files: List<(Str, Str)> = [
+  ("a", "{head}www A 10.0.0.1\n"),
+  ("rev", "{head}1.0.0 PTR www.a.org.\n"),
+]
+
+test "a reverse record that would have to go in a shared file is blocked" {
+  (first, second) = each(("empty", "empty"), ("empty", "other"), ("one", "other"))
+  listed = "{first}=16.172.in-addr.arpa {second}=17.172.in-addr.arpa"
+  texts = host_files + [("empty", head), ("one", "$INCLUDE empty"), ("other", "$INCLUDE empty")]
+  expect outcome(request_with("10.0.0.1=172.16.0.7", listed), texts) == [
+    "rev:3: the reverse record of www.a.org. can't move to 172.16.0.7, "
+      + "since 16.172.in-addr.arpa., in {first}, shares its file with another zone",
+    "to drop such records and go on, pass --drop-blocked",
+  ]
+
+  expect outcome(request_with("10.0.0.1=172.16.0.7", listed, :drop), texts)
+    == ["a: {raised}www A 172.16.0.7\n", "rev: {raised}"]
+}
+
+test "one that's already in the shared file isn't" {
+  request = request_with("10.0.0.1=172.16.0.7", "both=16.172.in-addr.arpa both=17.172.in-addr.arpa")
+  expect outcome(request, host_files + [("both", "{head}7.0 PTR www.a.org.")])
+    == ["a: {raised}www A 172.16.0.7\n", "rev: {raised}"]
+}
+
+test "a zone that only shares a part gets the record in a file of its own" {
+  request = request_with("10.0.0.1=172.16.0.7", "one=16.172.in-addr.arpa other=17.172.in-addr.arpa")
+  texts = host_files + [
+    ("one", "$INCLUDE own\n$INCLUDE ns\n"),
+    ("other", "{head}$INCLUDE ns\n"),
+    ("own", head),
+    ("ns", "@ NS ns.\n"),
+  ]
+
+  expect outcome(request, texts)
+    == ["a: {raised}www A 172.16.0.7\n", "own: {raised}7.0 PTR www.a.org.\n", "rev: {raised}"]
 }

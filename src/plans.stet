@@ -141,17 +141,22 @@ fn verify(files: Files, changed: Files, before: [Zone], request: Request) {
     was = Loaded(zone)
     now = Loaded(edited)
     if audit.find_harm(survey, number, was, now, request.today, may_drop) is some(harm) {
-      fail unsafe_edit(zone.file, harm)
+      fail unsafe_edit(label(zone), harm)
     }
 
     if not wording.check(was, now, files, changed, request.moves) {
-      fail unsafe_edit(zone.file, :wrong_text)
+      fail unsafe_edit(label(zone), :wrong_text)
     }
   }
 
   if comments.find_lost(files, changed) is some(comment) {
     fail refusal("the zones can't be edited safely: this comment would be lost: {comment}")
   }
+}
+
+// A file's name doesn't tell which of its zones is meant.
+fn label(zone: Zone) -> Text {
+  if zone.shared_files.has(zone.file) { "{zone.file}, as {zone.apex}," } else { zone.file }
 }
 
 fn unsafe_edit(file: Str, harm: Harm) -> Refusal {

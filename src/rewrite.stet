@@ -80,7 +80,13 @@ fn place_arrivals(zone: Zone, arrivals: [Arrival]) -> Map<Size, List<Size>> {
   // An included file is the last resort, since other zones may include it too.
   var anchors =
     ranked(zone.lines, line => if line.file == zone.file { written_owner(line) } else { none })
-  if anchors.is_empty() { anchors = ranked(zone.lines, written_owner) }
+  if anchors.is_empty() {
+    anchors = ranked(zone.lines, line => if zone.shared_files.has(line.file) {
+      none
+    } else {
+      written_owner(line)
+    })
+  }
 
   for (rank, at) in ranked(arrivals, arrival => arrival.record.owner) {
     lower_count = anchors.partition_point(anchor => anchor.0 <= rank)

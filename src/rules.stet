@@ -145,6 +145,7 @@ pub spec fn departs(directory: Directory, moves: Moves, host: Name, ttl: u32, fr
 }
 
 // Each new reverse record follows its host from an old address, to where the new one is looked up.
+// None is added to a zone that shares all its files.
 pub spec fn adds_only_followers(
   directory: Directory,
   moves: Moves,
@@ -169,12 +170,14 @@ pub spec fn is_follower(
   host: Name,
   ttl: u32,
 ) -> Bool {
-  reverse.answers_for(directory.zones, number, owner) and any from: Addr {
-    departs(directory, moves, host, ttl, from)
-      and directory.home_if_any(moves.destination(from)) is some(home)
-      and home.zone == number
-      and home.name == owner
-  }
+  reverse.answers_for(directory.zones, number, owner)
+    and not directory.zones[number].is_all_shared
+    and any from: Addr {
+      departs(directory, moves, host, ttl, from)
+        and directory.home_if_any(moves.destination(from)) is some(home)
+        and home.zone == number
+        and home.name == owner
+    }
 }
 
 // A new reverse record only shares its name with those of other hosts from the same old address.
@@ -197,7 +200,8 @@ pub spec fn may_stand_beside(zones: [Zone], moves: Moves, record: Record, other:
 }
 
 // Each reverse record that follows its host gets there. The one exception is a record that the user
-// lets be dropped, because the new address has no home or an unrelated host has its record.
+// lets be dropped, because the new address has no home, its home is in a shared file, or an
+// unrelated host has its record.
 pub spec fn receives_every_follower(
   directory: Directory,
   moves: Moves,
@@ -224,7 +228,9 @@ pub spec fn is_received(
   from: Addr,
 ) -> Bool {
   home = directory.home_if_any(moves.destination(from)) else return may_drop
-  home.zone != number or has_arrived(directory.zones, may_drop, now, home.name, host, from)
+  home.zone != number
+    or may_drop and directory.zones[number].is_all_shared
+    or has_arrived(directory.zones, may_drop, now, home.name, host, from)
 }
 
 pub spec fn has_arrived(

@@ -16,7 +16,9 @@ pub data Zone {
   apex: Name,
   serial: u32,
   lines: List<Line>,
-  is_name_guessed: Bool = false,  // Whether it was read under a name that came from its file's.
+  is_name_guessed: Bool = false,    // Whether it was read under a name that came from its file's.
+  shared_files: Set<Text> = Set(),  // Those of its sources that another listed zone has too.
+  is_all_shared: Bool = false,      // Whether a new record could only go in one of those.
 }
 
 // A record, with where and how it's written.
