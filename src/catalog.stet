@@ -13,6 +13,10 @@ pub data Layout {
   listing: Listing? = none,
 }
 
+pub fn Layout.served(self) -> [Name] {
+  if @listing is some(listing) { listing.served } else { [] }
+}
+
 // Backups, and files that a server or a signer writes.
 const copy_endings: List<Text> = [
   "~", ",v", ".bak", ".old", ".orig", ".save", ".dpkg-old", ".dpkg-dist", ".rpmsave", ".signed",

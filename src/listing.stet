@@ -14,6 +14,8 @@ pub data Listed { file: Text, name: Name }
 pub data Listing {
   // The zones that are read and may be edited, in the order that they're reported.
   zones: List<Listed>,
+  // The name of every primary or secondary zone, skipped or not.
+  served: List<Name> = [],
   // The files of the primary zones that are skipped, where they're in the folder.
   skipped_files: List<Text> = [],
   // All that --skip leaves out, by its name in the folder.
@@ -60,6 +62,9 @@ pub fn read(folder: io.Folder, list: Source, skipped: [Text], server_folder: Str
     search: Search { server_folder, directory: found.directory },
     listing: Listing {
       zones,
+      served: found.zones
+        .filter(entry => entry.kind() is :primary | :secondary)
+        .map(entry => copy entry.name),
       skipped_files: skipped_files.keys(),
       left_out,
       signed: reader.signed,

@@ -376,3 +376,61 @@ test "a signed file gets one note, however it's listed" with scenarios {
       == "readdress: note: a is signed, and has to be signed again\n"
   })
 }
+
+// Runs a command where the list has a wide reverse zone, two empty ones, and 10.0.1.0/24 as given.
+fn run_with_narrow(settings: Str, arguments: Str) -> CommandResult {
+  list = primary("a.org", "a")
+    + primary("10.in-addr.arpa", "rev")
+    + "zone \"1.0.10.in-addr.arpa\" \{ {settings} };\n"
+    + primary("16.172.in-addr.arpa", "db.empty")
+    + primary("17.172.in-addr.arpa", "db.empty")
+  run_among(
+    [
+      ("z/named.conf", list),
+      ("z/a", www),
+      ("z/rev", "{head}1.0.0 PTR www.a.org.\n"),
+      ("z/narrow", head),
+      ("z/db.empty", head),
+    ],
+    "z --config z/named.conf {arguments}",
+  )
+}
+
+const secondary = `type secondary; primaries { 10.9.9.9; };`
+
+test "a more specific zone that isn't edited blocks a new reverse record" with scenarios {
+  with_machine(() => {
+    (settings, option) = each(
+      (secondary, ""),
+      ("type slave; file narrow;", ""),
+      ("type master; file narrow;", " --skip narrow"),
+      ("type master; file /srv/narrow;", " --skip /srv/narrow"),
+    )
+
+    run = run_with_narrow(settings, "10.0.0.1=10.0.1.7{option}")
+    expect run.exit_code == 1 and run.stdout == "" and run.stderr.contains("--drop-blocked")
+    dropped = run_with_narrow(settings, "10.0.0.1=10.0.1.7{option} --drop-blocked")
+    expect dropped.stderr.ends_with("It's dropped\n") and read_file("z/rev") == raised
+  })
+}
+
+test "a zone of another type doesn't" with scenarios {
+  with_machine(() => {
+    expect run_with_narrow("type forward;", "10.0.0.1=10.0.1.7").exit_code == 0
+    expect read_file("z/rev") == "{raised}7.1.0 PTR www.a.org.\n"
+  })
+}
+
+test "a reverse record that's bound for a shared file can be dropped" with scenarios {
+  with_machine(() => {
+    run = run_with_narrow(secondary, "--drop-blocked 10.0.0.1=172.16.0.7")
+    expect run.exit_code == 0 and run.stderr.contains("dropped") and run.stdout == """
+      a: a.org. serial 1 -> 2
+      a:3: www.a.org. 10.0.0.1 -> 172.16.0.7
+      rev: 10.in-addr.arpa. serial 1 -> 2
+      rev:3: removed 1.0.0.10.in-addr.arpa. PTR www.a.org.
+      2 files changed
+
+      """
+  })
+}

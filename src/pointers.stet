@@ -36,8 +36,9 @@ data Planner {
   outcome: Outcome,
 }
 
-pub fn plan(zones: [Zone], moves: Moves, if_blocked: IfBlocked) -> Outcome {
-  var planner = Planner(zones, moves), reasons = List<Text>()
+// `served` has the name of each zone on the server's list, if there is one.
+pub fn plan(zones: [Zone], moves: Moves, if_blocked: IfBlocked, served: [Name] = []) -> Outcome {
+  var planner = Planner(zones, served, moves), reasons = List<Text>()
 
   // Every record leaves before any arrives, so that one can take the place of another that moves.
   for (from, pointer) in planner.depart(zones, moves) {
@@ -66,9 +67,9 @@ pub fn plan(zones: [Zone], moves: Moves, if_blocked: IfBlocked) -> Outcome {
   take planner.outcome
 }
 
-fn Planner.new(zones: [Zone], moves: Moves) -> Planner {
+fn Planner.new(zones: [Zone], served: [Name], moves: Moves) -> Planner {
   outcome = Outcome { by_zone: List.filled(zones.size, Transfers {}) }
-  var planner = Planner { directory: Directory(zones), outcome }
+  var planner = Planner { directory: Directory(zones, served), outcome }
   for zone_number, zone in zones {
     for line_number, line in zone.lines {
       match line.record.content {

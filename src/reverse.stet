@@ -14,14 +14,19 @@ pub data NoHome { reason: Text }
 data Block { apex: Name, first: u8, last: u8 }
 
 // Whether a server looks `name` up in the zone at `number`. That's the most specific zone that
-// holds it, as long as no other is as specific, and it hasn't handed the name on.
-pub spec fn answers_for(zones: [Zone], number: Int, name: Name) -> Bool {
+// holds it, as long as no other is as specific, and it hasn't handed the name on. Nor may a zone
+// that isn't read, such as a secondary, be more specific.
+pub spec fn Directory.answers_for(self, number: Int, name: Name) -> Bool {
+  zones = @zones
   0 <= number < zones.size
     and is_within(name, zones[number].apex)
     and (every other in 0..zones.size {
       if other != number and is_within(name, zones[other].apex) {
         zones[other].apex.key.size < zones[number].apex.key.size
       }
+    })
+    and (every apex in @served {
+      if is_within(name, apex) { apex.key.size <= zones[number].apex.key.size }
     })
     and every line in zones[number].lines {
       not (hands_on(zones[number], line.record) and is_within(name, line.record.owner))
@@ -65,21 +70,27 @@ spec fn sends_on(zone: Zone, name: Name) -> Bool {
 
 pub type Directory {
   pub readonly zones: [Zone],
+  pub readonly served: [Name],  // The zones on the server's list, whether or not they're read.
+  served_by_key: Map<List<u8>, Name>,
   by_apex: Map<List<u8>, List<Size>>,      // Several files may each hold a view of one zone.
   cuts: List<Map<List<u8>, Record>>,       // For each zone, the records that hand a name on.
   aliases: Map<Name, List<(Size, Name)>>,  // Each CNAME's zone and target, by its owner.
   blocks: Map<List<Text>, List<Block>>,    // These are listed under their /24's labels.
 }
+  claim every apex in @served { @served_by_key.has(apex.key) }
+  claim every key, apex in @served_by_key { apex.key == key and @served.has(apex) }
   claim lists_apexes(@by_apex, @zones)
   claim @cuts.size == @zones.size
     and every number in 0..@zones.size { lists_cuts(@cuts[number], @zones[number]) }
   claim lists_aliases(@aliases, @zones)
 
-pub fn Directory.new(zones: [Zone]) -> Directory {
-  claim identical(result.zones, zones)
+pub fn Directory.new(zones: [Zone], served: [Name] = []) -> Directory {
+  claim identical(result.zones, zones) and identical(result.served, served)
 
   Directory {
     zones,
+    served,
+    served_by_key: Map.of(served, apex => (copy apex.key, copy apex)),
     by_apex: index_apexes(zones),
     cuts: zones.map(index_cuts),
     aliases: index_aliases(zones),
@@ -181,13 +192,12 @@ fn index_blocks(zones: [Zone]) -> Map<List<Text>, List<Block>> {
 pub fn Directory.home(self, address: Addr) -> Home {
   // A record that's put there is found: no other zone, delegation or CNAME record hides it.
   claim if succeeds {
-    answers_for(@zones, result.zone, result.name)
-      and not has_alias_at(@zones[result.zone], result.name)
+    @answers_for(result.zone, result.name) and not has_alias_at(@zones[result.zone], result.name)
   }
 
   // It's the address's own name, wherever that will do.
   claim every number in 0..@zones.size {
-    if answers_for(@zones, number, plain_name(address))
+    if @answers_for(number, plain_name(address))
         and not has_alias_at(@zones[number], plain_name(address)) {
       succeeds and result.zone == number and result.name == plain_name(address)
     }
@@ -207,7 +217,7 @@ pub fn Directory.home(self, address: Addr) -> Home {
 
   while not seen.has(name) {
     invariant every number in 0..@zones.size {
-      if answers_for(@zones, number, plain_name(address))
+      if @answers_for(number, plain_name(address))
           and not has_alias_at(@zones[number], plain_name(address)) {
         name == plain_name(address) and seen.is_empty()
       }
@@ -310,15 +320,20 @@ pub fn block_range(label: Str) -> (u8, u8)? {
 fn is_subnet(first: Int, size: Int) -> Bool { 256 % size == 0 and first % size == 0 }
 
 fn Directory.zone_of(self, name: Name) -> Size {
-  claim if succeeds { answers_for(@zones, result, name) }
+  claim if succeeds { @answers_for(result, name) }
   claim every number in 0..@zones.size {
-    if answers_for(@zones, number, name) { succeeds and result == number }
+    if @answers_for(number, name) { succeeds and result == number }
   }
 
   size = longest_prefix(@by_apex, name.key) else fail NoHome { reason: "no zone here holds {name}" }
   views = @by_apex[name.key[..size]]
   [zone] = views else fail NoHome {
     reason: "{views.map(view => @zones[view].file).join(" and ")} both hold {name}",
+  }
+
+  if longest_prefix(@served_by_key, name.key) is some(closest) and closest > size {
+    apex = @served_by_key[name.key[..closest]]
+    fail NoHome { reason: "{name} is in {apex}, which is a secondary or a skipped zone" }
   }
 
   if longest_prefix(@cuts[zone], name.key) is some(cut) {

@@ -11,9 +11,10 @@ fn zones_of(texts: [(Str, Str)]) -> List<Zone> {
 fn address_of(word: Str) -> Addr { addr.parse(word) else panic("not an address") }
 
 // Returns the position of the address's zone and the name in it, or why there's none.
-fn home_of(word: Str, texts: [(Str, Str)]) -> Text {
+fn home_of(word: Str, texts: [(Str, Str)], served: [Str] = []) -> Text {
   found = zones_of(texts)
-  directory = Directory(found)
+  apexes = served.filter_map(apex => names.parse_full(apex))
+  directory = Directory(found, apexes)
   home = directory.home(address_of(word)) catch e { return e.reason }
   "{home.zone} {home.name}"
 }
@@ -92,4 +93,21 @@ test "a block is used if every view leads to it, or leaves the /24 to others" {
 
   other: (Str, Str) = ("0.10.in-addr.arpa", each("", "65.0 CNAME elsewhere."))
   expect home_of("10.0.0.65", [block, view, other]).ends_with("both hold 65.0.0.10.in-addr.arpa.")
+}
+
+test "a zone that's served but not read hides the part of a wider one that it holds" {
+  wide: (Str, Str) = ("10.in-addr.arpa", each("", "5.1.0 CNAME 5.2.0"))
+  served: List<Str> = ["in-addr.arpa", "10.in-addr.arpa", "1.0.10.in-addr.arpa"]
+  expect home_of("10.0.1.5", [wide], served)
+    == "5.1.0.10.in-addr.arpa. is in 1.0.10.in-addr.arpa., which is a secondary or a skipped zone"
+  expect home_of("10.0.11.5", [wide], served) == "0 5.11.0.10.in-addr.arpa."
+  expect home_of("10.0.1.5", [wide, ("1.0.10.in-addr.arpa", "")], served)
+    == "1 5.1.0.10.in-addr.arpa."
+}
+
+test "so does one that a CNAME record leads to, but a block is used below one" {
+  texts: List<(Str, Str)> = [("0.0.10.in-addr.arpa", "5 CNAME 5.rev.a.org."), ("a.org", "")]
+  expect home_of("10.0.0.5", texts, ["rev.a.org"]).starts_with("5.rev.a.org. is in rev.a.org.")
+  expect home_of("10.0.0.5", [("0/25.0.0.10.in-addr.arpa", "")], ["0.0.10.in-addr.arpa"])
+    == "0 5.0/25.0.0.10.in-addr.arpa."
 }

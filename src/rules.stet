@@ -170,7 +170,7 @@ pub spec fn is_follower(
   host: Name,
   ttl: u32,
 ) -> Bool {
-  reverse.answers_for(directory.zones, number, owner)
+  directory.answers_for(number, owner)
     and not directory.zones[number].is_all_shared
     and any from: Addr {
       departs(directory, moves, host, ttl, from)
