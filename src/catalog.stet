@@ -46,7 +46,9 @@ fn load_all_listed(files: Files, listed: [Listed], search: Search) -> List<Zone>
   claim if succeeds { are_as_listed(result, listed) }
 
   var found = List<Zone>(), reasons = Set<Text>()
-  for zone in listed {
+  for at, zone in listed {
+    invariant found.size <= at and if found.size == at { are_as_listed(found, listed[..at]) }
+
     found.push(load_listed(files, zone.file, zone.name, search)) catch e {
       reasons.extend(e.reasons)
     }
@@ -58,6 +60,10 @@ fn load_all_listed(files: Files, listed: [Listed], search: Search) -> List<Zone>
 }
 
 fn mark_shared(edit found: List<Zone>) {
+  claim found.size == (old found).size and every at, zone in found {
+    zone.file == (old found)[at].file and zone.apex == (old found)[at].apex
+  }
+
   var zone_counts = Map<Text, Int>()
   for zone in found {
     for file, _ in zone.sources { zone_counts.increment(file) }

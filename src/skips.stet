@@ -146,11 +146,17 @@ pub fn Skipped.sources(self, file: Str) -> Set<Text> {
 
 // No skipped zone includes a file that changes, or a path that may be the server's way to one.
 pub spec fn Skipped.is_spared(self, changed: Files) -> Bool {
-  every zone in @zones, source in @sources(zone) {
-    not changed.has(source)
-      and if @unfollowed.get(source) is some(paths) {
-        every path in paths, file, _ in changed { not ends_in(path, file) }
-      }
+  (every zone in @zones, file, _ in changed { not @sources(zone).has(file) })
+    and every zone in @zones { @is_beyond_doubt(zone, changed) }
+}
+
+spec fn Skipped.is_beyond_doubt(self, zone: Str, changed: Files) -> Bool {
+  every source in @sources(zone) { @has_no_way_to(source, changed) }
+}
+
+spec fn Skipped.has_no_way_to(self, source: Str, changed: Files) -> Bool {
+  if @unfollowed.get(source) is some(paths) {
+    every path in paths, file, _ in changed { not ends_in(path, file) }
   }
 }
 
@@ -167,14 +173,21 @@ pub fn Skipped.refuse_changes(self, changed: Files) {
   advice = if @is_listed { listed_advice } else { copy_advice }
   if not reasons.is_empty() { fail Refusal { reasons: reasons + [advice] } }
 
-  doubts = @zones.flat_map(
-    zone => @sources(zone).keys().flat_map(source => @doubts(zone, source, changed))
-  )
+  doubts = @zones.flat_map(zone => @doubts(zone, changed))
   if not doubts.is_empty() { fail Refusal { reasons: doubts + [path_advice] } }
 }
 
-// Returns a reason for each changing file that `source`, which is a part of `zone`, may include.
-fn Skipped.doubts(self, zone: Str, source: Str, changed: Files) -> List<Text> {
+// Returns a reason for each changing file that the zone may include by a path that can't be
+// followed.
+fn Skipped.doubts(self, zone: Str, changed: Files) -> List<Text> {
+  claim result.is_empty() == @is_beyond_doubt(zone, changed)
+
+  @sources(zone).keys().flat_map(source => @doubts_in(zone, source, changed))
+}
+
+fn Skipped.doubts_in(self, zone: Str, source: Str, changed: Files) -> List<Text> {
+  claim result.is_empty() == @has_no_way_to(source, changed)
+
   paths = @unfollowed.get(source) else return []
   includer = if source == zone { "it" } else { "its part {source}" }
   paths.flat_map(path => {
