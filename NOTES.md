@@ -6,7 +6,7 @@
 - **Should a run be refused if a skipped zone's `$INCLUDE` can't be followed, and ends in the name of a file that only includes a changing one?** If it is that file, rule 1 is broken for the zone. For now only the changing file's own name counts.
 
 ## Rules that must always hold
-1. A zone's serial rises exactly once if its records changed, and otherwise stays put. That goes for a skipped zone too, so nothing that it includes may change. It holds however many zones or views share a file. The only exceptions are a skipped file that can't be opened and a symbolic link, which get notes.
+1. A zone's serial rises exactly once if its records changed, and otherwise stays put. That goes for a skipped zone too, so nothing that it includes may change. It holds however many zones or views share a file. The only exceptions are a symbolic link, and a skipped file that can't be opened or is listed outside the folder, which get notes.
 2. Removing or adding a line never changes the owner, or the TTL, that another line inherits.
 3. A reverse record belonging to an unrelated host is never overwritten or removed, and no new one is put beside it.
 4. Every address record of a moved host gets the new address, and its reverse record ends up in the most specific reverse zone.
@@ -44,7 +44,7 @@
 - Without `--config`, a zone that's skipped counts as kept elsewhere. So a wider reverse zone gets its new records, unless it delegates them.
 - Without `--config`, any skipped file that has an `$INCLUDE` line counts as a zone, whatever else is in it, unless it's hidden or a backup. Its includes are followed through every kind of file, hidden ones and backups too.
 - A skipped zone's `$INCLUDE` path can't be followed if it leads to no file here, and either has `../` in it or is a full path with no `--server-folder`. The run is refused if such a path ends in a changing file's whole name within the folder. A full path outside `--server-folder` is another file.
-- A skipped file, subfolder or link that can't be opened gets a note only if an included file changes.
+- A skipped file, subfolder or link that can't be opened gets a note only if an included file changes, unless the list names it.
 - A zone that's read can't include a skipped file, and `--origin` can't name one.
 - Symbolic links aren't followed, and each one that isn't skipped gets a note. A changed file is replaced, so its other hard links keep the old text.
 - A zone that has signatures, or a `.signed` file beside it, is edited with a note, and isn't signed again. A dynamic zone has to be frozen first.
@@ -57,10 +57,10 @@
 - A relative `directory` starts at the folder. A path that leaves the folder and comes back is followed if `--server-folder` shows that it does.
 - A listed file, and what it includes, is read even if it's hidden or has a backup's name. A link counts as a file that can't be opened.
 - A zone whose SOA record isn't at its listed name stops the run.
-- Zones that share a file are reported in the alphabetical order of their names.
+- Zones that share a file are reported in the order of their names as they're printed, so a.org comes before b.com.
 - A file is shared if it's part of two listed zones that are read, even by `$INCLUDE`. A new reverse record that would have to be added to one is blocked, but one that's already there will do.
 - A skipped or secondary zone blocks a new reverse record whichever view it's in, and also if it hides a CNAME record on the way. One with the same name as the zone that's edited doesn't block it.
-- `--skip` takes a path as the list writes it, or a name in the folder. If a name could be either, and the listed file can be read, it means the one in the folder. To skip a listed `X.signed` is to skip X.
+- `--skip` takes a path as the list writes it, or a name in the folder. If a name could be either, and the listed file can be read, it means the one in the folder. To skip a listed `X.signed` is to skip X. A skipped subfolder also excuses a listed file in it that's missing or can't be opened.
 - If every primary zone is skipped, the run is refused.
 - A zone that's listed as `X.signed` gets the note on signing, even if that file isn't there.
 - A file or a subfolder that no zone reaches and that can't be opened gets a note.

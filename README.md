@@ -14,17 +14,18 @@ That prints a report and a diff for the zones in example/. Without `--dry-run` i
 | Option | What it does |
 |-|-|
 | `-m`, `--moves FILE` | Reads moves from a file that has `OLD NEW` on each line, and comments after `#`. |
+| `--config FILE` | Takes the zones and their names from the name server's own list, such as named.conf. |
 | `-n`, `--dry-run` | Shows the changes, and saves nothing. |
 | `--drop-blocked` | Removes a reverse record that can't be moved. Otherwise such a record stops the run. |
-| `--origin FILE=ZONE` | Names the zone in a file that doesn't say. |
-| `--server-folder PATH` | Says where the server sees FOLDER, for `$INCLUDE` lines with full paths. |
+| `--origin FILE=ZONE` | Names the zone in a file that doesn't say. It can't be given with `--config`. |
+| `--server-folder PATH` | Says where the server sees FOLDER, for full paths in the list and in `$INCLUDE` lines. |
 | `--skip NAME` | Leaves out a file or a subfolder. |
 
 FILE in `--origin` and NAME are relative to FOLDER. Only those two options can be repeated, and a file has one `--origin`. All moves happen at once, so hosts can swap addresses.
 
-Any file below FOLDER that has an SOA record is a zone, apart from hidden files and backups such as `*.bak`. A zone's name comes from `--origin`, or from its own `$ORIGIN` or SOA line, or else from a file name such as `example.com.zone` or `db.example.com`. Not every wrong guess can be noticed, so check the names in a dry run. `$ORIGIN`, `$TTL`, `$INCLUDE`, `$GENERATE` and classless reverse zones (RFC 2317) are understood. A `$GENERATE` line may stand for up to 1,000,000 records, counting by its step. A longer one makes its zone unreadable, so the run is refused.
+Without `--config`, any file below FOLDER that has an SOA record is a zone, apart from hidden files and backups such as `*.bak`. A zone's name comes from `--origin`, or from its own `$ORIGIN` or SOA line, or else from a file name such as `example.com.zone` or `db.example.com`. Not every wrong guess can be noticed, so check the names in a dry run. `$ORIGIN`, `$TTL`, `$INCLUDE`, `$GENERATE` and classless reverse zones (RFC 2317) are understood. A `$GENERATE` line may stand for up to 1,000,000 records, counting by its step. A longer one makes its zone unreadable, so the run is refused.
 
-A run is refused if it would change a file that a skipped zone includes, directly or through other files, since that zone's serial wouldn't rise. Stop skipping the zone or, if it's only a copy, give it a backup's name or move it out of the folder. It's also refused if such a zone has an `$INCLUDE` path that can't be followed, and that ends in a changing file's name. With a full path, `--server-folder` settles which file that is. If a skipped file can't be opened, what it includes isn't known, and the run goes on with a note where that may matter.
+A run is refused if it would change a file that a skipped zone includes, directly or through other files, since that zone's serial wouldn't rise. Stop skipping the zone or, if it's only a copy, give it a backup's name or move it out of the folder. With `--config`, take it off the list instead. It's also refused if such a zone has an `$INCLUDE` path that can't be followed, and that ends in a changing file's name. With a full path, `--server-folder` settles which file that is. If a skipped file can't be opened, what it includes isn't known, and the run goes on with a note where that may matter.
 
 A reverse record moves if it names a host that has the old address. It's blocked if the new address's record names an unrelated host, or if no single zone in the folder answers for the new address. Notes on standard error point out what's left for you, such as an SPF record that mentions an old address.
 
@@ -35,6 +36,17 @@ A reverse record moves if it names a host that has the old address. It's blocked
 | 2 | The command line is wrong, or a file couldn't be read or written. These moves changed nothing. |
 | 3 | Saving stopped partway. Run the same command again to finish, as you would after a crash. |
 | 4 | The work is done, but its report couldn't be printed. |
+
+### With the server's list
+
+    tmp/readdress example --config example/named.conf --server-folder /etc/bind --skip /etc/rndc.key 192.0.2.10=198.51.100.7 --dry-run
+
+The list has BIND's syntax, and may lie outside FOLDER. The zones are those of `type primary` or `master`, at its top or in a `view`, and its `include` statements are followed. Each zone is read under its listed name, whatever its file is called, and a listed `X.signed` stands for X. No other file is changed or can stop the run, though it still gets a note if it mentions an old address.
+
+- **Paths.** A relative `file`, `include` or `$INCLUDE` path starts at the `directory` in `options`, or else at FOLDER. An `include` only uses a `directory` that comes before it. A full path is found in FOLDER by `--server-folder`.
+- **Shared files.** A file that serves several zones, as with parked domains, is edited once, and its serial rises once. A reverse record that would have to be added to it is blocked, and any other edit that's wrong for one of its zones refuses the run.
+- **Zones that aren't edited.** A listed zone whose file is skipped is a skipped zone. A new reverse record is blocked if such a zone, or a secondary, is more specific than the one that it would go in.
+- **Failures.** The run is refused, with the list's file and line, for broken syntax, a loop of includes, a primary zone with no `file` or a zone that's twice in one view. So it is if an `include` or a primary zone's file is missing or outside FOLDER, and one that can't be opened is exit 2. To go on without such a file, as with the key above, give `--skip` its path as the list writes it. A list with no primary zone is refused too.
 
 NOTES.md has the finer rules.
 
@@ -49,21 +61,22 @@ NOTES.md has the finer rules.
 - No other reverse record appears. A new one has the TTL of one of its old copies, and only shares its name with those of hosts that had an old address in common with its own.
 - The rest of each file is the same, byte for byte and in order. A line that stays may only gain an owner or a TTL, or get its new address or serial, with the spaces that pad those, or a line break if it ended the file. A removed record may leave its comments behind. A file that isn't part of a zone isn't changed.
 - No comment is lost, though one may go to another changed file.
+- With `--config`, the zones in these rules are just the listed primary zones that aren't skipped, each under its listed name, and each zone of a shared file is judged by itself. No new reverse record goes in a zone whose files are all shared. Reading the list, and finding which files are skipped or shared, is only tested.
 
 The planner and the editing aren't proved to meet these rules, so a slip in them would show as a refusal that says "can't be edited safely".
 
 **Proved,** with no check at run time
 - The next serial always looks newer to other servers, and is a larger number unless the old one was 4294967295.
-- The place that's chosen for a reverse record is in the one most specific zone that holds its name, and no delegation or CNAME record in that zone hides it. It's the address's own name wherever that will do. If a zone here holds that name, another is only chosen if every view of the closest one has a CNAME record there, or delegates the network. Only a CNAME record or a classless zone gives an address another name.
+- The place that's chosen for a reverse record is in the one most specific zone that holds its name, and no delegation or CNAME record in that zone hides it. With `--config`, nor does a more specific secondary or skipped zone, of those that were found on the list. It's the address's own name wherever that will do. If a zone here holds that name, another is only chosen if every view of the closest one has a CNAME record there, or delegates the network. Only a CNAME record or a classless zone gives an address another name.
 - Given a list of lines with the owners, or TTLs, that they should have, the ones chosen to spell theirs out are just those needed. Building that list is only tested.
 - A new address counts as free for a host exactly when its reverse records, if any, all name other hosts from the same old address.
-- No plan is saved that changes a file which a skipped zone includes, through any number of other files, given the `$INCLUDE` lines that were found. Finding the skipped zones, those lines and the files that they name is only tested.
+- No plan is saved that changes a file which a skipped zone includes, through any number of other files, or whose name ends one of its paths that can't be followed, given the `$INCLUDE` lines that were found. Finding the skipped zones, those lines and the files that they name, and comparing a path's end with a name, is only tested.
 - Reading one `$GENERATE` line never adds more than 1,000,000 records to its zone. That a line within the limit is read in full, and a longer one refused at once, is only tested.
 - A dry run writes no file. In a real run, the drafts that are saved hold the checked text. A draft only replaces a file that has been compared with the one it was made from.
 - A run that completes its moves only forgets them after it has printed its report, or a message in its place.
 
 **Where the proofs stop**
-- They're about zones as this program reads them. Its reader is only tested, and hasn't been compared with a name server's. The same goes for telling which files are zones, and what each is called.
+- They're about zones as this program reads them. Its reader is only tested, and hasn't been compared with a name server's. The same goes for telling which files are zones, and what each is called, and for reading the server's list.
 - Where a CNAME record or a classless zone leads is only tested, and the planner and the checks share that lookup.
 - The checks compare a line that was rewritten by a short function, and find comments by another. Those two are only tested.
 - They take the command line and the folder's contents as they were read, and end where the drafts are put in place.
@@ -71,7 +84,8 @@ The planner and the editing aren't proved to meet these rules, so a slip in them
 **Only tested**
 - That a fair move is made and not refused, against a plain model and on generated untidy folders.
 - Which host gets the reverse record where addresses merge, which of a record's copies is moved, where a new line goes and how it's spelled, that a comment goes with its record, and that an owner or a TTL is only added where it's needed.
+- That runs on generated lists, whose zones and views share files, do what a plain model does.
 - The report and the notes.
 - That quotes around names change nothing, by making generated moves with and without them.
 - That a kill, a power cut, a failing disk, a second run or an edit by hand during a save loses nothing, and that a rerun notices a file that was put back, by simulation.
-- Size: 64,000 hosts in 1,000 zones move in about 2 seconds and 220 MB, which was measured by hand. Each record of a `$GENERATE` line is held in memory, so the longest line takes about 4 seconds and 900 MB, and several lines add up. Skipped files are searched for includes without being held in memory, at up to 3 seconds for each GB.
+- Size: 64,000 hosts in 1,000 zones move in about 2 seconds and 220 MB, which was measured by hand. So do they with `--config`, where a dry run for 200,000 parked zones takes about 2 seconds and 400 MB, and files that no zone reaches aren't held in memory. Each record of a `$GENERATE` line is held in memory, so the longest line takes about 4 seconds and 900 MB, and several lines add up. Skipped files are searched for includes without being held in memory, at up to 3 seconds for each GB.

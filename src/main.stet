@@ -57,8 +57,9 @@ data Options {
   dry_run: Bool,          // show the changes as a diff, and save nothing
   drop_blocked: Bool,     // remove a reverse record that can't be moved, and go on
   origins: List<Text>,    // name the zone in a file that doesn't say, as FILE=ZONE
-  server_folder: Text?,   // the server's path to FOLDER, for $INCLUDE lines with full paths
-  skipped: List<Text>,    // leave out a file or a subfolder
+  // the server's path to FOLDER, for full paths in the list or in $INCLUDE lines
+  server_folder: Text?,
+  skipped: List<Text>,  // leave out a file or a subfolder
 }
 
 Options is cli.Cli {
