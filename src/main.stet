@@ -23,8 +23,8 @@ import ./zones { Files, Refusal, refusal }
 claim before journal.begin(_, _, originals, saved) {
   (last read_files returned read and identical(read, originals))
     and any read_request(_) returned request {
-      any read_layout(_, _, _) returned layout {
-        any skips.read(_, _, _, _) returned skipped {
+      any read_layout(_, _, given) returned layout {
+        identical(given, request.layout) and any skips.read(_, _, _, _) returned skipped {
           plans.make(originals, Request { ..request, layout }, skipped) returned saved
         }
       }
@@ -124,6 +124,10 @@ fn make_plan(folder: io.Folder, options: Options, request: Request) -> (Files, P
 
 // Returns what the server's list says, or if there's none, what the command line has `given`.
 fn read_layout(folder: io.Folder, options: Options, given: Layout) -> Layout {
+  claim if succeeds {
+    if options.config is none { identical(result, given) } else { result.listing is not none }
+  }
+
   file = options.config else return given
   list = Source { name: file.text(), bytes: io.read(file.path()) }
   layout = listing.read(folder, list, options.skipped, options.server_folder)
