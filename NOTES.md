@@ -1,19 +1,19 @@
 # Notes
 
 ## Open questions
-- **Should `--skip` leave out a part of the list that can be read?** The ticket says that an `include` is followed wherever it stands, and only excuses one that's missing, outside the folder or can't be opened. So for now it's read, with a note, and its zones are edited unless their own files are skipped.
-- **Should a zone of `type mirror`, `stub`, `static-stub` or `forward` block a new reverse record,** as a secondary does? A lookup may not find the record there either. For now they're passed over, since the ticket doesn't name them.
-- **Should a run be refused if a skipped zone's `$INCLUDE` can't be followed, and ends in the name of a file that only includes a changing one?** If it is that file, rule 1 is broken for the zone. For now only the changing file's own name counts.
+- **What should a run with `--ttl` do after an interrupted one that had the same moves, but another TTL or none?** To make the moves again would undo a swap, and the hosts are no longer at their old addresses. For now it finishes that run and is then refused, unless every move is from an address to itself.
 
 ## Rules that must always hold
 1. A zone's serial rises exactly once if its records changed, and otherwise stays put. That goes for a skipped zone too, so nothing that it includes may change. It holds however many zones or views share a file. The only exceptions are a symbolic link, and a skipped file that can't be opened or is listed outside the folder, which get notes.
-2. Removing or adding a line never changes the owner, or the TTL, that another line inherits.
+2. Removing or adding a line, or setting its TTL, never changes the owner, or the TTL, that another line inherits.
 3. A reverse record belonging to an unrelated host is never overwritten or removed, and no new one is put beside it.
 4. Every address record of a moved host gets the new address, and its reverse record ends up in the most specific reverse zone.
 5. Everything else in a file stays as it was written, and no comment is lost.
 6. A move is never left half made: a refused run changes nothing, and an interrupted one is finished by the next.
 7. Putting quotes around a name never changes which records move, or whether a run is refused.
 8. With `--config`, only files of the listed primary zones change, and each zone is read under its listed name.
+9. After a run with `--ttl`, every address record that was at an OLD address has that TTL.
+10. Without `--ttl`, no record's TTL changes.
 
 ## Other rules
 - A serial that looks like YYYYMMDDnn jumps to today's date in UTC if that's higher. Any other goes up by one, and the one after 4294967295 is 1, which other servers take for newer (RFC 1982).
@@ -43,12 +43,19 @@
 - Backups are the files that end in `~`, `,v`, `.bak`, `.old`, `.orig`, `.save`, `.dpkg-old`, `.dpkg-dist`, `.rpmsave` or `.signed`. Without `--config`, a copy with any other name is edited as a zone.
 - Without `--config`, a zone that's skipped counts as kept elsewhere. So a wider reverse zone gets its new records, unless it delegates them.
 - Without `--config`, any skipped file that has an `$INCLUDE` line counts as a zone, whatever else is in it, unless it's hidden or a backup. Its includes are followed through every kind of file, hidden ones and backups too.
-- A skipped zone's `$INCLUDE` path can't be followed if it leads to no file here, and either has `../` in it or is a full path with no `--server-folder`. The run is refused if such a path ends in a changing file's whole name within the folder. A full path outside `--server-folder` is another file.
-- A skipped file, subfolder or link that can't be opened gets a note only if an included file changes, unless the list names it.
+- A skipped zone's `$INCLUDE` path can't be followed if it leads to no file here, and either has `../` in it or is a full path with no `--server-folder`. The run is refused if such a path ends in the whole name, within the folder, of a changing file or of one that includes it, directly or through others. Those may be files of any kind, and their paths that can't be followed count in the same way. A full path outside `--server-folder` is another file.
+- A skipped file, subfolder or link that can't be opened gets a note only if an included file changes, unless the list names it. So does a file that a skipped zone includes, or may include.
 - A zone that's read can't include a skipped file, and `--origin` can't name one.
 - Symbolic links aren't followed, and each one that isn't skipped gets a note. A changed file is replaced, so its other hard links keep the old text.
 - A zone that has signatures, or a `.signed` file beside it, is edited with a note, and isn't signed again. A dynamic zone has to be frozen first.
-- An interrupted run leaves `.readdress` in the folder. The next run finishes it first, and stops there if it has the same moves. A file that was edited meanwhile is left for the user to merge. One that was put back as it was before the move stops the run, until the user puts back the rest and removes `.readdress`.
+- An interrupted run leaves `.readdress` in the folder. The next run finishes it first, and stops there if it has the same moves, and either the same TTL or no `--ttl`. A file that was edited meanwhile is left for the user to merge. One that was put back as it was before the move stops the run, until the user puts back the rest and removes `.readdress`.
+
+### With `--ttl`
+- A TTL that takes the place of a line's own leaves the spaces around it as they were. One that's already right keeps its spelling.
+- The TTL is written on every line whose TTL changes, even if that line could now inherit it from the one above.
+- In a zone with no `$TTL`, the line after a changed one gets its old TTL written in, in seconds, if it would otherwise inherit the new one. If that's wrong for another zone that has the line, the run is refused.
+- A line that several zones share gets the TTL if any of them needs it. A zone where it already had that TTL keeps its serial, unless something else in it changes.
+- The note on two TTLs is given once for each host and type in a zone, if one of those records was at an OLD address, even one that already had the TTL.
 
 ### With `--config`
 - The list's keywords and classes are read in any case, with or without quotes. A zone that gives no class has its view's.
@@ -60,6 +67,8 @@
 - Zones that share a file are reported in the order of their names as they're printed, so a.org comes before b.com.
 - A file is shared if it's part of two listed zones that are read, even by `$INCLUDE`. A new reverse record that would have to be added to one is blocked, but one that's already there will do.
 - A skipped or secondary zone blocks a new reverse record whichever view it's in, and also if it hides a CNAME record on the way. One with the same name as the zone that's edited doesn't block it.
+- A zone of `type mirror`, `stub`, `static-stub` or `forward` blocks nothing.
+- A part of the list that can be read is read in spite of `--skip`, with a note. Its zones are edited unless their own files are skipped.
 - `--skip` takes a path as the list writes it, or a name in the folder. If a name could be either, and the listed file can be read, it means the one in the folder. To skip a listed `X.signed` is to skip X. A skipped subfolder also excuses a listed file in it that's missing or can't be opened.
 - If every primary zone is skipped, the run is refused.
 - A zone that's listed as `X.signed` gets the note on signing, even if that file isn't there.
