@@ -25,7 +25,7 @@ FILE in `--origin` and NAME are relative to FOLDER. Only those two options can b
 
 Without `--config`, any file below FOLDER that has an SOA record is a zone, apart from hidden files and backups such as `*.bak`. A zone's name comes from `--origin`, or from its own `$ORIGIN` or SOA line, or else from a file name such as `example.com.zone` or `db.example.com`. Not every wrong guess can be noticed, so check the names in a dry run. `$ORIGIN`, `$TTL`, `$INCLUDE`, `$GENERATE` and classless reverse zones (RFC 2317) are understood. A `$GENERATE` line may stand for up to 1,000,000 records, counting by its step. A longer one makes its zone unreadable, so the run is refused.
 
-A run is refused if it would change a file that a skipped zone includes, directly or through other files, since that zone's serial wouldn't rise. Stop skipping the zone or, if it's only a copy, give it a backup's name or move it out of the folder. With `--config`, take it off the list instead. It's also refused if such a zone has an `$INCLUDE` path that can't be followed, and that ends in a changing file's name. With a full path, `--server-folder` settles which file that is. If a skipped file can't be opened, what it includes isn't known, and the run goes on with a note where that may matter.
+A run is refused if it would change a file that a skipped zone includes, directly or through other files, since that zone's serial wouldn't rise. Stop skipping the zone or, if it's only a copy, give it a backup's name or move it out of the folder. With `--config`, take it off the list instead. It's also refused if such a zone has an `$INCLUDE` path that can't be followed, and that ends in the name of a changing file, or of one that includes it. With a full path, `--server-folder` settles which file that is. If a skipped file can't be opened, what it includes isn't known, and the run goes on with a note where that may matter.
 
 A reverse record moves if it names a host that has the old address. It's blocked if the new address's record names an unrelated host, or if no single zone in the folder answers for the new address. Notes on standard error point out what's left for you, such as an SPF record that mentions an old address.
 

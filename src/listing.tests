@@ -313,6 +313,13 @@ test "what a skipped zone includes isn't changed, whatever its file is called" w
 
     run = run_skipping("$INCLUDE {each("/etc/bind", "../z")}/hosts.inc")
     expect run.exit_code == 1 and run.stderr.contains("That may be hosts.inc, which would change")
+
+    // No zone that's read reaches all.inc.
+    through = run_skipping("$INCLUDE /etc/bind/all.inc")
+    expect through.exit_code == 1
+      and through.stderr.contains(
+        "That may be all.inc, and so lead to hosts.inc, which would change"
+      )
   })
 }
 
@@ -416,7 +423,8 @@ test "a more specific zone that isn't edited blocks a new reverse record" with s
 
 test "a zone of another type doesn't" with scenarios {
   with_machine(() => {
-    expect run_with_narrow("type forward;", "10.0.0.1=10.0.1.7").exit_code == 0
+    kind = each("forward", "mirror", "stub", "static-stub")
+    expect run_with_narrow("type {kind};", "10.0.0.1=10.0.1.7").exit_code == 0
     expect read_file("z/rev") == "{raised}7.1.0 PTR www.a.org.\n"
   })
 }

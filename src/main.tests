@@ -229,12 +229,63 @@ test "a skipped zone's path to some other file doesn't" with scenarios {
       ("/etc/bind/ns.inc", ""),
       ("/etc/bind/myhosts.inc", ""),
       ("missing/hosts.inc", ""),
+      ("../../other/ns.inc", ""),
+      ("/srv/a.org.zone", " --server-folder /etc/bind"),
       ("/srv/hosts.inc", " --server-folder /etc/bind"),
     )
 
     write_file("z/b.org.zone", "{head}$INCLUDE {path}\n")
     run = run_command("z 10.0.0.1=10.0.0.2 --skip b.org.zone{option}")
     expect run.exit_code == 0 and run.stderr == ""
+  })
+}
+
+test "a skipped zone's path that may lead to a file which includes a changing one stops the run"
+    with scenarios {
+  with_shared_host(() => {
+    write_file("z/a.org.zone", "{head}$INCLUDE all.inc\n")
+    write_file("z/all.inc", "$INCLUDE hosts.inc\n")
+    write_file("z/.parts/all", "$INCLUDE all.inc\n$INCLUDE .parts/all\n")
+    write_file("z/all.bak", "$INCLUDE /etc/bind/all.inc\n")
+    name = each("all.inc", ".parts/all", "all.bak")
+    path = "{each("/etc/bind", "../z", "..")}/{name}"
+    write_file("z/b.org.zone", "{head}$INCLUDE {path}\n")
+    expect run_command("z --skip b.org.zone 10.0.0.1=10.0.1.1") == failure(1, [
+      "b.org.zone is skipped, but it includes {path}. That may be {name}, and so lead to hosts.inc, which would change",
+      "to go on, stop skipping the zone, or show which file it means: write the path in full, and give --server-folder",
+      "nothing was changed",
+    ])
+    expect read_file("z/hosts.inc") == shared_host
+
+    // A move that changes nothing there goes ahead.
+    write_file("z/c.org.zone", "{head}ftp A 10.0.0.3\n")
+    run = run_command("z --skip b.org.zone 10.0.0.3=10.0.0.4")
+    expect run.exit_code == 0 and run.stderr == ""
+  })
+}
+
+test "a file that a skipped zone only may include is still taken for a zone" with scenarios {
+  with_shared_host(() => {
+    write_file("z/all.inc", "$INCLUDE hosts.inc\n")
+    write_file("z/b.org.zone", "{head}$INCLUDE /etc/bind/all.inc\n")
+    expect run_command("z --skip b.org.zone 10.0.0.3=10.0.0.4") == failure(1, [
+      "hosts.inc:1: there's no TTL above this line to inherit",
+      "nothing was changed",
+    ])
+  })
+}
+
+test "one that can't be opened gets a note, if an included file changes" with scenarios {
+  with_shared_host(() => {
+    write_file("z/b.org.zone", "{head}$INCLUDE /etc/bind/.all\n")
+    write_file("z/.all", "$INCLUDE hosts.inc\n")
+    file_details.chmod("z/.all", 0)
+    run = run_command("z 10.0.0.1=10.0.0.2 --skip b.org.zone")
+    expect run.exit_code == 0 and run.stderr == """
+      readdress: note: .all couldn't be opened: access is denied
+      readdress: note: hosts.inc changes. If a skipped zone includes it, raise that zone's serial
+
+      """
   })
 }
 
@@ -314,6 +365,10 @@ test "a run is refused just when it would change a skipped zone's records" (
         }
       }
     }
+
+    // Without --server-folder the full paths can't be followed, and have to stop the same runs.
+    in_doubt = run_command("z 10.0.0.1=10.0.0.2 --skip b.org --skip more --dry-run")
+    expect in_doubt.exit_code == Int(not pairs.is_empty())
 
     run = run_command("z 10.0.0.1=10.0.0.2 --skip b.org --skip more --server-folder /etc/bind")
     if pairs.is_empty() {

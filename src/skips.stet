@@ -14,6 +14,8 @@ pub data Skipped {
   unopened: List<Text> = [],
   // The paths that each file includes, and that can't be followed but may lead into the folder.
   unfollowed: Map<Text, List<Text>> = Map(),
+  // What each file that such a path may mean includes, or may include, and so on from those.
+  may_include: Map<Text, List<Text>> = Map(),
   // Whether the zones come from the server's list.
   is_listed: Bool = false,
 }
@@ -52,7 +54,7 @@ pub fn read(folder: io.Folder, names: [Text], files: Files, layout: Layout) -> S
   skipped
 }
 
-// Finds all that the files in `counted` include, directly or not.
+// Finds all that the files in `counted` include, or may include, directly or not.
 fn Skipped.follow(
   edit self,
   folder: io.Folder,
@@ -64,27 +66,66 @@ fn Skipped.follow(
   var pending = counted.reversed()
   while pending.pop() is some(file) {
     if @includes.has(file) { continue }
-    paths = paths_in(folder, files, file) catch e {
-      @unopened.push(unopened_note(file, e))
-      []
-    }
-
-    var included = List<Text>()
-    for path in paths {
-      written = path.trim_chars("\"").utf8_lossy()
-      if includes.candidates(file, path, search).first_where(name => exists(name)) is some(name) {
-        included.push(name)
-      } else if written.contains("../")
-          or written.starts_with("/") and search.server_folder is none {
-        @unfollowed.get_or_insert(file, []).push(written)
-      }
-    }
-
+    (included, unfollowed) = @read_includes(folder, files, search, file, exists)
+    if not unfollowed.is_empty() { @unfollowed[file] = unfollowed }
     pending.extend(included)
     @includes[file] = included
   }
 
   @zones = counted.filter(file => not @includes[file].is_empty() or @unfollowed.has(file))
+
+  // These are kept apart, since a file that may not be meant isn't a part of the skipped zone.
+  pending = @unfollowed.values().flat_map(paths => meanings(paths, exists))
+  while pending.pop() is some(file) {
+    if @may_include.has(file) { continue }
+    (included, unfollowed) = if @includes.has(file) {
+      (copy @includes[file], copy (@unfollowed.get(file) else []))
+    } else {
+      @read_includes(folder, files, search, file, exists)
+    }
+
+    @may_include[file] = included + meanings(unfollowed, exists)
+    pending.extend(@may_include[file])
+  }
+}
+
+// Returns the files that `file` includes directly, and its paths that can't be followed.
+fn Skipped.read_includes(
+  edit self,
+  folder: io.Folder,
+  files: Files,
+  search: Search,
+  file: Str,
+  exists: fn(Str) -> Bool,
+) -> (List<Text>, List<Text>) {
+  paths = paths_in(folder, files, file) catch e {
+    @unopened.push(unopened_note(file, e))
+    []
+  }
+
+  var included = List<Text>(), unfollowed = List<Text>()
+  for path in paths {
+    written = path.trim_chars("\"").utf8_lossy()
+    if includes.candidates(file, path, search).first_where(name => exists(name)) is some(name) {
+      included.push(name)
+    } else if written.contains("../") or written.starts_with("/") and search.server_folder is none {
+      unfollowed.push(written)
+    }
+  }
+
+  (included, unfollowed)
+}
+
+// Returns the files in the folder whose names end one of the paths.
+fn meanings(paths: [Text], exists: fn(Str) -> Bool) -> List<Text> {
+  paths.flat_map(path => endings(path)).filter(name => exists(name))
+}
+
+// Returns each name that a file in the folder could have, and that the path ends in.
+fn endings(path: Str) -> List<Text> {
+  parts = path.split('/').list()
+  start = (parts.find_last_where(part => part is "" | "." | "..") else 0) + 1
+  List.filled_by(parts.size - start, at => parts[start + at..].join("/"))
 }
 
 pub fn is_wanted(file: Str, names: [Text]) -> Bool {
@@ -121,10 +162,13 @@ pub fn unopened_note(name: Str, e: io.Error) -> Text {
 }
 
 // Returns the file and all that it includes, directly or through other files.
-pub fn Skipped.sources(self, file: Str) -> Set<Text> {
+pub fn Skipped.sources(self, file: Str) -> Set<Text> { reached(@includes, file) }
+
+// Returns the file and all that it leads to. `links` has what each file leads to directly.
+fn reached(links: Map<Text, List<Text>>, file: Str) -> Set<Text> {
   claim result.has(file)
   claim every source in result {
-    if @includes.get(source) is some(included) {
+    if links.get(source) is some(included) {
       every other in included { result.has(other) }
     }
   }
@@ -133,12 +177,12 @@ pub fn Skipped.sources(self, file: Str) -> Set<Text> {
   while pending.pop() is some(source) {
     invariant found.has(file) or pending.has("{file}")
     invariant every done in found {
-      if @includes.get(done) is some(included) {
+      if links.get(done) is some(included) {
         every other in included { found.has(other) or pending.has(other) }
       }
     }
 
-    if found.add(source) and @includes.get(source) is some(included) { pending.extend(included) }
+    if found.add(source) and links.get(source) is some(included) { pending.extend(included) }
   }
 
   found
@@ -156,8 +200,14 @@ spec fn Skipped.is_beyond_doubt(self, zone: Str, changed: Files) -> Bool {
 
 spec fn Skipped.has_no_way_to(self, source: Str, changed: Files) -> Bool {
   if @unfollowed.get(source) is some(paths) {
-    every path in paths, file, _ in changed { not ends_in(path, file) }
+    every path in paths { @is_no_way_to(path, changed) }
   }
+}
+
+// The path ends neither in a changing file's name, nor in that of a file which includes one.
+spec fn Skipped.is_no_way_to(self, path: Str, changed: Files) -> Bool {
+  (every file, _ in changed { not ends_in(path, file) })
+    and every name in endings(path), file in reached(@may_include, name) { not changed.has(file) }
 }
 
 pub fn Skipped.refuse_changes(self, changed: Files) {
@@ -191,9 +241,23 @@ fn Skipped.doubts_in(self, zone: Str, source: Str, changed: Files) -> List<Text>
   paths = @unfollowed.get(source) else return []
   includer = if source == zone { "it" } else { "its part {source}" }
   paths.flat_map(path => {
-    changed.keys().filter(file => ends_in(path, file)).map(file => {
-      "{zone} is skipped, but {includer} includes {path}. That may be {file}, which would change"
+    @ways_to(path, changed).map(way => {
+      "{zone} is skipped, but {includer} includes {path}. That may be {way}, which would change"
     })
+  })
+}
+
+// Describes each changing file that the path may mean, or else each that it may lead to.
+fn Skipped.ways_to(self, path: Str, changed: Files) -> List<Text> {
+  claim result.is_empty() == @is_no_way_to(path, changed)
+
+  meant = changed.keys().filter(file => ends_in(path, file))
+  if not meant.is_empty() { return meant }
+  endings(path).flat_map(name => {
+    reached(@may_include, name)
+      .keys()
+      .filter(file => changed.has(file))
+      .map(file => "{name}, and so lead to {file}")
   })
 }
 
@@ -209,3 +273,9 @@ const listed_advice = "to go on, stop skipping the zone, or take it off the serv
 const copy_advice =
   "to go on, stop skipping the zone. If it's only a copy, give it a backup's name, "
     + "such as *.bak, or move it out of the folder"
+
+test "a path ends in each name that follows one of its slashes" {
+  expect endings("/etc/bind/a") == ["etc/bind/a", "bind/a", "a"]
+  expect endings(each("../b/a", "c/../b/a", "/c//b/a", "/c/./b/a")) == ["b/a", "a"]
+  expect endings(each("/etc/", "../..", "")) == []
+}
