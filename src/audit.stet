@@ -4,7 +4,6 @@
 import time { Date }
 import ./arrivals { Arrivals }
 import ./moves { Moves }
-import ./names { Name }
 import ./records { Record }
 import ./rules
 import ./serials
@@ -70,7 +69,7 @@ pub fn find_harm(
   if not arrived.are_complete(may_drop) { return :missing_pointer }
 
   if not is_readdressed(was, after, survey.moves) { return :wrong_records }
-  if lasting_owners(was, after) != lasting_owners(now, before) { return :wrong_owner }
+  if not keeps_owners(before, after, survey.moves) { return :wrong_owner }
   serial = if has_same_records(before, after) {
     was.serial
   } else {
@@ -129,14 +128,28 @@ fn at_new_address(record: Record, moves: Moves) -> Record {
   claim every other: Record { rules.becomes(record, other, moves) == (other == result) }
 
   :address(address) = record.content else return record
-  Record { ..record, content: :address(moves.destination(address)) }
+  Record { ..record, ttl: moves.ttl_after(record), content: :address(moves.destination(address)) }
 }
 
-fn lasting_owners(zone: Zone, other: Loaded) -> List<(read Name, u32)> {
-  claim result == rules.lasting_owners(zone, other.zone)
+fn keeps_owners(was: Loaded, now: Loaded, moves: Moves) -> Bool {
+  claim result == rules.keeps_owners(was.zone, now.zone, moves)
+
+  before = lasting(was.zone, now)
+  after = lasting(now.zone, was)
+  if before.size != after.size { return false }
+  for at, record in before {
+    if after[at].owner != record.owner or after[at].ttl != moves.ttl_after(record) { return false }
+  }
+
+  true
+}
+
+fn lasting(zone: Zone, other: Loaded) -> List<read Record> {
+  from zone
+  claim result == rules.lasting(zone, other.zone)
 
   zone.lines.filter_map(line => {
     is_lasting = line.record.content is not :pointer(_) or other.records.has(line.record)
-    if is_lasting { (line.record.owner, line.record.ttl) } else { none }
+    if is_lasting { line.record } else { none }
   })
 }

@@ -26,10 +26,12 @@ fn judge(
   serial: Int = 8,
   to: Str = "10.0.1.1",
   may_drop: Bool = false,
+  ttl: Str? = none,
 ) -> Harm? {
   before = Area.all.map(other => load(other, 7, other.original))
   var moves = Moves()
   moves.add("10.0.0.1={to}")
+  if ttl is some(written) { moves.set_ttl(written) }
   directory = Directory(before)
   now = load(area, serial, text)
   today = Date.of(2027, 1, 6) else panic("not a date")
@@ -54,6 +56,16 @@ test "just the moving addresses have to change" {
   expect judge(:forward, readdressed) is none
   (right, wrong) = each(("z A 10.0.1.1", "z A 10.0.0.1"), ("0.2", "1.1"), ("\ny", "\nw TXT t\ny"))
   expect judge(:forward, readdressed.replace(right, wrong)) == :wrong_records
+}
+
+test "just the records at an old address have to get the TTL" {
+  to = each("10.0.0.1", "10.0.1.1")
+  lowered = "x 5 A {to}\n 60 A 10.0.0.3\ny A 10.0.0.2\nz 5 A {to}"
+  expect judge(:forward, lowered, 8, to, ttl: "5") is none
+  expect judge(:forward, lowered, 7, to, ttl: "5") == :wrong_serial
+  expect judge(:forward, lowered, 8, to) == :wrong_records
+  (right, wrong) = each(("z 5 A", "z A"), ("z 5 A", "z 6 A"), (" 60 A", " A"))
+  expect judge(:forward, lowered.replace(right, wrong), 8, to, ttl: "5") == :wrong_records
 }
 
 test "a line that would inherit another owner or TTL is noticed" {

@@ -2,8 +2,8 @@
 import ./syntax { Span }
 import ./zones { Files, Line }
 
-// The words to write in a line. Each one that's none stays as it is. A TTL is only ever added.
-pub data Wording { owner: Text? = none, ttl: u32? = none, value: Text? = none }
+// The words to write in a line. Each one that's none stays as it is.
+pub data Wording { owner: Text? = none, ttl: Text? = none, value: Text? = none }
 
 // Returns the line's text with the new words.
 pub fn reworded(files: Files, line: Line, wording: Wording) -> List<u8> {
@@ -16,8 +16,9 @@ pub fn reworded(files: Files, line: Line, wording: Wording) -> List<u8> {
   }
 
   if wording.ttl is some(ttl) {
-    at = line.fields_start - start
-    text = concat([text[..at], "{ttl} ", text[at..]])
+    gap = if line.states_ttl { "" } else { " " }
+    text =
+      concat([text[..line.ttl_span.start - start], ttl, gap, text[line.ttl_span.end - start..]])
   }
 
   if wording.owner is some(owner) { overwrite(edit text, 0, line.owner_span.end - start, owner) }

@@ -100,7 +100,7 @@ fn refuse_generated(before: [Zone], moves: Moves, transfers: [Transfers]) {
       if not line.is_generated { continue }
       moving = transfers[zone_number]
       is_leaving = moving.removed.has(number) or moving.carried.has(number)
-      if is_leaving or readdressed(line.record, moves) != line.record {
+      if is_leaving or is_edited(line.record, moves) {
         reasons.push("{line.place()}: {line.record.owner} is generated. Give it a line of its own")
       }
     }
@@ -175,21 +175,31 @@ fn changes_records(zone: Zone, moves: Moves, transfers: Transfers) -> Bool {
   if not transfers.removed.is_empty() or not transfers.arrivals.is_empty() { return true }
 
   // Moves can cancel out, as when a host's two addresses are swapped.
-  zone.lines.any(line => line.record.content is :address(address) and moves.is_moving(address))
+  zone.lines.any(line => is_edited(line.record, moves))
     and Set.of(zone.lines.map(line => readdressed(line.record, moves))) != zone.records()
+}
+
+fn is_edited(record: Record, moves: Moves) -> Bool {
+  record.content is :address(address) and moves.is_moving(address) or moves.changes_ttl(record)
 }
 
 fn readdressed(record: Record, moves: Moves) -> Record {
   :address(address) = record.content else return record
-  Record { ..record, content: :address(moves.destination(address)) }
+  Record { ..record, ttl: moves.ttl_after(record), content: :address(moves.destination(address)) }
 }
 
 fn describe(zone: Zone, moves: Moves, transfers: Transfers, serial: u32) -> List<Text> {
   var report: List<Text> = ["{zone.file}: {zone.apex} serial {zone.serial} -> {serial}"]
   for number, line in zone.lines {
     match line.record.content {
-      :address(from) if moves.is_moving(from) => {
-        report.push("{line.place()}: {line.record.owner} {from} -> {moves.destination(from)}")
+      :address(from) if is_edited(line.record, moves) => {
+        var change = "{line.place()}: {line.record.owner} {from}"
+        if moves.is_moving(from) { change.add(" -> {moves.destination(from)}") }
+        if moves.changes_ttl(line.record) {
+          change.add(", TTL {line.record.ttl} -> {moves.ttl_after(line.record)}")
+        }
+
+        report.push(change)
       }
       :pointer(host) if transfers.removed.has(number) => {
         report.push("{line.place()}: removed {line.record.owner} PTR {host}")

@@ -391,7 +391,8 @@ test "no line or character of a plan can be spoiled unnoticed" {
     (old_zone, "{head}; b\n1 PTR www.a.org. ; c\n TXT d\n2 PTR ftp.a.org. ; e\n3 PTR www.a.org.\n"),
     (new_zone, "{head}\n2 PTR ftp.a.org.\n9 5 PTR f.\n"),
   ])
-  request = request_for("10.0.0.1=10.0.1.1 10.0.0.2=10.0.1.2")
+  var request = request_for("10.0.0.1=10.0.1.1 10.0.0.2=10.0.1.2")
+  if each(false, true) { request.moves.set_ttl("5m") }
   before = catalog.load(files, request.layout)
   changed = make(files, request).changed
   file = each("a.org", old_zone, new_zone)

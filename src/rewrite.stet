@@ -28,12 +28,12 @@ pub fn patch_zone(
 
   rows = new_rows(zone, transfers)
   states_owner = owners_to_state(zone, rows)
-  states_ttl = ttls_to_state(rows)
+  states_ttl = ttls_to_state(rows, moves)
   for at, row in rows {
     needs_owner = row.is_new or (states_owner[at] and not row.source.states_owner())
     wording = Wording {
       owner: if needs_owner { row.record.owner.relative_to(row.place.origin) } else { none },
-      ttl: if states_ttl[at] and not row.source.states_ttl { row.record.ttl } else { none },
+      ttl: new_ttl(row, moves, states_ttl[at]),
       value: new_value(files, row, moves, serial),
     }
 
@@ -162,12 +162,21 @@ fn owner_passed_in(zone: Zone, rows: [Row], first: Size) -> Name? {
 }
 
 // Lines only inherit a TTL from one another until there's a default.
-fn ttls_to_state(rows: [Row]) -> List<Bool> {
+fn ttls_to_state(rows: [Row], moves: Moves) -> List<Bool> {
   inheriting = rows.find_where(row => row.place.default_ttl is not none) else rows.size
-  fields =
-    rows[..inheriting].map(row => Field { value: row.record.ttl, is_stated: row.source.states_ttl })
+  fields = rows[..inheriting].map(row => Field {
+    value: moves.ttl_after(row.record),
+    is_stated: row.source.states_ttl or moves.changes_ttl(row.record),
+  })
+
   inheritance.must_state(none, fields)
-    + rows[inheriting..].map(row => row.place.default_ttl != row.record.ttl)
+    + rows[inheriting..].map(row => row.place.default_ttl != moves.ttl_after(row.record))
+}
+
+fn new_ttl(row: Row, moves: Moves, must_state: Bool) -> Text? {
+  is_missing = must_state and not row.source.states_ttl
+  if not is_missing and not moves.changes_ttl(row.record) { return none }
+  if moves.ttl_for(row.record) is some(ttl) { copy ttl.written } else { "{row.record.ttl}" }
 }
 
 fn new_value(files: Files, row: Row, moves: Moves, serial: u32) -> Text? {

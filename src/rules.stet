@@ -23,7 +23,7 @@ pub spec fn are_kept(
   was = directory.zones.get(number) else return false
   serial_is_right(was, now, today)
     and is_readdressed(was, now, moves)
-    and keeps_owners(was, now)
+    and keeps_owners(was, now, moves)
     and removes_just_the_outdated(directory, moves, was, now)
     and adds_only_followers(directory, moves, number, was, now)
     and joins_no_stranger(directory.zones, moves, was, now)
@@ -49,7 +49,8 @@ pub spec fn serial_is_right(was: Zone, now: Zone, today: Date) -> Bool {
     }
 }
 
-// Reverse records aside, the zone has just the records that it had, with the new addresses.
+// Reverse records aside, the zone has just the records that it had, with the new addresses and
+// TTLs.
 pub spec fn is_readdressed(was: Zone, now: Zone, moves: Moves) -> Bool {
   (every line in was.lines {
     line.record.content is :pointer(_)
@@ -63,7 +64,7 @@ pub spec fn is_readdressed(was: Zone, now: Zone, moves: Moves) -> Bool {
 
 pub spec fn becomes(was: Record, now: Record, moves: Moves) -> Bool {
   now.owner == was.owner
-    and now.ttl == was.ttl
+    and now.ttl == due_ttl(was, moves)
     and if was.content is :address(from) and moves.new_by_old.get(from) is some(to) {
       now.content == :address(to)
     } else {
@@ -71,16 +72,26 @@ pub spec fn becomes(was: Record, now: Record, moves: Moves) -> Bool {
     }
 }
 
-// Line for line, whatever stays in the zone has the owner and the TTL that it had.
-pub spec fn keeps_owners(was: Zone, now: Zone) -> Bool {
-  lasting_owners(was, now) == lasting_owners(now, was)
+// An address record at an old address gets the TTL that's given. Any other record keeps its own.
+pub spec fn due_ttl(was: Record, moves: Moves) -> u32 {
+  if moves.ttl is some(given) and was.content is :address(from) and moves.new_by_old.has(from) {
+    given.seconds
+  } else {
+    was.ttl
+  }
 }
 
-// The owner and the TTL of each line, apart from the reverse records that `other` doesn't have.
-pub spec fn lasting_owners(zone: Zone, other: Zone) -> [(Name, u32)] {
+// Line for line, whatever stays in the zone has the owner that it had, and the TTL that it's due.
+pub spec fn keeps_owners(was: Zone, now: Zone, moves: Moves) -> Bool {
+  lasting(was, now).map(record => (record.owner, due_ttl(record, moves)))
+    == lasting(now, was).map(record => (record.owner, record.ttl))
+}
+
+// The record of each line, apart from the reverse records that `other` doesn't have.
+pub spec fn lasting(zone: Zone, other: Zone) -> [Record] {
   zone.lines
     .filter(line => line.record.content is not :pointer(_) or has_record(other, line.record))
-    .map(line => (line.record.owner, line.record.ttl))
+    .map(line => line.record)
 }
 
 pub spec fn has_address(zones: [Zone], host: Name, address: Addr) -> Bool {

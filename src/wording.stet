@@ -90,6 +90,7 @@ fn stays(was: Piece, now: Piece, moves: Moves) -> Bool {
   has_fields = after.fields == before.fields
     or not old_line.states_ttl
       and after.fields.strip_prefix("{old_line.record.ttl} ") == before.fields
+    or has_given_ttl(before.fields, after.fields, old_line, moves)
   has_value = if has_new_value(old_line, moves) {
     ends_alike(unpadded(before.rest), unpadded(after.rest))
   } else {
@@ -97,6 +98,16 @@ fn stays(was: Piece, now: Piece, moves: Moves) -> Bool {
   }
 
   has_owner and has_fields and has_value
+}
+
+// Whether the fields only differ by the TTL that the user gave, which is put before them or in
+// place of another.
+fn has_given_ttl(was: [u8], now: [u8], line: Line, moves: Moves) -> Bool {
+  ttl = moves.ttl_for(line.record) else return false
+  if not line.states_ttl { return now.strip_prefix("{ttl.written} ") == was }
+  start = was.slice(0, line.ttl_span.start - line.fields_start) else return false
+  end = was.slice(line.ttl_span.end - line.fields_start, was.size) else return false
+  ttl.seconds != line.record.ttl and now == concat([start, ttl.written, end])
 }
 
 fn has_new_value(line: Line, moves: Moves) -> Bool {

@@ -10,13 +10,14 @@ const original = """
   1    PTR x. ; web
        TXT "a"
   www  IN A 10.0.0.1    ; moving
+  pop  IN 1d  A 10.0.0.1
   ftp  IN AAAA ::A
   """
 
 fn load(files: Files) -> Zone { zones.load(files, "z", names.root()) }
 
 // Whether the check accepts these replacements in the text, when 10.0.0.1 is moving.
-fn accepts(replacements: [(Str, Str)]) -> Bool {
+fn accepts(replacements: [(Str, Str)], ttl: Str? = none) -> Bool {
   var text = "{original}", moves = Moves()
   for (from, to) in replacements {
     expect text.count(from) == 1
@@ -24,6 +25,7 @@ fn accepts(replacements: [(Str, Str)]) -> Bool {
   }
 
   moves.add("10.0.0.1=10.0.0.200")
+  if ttl is some(written) { moves.set_ttl(written) }
   files: Files = Map.of_pairs([("z", copy original.bytes)])
   changed: Files = Map.of_pairs([("z", text.into_bytes())])
   was = load(files)
@@ -60,4 +62,22 @@ test "a line that means the same but is written another way is noticed" {
       ("     TXT", "1\tTXT"),
     ),
   ])
+}
+
+test "a TTL is only accepted as it was given, in its place and at an old address" {
+  expect accepts([("www  IN", "www  5m IN"), ("1d", "5m")], "5m")
+  expect not accepts([each(("www  IN", "www  5m IN"), ("1d", "5m"))])
+  expect not accepts([("1d", "24h")], "24h")
+  wrong = each(
+    ("www  IN", "www  300 IN"),
+    ("www  IN", "www  5m  IN"),
+    ("www  IN", "www  IN 5m"),
+    ("1d", "300"),
+    ("1d  ", "5m "),
+    ("IN 1d", "5m IN"),
+    ("IN 1d", "5m"),
+    ("ftp  IN", "ftp  5m IN"),
+  )
+
+  expect not accepts([wrong], "5m")
 }

@@ -29,6 +29,7 @@ pub data Line {
   span: Span,
   owner_span: Span,    // This is empty if the owner is inherited.
   fields_start: Size,  // Where the first word after the owner is.
+  ttl_span: Span,      // This is empty, at `fields_start`, if the TTL is inherited or generated.
   value_span: Span,    // The serial of an SOA record, and otherwise the last word.
   comments: List<Span>,
   states_ttl: Bool,
@@ -146,6 +147,7 @@ fn Reader.read_generated(edit self, file: Str, entry: Entry, words: [[u8]], scop
       span: entry.span,
       owner_span: entry.words[2],
       fields_start: entry.words[3].start,
+      ttl_span: entry.words[3].empty_start(),
       value_span: entry.words[words.size - 1],
       comments: entry.comments,
       is_generated: true,
@@ -164,7 +166,7 @@ fn Reader.read_record(edit self, file: Str, bytes: [u8], entry: Entry, edit scop
   owner = scope.owner else fail mistake(entry, "there's no owner above this line to inherit")
 
   fields = entry.words[if states_owner { 1 } else { 0 }..]
-  (stated_ttl, type_name, values) = read_fields(entry, bytes, fields)
+  (stated_ttl, ttl_span, type_name, values) = read_fields(entry, bytes, fields)
 
   // With no other clue, a zone that starts with its full name gives its own origin.
   if scope.origin is none and type_name == "SOA" { scope.origin = owner }
@@ -187,6 +189,7 @@ fn Reader.read_record(edit self, file: Str, bytes: [u8], entry: Entry, edit scop
     span: entry.span,
     owner_span: if states_owner { entry.words[0] } else { entry.span.empty_start() },
     fields_start: fields[0].start,
+    ttl_span,
     value_span: if content is :authority(_) { values[2] } else { fields[fields.size - 1] },
     comments: entry.comments,
     states_ttl: stated_ttl is not none,
@@ -210,18 +213,19 @@ fn Reader.read_authority(edit self, entry: Entry, owner: Name, ttl: u32?, words:
 
 fn parse_serial(word: [u8]) -> u32? { u32.of(try word.parse_digits(10)) }
 
-// Returns the TTL if there's one, the type and the words after it. The TTL and the class may come
-// in either order.
-fn read_fields(entry: Entry, bytes: [u8], fields: [Span]) -> (u32?, Text, List<Span>) {
-  var ttl: u32? = none
+// Returns the TTL if there's one, its place, the type and the words after it. The TTL and the class
+// may come in either order.
+fn read_fields(entry: Entry, bytes: [u8], fields: [Span]) -> (u32?, Span, Text, List<Span>) {
+  var ttl: u32? = none, ttl_span: Span? = none
   for at, field in fields {
     word = field.of(bytes)
     if word[0].is_digit() and ttl is none {
       ttl = read_ttl(entry, word)
+      ttl_span = field
     } else if not records.is_class(word) {
       type_name =
         records.parse_type(word) else fail mistake(entry, "{word.utf8_lossy()} isn't a record type")
-      return (ttl, type_name, copy fields[at + 1..])
+      return (ttl, ttl_span else fields[0].empty_start(), type_name, copy fields[at + 1..])
     }
   }
 

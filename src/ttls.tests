@@ -1,0 +1,95 @@
+// Plans moves that set a TTL.
+import time { Date }
+import ./moves { Moves }
+import ./plans { Plan, Request }
+import ./zones { Files, Refusal }
+
+// The start of a zone, with its serial before a change and after it.
+const head = "$TTL 1h\n@ SOA ns root 7 1 2 3 4\n"
+const raised = "$TTL 1h\n@ SOA ns root 8 1 2 3 4\n"
+
+fn plan_for(ttl: Str, written_moves: Str, texts: [(Str, Str)]) -> Plan {
+  var moves = Moves()
+  for move in written_moves.words() { moves.add(move) }
+  moves.set_ttl(ttl)
+  files: Files = Map.of(texts, ((file, text)) => ("{file}", copy text.bytes))
+  plans.make(files, Request { moves, today: Date.of(2027, 1, 7) else panic("not a date") })
+}
+
+// Returns each changed file's name and new text, in order.
+fn changes(ttl: Str, written_moves: Str, texts: [(Str, Str)]) -> List<Text> {
+  plan = plan_for(ttl, written_moves, texts)
+  plan.changed.map((file, bytes) => "{file}: {bytes.utf8_lossy()}").sorted()
+}
+
+test "a TTL is written as given, in place of the line's own or before its class or type" {
+  (was, now) = each(
+    ("www A", "www 5m A"),
+    ("www\tIN\tA", "www\t5m IN\tA"),
+    ("    IN A", "    5m IN A"),
+    ("www 1d IN A", "www 5m IN A"),
+    ("www  IN  86400\tA", "www  IN  5m\tA"),
+    ("60 60   A", "60 5m   A"),
+    ("www ( ; 60\n 60) A", "www ( ; 60\n 5m) A"),
+    ("www 300 A", "www 300 A"),
+    ("$TTL 300\nwww A", "$TTL 300\nwww A"),
+  )
+
+  expect changes("5m", "10.0.0.1=10.0.0.2", [("a.org", "{head}{was} 10.0.0.1 ; web\n")])
+    == ["a.org: {raised}{now} 10.0.0.2 ; web\n"]
+}
+
+test "a move to the same address only changes the TTL, and only where it differs" {
+  plan = plan_for("5m", "::1=::1", [
+    ("a.org", "{head}a AAAA 0::1  ; x\nb 300 AAAA ::1\nc AAAA ::2\n"),
+    ("b.org", "{head}a 300s AAAA ::1\n"),
+  ])
+
+  expect plan.changed.keys() == ["a.org"]
+  expect plan.changed["a.org"].utf8_lossy()
+    == "{raised}a 5m AAAA 0::1  ; x\nb 300 AAAA ::1\nc AAAA ::2\n"
+  expect plan.report == ["a.org: a.org. serial 7 -> 8", "a.org:3: a.a.org. ::1, TTL 3600 -> 300"]
+}
+
+test "a host that's already at the new address keeps its TTL, and so does a reverse record" {
+  expect changes("0", "10.0.0.1=10.0.0.2", [
+    ("a.org", "{head}www A 10.0.0.1\nftp A 10.0.0.2\n"),
+    ("0.0.10.in-addr.arpa", "{head}1 PTR www.a.org.\n"),
+  ])
+    == [
+      "0.0.10.in-addr.arpa: {raised}2 PTR www.a.org.\n",
+      "a.org: {raised}www 0 A 10.0.0.2\nftp A 10.0.0.2\n",
+    ]
+}
+
+test "a swap of one host's addresses is a change only if a TTL is" {
+  texts: List<(Str, Str)> = [("a.org", "{head}a AAAA ::1\n AAAA ::2\n")]
+  expect changes("3600", "::1=::2 ::2=::1", texts) == []
+  expect changes("9", "::1=::2 ::2=::1", texts) == ["a.org: {raised}a 9 AAAA ::2\n 9 AAAA ::1\n"]
+}
+
+test "in a zone with no default, the lines below keep the TTL that they inherited" {
+  expect changes("5m", "::1=::1", [
+    (
+      "a.org",
+      "@ 1h SOA ns root 7 1 2 3 4\na AAAA ::1\nb AAAA ::1\n TXT x\n TXT y\n"
+        + "c 60 AAAA ::1\n$INCLUDE more\ne TXT z\nf 5m TXT z\n AAAA ::1\n TXT y\n",
+    ),
+    ("more", "d TXT x\n AAAA ::1\n"),
+  ])
+    == [
+      "a.org: @ 1h SOA ns root 8 1 2 3 4\na 5m AAAA ::1\nb 5m AAAA ::1\n 3600 TXT x\n TXT y\n"
+        + "c 5m AAAA ::1\n$INCLUDE more\ne 60 TXT z\nf 5m TXT z\n AAAA ::1\n TXT y\n",
+      "more: d 60 TXT x\n 5m AAAA ::1\n",
+    ]
+}
+
+test "a generated record's TTL isn't changed or passed over" {
+  texts: List<(Str, Str)> = [
+    ("a.org", "{head}$GENERATE 1-3 h$ {each("", "1h ", "IN 3600 ")}A 10.0.0.$\n"),
+  ]
+  expect changes("60m", "10.0.0.2=10.0.0.2", texts) == []
+  expect changes("300", "10.0.0.2=10.0.0.2", texts) fails Refusal {
+    reasons: ["a.org:3: h2.a.org. is generated. Give it a line of its own"],
+  }
+}
