@@ -10,7 +10,7 @@ import ./patches { Patches }
 import ./pointers { IfBlocked, Transfers }
 import ./records { Record }
 import ./reverse { Directory }
-import ./rewrite
+import ./rewrite { Retimed }
 import ./rules
 import ./serials
 import ./skips { Skipped }
@@ -74,13 +74,14 @@ pub fn make(files: Files, request: Request, skipped: Skipped = Skipped {}) -> Pl
   refuse_generated(before, request.moves, outcome.by_zone)
 
   var notes = outcome.notes + leftovers.notes(files, before, request.moves)
+  retimed = Retimed(before, request.moves)
   var all_patches = Patches(), report = List<Text>(), signing_notes = Set<Text>()
   for number, zone in before {
     transfers = outcome.by_zone[number]
     if not changes_records(zone, request.moves, transfers) { continue }
 
     serial = serials.next(zone.serial, request.today)
-    rewrite.patch_zone(edit all_patches, files, zone, request.moves, transfers, serial)
+    rewrite.patch_zone(edit all_patches, files, zone, request.moves, retimed, transfers, serial)
     report.append(describe(zone, request.moves, transfers, serial))
     if leftovers.signing_note(files, request.layout, zone) is some(note) { signing_notes.add(note) }
   }

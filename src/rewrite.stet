@@ -5,18 +5,38 @@ import ./names { Name }
 import ./patches { Patches, Wording }
 import ./pointers { Arrival, Transfers }
 import ./records { Record }
-import ./syntax
+import ./syntax { Span }
 import ./zones { Files, Line, Zone }
 
 // A record of the new zone. Its text comes from `source`. If it `is_new`, it follows the line
 // `place`, and otherwise it is that line. `number` is the position of `place` in the old zone.
 data Row { record: read Record, source: read Line, place: read Line, number: Size, is_new: Bool }
 
+// The lines whose TTL changes in some zone, by their file. One that's included may inherit the new
+// TTL in one zone and not in another, and has to be written the same way for both.
+pub type Retimed { by_file: Map<Text, Set<Span>> }
+
+pub fn Retimed.new(zones: [Zone], moves: Moves) -> Retimed {
+  var by_file = Map<Text, Set<Span>>()
+  for zone in zones {
+    for line in zone.lines {
+      if moves.changes_ttl(line.record) { by_file.get_or_insert(line.file, Set()).add(line.span) }
+    }
+  }
+
+  Retimed { by_file }
+}
+
+fn Retimed.has(self, line: Line) -> Bool {
+  @by_file.get(line.file) is some(spans) and spans.has(line.span)
+}
+
 pub fn patch_zone(
   edit all_patches: Patches,
   files: Files,
   zone: Zone,
   moves: Moves,
+  retimed: Retimed,
   transfers: Transfers,
   serial: u32,
 ) {
@@ -33,7 +53,7 @@ pub fn patch_zone(
     needs_owner = row.is_new or (states_owner[at] and not row.source.states_owner())
     wording = Wording {
       owner: if needs_owner { row.record.owner.relative_to(row.place.origin) } else { none },
-      ttl: new_ttl(row, moves, states_ttl[at]),
+      ttl: new_ttl(row, moves, retimed, states_ttl[at]),
       value: new_value(files, row, moves, serial),
     }
 
@@ -164,18 +184,17 @@ fn owner_passed_in(zone: Zone, rows: [Row], first: Size) -> Name? {
 // Lines only inherit a TTL from one another until there's a default.
 fn ttls_to_state(rows: [Row], moves: Moves) -> List<Bool> {
   inheriting = rows.find_where(row => row.place.default_ttl is not none) else rows.size
-  fields = rows[..inheriting].map(row => Field {
-    value: moves.ttl_after(row.record),
-    is_stated: row.source.states_ttl or moves.changes_ttl(row.record),
+  fields = rows[..inheriting].map(row => {
+    Field { value: moves.ttl_after(row.record), is_stated: row.source.states_ttl }
   })
 
   inheritance.must_state(none, fields)
     + rows[inheriting..].map(row => row.place.default_ttl != moves.ttl_after(row.record))
 }
 
-fn new_ttl(row: Row, moves: Moves, must_state: Bool) -> Text? {
+fn new_ttl(row: Row, moves: Moves, retimed: Retimed, must_state: Bool) -> Text? {
   is_missing = must_state and not row.source.states_ttl
-  if not is_missing and not moves.changes_ttl(row.record) { return none }
+  if not is_missing and not retimed.has(row.source) { return none }
   if moves.ttl_for(row.record) is some(ttl) { copy ttl.written } else { "{row.record.ttl}" }
 }
 

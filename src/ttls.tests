@@ -93,3 +93,36 @@ test "a generated record's TTL isn't changed or passed over" {
     reasons: ["a.org:3: h2.a.org. is generated. Give it a line of its own"],
   }
 }
+
+test "a shared line gets the TTL if any of its zones needs it, whichever comes last" {
+  (first, second) = each(("$TTL 300", "$TTL 60"), ("$TTL 60", "$TTL 300"))
+  expect changes("5m", "::1=::2", [
+    ("a.org", "{head}{first}\n$INCLUDE hosts\n"),
+    ("b.org", "{head}{second}\n$INCLUDE hosts\n"),
+    ("hosts", "www AAAA ::1\n"),
+  ]).last() == "hosts: www 5m AAAA ::2\n"
+
+  twice = "{first}\n$INCLUDE hosts\n{second}\n$INCLUDE hosts lab\n"
+  expect changes("5m", "::1=::2", [("a.org", "{head}{twice}"), ("hosts", "www AAAA ::1\n")])
+    == ["a.org: {raised}{twice}", "hosts: www 5m AAAA ::2\n"]
+}
+
+test "a zone where a shared line already had the TTL keeps its serial" {
+  expect changes("5m", "::1=::1", [
+    ("a.org", "{head}$INCLUDE hosts\n"),
+    ("b.org", "{head}$TTL 300\n$INCLUDE hosts\n"),
+    ("hosts", "www AAAA ::1\n"),
+  ]) == ["a.org: {raised}$INCLUDE hosts\n", "hosts: www 5m AAAA ::1\n"]
+}
+
+test "a shared line isn't given one zone's old TTL if that would change it for another" {
+  expect changes("5m", "::1=::1", [
+    ("a.org", "@ 60 SOA ns root 7 1 2 3 4\n$INCLUDE hosts\n"),
+    ("b.org", "{head}$INCLUDE hosts\n"),
+    ("hosts", "www AAAA ::1\n TXT x\n"),
+  ]) fails Refusal {
+    reasons: [
+      "b.org can't be edited safely: a record would change that shouldn't, or wouldn't change as it should",
+    ],
+  }
+}
