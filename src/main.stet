@@ -60,6 +60,7 @@ data Options {
   // the server's path to FOLDER, for full paths in the list or in $INCLUDE lines
   server_folder: Text?,
   skipped: List<Text>,  // leave out a file or a subfolder
+  ttl: Text?,           // give the records at the old addresses this TTL, such as 300 or 5m
 }
 
 Options is cli.Cli {
@@ -70,7 +71,8 @@ Options is cli.Cli {
   dry_run as "-n --dry-run",
   origins as "--origin FILE=ZONE",
   server_folder as "--server-folder PATH",
-  skipped as "--skip NAME"
+  skipped as "--skip NAME",
+  ttl as "--ttl TTL"
 }
 
 data BadOption { message: Text }
@@ -84,6 +86,7 @@ fn read_request(options: Options) -> Request {
     fail BadOption { message: "give at least one move, as OLD=NEW" }
   }
 
+  if options.ttl is some(written) { wanted.set_ttl(written) }
   if options.config is not none and not options.origins.is_empty() {
     fail BadOption { message: "--origin can't be given with --config, whose list names the zones" }
   }
