@@ -12,8 +12,8 @@ import ./zones { Files, refusal }
 const drafts = ".readdress"
 const journal_file = ".readdress/journal"
 
-// `moves` tells whether a later run is a repeat of this one.
-pub data Journal { moves: Set<Text>, report: List<Text>, targets: List<Target> }
+// `moves` and `ttl` tell whether a later run is a repeat of this one.
+pub data Journal { moves: Set<Text>, report: List<Text>, targets: List<Target>, ttl: u32? = none }
 
 // A file to replace, and the hash of the contents that its draft was made from.
 pub data Target { file: Text, original_hash: List<u8> }
@@ -30,7 +30,13 @@ pub fn find(folder: io.Folder) -> Journal? {
 }
 
 // Writes the drafts and then the journal. It doesn't touch the zone files.
-pub fn begin(folder: io.Folder, take moves: Set<Text>, files: Files, plan: Plan) -> Journal {
+pub fn begin(
+  folder: io.Folder,
+  take moves: Set<Text>,
+  ttl: u32?,
+  files: Files,
+  plan: Plan,
+) -> Journal {
   // The drafts hold the plan's text, and the journal lists each of its files.
   claim before io.Folder.stage(_, file, text, _, _, _, _) {
     plan.changed.get(file) is some(planned) and planned == text
@@ -51,7 +57,7 @@ pub fn begin(folder: io.Folder, take moves: Set<Text>, files: Files, plan: Plan)
     fail e
   }
 
-  journal = Journal { moves, report: plan.report, targets }
+  journal = Journal { moves, report: plan.report, targets, ttl }
   folder.save(journal_file, bytes.encode(journal)) catch e { fail unfinished(e) }
   journal
 }

@@ -20,7 +20,7 @@ import ./unlisted
 import ./zones { Files, Refusal, refusal }
 
 // All that's saved is the plan for the files that were read and the moves that were asked for.
-claim before journal.begin(_, _, originals, saved) {
+claim before journal.begin(_, _, _, originals, saved) {
   (last read_files returned read and identical(read, originals))
     and any read_request(_) returned request {
       any read_layout(_, _, given) returned layout {
@@ -183,19 +183,30 @@ fn readdress(options: Options, request: Request) {
   folder = io.Folder.open_to_edit(options.folder.path())
   _lock = folder.lock()
   these_moves = Set.of(request.moves.new_by_old.map((from, to) => "{from}={to}"))
+  ttl = request.moves.ttl?.seconds
   if journal.find(folder) is some(interrupted) {
     say("finishing a run that was interrupted")
 
     // To make the same moves again would undo a swap.
-    if interrupted.moves == these_moves { return complete(folder, interrupted) }
+    has_same_moves = interrupted.moves == these_moves
+    if has_same_moves and (ttl is none or ttl == interrupted.ttl) {
+      return complete(folder, interrupted)
+    }
+
     journal.finish(folder, interrupted)
     for line in interrupted.report { say("that run: {line}") }
+    if has_same_moves and request.moves.new_by_old.any((from, to) => from != to) {
+      journal.discard(folder)
+      fail refusal(
+        "that run has made these moves, without this TTL. To set it, give each move as NEW=NEW"
+      )
+    }
   }
 
   journal.discard(folder)
   (files, plan) = make_plan(folder, options, request)
   if plan.changed.is_empty() { return print(summary([], 0, "changed")) }
-  complete(folder, journal.begin(folder, these_moves, files, plan))
+  complete(folder, journal.begin(folder, these_moves, ttl, files, plan))
 }
 
 // The journal goes last, so it's always safe to repeat a run that was killed before its report.

@@ -663,6 +663,45 @@ test "a file that's put back after a crash isn't taken for a changed one" with s
   })
 }
 
+fn forward_with_ttl(serial: Int, ttl: Str, address: Str) -> Text {
+  forward(serial, address).replace("www A", "www {ttl} A")
+}
+
+test "a rerun with the same TTL, or with none, only finishes the move" with scenarios {
+  with_zones(() => {
+    swap = "z 10.0.0.1=10.0.0.2 10.0.0.2=10.0.0.1"
+    kill_between_files("{swap} --ttl 300")
+    run = run_command("{swap}{each(" --ttl 300", " --ttl 5m", "")}")
+    expect run.exit_code == 0 and run.stdout.ends_with("TTL 60 -> 300\n2 files changed\n")
+    for file in ["z/a.org", "z/more/b.org"] {
+      expect read_file(file) == forward_with_ttl(8, "300", "10.0.0.2")
+    }
+  })
+}
+
+test "a rerun with another TTL sets it, if no host has moved" with scenarios {
+  with_zones(() => {
+    kill_between_files("z 10.0.0.1=10.0.0.1 --ttl 300")
+    expect run_command("z 10.0.0.1=10.0.0.1 --ttl 1h").exit_code == 0
+    for file in ["z/a.org", "z/more/b.org"] {
+      expect read_file(file) == forward_with_ttl(9, "1h", "10.0.0.1")
+    }
+  })
+}
+
+test "otherwise it finishes the move, and says that its TTL isn't set" with scenarios {
+  with_zones(() => {
+    swap = "z 10.0.0.1=10.0.0.2 10.0.0.2=10.0.0.1"
+    (option, moved) =
+      each(("", forward(8, "10.0.0.2")), (" --ttl 300", forward_with_ttl(8, "300", "10.0.0.2")))
+    kill_between_files("{swap}{option}")
+    run = run_command("{swap} --ttl 1h")
+    expect run.exit_code == 1 and run.stderr.contains("has made these moves, without this TTL")
+    for file in ["z/a.org", "z/more/b.org"] { expect read_file(file) == moved }
+    expect run_command("z 10.0.0.2=10.0.0.2 --ttl 1h -n").stdout.contains("2 files would change")
+  })
+}
+
 type Tidying = restore_first | restore_second | restore_both | remove_drafts
 
 test "however a crash is tidied up, a rerun only succeeds with the whole move made" with scenarios {
