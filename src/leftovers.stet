@@ -2,13 +2,18 @@
 import addr { Addr }
 import ./catalog { Layout }
 import ./moves { Moves }
+import ./names { Name }
+import ./records { Record }
 import ./skips { Skipped }
 import ./zones { Files, Zone }
 
 const separators = ascii_set_where(c => c is not 'a'..='z' | 'A'..='Z' | '0'..='9' | '.' | ':')
 
 pub fn notes(files: Files, found: [Zone], moves: Moves) -> List<Text> {
-  unused_moves(found, moves) + in_records(found, moves) + in_other_files(files, found, moves)
+  unused_moves(found, moves)
+    + in_records(found, moves)
+    + in_other_files(files, found, moves)
+    + mixed_ttls(found, moves)
 }
 
 // An old address that no host has may be a typing mistake.
@@ -45,6 +50,36 @@ fn in_other_files(files: Files, found: [Zone], moves: Moves) -> List<Text> {
     if in_zones.has(file) or not catalog.is_live_text(file, bytes) { return none }
     mention_note(file, try first_mention(bytes, moves))
   })
+}
+
+// Servers use one TTL for all of a host's A records, and one for its AAAA records.
+fn mixed_ttls(found: [Zone], moves: Moves) -> List<Text> {
+  given = moves.ttl else return []
+  var lines = List<Text>()
+  for zone in found {
+    var retimed = Set.of(zone.lines.filter_map(line => {
+      if moves.ttl_for(line.record) is none { none } else { host_and_type(line.record) }
+    }))
+
+    for line in zone.lines {
+      ttl = moves.ttl_after(line.record)
+      if ttl == given.seconds { continue }
+      (host, type_name) = host_and_type(line.record) else continue
+      if retimed.swap_remove((host, type_name)) {
+        lines.push(
+          "{line.place()}: {host} has TTL {ttl} here, and {given.seconds} in another {type_name} record. "
+            + "Servers use only one"
+        )
+      }
+    }
+  }
+
+  Set.of(lines).keys()
+}
+
+fn host_and_type(record: Record) -> (Name, Text)? {
+  :address(address) = record.content else return none
+  (copy record.owner, if address is :v4(_) { "A" } else { "AAAA" })
 }
 
 pub fn mention_note(file: Str, address: Addr) -> Text {

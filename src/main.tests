@@ -482,6 +482,24 @@ test "a TTL is only written and reported where it changes" with scenarios {
   })
 }
 
+test "a host that's left with two TTLs is named in a note" with scenarios {
+  with_zones(() => {
+    write_file("z/a.org", "{head}www A 10.0.0.9\nwww A 10.0.0.1\n")
+    expect run_command("z --ttl 0 10.0.0.1=10.0.1.1 --skip more") == CommandResult {
+      stdout: """
+        a.org: a.org. serial 1 -> 2
+        a.org:4: www.a.org. 10.0.0.1 -> 10.0.1.1, TTL 3600 -> 0
+        1 file changed
+
+        """,
+      stderr: """
+        readdress: note: a.org:3: www.a.org. has TTL 3600 here, and 0 in another A record. Servers use only one
+
+        """,
+    }
+  })
+}
+
 test "a wrong TTL, or a second one, exits with 2" with scenarios {
   with_web_host(() => {
     option = each("--ttl 2147483648", "--ttl -1", "--ttl=", "--ttl 5x", "--ttl 5 --ttl 5", "--ttl")

@@ -126,3 +126,21 @@ test "a shared line isn't given one zone's old TTL if that would change it for a
     ],
   }
 }
+
+test "a host that's left with two TTLs for one type in one zone gets one note" {
+  hosts =
+    "www A 10.0.0.8\n {each("", "300")} A 10.0.0.1\n 9 A 10.0.0.9\n AAAA ::1\nWWW 9 AAAA ::2\n"
+  moves = "10.0.0.1={each("10.0.0.1", "10.0.0.9")} ::1=::3"
+  expect plan_for("5m", moves, [("a.org", "{head}{hosts}")]).notes == [
+    "a.org:3: www.a.org. has TTL 3600 here, and 300 in another A record. Servers use only one",
+    "a.org:7: www.a.org. has TTL 9 here, and 300 in another AAAA record. Servers use only one",
+  ]
+}
+
+test "no other host, type or zone gets that note" {
+  hosts = "www A 10.0.0.1\n 9 A 10.0.0.2\n 300 A 10.0.0.3\n 8 AAAA ::1\n 9 AAAA ::2\n TXT x\n"
+  expect plan_for("5m", "10.0.0.1=10.0.0.1 10.0.0.2=10.0.0.4", [
+    ("a.org", "{head}{hosts}ftp A 10.0.0.8\n 9 A 10.0.0.9\n"),
+    ("view", "$ORIGIN a.org.\n{head}www A 10.0.0.9\n"),
+  ]).notes == []
+}
