@@ -31,7 +31,7 @@ table Comment | written: Str {
   padded      | "    ; note  "
 }
 
-type Data = pointer(Host) | folded_pointer(Host) | remark | alias(Spot)
+type Data = pointer(Host) | folded_pointer(Host) | remark | alias(Spot) | address(Spot)
 
 type Entry =
   | record(owner: Spot?, ttl: u8?, Data, Comment)
@@ -48,6 +48,7 @@ fn written(entry: Entry) -> Text {
       fields = match data {
         :pointer(host) => "PTR {host.written}"
         :folded_pointer(host) => "( ; inside\n IN PTR {host.written}  )"
+        :address(spot) => "IN A {spot.address}"
         :remark => `TXT "a ; b"`
         :alias(spot) => "CNAME {spot.owner.replace(".0.0.", ".0-25.0.0.")}"
       }
@@ -75,6 +76,7 @@ test "no check refuses a move in an untidy folder" (
   hosts: List<(Host, Spot, File)>,
   destinations: [Spot; 3],
   layouts: [Layout; 4],
+  ttl: u8?,
 ) {
   // Each host has a reverse record, though it may be in the wrong zone.
   var all_entries = copy entries, forward: List<Text> = ["@ 5 SOA ns root 7 1 2 3 4"]
@@ -96,6 +98,7 @@ test "no check refuses a move in an untidy folder" (
     moves.add("{spot.address}={destinations[Int(spot)].address}")
   }
 
+  if ttl is some(seconds) { moves.set_ttl("{seconds}s") }
   today = Date.of(2027, 1, 6) else panic("not a date")
   plan = plans.make(files, Request { moves, today, if_blocked: :drop })
 

@@ -30,6 +30,13 @@ type Item = host(Host, Spot) | lone(Fact)
 
 data Style { is_full: Bool, changes_origin: Bool, sets_default_ttl: Bool, has_comment: Bool }
 
+// The zones have the first two already.
+table Ttl | written: Str | seconds: Int {
+  even    | "8"          | 8
+  odd     | "9"          | 9
+  zero    | "0"          | 0
+}
+
 data Plain { zone: Text, owner: Text, ttl: Int, data: Text }
 
 fn plain(fact: Fact) -> Plain {
@@ -37,7 +44,7 @@ fn plain(fact: Fact) -> Plain {
     :address(host, spot) => Plain {
       zone: "a.org",
       owner: "{host}.a.org.",
-      ttl: 9,
+      ttl: 8 + Int(spot) % 2,
       data: "A {spot.address}",
     }
     :pointer(spot, host) => Plain {
@@ -160,10 +167,20 @@ fn records_in(zone: Str, facts: [Fact]) -> Set<Plain> {
   Set.of(facts.map(plain).filter(record => record.zone == zone))
 }
 
+// An address record keeps its TTL as it moves, unless it's at an old address and one is given.
+fn forward_records(facts: [Fact], moves: Map<Spot, Spot>, ttl: Ttl?) -> Set<Plain> {
+  Set.of(facts.filter_map(fact => {
+    :address(_, spot) = fact else return none
+    to = moves.get(spot) else return plain(fact)
+    Plain { ..plain(fact), ttl: ttl?.seconds else plain(fact).ttl, data: "A {to.address}" }
+  }))
+}
+
 test "a move does what the model does" (
   items: List<(Item, Style)>,
   pairs: List<(Spot, Spot)>,
   may_drop: Bool,
+  ttl: Ttl?,
 ) {
   plain_style = Style {
     is_full: false,
@@ -188,6 +205,14 @@ test "a move does what the model does" (
     moves.add("{from.address}={to.address}")
   }
 
+  var all_moves = copy spot_moves
+  for (from, to) in pairs {
+    if from != to or spot_moves.has(from) { continue }
+    all_moves[from] = to
+    moves.add("{from.address}={to.address}")
+  }
+
+  if ttl is some(given) { moves.set_ttl(given.written) }
   files: Files = Map.of(all_zones, zone => (copy zone, write_zone(zone, styled).into_bytes()))
   today = Date.of(2027, 1, 6) else panic("not a date")
   request = Request { moves, today, if_blocked: if may_drop { :drop } else { :refuse } }
@@ -208,13 +233,23 @@ test "a move does what the model does" (
 
   plan = plans.make(files, request)
   changed = plan.changed
+  forward = forward_records(before, all_moves, ttl)
   var all_text = ""
   for zone in all_zones {
     text = (changed.get(zone) else files[zone]).utf8_lossy()
-    has_changed = records_in(zone, after) != records_in(zone, before)
+    records = if zone == "a.org" { copy forward } else { records_in(zone, after) }
+    has_changed = records != records_in(zone, before)
     expect changed.has(zone) == has_changed
-    expect read_zone(zone, text) == (if has_changed { "8" } else { "7" }, records_in(zone, after))
+    expect read_zone(zone, text) == (if has_changed { "8" } else { "7" }, records)
     all_text.add(text)
+  }
+
+  for host in Host.all {
+    owner = "{host}.a.org."
+    ttls = Set.of(forward.keys().filter(record => record.owner == owner).map(record => record.ttl))
+    is_given = ttl is not none and all_moves.any((from, _) => before.has(:address(host, from)))
+    expect plan.notes.count(note => note.contains(" {owner} has TTL "))
+      == Int(is_given and ttls.size > 1)
   }
 
   // Each reverse record that's left wrong gets a note, if its address or its host is moving.
