@@ -20,8 +20,9 @@ That prints a report and a diff for the zones in example/. Without `--dry-run` i
 | `--origin FILE=ZONE` | Names the zone in a file that doesn't say. It can't be given with `--config`. |
 | `--server-folder PATH` | Says where the server sees FOLDER, for full paths in the list and in `$INCLUDE` lines. |
 | `--skip NAME` | Leaves out a file or a subfolder. |
+| `--ttl TTL` | Gives this TTL to every A and AAAA record at an OLD address. |
 
-FILE in `--origin` and NAME are relative to FOLDER. Only those two options can be repeated, and a file has one `--origin`. All moves happen at once, so hosts can swap addresses.
+FILE in `--origin` and NAME are relative to FOLDER. Only `--origin` and `--skip` can be repeated, and a file has one `--origin`. All moves happen at once, so hosts can swap addresses.
 
 Without `--config`, any file below FOLDER that has an SOA record is a zone, apart from hidden files and backups such as `*.bak`. A zone's name comes from `--origin`, or from its own `$ORIGIN` or SOA line, or else from a file name such as `example.com.zone` or `db.example.com`. Not every wrong guess can be noticed, so check the names in a dry run. `$ORIGIN`, `$TTL`, `$INCLUDE`, `$GENERATE` and classless reverse zones (RFC 2317) are understood. A `$GENERATE` line may stand for up to 1,000,000 records, counting by its step. A longer one makes its zone unreadable, so the run is refused.
 
@@ -36,6 +37,22 @@ A reverse record moves if it names a host that has the old address. It's blocked
 | 2 | The command line is wrong, or a file couldn't be read or written. These moves changed nothing. |
 | 3 | Saving stopped partway. Run the same command again to finish, as you would after a crash. |
 | 4 | The work is done, but its report couldn't be printed. |
+
+### Lowering the TTL first
+
+So that caches let go of the old address quickly, lower the TTL with a move to the same address:
+
+    tmp/readdress example --ttl 5m 192.0.2.10=192.0.2.10
+
+Reload the server, and wait until the old TTL has run out, which here takes an hour. Then move the host:
+
+    tmp/readdress example 192.0.2.10=198.51.100.7
+
+Once it has settled in, raise the TTL again at its new address. Or give `--ttl` with the move, to do both at once.
+
+    tmp/readdress example --ttl 1h 198.51.100.7=198.51.100.7
+
+TTL is spelled as in a zone file (`300`, `5m`, `1h30m`), from 0 to 2147483647 seconds, and is written as given. The report shows each change in seconds, as in `TTL 3600 -> 300`. Reverse records keep their TTLs. If a host is left with two TTLs among its A records in one zone, or among its AAAA records, a note names it, since servers use only one.
 
 ### With the server's list
 
