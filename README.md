@@ -71,12 +71,12 @@ NOTES.md has the finer rules.
 
 **Checked on every run.** Before anything is saved, the edited zones are read back and compared with the old ones, without taking the planner's word for anything. It's proved that no plan is saved without these checks, and that one which passes them keeps these rules, for zones of any size (`keeps_rules` in src/plans.stet):
 - A zone's serial rises exactly once if its records changed, and otherwise stays put. One rise is to the next number or to today's date, as NOTES.md says.
-- Every moving address is replaced. Reverse records and the serial aside, no record is lost, added or otherwise changed.
-- Every line that stays has the owner and the TTL that it had.
+- Every moving address is replaced, and with `--ttl`, every address record that was at an OLD address has that TTL. Reverse records and the serial aside, no record is lost, added or otherwise changed.
+- Every line that stays has the owner that it had. It also keeps its TTL, unless `--ttl` gives it one.
 - A reverse record is removed exactly when its host leaves that address for good. So an unrelated host's is never lost, and nor is a moved host's at another address.
 - A moved host's reverse record ends up in the most specific zone for the new address. It may be missing only with `--drop-blocked`, and then only if it's blocked.
 - No other reverse record appears. A new one has the TTL of one of its old copies, and only shares its name with those of hosts that had an old address in common with its own.
-- The rest of each file is the same, byte for byte and in order. A line that stays may only gain an owner or a TTL, or get its new address or serial, with the spaces that pad those, or a line break if it ended the file. A removed record may leave its comments behind. A file that isn't part of a zone isn't changed.
+- The rest of each file is the same, byte for byte and in order. A line that stays may only gain an owner or a TTL, or get the TTL that was given, or its new address or serial with the spaces that pad those, or a line break if it ended the file. A removed record may leave its comments behind. A file that isn't part of a zone isn't changed.
 - No comment is lost, though one may go to another changed file.
 - With `--config`, the zones in these rules are just the listed primary zones that aren't skipped, each under its listed name, and each zone of a shared file is judged by itself. No new reverse record goes in a zone whose files are all shared. Reading the list, and finding which files are skipped or shared, is only tested.
 
@@ -87,7 +87,8 @@ The planner and the editing aren't proved to meet these rules, so a slip in them
 - The place that's chosen for a reverse record is in the one most specific zone that holds its name, and no delegation or CNAME record in that zone hides it. With `--config`, nor does a more specific secondary or skipped zone, of those that were found on the list. It's the address's own name wherever that will do. If a zone here holds that name, another is only chosen if every view of the closest one has a CNAME record there, or delegates the network. Only a CNAME record or a classless zone gives an address another name.
 - Given a list of lines with the owners, or TTLs, that they should have, the ones chosen to spell theirs out are just those needed. Building that list is only tested.
 - A new address counts as free for a host exactly when its reverse records, if any, all name other hosts from the same old address.
-- No plan is saved that changes a file which a skipped zone includes, through any number of other files, or whose name ends one of its paths that can't be followed, given the `$INCLUDE` lines that were found. Finding the skipped zones, those lines and the files that they name, and comparing a path's end with a name, is only tested.
+- No plan is saved that changes a file which a skipped zone includes, through any number of other files, given the `$INCLUDE` lines that were found. Nor is one if a path of that zone's can't be followed, and ends in the name of a changing file or of one that includes it. Finding the skipped zones, those lines and the files that they name, and comparing a path's end with a name, is only tested.
+- A plan has a TTL just if `--ttl` is given. It's then the one that a zone file would give for that word, and is at most 2147483647. That every such word is accepted is only tested.
 - Reading one `$GENERATE` line never adds more than 1,000,000 records to its zone. That a line within the limit is read in full, and a longer one refused at once, is only tested.
 - A dry run writes no file. In a real run, the drafts that are saved hold the checked text. A draft only replaces a file that has been compared with the one it was made from.
 - A run that completes its moves only forgets them after it has printed its report, or a message in its place.
@@ -104,5 +105,5 @@ The planner and the editing aren't proved to meet these rules, so a slip in them
 - That runs on generated lists, whose zones and views share files, do what a plain model does.
 - The report and the notes.
 - That quotes around names change nothing, by making generated moves with and without them.
-- That a kill, a power cut, a failing disk, a second run or an edit by hand during a save loses nothing, and that a rerun notices a file that was put back, by simulation.
-- Size: 64,000 hosts in 1,000 zones move in about 2 seconds and 220 MB, which was measured by hand. So do they with `--config`, where a dry run for 200,000 parked zones takes about 2 seconds and 400 MB, and files that no zone reaches aren't held in memory. Each record of a `$GENERATE` line is held in memory, so the longest line takes about 4 seconds and 900 MB, and several lines add up. Skipped files are searched for includes without being held in memory, at up to 3 seconds for each GB.
+- That a kill, a power cut, a failing disk, a second run or an edit by hand during a save loses nothing, and that a rerun notices a file that was put back or another `--ttl`, by simulation.
+- Size: 64,000 hosts in 1,000 zones move in about 2 seconds and 230 MB, with or without `--ttl`, which was measured by hand. So do they with `--config`, where a dry run for 200,000 parked zones takes about 2 seconds and 400 MB, and files that no zone reaches aren't held in memory. Each record of a `$GENERATE` line is held in memory, so the longest line takes about 4 seconds and 960 MB, and several lines add up. Skipped files are searched for includes without being held in memory, at up to 3 seconds for each GB.

@@ -59,6 +59,24 @@ pub fn find_harm(
     }
   }
 
+  // With --ttl, no cache keeps an old address, or the one that replaces it, for any other time.
+  claim if result is none and survey.moves.ttl is some(given) {
+    (every line in after.zone.lines {
+      if line.record.content is :address(address) and survey.moves.new_by_old.has(address) {
+        line.record.ttl == given.seconds
+      }
+    })
+      and every line in before.zone.lines {
+        if line.record.content is :address(from) and survey.moves.new_by_old.get(from) is some(to) {
+          rules.has_record(after.zone, Record {
+            owner: line.record.owner,
+            ttl: given.seconds,
+            content: :address(to),
+          })
+        }
+      }
+  }
+
   was = before.zone
   now = after.zone
   if check_removals(survey, was, after) is some(harm) { return harm }

@@ -79,6 +79,15 @@ data BadOption { message: Text }
 data LostOutput {}
 
 fn read_request(options: Options) -> Request {
+  // The moves have a TTL just if --ttl gives one, and it's that one.
+  claim if succeeds {
+    if options.ttl is some(written) {
+      result.moves.ttl is some(ttl) and ttl.written == written and ttl.is_as_written()
+    } else {
+      result.moves.ttl is none
+    }
+  }
+
   var wanted = Moves()
   for pair in options.pairs { wanted.add(pair) }
   if options.moves_file is some(file) { wanted.add_lines(file.text(), io.read_text(file.path())) }

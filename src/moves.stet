@@ -6,6 +6,11 @@ const max_ttl = 2_147_483_647  // RFC 2181, section 8.
 
 pub data Ttl { seconds: u32, written: Text }
 
+// Whether a zone file would give these seconds for the word, and a server would accept them.
+pub spec fn Ttl.is_as_written(self) -> Bool {
+  records.parse_ttl(@written) == @seconds and @seconds < 1 << 31
+}
+
 // All moves happen at once, so two hosts can swap addresses.
 pub type Moves { pub readonly new_by_old: Map<Addr, Addr> = Map(), pub readonly ttl: Ttl? = none }
 
