@@ -26,7 +26,7 @@ FILE in `--origin` and NAME are relative to FOLDER. Only `--origin` and `--skip`
 
 Without `--config`, any file below FOLDER that has an SOA record is a zone, apart from hidden files and backups such as `*.bak`. A zone's name comes from `--origin`, or from its own `$ORIGIN` or SOA line, or else from a file name such as `example.com.zone` or `db.example.com`. Not every wrong guess can be noticed, so check the names in a dry run. `$ORIGIN`, `$TTL`, `$INCLUDE`, `$GENERATE` and classless reverse zones (RFC 2317) are understood. A `$GENERATE` line may stand for up to 1,000,000 records, counting by its step. A longer one makes its zone unreadable, so the run is refused.
 
-A run is refused if it would change a file that a skipped zone includes, directly or through other files, since that zone's serial wouldn't rise. Stop skipping the zone or, if it's only a copy, give it a backup's name or move it out of the folder. With `--config`, take it off the list instead. It's also refused if such a zone has an `$INCLUDE` path that can't be followed, and that ends in the name of a changing file, or of one that includes it. With a full path, `--server-folder` settles which file that is. If a skipped file can't be opened, what it includes isn't known, and the run goes on with a note where that may matter.
+A run is refused if it would change a file that a skipped zone includes, directly or through other files, since that zone's serial wouldn't rise. Stop skipping the zone or, if it's only a copy, give it a backup's name or move it out of the folder. With `--config`, take it off the list instead. It's also refused if such a zone has an `$INCLUDE` path that can't be followed, and that ends in the name of a changing file, or of one that includes it. That means a path with `../` in it that leads to no file here, or a full path when there's no `--server-folder` to settle which file it is. Any other path that leads to no file here is passed over. If a skipped file can't be opened, what it includes isn't known, and the run goes on with a note where that may matter.
 
 A reverse record moves if it names a host that has the old address. It's blocked if the new address's record names an unrelated host, or if no single zone in the folder answers for the new address. Notes on standard error point out what's left for you, such as an SPF record that mentions an old address.
 
@@ -65,39 +65,42 @@ The list has BIND's syntax, and may lie outside FOLDER. The zones are those of `
 - **Zones that aren't edited.** A listed zone whose file is skipped is a skipped zone. A new reverse record is blocked if such a zone, or a secondary, is more specific than the one that it would go in.
 - **Failures.** The run is refused, with the list's file and line, for broken syntax, a loop of includes, a primary zone with no `file` or a zone that's twice in one view. So it is if an `include` or a primary zone's file is missing or outside FOLDER, and one that can't be opened is exit 2. To go on without such a file, as with the key above, give `--skip` its path as the list writes it. A list with no primary zone is refused too.
 
-NOTES.md has the finer rules.
+NOTES.md has the finer rules, and REVIEWS.md the known bugs.
 
 ## How sure it is
 
-**Checked on every run.** Before anything is saved, the edited zones are read back and compared with the old ones, without taking the planner's word for anything. It's proved that no plan is saved without these checks, and that one which passes them keeps these rules, for zones of any size (`keeps_rules` in src/plans.stet):
+**Checked on every run.** Before anything is saved, the edited zones are read back and compared with the old ones, without trusting the code that edited them. It's proved that no edit is saved without these checks, and that one which passes them keeps these rules, for every zone that's read, of any size (`keeps_rules` in src/plans.stet):
 - A zone's serial rises exactly once if its records changed, and otherwise stays put. One rise is to the next number or to today's date, as NOTES.md says.
 - Every moving address is replaced, and with `--ttl`, every address record that was at an OLD address has that TTL. Reverse records and the serial aside, no record is lost, added or otherwise changed.
 - Every line that stays has the owner that it had. It also keeps its TTL, unless `--ttl` gives it one.
 - A reverse record is removed exactly when its host leaves that address for good. So an unrelated host's is never lost, and nor is a moved host's at another address.
-- A moved host's reverse record ends up in the most specific zone for the new address. It may be missing only with `--drop-blocked`, and then only if it's blocked.
+- A moved host's reverse record ends up in the most specific of these zones for the new address, whichever view that's in. It may be missing only with `--drop-blocked`, and then only if it's blocked.
 - No other reverse record appears. A new one has the TTL of one of its old copies, and only shares its name with those of hosts that had an old address in common with its own.
-- The rest of each file is the same, byte for byte and in order. A line that stays may only gain an owner or a TTL, or get the TTL that was given, or its new address or serial with the spaces that pad those, or a line break if it ended the file. A removed record may leave its comments behind. A file that isn't part of a zone isn't changed.
+- The rest of each file is the same, byte for byte and in order. In a line that stays, only the address, the serial or the TTL from `--ttl` is replaced, and only an owner or a TTL is added. The spaces beside those may change, and a file's last line may gain a line break. A removed record may leave its comments behind. A file that isn't part of a zone isn't changed.
 - No comment is lost, though one may go to another changed file.
 - With `--config`, the zones in these rules are just the listed primary zones that aren't skipped, each under its listed name, and each zone of a shared file is judged by itself. No new reverse record goes in a zone whose files are all shared. Reading the list, and finding which files are skipped or shared, is only tested.
 
-The planner and the editing aren't proved to meet these rules, so a slip in them would show as a refusal that says "can't be edited safely".
+The editing itself isn't proved to meet these rules, so a slip in it would show as a refusal that says "can't be edited safely".
 
 **Proved,** with no check at run time
 - The next serial always looks newer to other servers, and is a larger number unless the old one was 4294967295.
-- The place that's chosen for a reverse record is in the one most specific zone that holds its name, and no delegation or CNAME record in that zone hides it. With `--config`, nor does a more specific secondary or skipped zone, of those that were found on the list. It's the address's own name wherever that will do. If a zone here holds that name, another is only chosen if every view of the closest one has a CNAME record there, or delegates the network. Only a CNAME record or a classless zone gives an address another name.
-- Given a list of lines with the owners, or TTLs, that they should have, the ones chosen to spell theirs out are just those needed. Building that list is only tested.
-- A new address counts as free for a host exactly when its reverse records, if any, all name other hosts from the same old address.
-- No plan is saved that changes a file which a skipped zone includes, through any number of other files, given the `$INCLUDE` lines that were found. Nor is one if a path of that zone's can't be followed, and ends in the name of a changing file or of one that includes it. Finding the skipped zones, those lines and the files that they name, and comparing a path's end with a name, is only tested.
-- A plan has a TTL just if `--ttl` is given. It's then the one that a zone file would give for that word, and is at most 2147483647. That every such word is accepted is only tested.
+- A new reverse record isn't hidden by a delegation or a CNAME record in its zone, or by a more specific zone that's read. With `--config`, nor is it hidden by a more specific secondary or skipped zone that was found on the list. Without `--config`, a skipped zone may hide it.
+- A new reverse record has the address's usual name, wherever that will do. Only a CNAME record or a classless zone gives it another. If a zone here holds the usual name, every view of the closest such zone must first have a CNAME record there, or delegate the network.
+- The lines that are chosen to have an inherited owner or TTL written out are just those that would otherwise get the wrong one. Working out what each line should have is only tested.
+- A new address counts as free for a host exactly when its reverse records, if any, all name other hosts from the same old address. Gathering those records and hosts is only tested.
+- A run never changes a file that a skipped zone was found to include, through any number of other files. Nor does it go on if that zone has a path that can't be followed, and that ends in the name of a changing file or of one that includes it. Finding the skipped zones and their `$INCLUDE` lines, and telling which file a path means or may mean, is only tested.
+- The TTL that the checks ask for is the one given with `--ttl`, read as in a zone file, and is at most 2147483647. Without `--ttl` they let no line's TTL change. That every valid spelling is accepted is only tested.
 - Reading one `$GENERATE` line never adds more than 1,000,000 records to its zone. That a line within the limit is read in full, and a longer one refused at once, is only tested.
-- A dry run writes no file. In a real run, the drafts that are saved hold the checked text. A draft only replaces a file that has been compared with the one it was made from.
-- A run that completes its moves only forgets them after it has printed its report, or a message in its place.
+- A dry run writes no file. A real run first writes the checked text as drafts, in `.readdress`. A draft only replaces a file that has been compared with the text that the draft was made from.
+- A run that completes its moves keeps its record of them until it has printed its report, or a message in its place.
 
 **Where the proofs stop**
 - They're about zones as this program reads them. Its reader is only tested, and hasn't been compared with a name server's. The same goes for telling which files are zones, and what each is called, and for reading the server's list.
-- Where a CNAME record or a classless zone leads is only tested, and the planner and the checks share that lookup.
-- The checks compare a line that was rewritten by a short function, and find comments by another. Those two are only tested.
-- They take the command line and the folder's contents as they were read, and end where the drafts are put in place.
+- They take all views as one. A reverse record may leave one view and arrive only in another.
+- They don't cover a zone that's neither read nor skipped, such as a listed `redirect` zone. A file that it includes may change without its serial.
+- Where a CNAME record or a classless zone leads is only tested, and the editing and the checks share that lookup.
+- The two short functions that the checks use to compare a rewritten line with the old one, and to find comments, are only tested.
+- They take the command line and the folder's contents as they were read, and end where the drafts are put in place. A run that finishes an interrupted one doesn't check the drafts again, and only finds them if it's given the same FOLDER.
 
 **Only tested**
 - That a fair move is made and not refused, against a plain model and on generated untidy folders.
