@@ -442,3 +442,77 @@ test "a reverse record that's bound for a shared file can be dropped" with scena
       """
   })
 }
+
+fn view(name: Str, zones: [Text]) -> Text { "view {name} \{\n{zones.join("")}};\n" }
+
+// Moves an internal host, where the outside view has these zones.
+fn run_with_outside(zones: [Text], arguments: Str) -> CommandResult {
+  inside = view("int", [primary("corp.example", "corp"), primary("10.in-addr.arpa", "int.rev")])
+  run_among(
+    [
+      ("named.conf", inside + view("ext", zones)),
+      ("z/corp", "{head}vault A 10.0.0.1\n"),
+      ("z/int.rev", "{head}1.0.0 PTR vault.corp.example.\n"),
+      ("z/ext.rev", head),
+    ],
+    "z --config named.conf {arguments}",
+  )
+}
+
+test "a reverse record isn't added to a view that had no copy of it" with scenarios {
+  with_machine(() => {
+    outside = [primary("1.0.10.in-addr.arpa", "ext.rev")]
+    expect run_with_outside(outside, "10.0.0.1=10.0.1.1") == failure(1, [
+      "int.rev:3: the reverse record of vault.corp.example. can't move to 10.0.1.1, "
+        + "since view ext had no copy of it, and view int would be left without it",
+      "to drop such records and go on, pass --drop-blocked",
+      "nothing was changed",
+    ])
+
+    dropped = run_with_outside(outside, "10.0.0.1=10.0.1.1 --drop-blocked")
+    expect dropped.exit_code == 0 and dropped.stderr.ends_with("It's dropped\n")
+    expect read_file("z/int.rev") == raised and read_file("z/ext.rev") == head
+
+    expect run_with_outside(outside, "10.0.0.1=10.0.2.1") == CommandResult {
+      stdout: """
+        corp: corp.example. serial 1 -> 2
+        corp:3: vault.corp.example. 10.0.0.1 -> 10.0.2.1
+        int.rev: 10.in-addr.arpa. serial 1 -> 2
+        int.rev:3: removed 1.0.0.10.in-addr.arpa. PTR vault.corp.example.
+        int.rev: added 1.2.0.10.in-addr.arpa. PTR vault.corp.example.
+        2 files changed
+
+        """,
+    }
+  })
+}
+
+test "nor is it taken from a view that has a zone for the new address" with scenarios {
+  with_machine(() => {
+    forward = primary("a.org", "a")
+    office = [
+      forward,
+      primary("0.0.10.in-addr.arpa", "old1"),
+      primary("0.10.in-addr.arpa", "new16"),
+    ]
+    world = [
+      forward,
+      primary("0.0.10.in-addr.arpa", "old2"),
+      primary("1.0.10.in-addr.arpa", "new24"),
+    ]
+    run = run_among(
+      [
+        ("named.conf", view("office", office) + view("world", world)),
+        ("z/a", www),
+        ("z/old1", "{head}1 PTR www.a.org.\n"),
+        ("z/old2", "{head}1 PTR www.a.org.\n"),
+        ("z/new16", head),
+        ("z/new24", head),
+      ],
+      "z --config named.conf 10.0.0.1=10.0.1.1",
+    )
+
+    expect run.exit_code == 1 and run.stdout == ""
+    expect run.stderr.contains("www.a.org. can't move to 10.0.1.1, since view office would be left")
+  })
+}
