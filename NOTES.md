@@ -14,6 +14,7 @@
 8. With `--config`, only files of the listed primary zones change, and each zone is read under its listed name.
 9. After a run with `--ttl`, every address record that was at an OLD address has that TTL.
 10. Without `--ttl`, no record's TTL changes.
+11. With `--config`, no view gains a reverse record that it had no copy of.
 
 ## Other rules
 - A serial that looks like YYYYMMDDnn jumps to today's date in UTC if that's higher. Any other goes up by one, and the one after 4294967295 is 1, which other servers take for newer (RFC 1982).
@@ -59,14 +60,17 @@
 
 ### With `--config`
 - The list's keywords and classes are read in any case, with or without quotes. A zone that gives no class has its view's.
-- It counts as broken syntax if a `;` is missing before a statement that matters here, if `type`, `file` or `directory` is given twice, or if an included file isn't made of whole statements.
+- It counts as broken syntax if a `;` is missing before a statement that matters here, if `type`, `file`, `in-view` or `directory` is given twice, or if an included file isn't made of whole statements.
 - A zone is listed twice if one view has its name twice, whatever the types. As in BIND, a `hint` or a `redirect` zone may stand beside another kind. The top of the list counts as a view.
+- A zone with `in-view` and no `type` is whatever the other view has under that name, even by another `in-view`. If that view has no such zone, it's passed over.
+- A view has a copy of a reverse record if any of its zones that are read names that host at that old address, even where no lookup finds it. A record that's already at the new address isn't added, so no view gains it. Where one host's addresses merge, each address's record is judged as it's met.
+- A view has a primary zone for the new address if its own lookup of that address ends in one, even a skipped one. It has none if the lookup is delegated or ends in a secondary, and then it loses its copy. It isn't left without a record that its own zone already has at the new address.
 - A relative `directory` starts at the folder. A path that leaves the folder and comes back is followed if `--server-folder` shows that it does.
 - A listed file, and what it includes, is read even if it's hidden or has a backup's name. A link counts as a file that can't be opened.
 - A zone whose SOA record isn't at its listed name stops the run.
 - Zones that share a file are reported in the order of their names as they're printed, so a.org comes before b.com.
 - A file is shared if it's part of two listed zones that are read, even by `$INCLUDE`. A new reverse record that would have to be added to one is blocked, but one that's already there will do.
-- A skipped or secondary zone blocks a new reverse record whichever view it's in, and also if it hides a CNAME record on the way. One with the same name as the zone that's edited doesn't block it.
+- A skipped or secondary zone blocks a new reverse record whichever view it's in, and also if it hides a CNAME record on the way. One with the same name as the zone that's edited doesn't block it, unless it's a skipped one whose view would be left without the record.
 - A zone of `type mirror`, `stub`, `static-stub` or `forward` blocks nothing.
 - A part of the list that can be read is read in spite of `--skip`, with a note. Its zones are edited unless their own files are skipped.
 - `--skip` takes a path as the list writes it, or a name in the folder. If a name could be either, and the listed file can be read, it means the one in the folder. To skip a listed `X.signed` is to skip X. A skipped subfolder also excuses a listed file in it that's missing or can't be opened.

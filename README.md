@@ -28,7 +28,7 @@ Without `--config`, any file below FOLDER that has an SOA record is a zone, apar
 
 A run is refused if it would change a file that a skipped zone includes, directly or through other files, since that zone's serial wouldn't rise. Stop skipping the zone or, if it's only a copy, give it a backup's name or move it out of the folder. With `--config`, take it off the list instead. It's also refused if such a zone has an `$INCLUDE` path that can't be followed, and that ends in the name of a changing file, or of one that includes it. That means a path with `../` in it that leads to no file here, or a full path when there's no `--server-folder` to settle which file it is. Any other path that leads to no file here is passed over. If a skipped file can't be opened, what it includes isn't known, and the run goes on with a note where that may matter.
 
-A reverse record moves if it names a host that has the old address. It's blocked if the new address's record names an unrelated host, or if no single zone in the folder answers for the new address. Notes on standard error point out what's left for you, such as an SPF record that mentions an old address.
+A reverse record moves if it names a host that has the old address. It's blocked if the new address's record names an unrelated host, or if no single zone in the folder answers for the new address. Views aren't known without `--config`, so then a record may leave one view's file for another's. Notes on standard error point out what's left for you, such as an SPF record that mentions an old address.
 
 | Exit code | Meaning |
 |-|-|
@@ -62,6 +62,7 @@ The list has BIND's syntax, and may lie outside FOLDER. The zones are those of `
 
 - **Paths.** A relative `file`, `include` or `$INCLUDE` path starts at the `directory` in `options`, or else at FOLDER. An `include` only uses a `directory` that comes before it. A full path is found in FOLDER by `--server-folder`.
 - **Shared files.** A file that serves several zones, as with parked domains, is edited once, and its serial rises once. A reverse record that would have to be added to it is blocked, and any other edit that's wrong for one of its zones refuses the run.
+- **Views.** A reverse record is blocked if moving it would add it to a view that had no copy of it. So it is if a view that had a copy, and has a primary zone for the new address, would be left without it. A zone that's listed with `in-view` is in both views.
 - **Zones that aren't edited.** A listed zone whose file is skipped is a skipped zone. A new reverse record is blocked if such a zone, or a secondary, is more specific than the one that it would go in.
 - **Failures.** The run is refused, with the list's file and line, for broken syntax, a loop of includes, a primary zone with no `file` or a zone that's twice in one view. So it is if an `include` or a primary zone's file is missing or outside FOLDER, and one that can't be opened is exit 2. To go on without such a file, as with the key above, give `--skip` its path as the list writes it. A list with no primary zone is refused too.
 
@@ -74,8 +75,9 @@ NOTES.md has the finer rules, and REVIEWS.md the known bugs.
 - Every moving address is replaced, and with `--ttl`, every address record that was at an OLD address has that TTL. Reverse records and the serial aside, no record is lost, added or otherwise changed.
 - Every line that stays has the owner that it had. It also keeps its TTL, unless `--ttl` gives it one.
 - A reverse record is removed exactly when its host leaves that address for good. So an unrelated host's is never lost, and nor is a moved host's at another address.
-- A moved host's reverse record ends up in the most specific of these zones for the new address, whichever view that's in. It may be missing only with `--drop-blocked`, and then only if it's blocked.
+- A moved host's reverse record ends up in the most specific of these zones for the new address. It may be missing only with `--drop-blocked`, and then only if it's blocked.
 - No other reverse record appears. A new one has the TTL of one of its old copies, and only shares its name with those of hosts that had an old address in common with its own.
+- With `--config`, a new reverse record only appears in views that had a copy of it. Unless `--drop-blocked` is given, no view that had a copy is left looking for it in a primary zone that lacks it. Finding each zone's views, and where one view's lookup leads, is only tested.
 - The rest of each file is the same, byte for byte and in order. In a line that stays, only the address, the serial or the TTL from `--ttl` is replaced, and only an owner or a TTL is added. The spaces beside those may change, and a file's last line may gain a line break. A removed record may leave its comments behind. A file that isn't part of a zone isn't changed.
 - No comment is lost, though one may go to another changed file.
 - With `--config`, the zones in these rules are just the listed primary zones that aren't skipped, each under its listed name, and each zone of a shared file is judged by itself. No new reverse record goes in a zone whose files are all shared. Reading the list, and finding which files are skipped or shared, is only tested.
@@ -96,7 +98,7 @@ The editing itself isn't proved to meet these rules, so a slip in it would show 
 
 **Where the proofs stop**
 - They're about zones as this program reads them. Its reader is only tested, and hasn't been compared with a name server's. The same goes for telling which files are zones, and what each is called, and for reading the server's list.
-- They take all views as one. A reverse record may leave one view and arrive only in another.
+- Without `--config`, they take all views as one. With it, they don't know which view a secondary zone is copied from.
 - They don't cover a zone that's neither read nor skipped, such as a listed `redirect` zone. A file that it includes may change without its serial.
 - Where a CNAME record or a classless zone leads is only tested, and the editing and the checks share that lookup.
 - The two short functions that the checks use to compare a rewritten line with the old one, and to find comments, are only tested.
@@ -105,7 +107,7 @@ The editing itself isn't proved to meet these rules, so a slip in it would show 
 **Only tested**
 - That a fair move is made and not refused, against a plain model and on generated untidy folders.
 - Which host gets the reverse record where addresses merge, which of a record's copies is moved, where a new line goes and how it's spelled, that a comment goes with its record, and that an owner or a TTL is only added where it's needed.
-- That runs on generated lists, whose zones and views share files, do what a plain model does.
+- That runs on generated lists, whose zones and views share files or have their own reverse zones, do what a plain model does.
 - The report and the notes.
 - That quotes around names change nothing, by making generated moves with and without them.
 - That a kill, a power cut, a failing disk, a second run or an edit by hand during a save loses nothing, and that a rerun notices a file that was put back or another `--ttl`, by simulation.

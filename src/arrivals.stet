@@ -3,6 +3,7 @@ import addr { Addr }
 import ./audit { Loaded }
 import ./names { Name }
 import ./records { Record }
+import ./reverse { Home }
 import ./rules
 import ./survey { Departure, Survey, is_departure }
 import ./zones { Zone }
@@ -42,8 +43,11 @@ fn Arrivals.is_expected(self, record: Record) -> Bool {
 
   :pointer(host) = record.content else return true
   departures = @expected.get(record.owner) else return false
-  not @is_all_shared()
-    and departures.any(departure => departure.host == host and departure.ttl == record.ttl)
+  not @is_all_shared() and departures.any(departure => {
+    departure.host == host
+      and departure.ttl == record.ttl
+      and @survey.is_known_in_views(@number, host, departure.from)
+  })
 }
 
 fn Arrivals.is_all_shared(self) -> Bool { @survey.directory.zones[@number].is_all_shared }
@@ -88,7 +92,7 @@ pub fn Arrivals.are_complete(self, may_drop: Bool) -> Bool {
   if not may_drop and not homeless.is_empty() { return false }
   is_complete = may_drop and @is_all_shared()
     or @expected.all(
-      (name, departures) => departures.all(departure => @has_arrived(name, departure, may_drop))
+      (name, departures) => departures.all(departure => @is_received(name, departure, may_drop))
     )
 
   prove every host: Name, ttl: u32, from: Addr {
@@ -108,6 +112,13 @@ pub fn Arrivals.are_complete(self, may_drop: Bool) -> Bool {
   }
 
   is_complete
+}
+
+fn Arrivals.is_received(self, name: Name, departure: Departure, may_drop: Bool) -> Bool {
+  home = Home { zone: @number, name }
+  if @survey.is_lost_to_a_view(departure.host, departure.from, home) { return may_drop }
+  @has_arrived(name, departure, may_drop)
+    or may_drop and not @survey.is_known_in_views(@number, departure.host, departure.from)
 }
 
 fn Arrivals.has_arrived(self, name: Name, departure: Departure, may_drop: Bool) -> Bool {

@@ -1,3 +1,4 @@
+import ./config { View }
 import ./names
 import ./reverse { Directory }
 import ./zones
@@ -27,8 +28,10 @@ fn judge(
   to: Str = "10.0.1.1",
   may_drop: Bool = false,
   ttl: Str? = none,
+  views: [(Area, Str)] = [],
 ) -> Harm? {
-  before = Area.all.map(other => load(other, 7, other.original))
+  var before = Area.all.map(other => load(other, 7, other.original))
+  for (listed, view) in views { before[Int(listed)].views.add(View.named(view)) }
   var moves = Moves()
   moves.add("10.0.0.1={to}")
   if ttl is some(written) { moves.set_ttl(written) }
@@ -110,4 +113,17 @@ test "a blocked record may only be dropped if the user has said so" {
     each((Area.target, "2 PTR other.", 7, "10.0.1.2"), (Area.source, remaining, 8, "10.9.0.1"))
   expect judge(area, text, serial, to) == :missing_pointer
   expect judge(area, text, serial, to, may_drop: true) is none
+}
+
+test "a record can't reach a view that had no copy, or miss one that would look for it" {
+  arrived = "1 PTR x.a.\n2 PTR other."
+  fair: List<(Area, Str)> = [(:source, "int"), (:source, "ext"), (:target, "int")]
+  expect judge(:target, arrived, views: fair) is none
+  expect judge(:target, "2 PTR other.", 7, may_drop: true, views: fair) == :missing_pointer
+
+  gaining = fair + [(Area.target, "lab")]
+  losing = fair + [(Area.wide, "ext")]
+  expect judge(:target, arrived, may_drop: each(false, true), views: gaining) == :stray_pointer
+  expect judge(:target, arrived, views: losing) == :missing_pointer
+  expect judge(:target, "2 PTR other.", 7, may_drop: true, views: each(gaining, losing)) is none
 }

@@ -1,6 +1,6 @@
 // Works out which files in a folder are zones, and what each zone is called.
 import ./includes { Search, separators }
-import ./listing { Listed, Listing }
+import ./listing { Listed, Listing, Unread }
 import ./names { Name }
 import ./records
 import ./skips { Skipped }
@@ -13,8 +13,8 @@ pub data Layout {
   listing: Listing? = none,
 }
 
-pub fn Layout.served(self) -> [Name] {
-  if @listing is some(listing) { listing.served } else { [] }
+pub fn Layout.unread(self) -> [Unread] {
+  if @listing is some(listing) { listing.unread } else { [] }
 }
 
 // Backups, and files that a server or a signer writes.
@@ -26,7 +26,7 @@ const zone_endings: List<Text> = [".zone", ".db", ".hosts", ".rev", ".dns"]
 
 // Reads every zone. If any can't be read, the refusal names them all.
 pub fn load(files: Files, layout: Layout, skipped: Skipped = Skipped {}) -> List<Zone> {
-  // With a list, they're just the listed zones, each under its listed name.
+  // With a list, they're just the listed zones, each under its listed name and in its views.
   claim if succeeds and layout.listing is some(listing) { are_as_listed(result, listing.zones) }
 
   if layout.listing is some(listing) {
@@ -38,7 +38,7 @@ pub fn load(files: Files, layout: Layout, skipped: Skipped = Skipped {}) -> List
 
 spec fn are_as_listed(found: [Zone], listed: [Listed]) -> Bool {
   found.size == listed.size and every at, zone in found {
-    zone.file == listed[at].file and zone.apex == listed[at].name
+    zone.file == listed[at].file and zone.apex == listed[at].name and zone.views == listed[at].views
   }
 }
 
@@ -49,9 +49,13 @@ fn load_all_listed(files: Files, listed: [Listed], search: Search) -> List<Zone>
   for at, zone in listed {
     invariant found.size <= at and if found.size == at { are_as_listed(found, listed[..at]) }
 
-    found.push(load_listed(files, zone.file, zone.name, search)) catch e {
+    var loaded = load_listed(files, zone.file, zone.name, search) catch e {
       reasons.extend(e.reasons)
+      continue
     }
+
+    loaded.views = zone.views
+    found.push(loaded)
   }
 
   if found.size < listed.size { fail Refusal { reasons: reasons.keys() } }
@@ -61,7 +65,9 @@ fn load_all_listed(files: Files, listed: [Listed], search: Search) -> List<Zone>
 
 fn mark_shared(edit found: List<Zone>) {
   claim found.size == (old found).size and every at, zone in found {
-    zone.file == (old found)[at].file and zone.apex == (old found)[at].apex
+    zone.file == (old found)[at].file
+      and zone.apex == (old found)[at].apex
+      and zone.views == (old found)[at].views
   }
 
   var zone_counts = Map<Text, Int>()

@@ -6,13 +6,23 @@ import ./zones { Refusal, refusal }
 // A word of the list, such as a path, with the file and line that it's on.
 pub data Mention { place: Text, word: Text }
 
-// A zone of the class IN. `view` is none at the top of the list.
+// The top of the list counts as a view.
+pub type View = top | named(Text)
+
+View is Shown {
+  fn text(self) -> Text {
+    if self is :named(name) { "view {name}" } else { "the top of the list" }
+  }
+}
+
+// A zone of the class IN.
 pub data Entry {
   place: Text,
-  view: Text?,
+  view: View,
   name: Name,
   type_name: Mention? = none,
   file: Mention? = none,
+  in_view: Mention? = none,
 }
 
 pub type Kind = primary | secondary | hint | redirect | other
@@ -41,7 +51,7 @@ fn Scope.keywords(self) -> [Str] {
     :top => ["include", "options", "view", "zone"]
     :options => ["include", "directory"]
     :view(_, _) => ["include", "zone"]
-    :zone(_) => ["include", "type", "file"]
+    :zone(_) => ["include", "type", "file", "in-view"]
     :other => ["include"]
   }
 }
@@ -57,6 +67,7 @@ pub fn read<E>(source: Source, open: fn(Mention, Str) -> Source? fails E) -> Con
   var reader = Reader {}
   reader.read_file(source, :top, open)
   refuse_repeats(reader.zones)
+  follow_in_view(edit reader.zones)
   Config { directory: reader.directory_so_far(), zones: take reader.zones }
 }
 
@@ -120,6 +131,8 @@ fn Reader.read_statement(edit self, place: Str, parts: [Part], scope: Scope) -> 
       set_once(edit @zones[at].type_name, keyword, Mention { place, word })
     ("file", [:word(word)], :zone(at)) =>
       set_once(edit @zones[at].file, keyword, Mention { place, word })
+    ("in-view", [:word(word)], :zone(at)) =>
+      set_once(edit @zones[at].in_view, keyword, Mention { place, word })
     else => fail refusal("{place}: this {keyword} statement isn't understood")
   }
 
@@ -134,7 +147,12 @@ fn keyword_of(part: Part, scope: Scope) -> Text? {
 fn Reader.add_zone(edit self, place: Str, written: Str, class: Str, scope: Scope) -> Scope {
   if class.upper_ascii() is not "IN" | "CLASS1" { return :other }
   name = names.parse_full(written) else fail refusal("{place}: \"{written}\" isn't a zone's name")
-  @zones.push(Entry { place, view: if scope is :view(view, _) { view } else { none }, name })
+  @zones.push(Entry {
+    place,
+    view: if scope is :view(view, _) { :named(view) } else { :top },
+    name,
+  })
+
   :zone(@zones.size - 1)
 }
 
@@ -148,7 +166,7 @@ fn set_once(edit setting: Mention?, keyword: Str, take given: Mention) {
 
 // As in BIND, the root may have hints and a redirection as well as a zone.
 fn refuse_repeats(entries: [Entry]) {
-  var places = Map<(Text?, Name, Kind), Text>(), reasons = Set<Text>()
+  var places = Map<(View, Name, Kind), Text>(), reasons = Set<Text>()
   for entry in entries {
     kind = entry.kind()
     key = (
@@ -164,4 +182,27 @@ fn refuse_repeats(entries: [Entry]) {
   }
 
   if not reasons.is_empty() { fail Refusal { reasons: reasons.keys() } }
+}
+
+// Lists each zone that has `in-view` just as the other view does, which may itself be by `in-view`.
+fn follow_in_view(edit entries: List<Entry>) {
+  var borrowers = Map<(View, Name), List<Size>>()
+  for at, entry in entries {
+    if entry.type_name is none and entry.in_view is some(other) {
+      borrowers.get_or_insert((View.named(other.word), copy entry.name), []).push(at)
+    }
+  }
+
+  if borrowers.is_empty() { return }
+  var pending = List.filled_by(entries.size, at => at)
+  while pending.pop() is some(at) {
+    lender = copy entries[at]
+    if lender.kind() is not :primary | :secondary { continue }
+    waiting = borrowers.swap_remove((copy lender.view, copy lender.name)) else continue
+    for borrower in waiting {
+      entries[borrower] = Entry { ..lender, view: entries[borrower].view }
+    }
+
+    pending.extend(waiting)
+  }
 }

@@ -31,6 +31,22 @@ test "a zone counts at the top or directly in a view" {
     ]
 }
 
+test "a zone with in-view is listed as the other view lists it" {
+  expect zones_in(`
+    view u { zone a { in-view w; }; zone b { in-view u; }; };
+    view v { zone a { type master; file f; }; zone b { type master; file g; }; };
+    view w { zone A. { IN-VIEW "v"; }; zone b { type master; file h; in-view v; }; };
+    `)
+    == [
+      "top:2 a. primary f",
+      "top:1 b. other -",
+      "top:2 a. primary f",
+      "top:2 b. primary g",
+      "top:2 a. primary f",
+      "top:3 b. primary h",
+    ]
+}
+
 test "a zone of another class is passed over" {
   expect zones_in(each(`zone a CH { type master; };`, `view v chaos { zone a { type master; }; };`))
     == []
@@ -74,6 +90,7 @@ test "a missing semicolon can't hide a statement that counts" {
     (`view v { recursion no include z; };`, "include"),
     (`options { recursion no directory d; };`, "directory"),
     (`zone a { notify no type master; };`, "type"),
+    (`zone a { notify no in-view v; };`, "in-view"),
   )
 
   expect zones_in(text) == ["top:1: a ; is missing before {keyword}"]

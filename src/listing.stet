@@ -2,20 +2,22 @@
 import io
 import system { FsError }
 import ./catalog { Layout }
-import ./config { Config, Mention, Source }
+import ./config { Config, Mention, Source, View }
 import ./includes { Search }
 import ./names { Name }
 import ./skips
 import ./zones { Files, Refusal, refusal }
 
-// A primary zone, with its file's name in the folder.
-pub data Listed { file: Text, name: Name }
+// A primary zone, with its file's name in the folder, and each view that has it from that file.
+pub data Listed { file: Text, name: Name, views: Set<View> = Set() }
+
+// A zone of one view that's served but isn't read, since it's skipped or else a secondary.
+pub data Unread { view: View, name: Name, is_primary: Bool }
 
 pub data Listing {
   // The zones that are read and may be edited, in the order that they're reported.
   zones: List<Listed>,
-  // The name of every primary or secondary zone, skipped or not.
-  served: List<Name> = [],
+  unread: List<Unread> = [],
   // The files of the primary zones that are skipped, where they're in the folder.
   skipped_files: List<Text> = [],
   // All that --skip leaves out, by its name in the folder.
@@ -41,31 +43,37 @@ data Reader {
 pub fn read(folder: io.Folder, list: Source, skipped: [Text], server_folder: Str?) -> Layout {
   var reader = Reader { folder, server_folder, skipped }
   found = config.read(list, (include, directory) => reader.read_include(include, directory))
-  primaries = reader.find_zones(found)
+  zone_files = reader.find_files(found)
   if not found.zones.any(entry => entry.kind() is :primary) {
     fail refusal("{list.name}: the list has no primary zone")
   }
 
   left_out = skipped.filter(name => not reader.paths.has(name) or is_in(folder, name))
     + reader.also_skipped.keys()
-  var zones = List<Listed>(), skipped_files = Set<Text>()
-  for zone in primaries.keys().sorted_by(zone => (copy zone.file, "{zone.name}")) {
-    if skips.is_named(zone.file, left_out) {
-      skipped_files.add(zone.file)
-    } else {
-      zones.push(zone)
+  var views = Map<(Text, Name), Set<View>>(), unread = List<Unread>(), skipped_files = Set<Text>()
+  for at, entry in found.zones {
+    if zone_files[at] is some(file) and not skips.is_named(file, left_out) {
+      views.get_or_insert((file, entry.name), Set()).add(entry.view)
+    } else if entry.kind() is :primary | :secondary {
+      unread.push(Unread {
+        view: entry.view,
+        name: entry.name,
+        is_primary: entry.kind() is :primary,
+      })
+
+      if zone_files[at] is some(file) { skipped_files.add(file) }
     }
   }
 
-  if zones.is_empty() { fail refusal("{list.name}: every primary zone is skipped") }
+  if views.is_empty() { fail refusal("{list.name}: every primary zone is skipped") }
+  var zones = views.map(((file, name), its_views) => Listed { file, name, views: its_views })
+  zones.sort_by(zone => (copy zone.file, "{zone.name}"))
   Layout {
     search: Search { server_folder, directory: found.directory },
     listing: Listing {
       zones,
-      served: found.zones
-        .filter(entry => entry.kind() is :primary | :secondary)
-        .map(entry => copy entry.name),
-      skipped_files: skipped_files.keys(),
+      unread,
+      skipped_files: skipped_files.keys().sorted(),
       left_out,
       signed: reader.signed,
       notes: reader.notes.keys(),
@@ -84,10 +92,10 @@ fn Reader.read_include(edit self, include: Mention, directory: Str) -> Source? {
   Source { name, bytes: @folder.read(name) }
 }
 
-// Returns each primary zone whose file is in the folder, whether or not that's skipped.
-fn Reader.find_zones(edit self, found: Config) -> Set<Listed> {
-  var listed = Set<Listed>(), reasons = Set<Text>()
-  for entry in found.zones {
+// Returns each zone's file, if it's a primary whose file is in the folder, skipped or not.
+fn Reader.find_files(edit self, found: Config) -> List<Text?> {
+  var files = List<Text?>.filled(found.zones.size, none), reasons = Set<Text>()
+  for at, entry in found.zones {
     if entry.file is some(given) { @paths.add(given.word) }
     if entry.kind() is not :primary { continue }
     given = entry.file else {
@@ -103,12 +111,12 @@ fn Reader.find_zones(edit self, found: Config) -> Set<Listed> {
     }
 
     name = file else continue
-    listed.add(Listed { file: name, name: entry.name })
+    files[at] = name
     if path != given.word or is_in(@folder, "{name}.signed") { @signed.add(name) }
   }
 
   if not reasons.is_empty() { fail Refusal { reasons: reasons.keys() } }
-  listed
+  files
 }
 
 // Looks for `path`, which `given` stands for. Returns its name if it's in the folder, and whether

@@ -516,3 +516,62 @@ test "nor is it taken from a view that has a zone for the new address" with scen
     expect run.stderr.contains("www.a.org. can't move to 10.0.1.1, since view office would be left")
   })
 }
+
+test "a view's zone for the new address is the one that its own lookup leads to" with scenarios {
+  (office_lines, has_block, is_blocked) = each(
+    ("", false, true),
+    ("", true, true),
+    ("1.1 CNAME 1.0-25.1", true, false),
+    ("1 NS elsewhere.", true, false),
+    ("1 NS elsewhere.", false, false),
+    ("1.1 PTR www.a.org.", false, false),
+    ("1.1 PTR other.", false, true),
+  )
+
+  with_machine(() => {
+    both = primary("a.org", "a") + primary("0.0.10.in-addr.arpa", "old")
+    world = [
+      both,
+      primary("1.0.10.in-addr.arpa", "new24"),
+      primary("0-25.1.0.10.in-addr.arpa", "block"),
+    ]
+    block = if has_block { `zone 0-25.1.0.10.in-addr.arpa { in-view world; };` } else { "" }
+    office = [both, primary("0.10.in-addr.arpa", "new16"), "{block}"]
+    run = run_among(
+      [
+        ("named.conf", view("world", world) + view("office", office)),
+        ("z/a", www),
+        ("z/old", "{head}1 PTR www.a.org.\n"),
+        ("z/new16", "{head}{office_lines}\n"),
+        ("z/new24", "{head}1 CNAME 1.0-25\n"),
+        ("z/block", head),
+      ],
+      "z --config named.conf 10.0.0.1=10.0.1.1",
+    )
+
+    expect run.exit_code == Int(is_blocked) and run.stderr.contains("view office") == is_blocked
+    expect read_file("z/block") == if is_blocked { head } else { "{raised}1 PTR www.a.org.\n" }
+  })
+}
+
+test "a copy in a view only counts for its own host and address" with scenarios {
+  with_machine(() => {
+    new_zone = primary("1.0.10.in-addr.arpa", "new")
+    inside = view("int", [primary("a.org", "a"), primary("0.0.10.in-addr.arpa", "old1"), new_zone])
+    run = run_among(
+      [
+        ("named.conf", inside + primary("0.0.10.in-addr.arpa", "old2") + new_zone),
+        ("z/a", "{www} A 10.0.0.2\nvault A 10.0.0.1\n"),
+        ("z/old1", "{head}1 PTR www.a.org.\n"),
+        ("z/old2", "{head}{each("1 PTR vault.a.org.", "2 PTR www.a.org.")}\n"),
+        ("z/new", head),
+      ],
+      "z --config named.conf 10.0.0.1=10.0.1.1 10.0.0.2=10.0.1.2",
+    )
+
+    expect run.exit_code == 1
+      and run.stderr.contains(
+        "www.a.org. can't move to 10.0.1.1, since the top of the list had no copy"
+      )
+  })
+}

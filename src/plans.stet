@@ -54,7 +54,7 @@ spec fn each_zone_keeps_rules(
     catalog.reload(as_saved(files, changed), was, request.layout) returns now
       and wording.is_kept(was, now, files, changed, request.moves)
       and rules.are_kept(
-        Directory(before, request.layout.served()),
+        Directory(before, request.layout.unread()),
         request.moves,
         number,
         now,
@@ -69,7 +69,7 @@ pub fn make(files: Files, request: Request, skipped: Skipped = Skipped {}) -> Pl
   claim if succeeds { skipped.is_spared(result.changed) }
 
   before = catalog.load(files, request.layout, skipped)
-  outcome = pointers.plan(before, request.moves, request.if_blocked, request.layout.served())
+  outcome = pointers.plan(before, request.moves, request.if_blocked, request.layout.unread())
   if request.layout.listing is none { guesses.check(before, request.layout, outcome.strangers) }
   refuse_generated(before, request.moves, outcome.by_zone)
 
@@ -134,7 +134,7 @@ fn verify(files: Files, changed: Files, before: [Zone], request: Request) {
   }
 
   saved = as_saved(files, changed)
-  directory = Directory(before, request.layout.served())
+  directory = Directory(before, request.layout.unread())
   survey = Survey(directory, request.moves)
   may_drop = request.if_blocked is :drop
   for number, zone in before {

@@ -1,5 +1,6 @@
 // Decides which reverse (PTR) records leave their old address, and where they arrive.
 import addr { Addr }
+import ./listing { Unread }
 import ./moves { Moves }
 import ./names { Name }
 import ./records { Record }
@@ -33,12 +34,12 @@ data Planner {
   moved_hosts: Set<Name> = Set(),
   pointers: Map<Name, List<Pointer>> = Map(),  // Every reverse record, by its owner.
   occupants: Map<Home, List<Name>> = Map(),  // The hosts that each new address's records will name.
+  holders: Map<(Addr, Name), List<Size>> = Map(),  // The zones that each host's record leaves.
   outcome: Outcome,
 }
 
-// `served` has the name of each zone on the server's list, if there is one.
-pub fn plan(zones: [Zone], moves: Moves, if_blocked: IfBlocked, served: [Name] = []) -> Outcome {
-  var planner = Planner(zones, served, moves), reasons = List<Text>()
+pub fn plan(zones: [Zone], moves: Moves, if_blocked: IfBlocked, unread: [Unread] = []) -> Outcome {
+  var planner = Planner(zones, unread, moves), reasons = List<Text>()
 
   // Every record leaves before any arrives, so that one can take the place of another that moves.
   for (from, pointer) in planner.depart(zones, moves) {
@@ -67,9 +68,9 @@ pub fn plan(zones: [Zone], moves: Moves, if_blocked: IfBlocked, served: [Name] =
   take planner.outcome
 }
 
-fn Planner.new(zones: [Zone], served: [Name], moves: Moves) -> Planner {
+fn Planner.new(zones: [Zone], unread: [Unread], moves: Moves) -> Planner {
   outcome = Outcome { by_zone: List.filled(zones.size, Transfers {}) }
-  var planner = Planner { directory: Directory(zones, served), outcome }
+  var planner = Planner { directory: Directory(zones, unread), outcome }
   for zone_number, zone in zones {
     for line_number, line in zone.lines {
       match line.record.content {
@@ -109,6 +110,7 @@ fn Planner.depart(edit self, zones: [Zone], moves: Moves) -> List<(Addr, Pointer
           continue
         }
 
+        _ = @holders.get_or_insert((from, pointer.host), []).push_unique(pointer.zone)
         is_hidden = home is not none and home != Home { zone: pointer.zone, name: owner }
         if is_hidden { hidden.push((from, pointer)) } else { departed.push((from, pointer)) }
         if not still_true.has((owner, pointer.host)) {
@@ -174,7 +176,7 @@ fn Planner.arrive(edit self, zones: [Zone], pointer: Pointer, from: Addr, to: Ad
   if not @occupants.has(home) { @occupants[home] = @staying_at(home) }
 
   match admission(@occupants[home], pointer.host, @hosts[from]) {
-    :already_there => {}
+    :already_there => @check_views(pointer.host, from, to, home, is_added: false)
     :taken_by(other) => {
       fail reverse.NoHome { reason: "that address belongs to {other} in {zones[home.zone].file}" }
     }
@@ -185,6 +187,7 @@ fn Planner.arrive(edit self, zones: [Zone], pointer: Pointer, from: Addr, to: Ad
       }
     }
     :free => {
+      @check_views(pointer.host, from, to, home, is_added: true)
       source = zones[pointer.zone].lines[pointer.line]
       record = Record { ..source.record, owner: home.name }
       @occupants[home].push(pointer.host)
@@ -192,6 +195,19 @@ fn Planner.arrive(edit self, zones: [Zone], pointer: Pointer, from: Addr, to: Ad
       @outcome.by_zone[home.zone].arrivals.push(Arrival { record, source })
     }
   }
+}
+
+// Blocks a record that a view would gain or lose.
+fn Planner.check_views(self, host: Name, from: Addr, to: Addr, home: Home, is_added: Bool) {
+  holders = @holders[(from, host)]
+  var reasons = List<Text>()
+  if is_added and @directory.view_with_no_copy(home.zone, holders) is some(view) {
+    reasons.push("{view} had no copy of it")
+  }
+
+  losers = holders.filter_map(holder => @directory.view_left_without(holder, host, to, home))
+  if losers.first() is some(view) { reasons.push("{view} would be left without it") }
+  if not reasons.is_empty() { fail reverse.NoHome { reason: reasons.join(", and ") } }
 }
 
 fn Planner.staying_at(self, home: Home) -> List<Name> {

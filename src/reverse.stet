@@ -1,5 +1,9 @@
 // Finds where an address's reverse record belongs, by the path that a lookup would take.
+part views
+
 import addr { Addr }
+import ./config { View }
+import ./listing { Unread }
 import ./names { Name }
 import ./records { Record }
 import ./zones { Zone }
@@ -25,8 +29,8 @@ pub spec fn Directory.answers_for(self, number: Int, name: Name) -> Bool {
         zones[other].apex.key.size < zones[number].apex.key.size
       }
     })
-    and (every apex in @served {
-      if is_within(name, apex) { apex.key.size <= zones[number].apex.key.size }
+    and (every hidden in @unread {
+      if is_within(name, hidden.name) { hidden.name.key.size <= zones[number].apex.key.size }
     })
     and every line in zones[number].lines {
       not (hands_on(zones[number], line.record) and is_within(name, line.record.owner))
@@ -70,31 +74,35 @@ spec fn sends_on(zone: Zone, name: Name) -> Bool {
 
 pub type Directory {
   pub readonly zones: [Zone],
-  pub readonly served: [Name],  // The zones on the server's list, whether or not they're read.
-  served_by_key: Map<List<u8>, Name>,
+  pub readonly unread: [Unread],
+  unread_by_key: Map<List<u8>, Name>,
   by_apex: Map<List<u8>, List<Size>>,      // Several files may each hold a view of one zone.
   cuts: List<Map<List<u8>, Record>>,       // For each zone, the records that hand a name on.
   aliases: Map<Name, List<(Size, Name)>>,  // Each CNAME's zone and target, by its owner.
   blocks: Map<List<Text>, List<Block>>,    // These are listed under their /24's labels.
+  by_view: ViewIndex?,                     // This is none unless the zones are in several views.
 }
-  claim every apex in @served { @served_by_key.has(apex.key) }
-  claim every key, apex in @served_by_key { apex.key == key and @served.has(apex) }
+  claim every zone in @unread { @unread_by_key.has(zone.name.key) }
+  claim every key, apex in @unread_by_key {
+    apex.key == key and any zone in @unread { zone.name == apex }
+  }
   claim lists_apexes(@by_apex, @zones)
   claim @cuts.size == @zones.size
     and every number in 0..@zones.size { lists_cuts(@cuts[number], @zones[number]) }
   claim lists_aliases(@aliases, @zones)
 
-pub fn Directory.new(zones: [Zone], served: [Name] = []) -> Directory {
-  claim identical(result.zones, zones) and identical(result.served, served)
+pub fn Directory.new(zones: [Zone], unread: [Unread] = []) -> Directory {
+  claim identical(result.zones, zones) and identical(result.unread, unread)
 
   Directory {
     zones,
-    served,
-    served_by_key: Map.of(served, apex => (copy apex.key, copy apex)),
+    unread,
+    unread_by_key: Map.of(unread, zone => (copy zone.name.key, copy zone.name)),
     by_apex: index_apexes(zones),
     cuts: zones.map(index_cuts),
     aliases: index_aliases(zones),
     blocks: index_blocks(zones),
+    by_view: index_views(zones, unread),
   }
 }
 
@@ -331,8 +339,8 @@ fn Directory.zone_of(self, name: Name) -> Size {
     reason: "{views.map(view => @zones[view].file).join(" and ")} both hold {name}",
   }
 
-  if longest_prefix(@served_by_key, name.key) is some(closest) and closest > size {
-    apex = @served_by_key[name.key[..closest]]
+  if longest_prefix(@unread_by_key, name.key) is some(closest) and closest > size {
+    apex = @unread_by_key[name.key[..closest]]
     fail NoHome { reason: "{name} is in {apex}, which is a secondary or a skipped zone" }
   }
 

@@ -13,8 +13,11 @@ fn address_of(word: Str) -> Addr { addr.parse(word) else panic("not an address")
 // Returns the position of the address's zone and the name in it, or why there's none.
 fn home_of(word: Str, texts: [(Str, Str)], served: [Str] = []) -> Text {
   found = zones_of(texts)
-  apexes = served.filter_map(apex => names.parse_full(apex))
-  directory = Directory(found, apexes)
+  unread = served.filter_map(apex => {
+    Unread { view: :top, name: try names.parse_full(apex), is_primary: false }
+  })
+
+  directory = Directory(found, unread)
   home = directory.home(address_of(word)) catch e { return e.reason }
   "{home.zone} {home.name}"
 }

@@ -5,7 +5,7 @@ import time { Date }
 import ./moves { Moves }
 import ./names { Name }
 import ./records { Record }
-import ./reverse { Directory }
+import ./reverse { Directory, Home }
 import ./serials
 import ./zones { Zone }
 
@@ -155,8 +155,55 @@ pub spec fn departs(directory: Directory, moves: Moves, host: Name, ttl: u32, fr
   }
 }
 
+// Whether the zone at `number` has a copy of the reverse record that follows `host` from the
+// address.
+pub spec fn holds_copy(
+  directory: Directory,
+  moves: Moves,
+  number: Int,
+  host: Name,
+  from: Addr,
+) -> Bool {
+  0 <= number < directory.zones.size and any line in directory.zones[number].lines {
+    line.record.content == :pointer(host) and follows_host(directory, moves, line.record, from)
+  }
+}
+
+// Whether every view that has the zone at `number` had such a copy, in any of its zones.
+pub spec fn is_known_in_views(
+  directory: Directory,
+  moves: Moves,
+  number: Int,
+  host: Name,
+  from: Addr,
+) -> Bool {
+  opaque
+
+  0 <= number < directory.zones.size and every view in directory.zones[number].views {
+    any holder: Size {
+      holds_copy(directory, moves, holder, host, from) and directory.zones[holder].views.has(view)
+    }
+  }
+}
+
+// Whether a view that had such a copy would look for it somewhere else than at its new `home`.
+pub spec fn is_lost_to_a_view(
+  directory: Directory,
+  moves: Moves,
+  host: Name,
+  from: Addr,
+  home: Home,
+) -> Bool {
+  opaque
+
+  any holder: Size {
+    holds_copy(directory, moves, holder, host, from)
+      and directory.view_left_without(holder, host, moves.destination(from), home) is not none
+  }
+}
+
 // Each new reverse record follows its host from an old address, to where the new one is looked up.
-// None is added to a zone that shares all its files.
+// None is added to a zone that shares all its files, or to a view that had no copy of it.
 pub spec fn adds_only_followers(
   directory: Directory,
   moves: Moves,
@@ -188,6 +235,7 @@ pub spec fn is_follower(
         and directory.home_if_any(moves.destination(from)) is some(home)
         and home.zone == number
         and home.name == owner
+        and is_known_in_views(directory, moves, number, host, from)
     }
 }
 
@@ -211,8 +259,8 @@ pub spec fn may_stand_beside(zones: [Zone], moves: Moves, record: Record, other:
 }
 
 // Each reverse record that follows its host gets there. The one exception is a record that the user
-// lets be dropped, because the new address has no home, its home is in a shared file, or an
-// unrelated host has its record.
+// lets be dropped, because the new address has no home, its home is in a shared file, a view
+// would gain or lose it, or an unrelated host has its record.
 pub spec fn receives_every_follower(
   directory: Directory,
   moves: Moves,
@@ -239,8 +287,10 @@ pub spec fn is_received(
   from: Addr,
 ) -> Bool {
   home = directory.home_if_any(moves.destination(from)) else return may_drop
-  home.zone != number
-    or may_drop and directory.zones[number].is_all_shared
+  if home.zone != number { return true }
+  if is_lost_to_a_view(directory, moves, host, from, home) { return may_drop }
+  may_drop and directory.zones[number].is_all_shared
+    or may_drop and not is_known_in_views(directory, moves, number, host, from)
     or has_arrived(directory.zones, may_drop, now, home.name, host, from)
 }
 

@@ -25,7 +25,9 @@ pub type Survey {
   leaving: Map<Pointer, List<Addr>>,
   true_afterward: Set<Pointer>,
   departures: Map<Size?, List<Departure>>,  // These are listed under their new zone.
+  holders: Map<Hosting, List<Size>>,        // The zones that have a copy of each such record.
 }
+  claim lists_holders(@holders, @directory, @moves)
   claim every hosting: Hosting {
     @moving.has(hosting)
       == (@moves.is_moving(hosting.address)
@@ -54,7 +56,8 @@ pub fn Survey.new(directory: Directory, moves: Moves) -> Survey {
   true_afterward = find_true_afterward(directory, moves, of_moved)
   departures =
     find_departures(directory, moves, leaving).group_by(departure => departure.home?.zone)
-  Survey { directory, moves, moving: Set.of(moving), leaving, true_afterward, departures }
+  holders = find_holders(directory, moves, leaving)
+  Survey { directory, moves, moving: Set.of(moving), leaving, true_afterward, departures, holders }
 }
 
 pub fn Survey.is_leaving(self, host: Name, from: Addr) -> Bool {
@@ -76,6 +79,28 @@ pub fn Survey.bound_for(self, zone: Size?) -> [Departure] {
   }
 
   @departures.get(zone) else []
+}
+
+pub fn Survey.is_known_in_views(self, number: Size, host: Name, from: Addr) -> Bool {
+  claim result == rules.is_known_in_views(@directory, @moves, number, host, from)
+
+  @directory.view_with_no_copy(number, @holders_of(host, from)) is none
+}
+
+pub fn Survey.is_lost_to_a_view(self, host: Name, from: Addr, home: Home) -> Bool {
+  claim result == rules.is_lost_to_a_view(@directory, @moves, host, from, home)
+
+  @holders_of(host, from).any(holder => {
+    @directory.view_left_without(holder, host, @moves.destination(from), home) is not none
+  })
+}
+
+fn Survey.holders_of(self, host: Name, from: Addr) -> [Size] {
+  claim every number: Size {
+    result.has(number) == rules.holds_copy(@directory, @moves, number, host, from)
+  }
+
+  @holders.get(Hosting { host, address: from }) else []
 }
 
 pub fn Survey.is_outdated(self, record: Record) -> Bool {
@@ -315,6 +340,90 @@ fn departures_of(
 
     home = directory.home_if_any(moves.destination(from))
     found.push(Departure { host, ttl: record.ttl, from, home })
+  }
+
+  found
+}
+
+spec fn is_holder(holders: Map<Hosting, List<Size>>, hosting: Hosting, number: Size) -> Bool {
+  holders.get(hosting) is some(numbers) and numbers.has(number)
+}
+
+spec fn lists_holders(
+  holders: Map<Hosting, List<Size>>,
+  directory: Directory,
+  moves: Moves,
+) -> Bool {
+  every hosting: Hosting, number: Size {
+    is_holder(holders, hosting, number)
+      == rules.holds_copy(directory, moves, number, hosting.host, hosting.address)
+  }
+}
+
+fn find_holders(
+  directory: Directory,
+  moves: Moves,
+  leaving: Map<Pointer, List<Addr>>,
+) -> Map<Hosting, List<Size>> {
+  from directory
+  proved require lists_leaving(leaving, directory, moves)
+  claim lists_holders(result, directory, moves)
+
+  var holders = Map<Hosting, List<Size>>()
+  for number, zone in directory.zones {
+    invariant every hosting: Hosting, other: Size {
+      is_holder(holders, hosting, other)
+        == (other < number
+          and rules.holds_copy(directory, moves, other, hosting.host, hosting.address))
+    }
+
+    copied = copies_in(directory, moves, leaving, zone)
+    spec earlier = holders
+    for at, held in copied {
+      invariant every hosting: Hosting, other: Size {
+        is_holder(holders, hosting, other)
+          == (is_holder(earlier, hosting, other) or other == number and copied[..at].has(hosting))
+      }
+
+      _ = holders.get_or_insert(held, []).push_unique(number)
+    }
+  }
+
+  holders
+}
+
+spec fn is_copy_for(directory: Directory, moves: Moves, record: Record, hosting: Hosting) -> Bool {
+  record.content == :pointer(hosting.host)
+    and rules.follows_host(directory, moves, record, hosting.address)
+}
+
+// Returns the host and the old address of each reverse record in the zone that follows its host.
+fn copies_in(
+  directory: Directory,
+  moves: Moves,
+  leaving: Map<Pointer, List<Addr>>,
+  zone: Zone,
+) -> List<Hosting> {
+  from zone
+  proved require lists_leaving(leaving, directory, moves)
+  claim every hosting: Hosting {
+    result.has(hosting)
+      == any line in zone.lines { is_copy_for(directory, moves, line.record, hosting) }
+  }
+
+  var found = List<Hosting>()
+  for at, line in zone.lines {
+    invariant every hosting in found {
+      any other in zone.lines { is_copy_for(directory, moves, other.record, hosting) }
+    }
+
+    invariant every done in zone.lines[..at], hosting: Hosting {
+      if is_copy_for(directory, moves, done.record, hosting) { found.has(hosting) }
+    }
+
+    :pointer(host) = line.record.content else continue
+    froms = leaving.get(Pointer { owner: line.record.owner, host }) else continue
+    found.append(froms.map(from => Hosting { host, address: from }))
   }
 
   found

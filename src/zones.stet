@@ -1,5 +1,6 @@
 // Reads a zone as a name server would, and keeps where each record came from.
 import addr
+import ./config { View }
 import ./generate
 import ./includes { Search }
 import ./names { Name }
@@ -19,6 +20,7 @@ pub data Zone {
   is_name_guessed: Bool = false,    // Whether it was read under a name that came from its file's.
   shared_files: Set<Text> = Set(),  // Those of its sources that another listed zone has too.
   is_all_shared: Bool = false,      // Whether a new record could only go in one of those.
+  views: Set<View> = Set(),         // Those of the server's list that have it.
 }
 
 // A record, with where and how it's written.
