@@ -681,6 +681,39 @@ test "a file that's put back after a crash isn't taken for a changed one" with s
   })
 }
 
+// The zones of `with_zones`, and all that a move among them keeps until it's finished.
+const saved_files: List<Text> = [
+  "z/a.org", "z/more/b.org", "z/.readdress/0", "z/.readdress/1", "z/.readdress/journal",
+]
+
+test "a draft that was cut short doesn't replace its file" with scenarios {
+  with_zones(() => {
+    command = "z 10.0.0.1=10.0.0.2"
+    moved = forward(8, "10.0.0.2")
+    kill_between_files(command)
+    write_file("z/.readdress/1", moved[..20])
+    before = saved_files.map(file => read_file(file))
+    expect run_command(each(command, "z ::1=::2")) == failure(1, [
+      "finishing a run that was interrupted",
+      ".readdress/1, the draft of more/b.org, isn't the text that was checked",
+      "to go on, put back a whole copy of the draft. Or make the moves in its file by hand, serial and all, and remove the draft",
+      "nothing was changed",
+    ])
+    expect saved_files.map(file => read_file(file)) == before
+
+    // Either way to go on works.
+    if each(true, false) {
+      write_file("z/.readdress/1", moved)
+    } else {
+      write_file("z/more/b.org", moved)
+      scenarios.remove_file("z/.readdress/1")
+    }
+
+    expect run_command(command).exit_code == 0
+    for file in ["z/a.org", "z/more/b.org"] { expect read_file(file) == moved }
+  })
+}
+
 fn forward_with_ttl(serial: Int, ttl: Str, address: Str) -> Text {
   forward(serial, address).replace("www A", "www {ttl} A")
 }
