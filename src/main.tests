@@ -714,6 +714,46 @@ test "a draft that was cut short doesn't replace its file" with scenarios {
   })
 }
 
+type Damage = emptied | last_line_lost | zeroed | lengthened | one_digit
+
+fn damaged(text: Str, damage: Damage) -> Text {
+  match damage {
+    :emptied => ""
+    :last_line_lost => "{text.cut('\n').0}\n"
+    :zeroed => "\0".repeat(text.size)
+    :lengthened => "{text}\n"
+    :one_digit => text.replace("60", "61")
+  }
+}
+
+test "however a crash's drafts are damaged, a file only gets the text that was checked"
+    with scenarios {
+  set_time_limit(120s)
+  with_zones(() => {
+    command = "z 10.0.0.1=10.0.0.2"
+    original = forward(7, "10.0.0.1")
+    moved = forward(8, "10.0.0.2")
+    operation = each(1..=max_operations)
+    _ = sim.pause_at_file_operation(operation, 1m, () => run_command(command), sim.kill)
+    number = each(0, 1)
+    draft = read_file("z/.readdress/{number}") else return
+    write_file("z/.readdress/{number}", damaged(draft, each(Damage.all)))
+
+    before = saved_files.map(file => read_file(file))
+    rerun = run_command(command)
+    after = saved_files.map(file => read_file(file))
+    for text in after[..2] {
+      expect text == moved or text == original and rerun.exit_code != 0
+    }
+
+    is_awaited = before[number] == original and before.last() is some(some(_))
+    expect (rerun.exit_code == 1) == is_awaited
+    if is_awaited {
+      expect after == before and rerun.stderr.contains(saved_files[number].trim_prefix("z/"))
+    }
+  })
+}
+
 fn forward_with_ttl(serial: Int, ttl: Str, address: Str) -> Text {
   forward(serial, address).replace("www A", "www {ttl} A")
 }
