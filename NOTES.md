@@ -1,6 +1,7 @@
 # Notes
 
 ## Open questions
+- **Should a move that an older version left unfinished be refused?** Its journal doesn't say what text was checked, so rules 6 and 12 clash. For now it's finished, and its drafts are taken on trust.
 - **What should a run with `--ttl` do after an interrupted one that had the same moves, but another TTL or none?** To make the moves again would undo a swap, and the hosts are no longer at their old addresses. For now it finishes that run and is then refused, unless every move is from an address to itself.
 
 ## Rules that must always hold
@@ -15,6 +16,7 @@
 9. After a run with `--ttl`, every address record that was at an OLD address has that TTL.
 10. Without `--ttl`, no record's TTL changes.
 11. With `--config`, no view gains a reverse record that it had no copy of.
+12. A file is only ever replaced by the text that was checked for it.
 
 ## Other rules
 - A serial that looks like YYYYMMDDnn jumps to today's date in UTC if that's higher. Any other goes up by one, and the one after 4294967295 is 1, which other servers take for newer (RFC 1982).
@@ -50,6 +52,7 @@
 - Symbolic links aren't followed, and each one that isn't skipped gets a note. A changed file is replaced, so its other hard links keep the old text.
 - A zone that has signatures, or a `.signed` file beside it, is edited with a note, and isn't signed again. A dynamic zone has to be frozen first.
 - An interrupted run leaves `.readdress` in the folder. The next run finishes it first, and stops there if it has the same moves, and either the same TTL or no `--ttl`. A file that was edited meanwhile is left for the user to merge. One that was put back as it was before the move stops the run, until the user puts back the rest and removes `.readdress`.
+- A draft that isn't the checked text refuses the run, whatever its moves, unless its file already has that text. Then it may be an edit that was made by hand at the last moment, so it's left for the user to merge.
 
 ### With `--ttl`
 - A TTL that takes the place of a line's own leaves the spaces around it as they were. One that's already right keeps its spelling.

@@ -38,6 +38,8 @@ A reverse record moves if it names a host that has the old address. It's blocked
 | 3 | Saving stopped partway. Run the same command again to finish, as you would after a crash. |
 | 4 | The work is done, but its report couldn't be printed. |
 
+An unfinished move keeps its drafts in `.readdress`, in FOLDER. If one that's still to be put in place has been damaged, the next run is refused, and names it. Put back a whole copy of it, or make the moves in its file by hand and remove the draft.
+
 ### Lowering the TTL first
 
 So that caches let go of the old address quickly, lower the TTL with a move to the same address:
@@ -93,7 +95,7 @@ The editing itself isn't proved to meet these rules, so a slip in it would show 
 - A run never changes a file that a skipped zone was found to include, through any number of other files. Nor does it go on if that zone has a path that can't be followed, and that ends in the name of a changing file or of one that includes it. Finding the skipped zones and their `$INCLUDE` lines, and telling which file a path means or may mean, is only tested.
 - The TTL that the checks ask for is the one given with `--ttl`, read as in a zone file, and is at most 2147483647. Without `--ttl` they let no line's TTL change. That every valid spelling is accepted is only tested.
 - Reading one `$GENERATE` line never adds more than 1,000,000 records to its zone. That a line within the limit is read in full, and a longer one refused at once, is only tested.
-- A dry run writes no file. A real run first writes the checked text as drafts, in `.readdress`. A draft only replaces a file that has been compared with the text that the draft was made from.
+- A dry run writes no file. A real run first writes the checked text as drafts, in `.readdress`, and records its hash. A draft only replaces a file once the file has been compared with the text that the draft was made from, and the draft with that hash. The comparing itself is only tested.
 - A run that completes its moves keeps its record of them until it has printed its report, or a message in its place.
 
 **Where the proofs stop**
@@ -102,7 +104,7 @@ The editing itself isn't proved to meet these rules, so a slip in it would show 
 - They don't cover a zone that's neither read nor skipped, such as a listed `redirect` zone. A file that it includes may change without its serial.
 - Where a CNAME record or a classless zone leads is only tested, and the editing and the checks share that lookup.
 - The two short functions that the checks use to compare a rewritten line with the old one, and to find comments, are only tested.
-- They take the command line and the folder's contents as they were read, and end where the drafts are put in place. A run that finishes an interrupted one doesn't check the drafts again, and only finds them if it's given the same FOLDER.
+- They take the command line and the folder's contents as they were read, and end where the drafts are put in place. A draft could still be changed in the instant between its last reading and its use. A run that finishes an interrupted one only finds the drafts if it's given the same FOLDER, and can't check those that an older version wrote.
 
 **Only tested**
 - That a fair move is made and not refused, against a plain model and on generated untidy folders.
@@ -110,5 +112,5 @@ The editing itself isn't proved to meet these rules, so a slip in it would show 
 - That runs on generated lists, whose zones and views share files or have their own reverse zones, do what a plain model does.
 - The report and the notes.
 - That quotes around names change nothing, by making generated moves with and without them.
-- That a kill, a power cut, a failing disk, a second run or an edit by hand during a save loses nothing, and that a rerun notices a file that was put back or another `--ttl`, by simulation.
+- That a kill, a power cut, a failing disk, a second run or an edit by hand during a save loses nothing, and that a rerun notices a file that was put back, a damaged draft or another `--ttl`, by simulation.
 - Size: 64,000 hosts in 1,000 zones move in about 2 seconds and 230 MB, with or without `--ttl`, which was measured by hand. So do they with `--config`, where a dry run for 200,000 parked zones takes about 2 seconds and 400 MB, and files that no zone reaches aren't held in memory. Each record of a `$GENERATE` line is held in memory, so the longest line takes about 4 seconds and 960 MB, and several lines add up. Skipped files are searched for includes without being held in memory, at up to 3 seconds for each GB.

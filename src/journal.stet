@@ -7,7 +7,7 @@ import bytes { Bytes }
 import io
 import sha256
 import ./plans { Plan }
-import ./zones { Files, refusal }
+import ./zones { Files, Refusal, refusal }
 
 const drafts = ".readdress"
 const journal_file = ".readdress/journal"
@@ -15,8 +15,9 @@ const journal_file = ".readdress/journal"
 // `moves` and `ttl` tell whether a later run is a repeat of this one.
 pub data Journal { moves: Set<Text>, report: List<Text>, targets: List<Target>, ttl: u32? = none }
 
-// A file to replace, and the hash of the contents that its draft was made from.
-pub data Target { file: Text, original_hash: List<u8> }
+// A file to replace, with the hashes of the contents that its draft was made from and of the text
+// that was checked for it. An older version's journal lacks the second.
+pub data Target { file: Text, original_hash: List<u8>, checked_hash: List<u8>? = none }
 
 Journal is Bytes { is_saved = true }
 
@@ -37,13 +38,16 @@ pub fn begin(
   files: Files,
   plan: Plan,
 ) -> Journal {
-  // The drafts hold the plan's text, and the journal lists each of its files.
+  // The drafts hold the plan's text, and the journal lists each of its files with that text's hash.
   claim before io.Folder.stage(_, file, text, _, _, _, _) {
     plan.changed.get(file) is some(planned) and planned == text
   }
 
   claim if succeeds {
     result.targets.map(target => target.file) == plan.changed.keys()
+      and every target in result.targets {
+        plan.changed.get(target.file) is some(planned) and target.checked_hash == hash(planned)
+      }
   }
 
   // The point of no return only comes when there's a draft of every file, and they've been synced.
@@ -51,7 +55,10 @@ pub fn begin(
     io.Folder.stage.calls.size == plan.changed.size and io.Folder.sync_tree returned _
   }
 
-  targets = plan.changed.map((file, _) => Target { file, original_hash: hash(files[file]) })
+  targets = plan.changed.map((file, text) => {
+    Target { file, original_hash: hash(files[file]), checked_hash: hash(text) }
+  })
+
   write_drafts(folder, targets, plan.changed) catch e {
     discard(folder)
     fail e
@@ -76,7 +83,12 @@ fn write_drafts(folder: io.Folder, targets: [Target], changed: Files) {
 
 // Puts the drafts that are left in place. It never replaces a file that someone has edited since.
 pub fn finish(folder: io.Folder, journal: Journal) {
+  // Nothing is written until every draft has been looked at.
+  claim before io.Folder.save(_, _, _, _, _) { refuse_damaged returned _ }
+  claim before install(_, _, _) { refuse_damaged returned _ }
+
   {
+    refuse_damaged(folder, journal.targets)
     for number, target in journal.targets {
       if is_used(folder, draft_name(number), target) and has_original(folder, target.file, target) {
         fail Unfinished {
@@ -102,20 +114,46 @@ pub fn finish(folder: io.Folder, journal: Journal) {
   }
 }
 
+// Refuses if a draft that's still to be put in place has changed since it was written.
+fn refuse_damaged(folder: io.Folder, targets: [Target]) {
+  var reasons = List<Text>()
+  for number, target in targets {
+    draft = draft_name(number)
+    is_sound = has_checked_text(folder, draft, target)
+      or is_used(folder, draft, target)
+      or has_checked_text(folder, target.file, target)
+    if not is_sound { reasons.push(damage(draft, target)) }
+  }
+
+  if not reasons.is_empty() { fail Refusal { reasons: reasons + [damage_advice] } }
+}
+
+fn damage(draft: Str, target: Target) -> Text {
+  "{draft}, the draft of {target.file}, isn't the text that was checked"
+}
+
+const damage_advice = "to go on, put back a whole copy of the draft. "
+  + "Or make the moves in its file by hand, serial and all, and remove the draft"
+
 // Returns false if the target has been edited. The two files are swapped where the disk can do
 // that, so that an edit made at the last moment is still there to be noticed and put back.
 fn install(folder: io.Folder, draft: Str, target: Target) -> Bool {
-  // A file is only replaced once it has been seen to be the one that the draft was made from.
-  claim before io.Folder.swap(_, _, file, _) {
+  // A file is only replaced once it has been seen to be the one that the draft was made from, and
+  // the draft has been seen to hold the text that was checked.
+  claim before io.Folder.swap(_, from, file, _) {
     has_original(file: file, target: target) returned true
+      and has_checked_text(file: from, target: target) returned true
   }
 
-  claim before io.Folder.rename(_, _, file, _, _) {
+  claim before io.Folder.rename(_, from, file, _, _) {
     has_original(file: file, target: target) returned true
+      and has_checked_text(file: from, target: target) returned true
   }
 
   if is_used(folder, draft, target) { return true }
+  is_whole = has_checked_text(folder, draft, target)
   if not has_original(folder, target.file, target) { return false }
+  if not is_whole { fail Unfinished { reason: damage(draft, target) } }
 
   if not folder.swap(draft, target.file) {
     folder.rename(draft, target.file)
@@ -140,8 +178,20 @@ pub fn discard(folder: io.Folder) {
 }
 
 fn has_original(folder: io.Folder, file: Str, target: Target) -> Bool {
-  contents = folder.read(file) catch io.Error { reason: :missing, .. } { return false }
-  hash(contents) == target.original_hash
+  has_hash(folder, file, target.original_hash)
+}
+
+// If the journal doesn't say, it's taken on trust, so that an older version's move gets finished.
+fn has_checked_text(folder: io.Folder, file: Str, target: Target) -> Bool {
+  has_hash(folder, file, target.checked_hash else return true)
+}
+
+fn has_hash(folder: io.Folder, file: Str, expected: [u8]) -> Bool {
+  contents = folder.read(file) catch io.Error { reason: :missing | :is_folder | :link, .. } {
+    return false
+  }
+
+  hash(contents) == expected
 }
 
 fn draft_name(number: Int) -> Text { "{drafts}/{number}" }

@@ -1,4 +1,5 @@
 // These tests run the real main on a simulated machine.
+import bytes
 import file_details
 import sim
 import server/scenarios {
@@ -751,6 +752,40 @@ test "however a crash's drafts are damaged, a file only gets the text that was c
     if is_awaited {
       expect after == before and rerun.stderr.contains(saved_files[number].trim_prefix("z/"))
     }
+  })
+}
+
+test "a draft that's damaged during a save doesn't replace its file either" with scenarios {
+  with_zones(() => {
+    // There's no guarding against a change between a draft's last reading and its use.
+    (outcome, was_damaged) = sim.pause_at_file_operation(
+      each(1..=max_operations),
+      1m,
+      () => run_command("z 10.0.0.1=10.0.0.2"),
+      _ => {
+        is_early =
+          read_file("z/.readdress/1") is not none and read_file("z/a.org") == forward(7, "10.0.0.1")
+        if is_early { write_file("z/.readdress/1", "") }
+        is_early
+      },
+    )
+
+    expect outcome.exit_code == 0 or was_damaged == true
+    expect read_file("z/more/b.org")
+      == if outcome.exit_code == 0 { forward(8, "10.0.0.2") } else { forward(7, "10.0.0.1") }
+  })
+}
+
+test "a move that an older version began is still finished" with scenarios {
+  with_zones(() => {
+    command = "z 10.0.0.1=10.0.0.2"
+    kill_between_files(command)
+    saved = scenarios.read_file_bytes("z/.readdress/journal") else panic("there's a journal")
+    var begun = bytes.try_decode<Journal>(saved) else panic("it can be read")
+    for edit target in begun.targets { target.checked_hash = none }
+    write_file("z/.readdress/journal", bytes.encode(begun))
+    expect run_command(command).exit_code == 0
+      and read_file("z/more/b.org") == forward(8, "10.0.0.2")
   })
 }
 
