@@ -823,6 +823,7 @@ test "otherwise it finishes the move, and says that its TTL isn't set" with scen
     kill_between_files("{swap}{option}")
     run = run_command("{swap} --ttl 1h")
     expect run.exit_code == 1 and run.stderr.contains("has made these moves, without this TTL")
+    expect run.stderr.ends_with(": the earlier moves are made, and nothing else was changed\n")
     for file in ["z/a.org", "z/more/b.org"] { expect read_file(file) == moved }
     expect run_command("z 10.0.0.2=10.0.0.2 --ttl 1h -n").stdout.contains("2 files would change")
   })
