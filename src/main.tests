@@ -829,6 +829,51 @@ test "otherwise it finishes the move, and says that its TTL isn't set" with scen
   })
 }
 
+// Runs that follow an interrupted move from 10.0.0.1 to 10.0.0.2.
+table Rerun    | arguments: Str                 | exit_code: Int {
+  same_moves   | "10.0.0.1=10.0.0.2"            | 0
+  other_moves  | "10.0.0.2=10.0.0.3"            | 0
+  idle_moves   | "::1=::2"                      | 0
+  other_ttl    | "10.0.0.1=10.0.0.2 --ttl 5"    | 1
+  refused_plan | "::1=::2 --origin c.org=c.org" | 1
+  wrong_skip   | "::1=::2 --skip c.org"         | 2
+  missing_list | "::1=::2 --config named.conf"  | 2
+}
+
+// Checks a run that has finished an interrupted one.
+fn check_last_line(run: CommandResult) {
+  says_so = run.stderr.lines().last() is some(line) and line.contains("the earlier moves are made")
+  expect says_so == (run.exit_code != 0) and not run.stderr.contains("nothing was changed")
+}
+
+test "a run that finishes a move and then fails, for any reason, ends by saying that it's made"
+    with scenarios {
+  with_zones(() => {
+    kill_between_files("z 10.0.0.1=10.0.0.2")
+    rerun = each(Rerun.all)
+    run = run_command("z {rerun.arguments}")
+    expect run.exit_code == rerun.exit_code
+    check_last_line(run)
+  })
+}
+
+test "so does one that then meets a failing disk, or loses its report" with scenarios {
+  set_time_limit(120s)
+  rerun = each(Rerun.same_moves, Rerun.other_moves, Rerun.other_ttl)
+  with_zones(() => {
+    kill_between_files("z 10.0.0.1=10.0.0.2")
+    var run = CommandResult {}
+    simulate(() => { run = run_command("z {rerun.arguments}") })
+
+    // Any other code is that of a run that was killed.
+    if run.exit_code is not 0..=4 { return }
+    if run.stderr.contains("that run:") or run.exit_code is 0 | 4 { check_last_line(run) }
+    if read_file("z/more/b.org") == forward(7, "10.0.0.1") {
+      expect not run.stderr.contains("are made")
+    }
+  })
+}
+
 type Tidying = restore_first | restore_second | restore_both | remove_drafts
 
 test "however a crash is tidied up, a rerun only succeeds with the whole move made" with scenarios {
