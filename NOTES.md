@@ -2,7 +2,6 @@
 
 ## Open questions
 - **Should a move that an older version left unfinished be refused?** Its journal doesn't say what text was checked, so rules 6 and 12 clash. For now it's finished, and its drafts are taken on trust.
-- **What should a run with `--ttl` do after an interrupted one that had the same moves, but another TTL or none?** To make the moves again would undo a swap, and the hosts are no longer at their old addresses. For now it finishes that run and is then refused, unless every move is from an address to itself.
 
 ## Rules that must always hold
 1. A zone's serial rises exactly once if its records changed, and otherwise stays put. That goes for a skipped zone too, so nothing that it includes may change. It holds however many zones or views share a file. The only exceptions are a symbolic link, and a skipped file that can't be opened or is listed outside the folder, which get notes.
@@ -55,6 +54,7 @@
 - A draft that isn't the checked text refuses the run, whatever its moves, unless its file already has that text. Then it may be an edit that was made by hand at the last moment, so it's left for the user to merge.
 
 ### With `--ttl`
+- After an interrupted run that had the same moves, but another TTL or none, a run finishes that one and is then refused, unless every move is from an address to itself.
 - A TTL that takes the place of a line's own leaves the spaces around it as they were. One that's already right keeps its spelling.
 - The TTL is written on every line whose TTL changes, even if that line could now inherit it from the one above.
 - In a zone with no `$TTL`, the line after a changed one gets its old TTL written in, in seconds, if it would otherwise inherit the new one. If that's wrong for another zone that has the line, the run is refused.

@@ -38,7 +38,7 @@ A reverse record moves if it names a host that has the old address. It's blocked
 | 3 | Saving stopped partway. Run the same command again to finish, as you would after a crash. |
 | 4 | The work is done, but its report couldn't be printed. |
 
-An unfinished move keeps its drafts in `.readdress`, in FOLDER. If one that's still to be put in place has been damaged, the next run is refused, and names it. Put back a whole copy of it, or make the moves in its file by hand and remove the draft.
+An unfinished move keeps its drafts in `.readdress`, in FOLDER, and the next run finishes it first. If that run then fails, whatever its exit code, its last line says that the earlier moves are made. Don't give those again, since that would undo a swap. If a draft that's still to be put in place has been damaged, the next run is refused, and names it. Put back a whole copy of it, or make the moves in its file by hand and remove the draft.
 
 ### Lowering the TTL first
 
@@ -110,7 +110,7 @@ The editing itself isn't proved to meet these rules, so a slip in it would show 
 - That a fair move is made and not refused, against a plain model and on generated untidy folders.
 - Which host gets the reverse record where addresses merge, which of a record's copies is moved, where a new line goes and how it's spelled, that a comment goes with its record, and that an owner or a TTL is only added where it's needed.
 - That runs on generated lists, whose zones and views share files or have their own reverse zones, do what a plain model does.
-- The report and the notes.
+- The report, the notes, and the last line of a run that fails.
 - That quotes around names change nothing, by making generated moves with and without them.
 - That a kill, a power cut, a failing disk, a second run or an edit by hand during a save loses nothing, and that a rerun notices a file that was put back, a damaged draft or another `--ttl`, by simulation.
 - Size: 64,000 hosts in 1,000 zones move in about 2 seconds and 230 MB, with or without `--ttl`, which was measured by hand. So do they with `--config`, where a dry run for 200,000 parked zones takes about 2 seconds and 400 MB, and files that no zone reaches aren't held in memory. Each record of a `$GENERATE` line is held in memory, so the longest line takes about 4 seconds and 960 MB, and several lines add up. Skipped files are searched for includes without being held in memory, at up to 3 seconds for each GB.

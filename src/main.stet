@@ -34,7 +34,7 @@ claim before journal.begin(_, _, _, originals, saved) {
 // Only `readdress` changes the folder, and a dry run never calls it.
 claim never uses files except [files.read, io.Folder.lock, readdress]
 
-claim before readdress(_, _) {
+claim before readdress(_, _, _) {
   any cli.read<Options>(_, _, _, _, _) returned options { not options.dry_run }
 }
 
@@ -188,7 +188,8 @@ fn preview(options: Options, request: Request) {
   print(output)
 }
 
-fn readdress(options: Options, request: Request) {
+// Sets `has_finished_earlier` once an interrupted run's moves are made, even if it then fails.
+fn readdress(options: Options, request: Request, edit has_finished_earlier: Bool) {
   folder = io.Folder.open_to_edit(options.folder.path())
   _lock = folder.lock()
   these_moves = Set.of(request.moves.new_by_old.map((from, to) => "{from}={to}"))
@@ -199,10 +200,16 @@ fn readdress(options: Options, request: Request) {
     // To make the same moves again would undo a swap.
     has_same_moves = interrupted.moves == these_moves
     if has_same_moves and (ttl is none or ttl == interrupted.ttl) {
-      return complete(folder, interrupted)
+      complete(folder, interrupted) catch LostOutput(e) {
+        has_finished_earlier = true
+        fail e
+      }
+
+      return
     }
 
     journal.finish(folder, interrupted)
+    has_finished_earlier = true
     for line in interrupted.report { say("that run: {line}") }
     if has_same_moves and request.moves.new_by_old.any((from, to) => from != to) {
       journal.discard(folder)
@@ -257,14 +264,28 @@ fn stop(exit_code: u8, messages: [Text]) -> u8 {
   exit_code
 }
 
+// Whoever takes a failure to mean that nothing was done may run it again, and so undo a swap.
+table last_line(exit_code: u8, has_finished_earlier: Bool) -> Str? {
+  1      | false => "nothing was changed"
+  _      | false => none
+  1 or 2 | true  => "the earlier moves are made, and nothing else was changed"
+  3      | true  => "the earlier moves are made, and only this run's are left to finish"
+  _      | true  => "the earlier moves are made"
+}
+
 fn main() -> u8 {
   options = cli.read<Options>("readdress", reject_repeats: true) catch e { return cli.report(e) }
+  var has_finished_earlier = false
   {
     request = read_request(options)
-    if options.dry_run { preview(options, request) } else { readdress(options, request) }
+    if options.dry_run {
+      preview(options, request)
+    } else {
+      readdress(options, request, edit has_finished_earlier)
+    }
   } catch failure {
-    return match failure {
-      Refusal(e) => stop(1, e.reasons + ["nothing was changed"])
+    exit_code = match failure {
+      Refusal(e) => stop(1, e.reasons)
       BadMove(e) => stop(2, [e.message])
       BadOption(e) => stop(2, [e.message])
       Unopened(e) => stop(2, [e.message])
@@ -272,6 +293,9 @@ fn main() -> u8 {
       Unfinished(e) => stop(3, [e.reason, "the move isn't finished. Run the command again"])
       LostOutput(_) => 4
     }
+
+    if last_line(exit_code, has_finished_earlier) is some(line) { say(line) }
+    return exit_code
   }
 
   0

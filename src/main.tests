@@ -1,6 +1,7 @@
 // These tests run the real main on a simulated machine.
 import bytes
 import file_details
+import sha256
 import sim
 import server/scenarios {
   CommandResult, check_all_or_nothing, check_concurrent, read_file, run_command, start_command,
@@ -857,11 +858,26 @@ test "a run that finishes a move and then fails, for any reason, ends by saying 
   })
 }
 
+// Leaves what `kill_between_files` does, much more quickly.
+fn write_interrupted_move() {
+  original = forward(7, "10.0.0.1")
+  moved = forward(8, "10.0.0.2")
+  targets = ["a.org", "more/b.org"].map(file => journal.Target {
+    file,
+    original_hash: copy sha256.sha256(original)[..],
+    checked_hash: copy sha256.sha256(moved)[..],
+  })
+
+  begun = Journal { moves: Set.of(["10.0.0.1=10.0.0.2"]), report: ["a change"], targets }
+  write_file("z/.readdress/journal", bytes.encode(begun))
+  for file in ["z/a.org", "z/.readdress/1"] { write_file(file, moved) }
+}
+
 test "so does one that then meets a failing disk, or loses its report" with scenarios {
   set_time_limit(120s)
   rerun = each(Rerun.same_moves, Rerun.other_moves, Rerun.other_ttl)
   with_zones(() => {
-    kill_between_files("z 10.0.0.1=10.0.0.2")
+    write_interrupted_move()
     var run = CommandResult {}
     simulate(() => { run = run_command("z {rerun.arguments}") })
 
