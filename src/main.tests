@@ -225,7 +225,33 @@ test "a skipped zone's path that may lead back to a changing file stops the run"
   })
 }
 
-test "a skipped zone's path to some other file doesn't" with scenarios {
+test "a spare slash doesn't hide what a skipped zone includes" with scenarios {
+  with_shared_host(() => {
+    (path, folder) = each(
+      ("/etc/bind/hosts.inc", "/etc//bind"),
+      ("/etc/bind/hosts.inc", "/etc/bind//"),
+      ("/etc/bind/hosts.inc", "/etc/bind/."),
+      ("/etc/bind/hosts.inc", "/etc//bind/."),
+      ("/etc//bind/hosts.inc", "/etc/bind"),
+    )
+
+    write_file("z/b.org.zone", "{head}$INCLUDE {path}\n")
+    expect run_command("z --skip b.org.zone --server-folder {folder} 10.0.0.1=10.0.1.1")
+      == refusal_for([("b.org.zone", "hosts.inc")])
+  })
+}
+
+test "nor what it may include" with scenarios {
+  with_shared_host(() => {
+    write_file("z/a.org.zone", "{head}$INCLUDE inc/hosts.inc\n")
+    write_file("z/b.org.zone", "{head}$INCLUDE /etc/bind/inc//hosts.inc\n")
+    write_file("z/inc/hosts.inc", shared_host)
+    run = run_command("z --skip b.org.zone 10.0.0.1=10.0.1.1")
+    expect run.exit_code == 1 and run.stderr.contains("That may be inc/hosts.inc")
+  })
+}
+
+test "a skipped zone's path to some other file doesn't stop the run" with scenarios {
   with_shared_host(() => {
     (path, option) = each(
       ("/etc/bind/ns.inc", ""),
