@@ -16,6 +16,7 @@
 10. Without `--ttl`, no record's TTL changes.
 11. With `--config`, no view gains a reverse record that it had no copy of.
 12. A file is only ever replaced by the text that was checked for it.
+13. Spare slashes and `.` parts never change which file a path means. That goes for `$INCLUDE` lines, the list, `--server-folder`, `--skip` and `--origin`.
 
 ## Other rules
 - A serial that looks like YYYYMMDDnn jumps to today's date in UTC if that's higher. Any other goes up by one, and the one after 4294967295 is 1, which other servers take for newer (RFC 1982).
@@ -68,7 +69,7 @@
 - A zone with `in-view` and no `type` is whatever the other view has under that name, even by another `in-view`. If that view has no such zone, it's passed over.
 - A view has a copy of a reverse record if any of its zones that are read names that host at that old address, even where no lookup finds it. A record that's already at the new address isn't added, so no view gains it. Where one host's addresses merge, each address's record is judged as it's met.
 - A view has a primary zone for the new address if its own lookup of that address ends in one, even a skipped one. It has none if the lookup is delegated or ends in a secondary, and then it loses its copy. It isn't left without a record that its own zone already has at the new address.
-- A relative `directory` starts at the folder. A path that leaves the folder and comes back is followed if `--server-folder` shows that it does.
+- A relative `directory` starts at the folder. A path that leaves the folder and comes back is followed if `--server-folder` shows that it does. Without `--config`, only a full path is.
 - A listed file, and what it includes, is read even if it's hidden or has a backup's name. A link counts as a file that can't be opened.
 - A zone whose SOA record isn't at its listed name stops the run.
 - Zones that share a file are reported in the order of their names as they're printed, so a.org comes before b.com.

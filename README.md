@@ -111,6 +111,6 @@ The editing itself isn't proved to meet these rules, so a slip in it would show 
 - Which host gets the reverse record where addresses merge, which of a record's copies is moved, where a new line goes and how it's spelled, that a comment goes with its record, and that an owner or a TTL is only added where it's needed.
 - That runs on generated lists, whose zones and views share files or have their own reverse zones, do what a plain model does.
 - The report, the notes, and the last line of a run that fails.
-- That quotes around names change nothing, by making generated moves with and without them.
+- That quotes around names change nothing, and nor do spare slashes and `.` parts in paths, by making generated moves with and without them.
 - That a kill, a power cut, a failing disk, a second run or an edit by hand during a save loses nothing, and that a rerun notices a file that was put back, a damaged draft or another `--ttl`, by simulation.
 - Size: 64,000 hosts in 1,000 zones move in about 2 seconds and 230 MB, with or without `--ttl`, which was measured by hand. So do they with `--config`, where a dry run for 200,000 parked zones takes about 2 seconds and 400 MB, and files that no zone reaches aren't held in memory. Each record of a `$GENERATE` line is held in memory, so the longest line takes about 4 seconds and 960 MB, and several lines add up. Skipped files are searched for includes without being held in memory, at up to 3 seconds for each GB.

@@ -1,9 +1,10 @@
 // Finds the zones in the name server's list, which is a named.conf and all that it includes.
+import ./includes
 import ./names { Name }
 import ./statements { Part }
 import ./zones { Refusal, refusal }
 
-// A word of the list, such as a path, with the file and line that it's on.
+// A word of the list, with the file and line that it's on. A file's path has been tidied.
 pub data Mention { place: Text, word: Text }
 
 // The top of the list counts as a view.
@@ -90,7 +91,8 @@ fn Reader.read_file<E>(
     scope = scopes[statement.depth]
     if statement.parts is [:word(keyword), :word(path)]
         and keyword.equals_no_case_ascii("include") {
-      included = open(Mention { place, word: path }, @directory_so_far()) else continue
+      included =
+        open(Mention { place, word: includes.tidied(path) }, @directory_so_far()) else continue
       @enter(Mention { place, word: included.name })
       @read_file(included, scope, open)
       _ = @open_includes.pop()
@@ -130,7 +132,7 @@ fn Reader.read_statement(edit self, place: Str, parts: [Part], scope: Scope) -> 
     ("type", [:word(word)], :zone(at)) =>
       set_once(edit @zones[at].type_name, keyword, Mention { place, word })
     ("file", [:word(word)], :zone(at)) =>
-      set_once(edit @zones[at].file, keyword, Mention { place, word })
+      set_once(edit @zones[at].file, keyword, Mention { place, word: includes.tidied(word) })
     ("in-view", [:word(word)], :zone(at)) =>
       set_once(edit @zones[at].in_view, keyword, Mention { place, word })
     else => fail refusal("{place}: this {keyword} statement isn't understood")

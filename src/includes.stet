@@ -93,14 +93,11 @@ pub fn candidates(including: Str, word: [u8], search: Search) -> List<Text> {
     return [locate(path, directory, search.server_folder) else return []]
   }
 
-  paths: List<Text> = if path.starts_with("/") {
-    top = search.server_folder else return []
-    [path.strip_prefix("{top.trim_suffix("/")}/") else return []]
-  } else {
-    [path, "{including}/../{path}"]
+  if path.starts_with("/") {
+    return [locate(path, ".", search.server_folder) else return []]
   }
 
-  paths.filter_map(normalized)
+  [normalized(path), normalized("{including}/../{path}")].filter_map(name => name)
 }
 
 // Returns the name in the folder that the server means by `path`, or none if that may be outside
@@ -115,6 +112,13 @@ pub fn locate(path: Str, directory: Str, server_folder: Str?) -> Text? {
 
 fn followed(start: Str, path: Str) -> Text {
   if path.starts_with("/") { "{path}" } else { "{start}/{path}" }
+}
+
+// Returns the path without its spare slashes and `.` parts, unless that's all it has.
+pub fn tidied(path: Str) -> Text {
+  parts = path.split('/').filter(part => part is not "" | ".")
+  if parts.is_empty() { return path }
+  "{if path.starts_with("/") { "/" } else { "" }}{parts.join("/")}"
 }
 
 // Returns none if the path leaves the folder.

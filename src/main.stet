@@ -75,6 +75,8 @@ Options is cli.Cli {
   ttl as "--ttl TTL"
 }
 
+fn Options.skipped_names(self) -> List<Text> { @skipped.map(name => includes.tidied(name)) }
+
 data BadOption { message: Text }
 data LostOutput {}
 
@@ -102,7 +104,8 @@ fn read_request(options: Options) -> Request {
 
   var layout = Layout { search: Search { server_folder: options.server_folder } }
   for written in options.origins {
-    (file, zone) = written.cut_last('=')
+    (path, zone) = written.cut_last('=')
+    file = includes.tidied(path)
     origin = names.parse_full(zone else "")
       else fail BadOption { message: "expected --origin FILE=ZONE, but got {written}" }
     if layout.origins.get(file) is some(other) and other != origin {
@@ -122,7 +125,7 @@ fn read_request(options: Options) -> Request {
 
 fn make_plan(folder: io.Folder, options: Options, request: Request) -> (Files, Plan) {
   layout = read_layout(folder, options, request.layout)
-  left_out = layout.listing?.left_out else options.skipped
+  left_out = layout.listing?.left_out else options.skipped_names()
   files = read_files(folder, left_out, layout)
   skipped = skips.read(folder, left_out, files, layout)
   plan = plans.make(files, Request { ..request, layout }, skipped)
@@ -142,15 +145,14 @@ fn read_layout(folder: io.Folder, options: Options, given: Layout) -> Layout {
 
   file = options.config else return given
   list = Source { name: file.text(), bytes: io.read(file.path()) }
-  layout = listing.read(folder, list, options.skipped, options.server_folder)
+  layout = listing.read(folder, list, options.skipped_names(), options.server_folder)
   for note in layout.listing?.notes else [] { say("note: {note}") }
   layout
 }
 
 // Reads what the list leads to, or else everything below the folder that isn't hidden or skipped.
 fn read_files(folder: io.Folder, skipped: [Text], layout: Layout) -> Files {
-  if skipped.first_where(name => name is "" | "/" or not folder.exists(name.trim_suffix("/")))
-      is some(name) {
+  if skipped.first_where(name => name is "" | "/" or not folder.exists(name)) is some(name) {
     fail BadOption { message: "--skip names {name}, which isn't in the folder" }
   }
 

@@ -108,7 +108,8 @@ fn Skipped.read_includes(
     written = path.trim_chars("\"").utf8_lossy()
     if includes.candidates(file, path, search).first_where(name => exists(name)) is some(name) {
       included.push(name)
-    } else if written.contains("../") or written.starts_with("/") and search.server_folder is none {
+    } else if includes.tidied(written).contains("../")
+        or written.starts_with("/") and search.server_folder is none {
       unfollowed.push(written)
     }
   }
@@ -123,7 +124,8 @@ fn meanings(paths: [Text], exists: fn(Str) -> Bool) -> List<Text> {
 
 // Returns each name that a file in the folder could have, and that the path ends in.
 fn endings(path: Str) -> List<Text> {
-  parts = path.split('/').list()
+  tidy = includes.tidied(path)
+  parts = tidy.split('/').list()
   start = (parts.find_last_where(part => part is "" | "." | "..") else 0) + 1
   List.filled_by(parts.size - start, at => parts[start + at..].join("/"))
 }
@@ -135,7 +137,7 @@ pub fn is_wanted(file: Str, names: [Text]) -> Bool {
 // Whether the file is one of `names`, or is in a subfolder that is.
 pub fn is_named(file: Str, names: [Text]) -> Bool {
   names.any(name => {
-    rest = file.strip_prefix(name.trim_suffix("/")) else return false
+    rest = file.strip_prefix(name) else return false
     rest.is_empty() or rest.starts_with("/")
   })
 }
@@ -206,7 +208,7 @@ spec fn Skipped.has_no_way_to(self, source: Str, changed: Files) -> Bool {
 
 // The path ends neither in a changing file's name, nor in that of a file which includes one.
 spec fn Skipped.is_no_way_to(self, path: Str, changed: Files) -> Bool {
-  (every file, _ in changed { not ends_in(path, file) })
+  (every file, _ in changed { not ends_in(includes.tidied(path), file) })
     and every name in endings(path), file in reached(@may_include, name) { not changed.has(file) }
 }
 
@@ -251,7 +253,8 @@ fn Skipped.doubts_in(self, zone: Str, source: Str, changed: Files) -> List<Text>
 fn Skipped.ways_to(self, path: Str, changed: Files) -> List<Text> {
   claim result.is_empty() == @is_no_way_to(path, changed)
 
-  meant = changed.keys().filter(file => ends_in(path, file))
+  tidy = includes.tidied(path)
+  meant = changed.keys().filter(file => ends_in(tidy, file))
   if not meant.is_empty() { return meant }
   endings(path).flat_map(name => {
     reached(@may_include, name)
@@ -275,7 +278,8 @@ const copy_advice =
     + "such as *.bak, or move it out of the folder"
 
 test "a path ends in each name that follows one of its slashes" {
-  expect endings("/etc/bind/a") == ["etc/bind/a", "bind/a", "a"]
-  expect endings(each("../b/a", "c/../b/a", "/c//b/a", "/c/./b/a")) == ["b/a", "a"]
-  expect endings(each("/etc/", "../..", "")) == []
+  expect endings(each("/etc/bind/a", "/etc//bind/./a", "/etc/bind/a/"))
+    == ["etc/bind/a", "bind/a", "a"]
+  expect endings(each("../b/a", "c/../b/a", ".//../b//a")) == ["b/a", "a"]
+  expect endings(each("/", "/./", "../..", "")) == []
 }
