@@ -71,6 +71,26 @@ test "whatever is around a zone's name in its file's, the move is whole or --ori
   expect move_with(role, file, has_origin: true) == :moved
 }
 
+test "an included SOA line names the zone before its file does" {
+  authority = each("acme.org. 60", "$ORIGIN acme.org.\n@ 60")
+  files: Files = Map.of_pairs([
+    ("acme.org.txt", concat(["$INCLUDE head.inc\nwww A 10.0.0.1\n"])),
+    ("head.inc", concat(["{authority} SOA ns.isp.net. root.isp.net. 7 1 2 3 4\n"])),
+    ("0.10.in-addr.arpa.zone", concat([head, "1.0 PTR www.acme.org.\n"])),
+  ])
+
+  var moves = Moves()
+  moves.add("10.0.0.1=10.0.1.1")
+  today = Date.of(2027, 1, 6) else panic("not a date")
+  expect plans.make(files, Request { moves, today }).report == [
+    "acme.org.txt: acme.org. serial 7 -> 8",
+    "acme.org.txt:2: www.acme.org. 10.0.0.1 -> 10.0.1.1",
+    "0.10.in-addr.arpa.zone: 0.10.in-addr.arpa. serial 7 -> 8",
+    "0.10.in-addr.arpa.zone:2: removed 1.0.0.10.in-addr.arpa. PTR www.acme.org.",
+    "0.10.in-addr.arpa.zone: added 1.1.0.10.in-addr.arpa. PTR www.acme.org.",
+  ]
+}
+
 test "an odd name isn't doubted without a reason" {
   extra: List<(Str, Str)> = [
     ("2.0.10.in-addr.arpa", "{head}1 CNAME 1.acme"),
