@@ -17,6 +17,32 @@ test "a zone's contents count for more than its file's name" {
   expect survey([("a.org", "b.org. 60 IN SOA(ns root 7 1 2 3 4)")]) == ["a.org b.org."]
 }
 
+test "wherever an SOA line gives the zone's name, it's read as if --origin had given that" {
+  file = each("a.org.txt", "a.org", "b.org.zone", "x.a.org", "org.a.org", "db.192.0.2", "acme")
+  name = each("a.org", "x.a.org")
+  authority = each(
+    "{name}. 60 SOA ns root 7 1 2 3 4\n",
+    "$ORIGIN {name}.\n{soa}",
+    "$ORIGIN .\n{name} 60 SOA ns root 7 1 2 3 4\n",
+    "$INCLUDE bare.inc {name}.\n",
+  )
+
+  start = each(copy authority, "$INCLUDE head.inc\n", "$INCLUDE outer.inc\n")
+  hosts = each("www 60 A 10.0.0.1\n", "$INCLUDE hosts.inc\n", "$ORIGIN lab\n@ 60 CNAME www\n")
+  var files: Files = Map.of_pairs([
+    ("{file}", concat(each([copy start, "{hosts}"], ["{hosts}", copy start]))),
+    ("outer.inc", concat(["$INCLUDE head.inc\nftp CNAME www\n"])),
+    ("head.inc", concat([authority])),
+    ("bare.inc", concat([soa])),
+    ("hosts.inc", concat(["www 60 A 10.0.0.1\n"])),
+  ])
+
+  // The parts that it doesn't use would be taken for zones.
+  given = zones.load(files, file, names.parse_full(name))
+  files.retain((part, _) => given.sources.has(part))
+  expect load(files, Layout {}) == [given]
+}
+
 test "a name that can't be worked out has to be given" {
   file = each("db.192.0.2", "acme.zone")
   expect survey([(file, soa)])
