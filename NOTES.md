@@ -39,6 +39,7 @@
 - The limit on `$GENERATE` is for each line, and a folder's lines have none between them.
 - A record that comes from `$GENERATE` is never edited. If it would have to be, the run is refused.
 - An included file whose first line inherits its owner gets that owner written in, if the move changes the line above the `$INCLUDE`.
+- A name that the SOA line gives is the origin from the top of the zone's own file, as it is for a server.
 - A name that's guessed from a file's has to be confirmed with `--origin` if it looks wrong. That's when it looks like a reverse zone's and no address leads to it, as with `pri.2.0.192.in-addr.arpa`, or when an old address's reverse record suggests another, as www.acme.org does for the www in `acme.org.txt`. The second also goes for an included file that has the SOA record.
 - Without `--config`, a file that another includes isn't a zone of its own unless `--origin` names it. If only skipped zones include it, it's a zone just if it leads to an SOA record. A relative `$INCLUDE` path starts at the folder, or else beside the including file.
 - If an edit of an included file would be wrong for another zone that includes it, as with a shared SOA record, the run is refused.

@@ -24,7 +24,7 @@ That prints a report and a diff for the zones in example/. Without `--dry-run` i
 
 FILE in `--origin` and NAME are relative to FOLDER. Only `--origin` and `--skip` can be repeated, and a file has one `--origin`. All moves happen at once, so hosts can swap addresses.
 
-Without `--config`, any file below FOLDER that has an SOA record is a zone, apart from hidden files and backups such as `*.bak`. A zone's name comes from `--origin`, or from its own `$ORIGIN` or SOA line, or else from a file name such as `example.com.zone` or `db.example.com`. Not every wrong guess can be noticed, so check the names in a dry run. `$ORIGIN`, `$TTL`, `$INCLUDE`, `$GENERATE` and classless reverse zones (RFC 2317) are understood. A `$GENERATE` line may stand for up to 1,000,000 records, counting by its step. A longer one makes its zone unreadable, so the run is refused.
+Without `--config`, any file below FOLDER that has an SOA record is a zone, apart from hidden files and backups such as `*.bak`. A zone's name comes from `--origin`, or from its SOA line and any `$ORIGIN` above that, even in an included file, or else from a file name such as `example.com.zone` or `db.example.com`. Not every wrong guess can be noticed, so check the names in a dry run. `$ORIGIN`, `$TTL`, `$INCLUDE`, `$GENERATE` and classless reverse zones (RFC 2317) are understood. A `$GENERATE` line may stand for up to 1,000,000 records, counting by its step. A longer one makes its zone unreadable, so the run is refused.
 
 A run is refused if it would change a file that a skipped zone includes, directly or through other files, since that zone's serial wouldn't rise. Stop skipping the zone or, if it's only a copy, give it a backup's name or move it out of the folder. With `--config`, take it off the list instead. It's also refused if such a zone has an `$INCLUDE` path that can't be followed, and that ends in the name of a changing file, or of one that includes it. That means a path with `../` in it that leads to no file here, or a full path when there's no `--server-folder` to settle which file it is. Any other path that leads to no file here is passed over. If a skipped file can't be opened, what it includes isn't known, and the run goes on with a note where that may matter.
 

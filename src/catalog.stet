@@ -220,17 +220,19 @@ fn load_zone(files: Files, file: Str, layout: Layout) -> Zone {
   refuse_binary(files, file)
   search = layout.search
   if layout.origins.get(file) is some(origin) { return zones.load(files, file, origin, search) }
-  zones.load(files, file, none, search) catch _ {
-    var zone = zones.load(files, file, origin_in_name(file), search)
-    zone.is_name_guessed = true
-
-    // Under a wrong name, a reverse zone's records would be passed over without a word.
-    if zone.lines.any(is_stray_pointer) {
-      fail refusal("{file}: it has reverse records, so is it {zone.apex}? Name it with --origin")
-    }
-
-    zone
+  if zones.stated_name(files, file, search) is some(origin) {
+    return zones.load(files, file, origin, search)
   }
+
+  var zone = zones.load(files, file, origin_in_name(file), search)
+  zone.is_name_guessed = true
+
+  // Under a wrong name, a reverse zone's records would be passed over without a word.
+  if zone.lines.any(is_stray_pointer) {
+    fail refusal("{file}: it has reverse records, so is it {zone.apex}? Name it with --origin")
+  }
+
+  zone
 }
 
 // Whether the record looks like an address's, but is outside the reverse tree.

@@ -59,6 +59,7 @@ data Scope { origin: Name?, owner: Name? = none, above: Size? = none }
 
 data Reader {
   search: Search,
+  stops_at_authority: Bool = false,
   open_files: List<Text> = [],
   sources: Map<Text, List<Size>> = Map(),
   lines: List<Line> = [],
@@ -75,12 +76,24 @@ pub fn load(files: Files, file: Str, take origin: Name?, search: Search = Search
   Zone { file, sources: take reader.sources, apex, serial, lines: take reader.lines }
 }
 
+// Returns the zone's name if its SOA line gives it, in any of its files, whatever the first origin.
+pub fn stated_name(files: Files, file: Str, search: Search) -> Name? {
+  unknown = names.parse_full("unknown-origin.invalid") else panic("that's a name")
+  var reader = Reader { search, stops_at_authority: true }
+
+  // A mistake is reported when the zone itself is read.
+  reader.read_file(files, file, Scope { origin: unknown }) catch _ {}
+  (apex, _) = try reader.authority
+  if apex.is_within(unknown) { none } else { apex }
+}
+
 fn Reader.read_file(edit self, files: Files, file: Str, take scope: Scope) {
   bytes = files[file]
   _ = @sources.get_or_insert(file, [])
   @open_files.push(file)
   {
     for entry in syntax.entries(bytes) {
+      if @stops_at_authority and @authority is not none { break }
       if bytes[entry.span.start] == '$' {
         @read_directive(files, file, entry, edit scope)
       } else {
