@@ -133,3 +133,20 @@ test "a zone that only shares a part gets the record in a file of its own" {
   expect outcome(request, texts)
     == ["a: {raised}www A 172.16.0.7\n", "own: {raised}7.0 PTR www.a.org.\n", "rev: {raised}"]
 }
+
+test "so does one whose only records are in a header that it shares" {
+  request =
+    request_for("10.0.0.1=10.0.1.1", "a=a.org old=0.0.10.in-addr.arpa new=1.0.10.in-addr.arpa")
+  expect outcome(request, [
+    ("a", "{head}www A 10.0.0.1\n"),
+    ("old", "$INCLUDE head\n1 PTR www.a.org.\n"),
+    ("new", "$INCLUDE head\n"),
+    ("head", head),
+  ])
+    == [
+      "a: {raised}www A 10.0.1.1\n",
+      "head: {raised}",
+      "new: $INCLUDE head\n1 PTR www.a.org.\n",
+      "old: $INCLUDE head\n",
+    ]
+}

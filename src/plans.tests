@@ -231,6 +231,24 @@ test "a record that replaces a file's only line doesn't bring a blank line" {
   ])[1] == ("more", "9 PTR www.a.org.\n")
 }
 
+test "a zone that's only includes gets the record at the end of its own file" {
+  includes = "$INCLUDE soa.inc\n$INCLUDE K1.key\n{each("", "$INCLUDE ns.inc\n")}"
+  expect changes("10.0.0.1=10.0.1.1", [
+    ("a.org", "{head}www A 10.0.0.1\n"),
+    (old_zone, "{head}$INCLUDE ns.inc\n1 PTR www.a.org.\n"),
+    (new_zone, includes),
+    ("soa.inc", head),
+    ("K1.key", "{new_zone}. IN DNSKEY 256 3 13 AAAA\n"),
+    ("ns.inc", "@ NS ns.isp.net.\n"),
+  ])
+    == [
+      (old_zone, "{raised}$INCLUDE ns.inc\n"),
+      (new_zone, "{includes}1 PTR www.a.org.\n"),
+      ("a.org", "{raised}www A 10.0.1.1\n"),
+      ("soa.inc", raised),
+    ]
+}
+
 test "a serial that an unchanged zone shares isn't raised" {
   expect changes("10.0.0.1=10.0.0.2", [
     ("a.org", "$INCLUDE soa\nwww A 10.0.0.1\n"),
