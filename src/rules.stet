@@ -203,7 +203,8 @@ pub spec fn is_lost_to_a_view(
 }
 
 // Each new reverse record follows its host from an old address, to where the new one is looked up.
-// None is added to a zone that shares all its files, or to a view that had no copy of it.
+// It's written in the zone's own file. None is added to a zone that shares all its files, or to a
+// view that had no copy of it.
 pub spec fn adds_only_followers(
   directory: Directory,
   moves: Moves,
@@ -215,7 +216,8 @@ pub spec fn adds_only_followers(
 
   every line in now.lines {
     if line.record.content is :pointer(host) and not has_record(was, line.record) {
-      is_follower(directory, moves, number, line.record.owner, host, line.record.ttl)
+      line.file == was.file
+        and is_follower(directory, moves, number, line.record.owner, host, line.record.ttl)
     }
   }
 }
