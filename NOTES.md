@@ -31,7 +31,7 @@
 - An address record outside its file's zone is edited and takes its reverse record along. A moved host's reverse record moves even from a zone that a more specific one hides.
 - A reverse record stays where it is, and is copied, if its host will still have that address.
 - A moved reverse record keeps its TTL and the comment on its line. If it has copies in several zones, all are removed, and the one that a lookup finds is moved. Comments on other lines stay where they are, and so does the comment of a record that's dropped or was already at its new address.
-- A new reverse record goes in the zone's own file, after the nearest lower name.
+- A new reverse record goes in the zone's own file, after the nearest lower name, or at its end if no record is written out there.
 - A reverse record goes where a lookup would find it. So if the /24 is in the folder, a classless zone is used only where every view of the /24 has a CNAME record that leads to it.
 - Two files may hold views of one zone, and both are edited. A reverse record that would have to go into one of them is blocked.
 - Any zone that can't be read stops the run. So does an unknown record type, unless it's written as TYPEnnn, and so does a file that has both a zone's text and NUL bytes, such as UTF-16 or a tar archive.
@@ -74,7 +74,7 @@
 - A listed file, and what it includes, is read even if it's hidden or has a backup's name. A link counts as a file that can't be opened.
 - A zone whose SOA record isn't at its listed name stops the run.
 - Zones that share a file are reported in the order of their names as they're printed, so a.org comes before b.com.
-- A file is shared if it's part of two listed zones that are read, even by `$INCLUDE`. A new reverse record that would have to be added to one is blocked, but one that's already there will do.
+- A file is shared if it's part of two listed zones that are read, even by `$INCLUDE`. A new reverse record is blocked if its zone's own file is shared, but one that's already there will do. A zone that only shares its SOA record isn't blocked, so the run is refused unless the others change too.
 - A skipped or secondary zone blocks a new reverse record whichever view it's in, and also if it hides a CNAME record on the way. One with the same name as the zone that's edited doesn't block it, unless it's a skipped one whose view would be left without the record.
 - A zone of `type mirror`, `stub`, `static-stub` or `forward` blocks nothing.
 - A part of the list that can be read is read in spite of `--skip`, with a note. Its zones are edited unless their own files are skipped.

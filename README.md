@@ -78,11 +78,11 @@ NOTES.md has the finer rules, and REVIEWS.md the known bugs.
 - Every line that stays has the owner that it had. It also keeps its TTL, unless `--ttl` gives it one.
 - A reverse record is removed exactly when its host leaves that address for good. So an unrelated host's is never lost, and nor is a moved host's at another address.
 - A moved host's reverse record ends up in the most specific of these zones for the new address. It may be missing only with `--drop-blocked`, and then only if it's blocked.
-- No other reverse record appears. A new one has the TTL of one of its old copies, and only shares its name with those of hosts that had an old address in common with its own.
+- No other reverse record appears. A new one is in its zone's own file, has the TTL of one of its old copies, and only shares its name with those of hosts that had an old address in common with its own.
 - With `--config`, a new reverse record only appears in views that had a copy of it. Unless `--drop-blocked` is given, no view that had a copy is left looking for it in a primary zone that lacks it. Finding each zone's views, and where one view's lookup leads, is only tested.
 - The rest of each file is the same, byte for byte and in order. In a line that stays, only the address, the serial or the TTL from `--ttl` is replaced, and only an owner or a TTL is added. The spaces beside those may change, and a file's last line may gain a line break. A removed record may leave its comments behind. A file that isn't part of a zone isn't changed.
 - No comment is lost, though one may go to another changed file.
-- With `--config`, the zones in these rules are just the listed primary zones that aren't skipped, each under its listed name, and each zone of a shared file is judged by itself. No new reverse record goes in a zone whose files are all shared. Reading the list, and finding which files are skipped or shared, is only tested.
+- With `--config`, the zones in these rules are just the listed primary zones that aren't skipped, each under its listed name, and each zone of a shared file is judged by itself. No new reverse record goes in a zone whose own file is shared. Reading the list, and finding which files are skipped or shared, is only tested.
 
 The editing itself isn't proved to meet these rules, so a slip in it would show as a refusal that says "can't be edited safely".
 
@@ -108,7 +108,7 @@ The editing itself isn't proved to meet these rules, so a slip in it would show 
 
 **Only tested**
 - That a fair move is made and not refused, against a plain model and on generated untidy folders.
-- Which host gets the reverse record where addresses merge, which of a record's copies is moved, where a new line goes and how it's spelled, that a comment goes with its record, and that an owner or a TTL is only added where it's needed.
+- Which host gets the reverse record where addresses merge, which of a record's copies is moved, where in the file a new line goes and how it's spelled, that a comment goes with its record, and that an owner or a TTL is only added where it's needed.
 - That runs on generated lists, whose zones and views share files or have their own reverse zones, do what a plain model does.
 - The report, the notes, and the last line of a run that fails.
 - That quotes around names change nothing, and nor do spare slashes and `.` parts in paths, by making generated moves with and without them.

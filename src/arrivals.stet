@@ -33,7 +33,11 @@ pub fn Arrivals.are_all_expected(self, was: Loaded) -> Bool {
     rules.adds_only_followers(@survey.directory, @survey.moves, @number, was.zone, @now)
   }
 
-  @now.lines.all(line => was.records.has(line.record) or @is_expected(line.record))
+  @now.lines.all(line => {
+    line.record.content is not :pointer(_)
+      or was.records.has(line.record)
+      or line.file == was.zone.file and @is_expected(line.record)
+  })
 }
 
 fn Arrivals.is_expected(self, record: Record) -> Bool {
@@ -43,14 +47,14 @@ fn Arrivals.is_expected(self, record: Record) -> Bool {
 
   :pointer(host) = record.content else return true
   departures = @expected.get(record.owner) else return false
-  not @is_all_shared() and departures.any(departure => {
+  not @is_shared() and departures.any(departure => {
     departure.host == host
       and departure.ttl == record.ttl
       and @survey.is_known_in_views(@number, host, departure.from)
   })
 }
 
-fn Arrivals.is_all_shared(self) -> Bool { @survey.directory.zones[@number].is_all_shared }
+fn Arrivals.is_shared(self) -> Bool { @survey.directory.zones[@number].is_shared }
 
 pub fn Arrivals.join_no_stranger(self, was: Loaded) -> Bool {
   claim if result {
@@ -90,7 +94,7 @@ pub fn Arrivals.are_complete(self, may_drop: Bool) -> Bool {
 
   homeless = @survey.bound_for(none)
   if not may_drop and not homeless.is_empty() { return false }
-  is_complete = may_drop and @is_all_shared()
+  is_complete = may_drop and @is_shared()
     or @expected.all(
       (name, departures) => departures.all(departure => @is_received(name, departure, may_drop))
     )

@@ -75,13 +75,7 @@ fn mark_shared(edit found: List<Zone>) {
     for file, _ in zone.sources { zone_counts.increment(file) }
   }
 
-  for edit zone in found {
-    zone.shared_files = Set.of(zone.sources.keys().filter(file => zone_counts[file] > 1))
-
-    // A new record always follows one that's written out.
-    zone.is_all_shared =
-      zone.lines.all(line => line.is_generated or zone.shared_files.has(line.file))
-  }
+  for edit zone in found { zone.is_shared = zone_counts[zone.file] > 1 }
 }
 
 fn load_listed(files: Files, file: Str, name: Name, search: Search) -> Zone {

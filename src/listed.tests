@@ -102,9 +102,9 @@ const host_files: List<(Str, Str)> = [
 ]
 
 test "a reverse record that would have to go in a shared file is blocked" {
-  (first, second) = each(("empty", "empty"), ("empty", "other"), ("one", "other"))
+  (first, second) = each(("empty", "empty"), ("empty", "other"))
   listed = "{first}=16.172.in-addr.arpa {second}=17.172.in-addr.arpa"
-  texts = host_files + [("empty", head), ("one", "$INCLUDE empty"), ("other", "$INCLUDE empty")]
+  texts = host_files + [("empty", head), ("other", "$INCLUDE empty")]
   expect outcome(request_with("10.0.0.1=172.16.0.7", listed), texts) == [
     "rev:3: the reverse record of www.a.org. can't move to 172.16.0.7, "
       + "since 16.172.in-addr.arpa., in {first}, shares its file with another zone",
@@ -121,7 +121,7 @@ test "one that's already in the shared file isn't" {
     == ["a: {raised}www A 172.16.0.7\n", "rev: {raised}"]
 }
 
-test "a zone that only shares a part gets the record in a file of its own" {
+test "a zone that only shares a part gets the record in its own file" {
   request = request_with("10.0.0.1=172.16.0.7", "one=16.172.in-addr.arpa other=17.172.in-addr.arpa")
   texts = host_files + [
     ("one", "$INCLUDE own\n$INCLUDE ns\n"),
@@ -130,8 +130,12 @@ test "a zone that only shares a part gets the record in a file of its own" {
     ("ns", "@ NS ns.\n"),
   ]
 
-  expect outcome(request, texts)
-    == ["a: {raised}www A 172.16.0.7\n", "own: {raised}7.0 PTR www.a.org.\n", "rev: {raised}"]
+  expect outcome(request, texts) == [
+    "a: {raised}www A 172.16.0.7\n",
+    "one: $INCLUDE own\n$INCLUDE ns\n7.0 PTR www.a.org.\n",
+    "own: {raised}",
+    "rev: {raised}",
+  ]
 }
 
 test "so does one whose only records are in a header that it shares" {
@@ -149,4 +153,11 @@ test "so does one whose only records are in a header that it shares" {
       "new: $INCLUDE head\n1 PTR www.a.org.\n",
       "old: $INCLUDE head\n",
     ]
+}
+
+test "but it can't raise a serial that an unchanged zone shares" {
+  listed = "one=16.172.in-addr.arpa other=17.172.in-addr.arpa"
+  texts = host_files + [("empty", head), ("one", "$INCLUDE empty"), ("other", "$INCLUDE empty")]
+  expect outcome(request_with("10.0.0.1=172.16.0.7", listed), texts)
+    == ["other can't be edited safely: its serial wouldn't rise exactly when its records change"]
 }

@@ -53,11 +53,11 @@ pub fn Patches.replace(edit self, line: Line, take text: List<u8>) {
   @by_file.get_or_insert(line.file, Map()).put(line.span, text)
 }
 
-// Adds a line after `line`, and after any that were added there before.
-pub fn Patches.add_after(edit self, files: Files, line: Line, text: [u8]) {
-  ending = line_break(files[line.file])
-  gap = Span { start: line.span.end, end: line.span.end }
-  edit added = @by_file.get_or_insert(line.file, Map()).get_or_insert(gap, [])
+// Adds a line where another ends, after any that were added there before.
+pub fn Patches.add(edit self, files: Files, file: Str, at: Size, text: [u8]) {
+  ending = line_break(files[file])
+  gap = Span { start: at, end: at }
+  edit added = @by_file.get_or_insert(file, Map()).get_or_insert(gap, [])
   for part in (text.strip_suffix("\n") else text).split('\n') {
     added.extend(concat([part.strip_suffix("\r") else part, ending]))
   }
@@ -71,8 +71,7 @@ pub fn Patches.apply(self, files: Files) -> Files {
     var patched = List<u8>(), done = 0
     for span in texts.keys().sorted_by(span => (span.start, span.end)) {
       patched.extend(bytes[done..span.start])
-      has_text = patched.size > syntax.text_start(bytes)
-      is_after_unended_line = span.start == bytes.size and has_text and not patched.ends_with("\n")
+      is_after_unended_line = span.start == bytes.size and not patched.ends_with("\n")
       if is_after_unended_line { patched.extend(line_break(bytes)) }
       patched.extend(texts[span])
       done = span.end

@@ -157,7 +157,7 @@ fn verify(files: Files, changed: Files, before: [Zone], request: Request) {
 
 // A file's name doesn't tell which of its zones is meant.
 fn label(zone: Zone) -> Text {
-  if zone.shared_files.has(zone.file) { "{zone.file}, as {zone.apex}," } else { zone.file }
+  if zone.is_shared { "{zone.file}, as {zone.apex}," } else { zone.file }
 }
 
 fn unsafe_edit(file: Str, harm: Harm) -> Refusal {

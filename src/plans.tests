@@ -222,13 +222,19 @@ test "a file that's included twice doesn't inherit from itself" {
     == [("a.org", "{raised}{includes}"), ("hosts", " A 10.0.0.2\n")]
 }
 
-test "a record that replaces a file's only line doesn't bring a blank line" {
+test "a record leaves an included file for the zone's own, even if that has no other" {
   expect changes("10.0.0.1=10.0.0.9", [
     ("a.org", "{head}www A 10.0.0.1\n"),
     (old_zone, "$INCLUDE soa\n$INCLUDE more\n"),
     ("soa", head),
     ("more", "1 PTR www.a.org."),
-  ])[1] == ("more", "9 PTR www.a.org.\n")
+  ])
+    == [
+      (old_zone, "$INCLUDE soa\n$INCLUDE more\n9 PTR www.a.org.\n"),
+      ("a.org", "{raised}www A 10.0.0.9\n"),
+      ("more", ""),
+      ("soa", raised),
+    ]
 }
 
 test "a zone that's only includes gets the record at the end of its own file" {
@@ -247,6 +253,46 @@ test "a zone that's only includes gets the record at the end of its own file" {
       ("a.org", "{raised}www A 10.0.1.1\n"),
       ("soa.inc", raised),
     ]
+}
+
+test "records at the end of a file are in order, and mean the same whatever is in force there" {
+  (ending, added) = each(
+    ("", "1 PTR x.a.org.\n2 PTR y.a.org.\n"),
+    ("; the end", "1 PTR x.a.org.\n2 PTR y.a.org.\n"),
+    ("$GENERATE 5-6 $ PTR h$.", "1 PTR x.a.org.\n2 PTR y.a.org.\n"),
+    ("$INCLUDE key b.org.", "1 60 PTR x.a.org.\n2 PTR y.a.org.\n"),
+    ("$TTL 5", "1 60 PTR x.a.org.\n2 60 PTR y.a.org.\n"),
+    ("$ORIGIN 0.10.in-addr.arpa.", "1.1 PTR x.a.org.\n2.1 PTR y.a.org.\n"),
+  )
+
+  line_break = each("\n", "\r\n")
+  text = "$INCLUDE soa{line_break}{ending}".trim_end()
+  expect changes("10.0.0.1=10.0.1.2 10.0.0.2=10.0.1.1", [
+    ("a.org", "{head}y A 10.0.0.1\nx A 10.0.0.2\n"),
+    (old_zone, "{head}1 PTR y.a.org.\n2 PTR x.a.org.\n"),
+    (new_zone, "; new{line_break}{text}{each("", line_break)}"),
+    ("soa", "@ 60 SOA ns root 7 1 2 3 4\n"),
+    ("key", "$ORIGIN c.org.\n@ 5 DNSKEY 256 3 13 AAAA\n"),
+  ])[1] == (new_zone, "; new{line_break}{text}{line_break}{added.replace("\n", line_break)}")
+}
+
+test "a new record isn't let into an included file" {
+  files = files_of([
+    ("a.org", "{head}www A 10.0.0.1\n"),
+    (old_zone, "{head}1 PTR www.a.org.\n$INCLUDE more\n"),
+    ("more", ""),
+  ])
+  request = request_for("10.0.0.1=10.0.0.2")
+  proposed = files_of([
+    ("a.org", "{raised}www A 10.0.0.2\n"),
+    (old_zone, "{raised}$INCLUDE more\n"),
+    ("more", "2 PTR www.a.org.\n"),
+  ])
+  expect verify(files, proposed, catalog.load(files, request.layout), request) fails zones.Refusal {
+    reasons: [
+      "0.0.10.in-addr.arpa can't be edited safely: a reverse record would appear where it doesn't belong",
+    ],
+  }
 }
 
 test "a serial that an unchanged zone shares isn't raised" {

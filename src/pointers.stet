@@ -180,7 +180,7 @@ fn Planner.arrive(edit self, zones: [Zone], pointer: Pointer, from: Addr, to: Ad
     :taken_by(other) => {
       fail reverse.NoHome { reason: "that address belongs to {other} in {zones[home.zone].file}" }
     }
-    :free if zones[home.zone].is_all_shared => {
+    :free if zones[home.zone].is_shared => {
       zone = zones[home.zone]
       fail reverse.NoHome {
         reason: "{zone.apex}, in {zone.file}, shares its file with another zone",

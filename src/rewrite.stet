@@ -8,9 +8,13 @@ import ./records { Record }
 import ./syntax { Span }
 import ./zones { Files, Line, Zone }
 
-// A record of the new zone. Its text comes from `source`. If it `is_new`, it follows the line
-// `place`, and otherwise it is that line. `number` is the position of `place` in the old zone.
-data Row { record: read Record, source: read Line, place: read Line, number: Size, is_new: Bool }
+// A record of the new zone. Its text comes from `source`. If it `is_new`, it follows the line at
+// `place`, and otherwise it is that line.
+data Row { record: read Record, source: read Line, place: Place, is_new: Bool }
+
+// A line's position in the old zone, and what's in force there. The position after the last line
+// stands for the end of the zone's own file.
+data Place { number: Size, origin: read Name, default_ttl: u32? }
 
 // The lines whose TTL changes in some zone, by their file. One that's included may inherit the new
 // TTL in one zone and not in another, and has to be written the same way for both.
@@ -60,9 +64,10 @@ pub fn patch_zone(
     if wording == Wording {} { continue }
     text = patches.reworded(files, row.source, wording)
     if row.is_new {
-      all_patches.add_after(files, row.place, text)
+      end = zone.lines.get(row.place.number)?.span.end else files[zone.file].size
+      all_patches.add(files, zone.file, end, text)
     } else {
-      all_patches.replace(row.place, text)
+      all_patches.replace(row.source, text)
     }
   }
 }
@@ -70,55 +75,45 @@ pub fn patch_zone(
 fn new_rows(zone: Zone, transfers: Transfers) -> List<Row> {
   followers = place_arrivals(zone, transfers.arrivals)
   var rows = List<Row>()
-  for number, line in zone.lines {
-    if not transfers.removed.has(number) {
-      rows.push(Row { record: line.record, source: line, place: line, number, is_new: false })
+  for number in 0..=zone.lines.size {
+    place = if zone.lines.get(number) is some(line) {
+      Place { number, origin: line.origin, default_ttl: line.default_ttl }
+    } else {
+      Place { number, origin: zone.last_origin, default_ttl: zone.last_default_ttl }
+    }
+
+    if zone.lines.get(number) is some(line) and not transfers.removed.has(number) {
+      rows.push(Row { record: line.record, source: line, place, is_new: false })
     }
 
     following = followers.get(number) else continue
     for at in following {
       arrival = transfers.arrivals[at]
-      rows.push(Row {
-        record: arrival.record,
-        source: arrival.source,
-        place: line,
-        number,
-        is_new: true,
-      })
+      rows.push(Row { record: arrival.record, source: arrival.source, place, is_new: true })
     }
   }
 
   rows
 }
 
-// Returns the arrivals that follow each line. Each goes after the line with the nearest name that
-// isn't higher than its own, so a zone that's in order stays in order.
+// Returns the arrivals for each place. Each goes in the zone's own file, after the line with the
+// nearest name that isn't higher than its own, so a zone that's in order stays in order. If no
+// record is written out there, they go at its end.
 fn place_arrivals(zone: Zone, arrivals: [Arrival]) -> Map<Size, List<Size>> {
   var followers = Map<Size, List<Size>>()
   if arrivals.is_empty() { return followers }
 
-  // An included file is the last resort, since other zones may include it too.
-  var anchors =
-    ranked(zone.lines, line => if line.file == zone.file { written_owner(line) } else { none })
-  if anchors.is_empty() {
-    anchors = ranked(zone.lines, line => if zone.shared_files.has(line.file) {
-      none
-    } else {
-      written_owner(line)
-    })
-  }
+  anchors = ranked(zone.lines, line => {
+    if line.file == zone.file and not line.is_generated { line.record.owner } else { none }
+  })
 
   for (rank, at) in ranked(arrivals, arrival => arrival.record.owner) {
     lower_count = anchors.partition_point(anchor => anchor.0 <= rank)
-    anchor = anchors[if lower_count > 0 { lower_count - 1 } else { anchors.size - 1 }]
-    followers.get_or_insert(anchor.1, []).push(at)
+    anchor = anchors[..lower_count].last() else anchors.last()
+    followers.get_or_insert(anchor?.1 else zone.lines.size, []).push(at)
   }
 
   followers
-}
-
-fn written_owner(line: Line) -> Name? {
-  if line.is_generated { none } else { line.record.owner }
 }
 
 // Returns the rank and the position of each item that has a name, in order.
@@ -137,7 +132,9 @@ fn owners_to_state(zone: Zone, rows: [Row]) -> List<Bool> {
   firsts = first_lines(zone)
   var positions = Map<Size, List<Size>>()
   for at, row in rows {
-    if not row.place.is_generated { positions.get_or_insert(firsts[row.number], []).push(at) }
+    if zone.lines.get(row.place.number) is some(line) and not line.is_generated {
+      positions.get_or_insert(firsts[row.place.number], []).push(at)
+    }
   }
 
   var states = List.filled(rows.size, false)
@@ -176,8 +173,8 @@ fn owner_passed_in(zone: Zone, rows: [Row], first: Size) -> Name? {
   var number = first
   loop {
     number = try zone.lines[number].above
-    last = try rows[..rows.partition_point(row => row.number <= number)].last()
-    if last.number == number { return last.record.owner }
+    last = try rows[..rows.partition_point(row => row.place.number <= number)].last()
+    if last.place.number == number { return last.record.owner }
   }
 }
 

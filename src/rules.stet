@@ -203,7 +203,7 @@ pub spec fn is_lost_to_a_view(
 }
 
 // Each new reverse record follows its host from an old address, to where the new one is looked up.
-// It's written in the zone's own file. None is added to a zone that shares all its files, or to a
+// It's written in the zone's own file. None is added to a zone that shares that file, or to a
 // view that had no copy of it.
 pub spec fn adds_only_followers(
   directory: Directory,
@@ -231,7 +231,7 @@ pub spec fn is_follower(
   ttl: u32,
 ) -> Bool {
   directory.answers_for(number, owner)
-    and not directory.zones[number].is_all_shared
+    and not directory.zones[number].is_shared
     and any from: Addr {
       departs(directory, moves, host, ttl, from)
         and directory.home_if_any(moves.destination(from)) is some(home)
@@ -291,7 +291,7 @@ pub spec fn is_received(
   home = directory.home_if_any(moves.destination(from)) else return may_drop
   if home.zone != number { return true }
   if is_lost_to_a_view(directory, moves, host, from, home) { return may_drop }
-  may_drop and directory.zones[number].is_all_shared
+  may_drop and directory.zones[number].is_shared
     or may_drop and not is_known_in_views(directory, moves, number, host, from)
     or has_arrived(directory.zones, may_drop, now, home.name, host, from)
 }

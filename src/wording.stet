@@ -76,6 +76,7 @@ spec fn has_comment(piece: Piece, wanted: [u8]) -> Bool {
 // spaces that pad those, and a line break where the file had ended without one.
 fn stays(was: Piece, now: Piece, moves: Moves) -> Bool {
   if was.text == now.text { return true }
+  if was.line is none and now.line is none { return ends_alike(was.text, now.text) }
   (some(old_line), some(new_line)) = (was.line, now.line) else return false
   before = pieces.parts(was.text, old_line) else return false
   after = pieces.parts(now.text, new_line) else return false

@@ -39,6 +39,16 @@ test "what a move writes is accepted" {
   expect accepts([("::A", "::A\n2 PTR x. ; web\n")])
 }
 
+test "a last line that has no record may only gain a line break" {
+  last = each("$TTL 5", "; end")
+  files: Files = Map.of_pairs([("z", concat([original, "\n", last]))])
+  (added, is_fair) = each(("\n2 PTR x.\n", true), ("0\n2 PTR x.\n", false), ("\n\n", false))
+  changed: Files = Map.of_pairs([("z", concat([files["z"], added]))])
+  was = load(files)
+  now = load(changed)
+  expect check(Loaded(was), Loaded(now), files, changed, Moves()) == is_fair
+}
+
 test "a line that's lost, added or moved is noticed" {
   expect not accepts([each(("; Rack 1\n", ""), ("\n\n", "\n"), ("\nftp  IN AAAA ::A", "\n"))])
   expect not accepts([("www", each("; web\nwww", "\nwww", "$TTL 60\nwww", "1 PTR x.\nwww"))])

@@ -17,10 +17,11 @@ pub data Zone {
   apex: Name,
   serial: u32,
   lines: List<Line>,
-  is_name_guessed: Bool = false,    // Whether it was read under a name that came from its file's.
-  shared_files: Set<Text> = Set(),  // Those of its sources that another listed zone has too.
-  is_all_shared: Bool = false,      // Whether a new record could only go in one of those.
-  views: Set<View> = Set(),         // Those of the server's list that have it.
+  last_origin: Name,  // This and the next are what's in force at the end of `file`.
+  last_default_ttl: u32?,
+  is_name_guessed: Bool = false,  // Whether it was read under a name that came from its file's.
+  is_shared: Bool = false,        // Whether `file` is part of another listed zone too.
+  views: Set<View> = Set(),       // Those of the server's list that have it.
 }
 
 // A record, with where and how it's written.
@@ -71,23 +72,32 @@ data Reader {
 // Reads the zone in `file`, starting with `origin`, if that's known.
 pub fn load(files: Files, file: Str, take origin: Name?, search: Search = Search {}) -> Zone {
   var reader = Reader { search }
-  reader.read_file(files, file, Scope { origin })
+  var scope = Scope { origin }
+  reader.read_file(files, file, edit scope)
   (apex, serial) = reader.authority else fail refusal("{file}: there's no SOA record")
-  Zone { file, sources: take reader.sources, apex, serial, lines: take reader.lines }
+  Zone {
+    file,
+    sources: take reader.sources,
+    apex,
+    serial,
+    lines: take reader.lines,
+    last_origin: scope.origin else apex,
+    last_default_ttl: reader.default_ttl,
+  }
 }
 
 // Returns the zone's name if its SOA line gives it, in any of its files, whatever the first origin.
 pub fn stated_name(files: Files, file: Str, search: Search) -> Name? {
   unknown = names.parse_full("unknown-origin.invalid") else panic("that's a name")
-  var reader = Reader { search, stops_at_authority: true }
+  var reader = Reader { search, stops_at_authority: true }, scope = Scope { origin: unknown }
 
   // A mistake is reported when the zone itself is read.
-  reader.read_file(files, file, Scope { origin: unknown }) catch _ {}
+  reader.read_file(files, file, edit scope) catch _ {}
   (apex, _) = try reader.authority
   if apex.is_within(unknown) { none } else { apex }
 }
 
-fn Reader.read_file(edit self, files: Files, file: Str, take scope: Scope) {
+fn Reader.read_file(edit self, files: Files, file: Str, edit scope: Scope) {
   bytes = files[file]
   _ = @sources.get_or_insert(file, [])
   @open_files.push(file)
@@ -121,7 +131,7 @@ fn Reader.read_directive(edit self, files: Files, file: Str, entry: Entry, edit 
       // As in BIND, the file starts with this origin and owner, and can't change them for us.
       var inner = copy scope
       if words.get(2) is some(word) { inner.origin = read_name(entry, word, scope.origin) }
-      @read_file(files, included, inner)
+      @read_file(files, included, edit inner)
     }
     else => fail mistake(entry, "this {words[0].utf8_lossy()} line isn't understood")
   }
