@@ -119,13 +119,12 @@ fn Skipped.read_includes(
 
 // Returns the files in the folder whose names end one of the paths.
 fn meanings(paths: [Text], exists: fn(Str) -> Bool) -> List<Text> {
-  paths.flat_map(path => endings(path)).filter(name => exists(name))
+  paths.flat_map(path => endings(includes.tidied(path))).filter(name => exists(name))
 }
 
-// Returns each name that a file in the folder could have, and that the path ends in.
+// Returns each name that a file in the folder could have, and that the tidied path ends in.
 fn endings(path: Str) -> List<Text> {
-  tidy = includes.tidied(path)
-  parts = tidy.split('/').list()
+  parts = path.split('/').list()
   start = (parts.find_last_where(part => part is "" | "." | "..") else 0) + 1
   List.filled_by(parts.size - start, at => parts[start + at..].join("/"))
 }
@@ -202,13 +201,15 @@ spec fn Skipped.is_beyond_doubt(self, zone: Str, changed: Files) -> Bool {
 
 spec fn Skipped.has_no_way_to(self, source: Str, changed: Files) -> Bool {
   if @unfollowed.get(source) is some(paths) {
-    every path in paths { @is_no_way_to(path, changed) }
+    every path in paths { @is_no_way_to(includes.tidied(path), changed) }
   }
 }
 
 // The path ends neither in a changing file's name, nor in that of a file which includes one.
 spec fn Skipped.is_no_way_to(self, path: Str, changed: Files) -> Bool {
-  (every file, _ in changed { not ends_in(includes.tidied(path), file) })
+  opaque
+
+  (every file, _ in changed { not ends_in(path, file) })
     and every name in endings(path), file in reached(@may_include, name) { not changed.has(file) }
 }
 
@@ -243,18 +244,17 @@ fn Skipped.doubts_in(self, zone: Str, source: Str, changed: Files) -> List<Text>
   paths = @unfollowed.get(source) else return []
   includer = if source == zone { "it" } else { "its part {source}" }
   paths.flat_map(path => {
-    @ways_to(path, changed).map(way => {
+    @ways_to(includes.tidied(path), changed).map(way => {
       "{zone} is skipped, but {includer} includes {path}. That may be {way}, which would change"
     })
   })
 }
 
-// Describes each changing file that the path may mean, or else each that it may lead to.
+// Describes each changing file that the tidied path may mean, or else each that it may lead to.
 fn Skipped.ways_to(self, path: Str, changed: Files) -> List<Text> {
   claim result.is_empty() == @is_no_way_to(path, changed)
 
-  tidy = includes.tidied(path)
-  meant = changed.keys().filter(file => ends_in(tidy, file))
+  meant = changed.keys().filter(file => ends_in(path, file))
   if not meant.is_empty() { return meant }
   endings(path).flat_map(name => {
     reached(@may_include, name)
@@ -278,8 +278,8 @@ const copy_advice =
     + "such as *.bak, or move it out of the folder"
 
 test "a path ends in each name that follows one of its slashes" {
-  expect endings(each("/etc/bind/a", "/etc//bind/./a", "/etc/bind/a/"))
+  expect endings(includes.tidied(each("/etc/bind/a", "/etc//bind/./a", "/etc/bind/a/")))
     == ["etc/bind/a", "bind/a", "a"]
-  expect endings(each("../b/a", "c/../b/a", ".//../b//a")) == ["b/a", "a"]
-  expect endings(each("/", "/./", "../..", "")) == []
+  expect endings(includes.tidied(each("../b/a", "c/../b/a", ".//../b//a"))) == ["b/a", "a"]
+  expect endings(includes.tidied(each("/", "/./", "../..", ""))) == []
 }
