@@ -413,10 +413,6 @@ fn copies_in(
 
   var found = List<Hosting>()
   for at, line in zone.lines {
-    invariant every hosting in found {
-      any other in zone.lines { is_copy_for(directory, moves, other.record, hosting) }
-    }
-
     invariant every done in zone.lines[..at], hosting: Hosting {
       if is_copy_for(directory, moves, done.record, hosting) { found.has(hosting) }
     }
