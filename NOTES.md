@@ -9,7 +9,7 @@
 3. A reverse record belonging to an unrelated host is never overwritten or removed, and no new one is put beside it.
 4. Every address record of a moved host gets the new address, and its reverse record ends up in the most specific reverse zone.
 5. Everything else in a file stays as it was written, and no comment is lost.
-6. A move is never left half made: a refused run changes nothing, and an interrupted one is finished by the next.
+6. A move is never left half made: a refused run changes nothing, and an interrupted one is finished by the next, which stops and says so if a file or a draft has changed meanwhile.
 7. Putting quotes around a name never changes which records move, or whether a run is refused.
 8. With `--config`, only files of the listed primary zones change, and each zone is read under its listed name.
 9. After a run with `--ttl`, every address record that was at an OLD address has that TTL.

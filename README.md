@@ -33,8 +33,8 @@ A reverse record moves if it names a host that has the old address. It's blocked
 | Exit code | Meaning |
 |-|-|
 | 0 | The moves are made, or there was nothing to change. |
-| 1 | Refused, for the reasons given. These moves changed nothing. |
-| 2 | The command line is wrong, or a file couldn't be read or written. These moves changed nothing. |
+| 1 | Refused, for the reasons given. Nothing was changed, unless the last line says otherwise. |
+| 2 | The command line is wrong, or a file couldn't be read or written. Nothing was changed, unless the last line says otherwise. |
 | 3 | Saving stopped partway. Run the same command again to finish, as you would after a crash. |
 | 4 | The work is done, but its report couldn't be printed. |
 
@@ -79,7 +79,7 @@ NOTES.md has the finer rules, and REVIEWS.md the known bugs.
 - A reverse record is removed exactly when its host leaves that address for good. So an unrelated host's is never lost, and nor is a moved host's at another address.
 - A moved host's reverse record ends up in the most specific of these zones for the new address. It may be missing only with `--drop-blocked`, and then only if it's blocked.
 - No other reverse record appears. A new one is in its zone's own file, has the TTL of one of its old copies, and only shares its name with those of hosts that had an old address in common with its own.
-- With `--config`, a new reverse record only appears in views that had a copy of it. Unless `--drop-blocked` is given, no view that had a copy is left looking for it in a primary zone that lacks it. Finding each zone's views, and where one view's lookup leads, is only tested.
+- With `--config`, a new reverse record only appears in views that had a copy of it. Unless `--drop-blocked` is given, no view that had a copy is found to be left without it. Finding each zone's views is only tested. So is telling whether a view would be left without a record, and the editing and the checks share that code.
 - The rest of each file is the same, byte for byte and in order. In a line that stays, only the address, the serial or the TTL from `--ttl` is replaced, and only an owner or a TTL is added. The spaces beside those may change, and a file's last line may gain a line break. A removed record may leave its comments behind. A file that isn't part of a zone isn't changed.
 - No comment is lost, though one may go to another changed file.
 - With `--config`, the zones in these rules are just the listed primary zones that aren't skipped, each under its listed name, and each zone of a shared file is judged by itself. No new reverse record goes in a zone whose own file is shared. Reading the list, and finding which files are skipped or shared, is only tested.

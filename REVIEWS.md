@@ -1,5 +1,7 @@
 # Reviews
 
+Bugs 1, 2, 4, 8 and 9 have been mended, and a run that finishes an interrupted one no longer ends with "nothing was changed". The rest stand.
+
 ## 2027-01-07, of 785c3b6
 
 **Tried.** 16,000 generated untidy folders (nested includes, no `$TTL`, `$GENERATE`, CRLF, swaps, merges and `--ttl`) against a separate reader, which found no wrong record, TTL or serial and no needless refusal. A kill and a disk error at the renames, syncs and removals of a save, each followed by a rerun. Four runs at once, a full disk for the report, links, odd file names, owners and modes, and 60,000 hosts shuffled in one zone. All of those came out right. The bugs are where views, `--skip` and interrupted runs meet something else. There was no name server here to compare with.
