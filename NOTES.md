@@ -1,8 +1,5 @@
 # Notes
 
-## Open questions
-- **Should a move that an older version left unfinished be refused?** Its journal doesn't say what text was checked, so rules 6 and 12 clash. For now it's finished, and its drafts are taken on trust.
-
 ## Rules that must always hold
 1. A zone's serial rises exactly once if its records changed, and otherwise stays put. That goes for a skipped zone too, so nothing that it includes may change. It holds however many zones or views share a file. The only exceptions are a symbolic link, and a skipped file that can't be opened or is listed outside the folder, which get notes.
 2. Removing or adding a line, or setting its TTL, never changes the owner, or the TTL, that another line inherits.
@@ -15,7 +12,7 @@
 9. After a run with `--ttl`, every address record that was at an OLD address has that TTL.
 10. Without `--ttl`, no record's TTL changes.
 11. With `--config`, no view gains a reverse record that it had no copy of.
-12. A file is only ever replaced by the text that was checked for it.
+12. A file is only ever replaced by the text that was checked for it. The one exception is a move that an older version left unfinished, whose journal doesn't say what was checked. It's still finished, with its drafts taken on trust.
 13. Spare slashes and `.` parts never change which file a path means. That goes for `$INCLUDE` lines, the list, `--server-folder`, `--skip` and `--origin`.
 
 ## Other rules
