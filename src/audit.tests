@@ -1,7 +1,6 @@
 import ./config { View }
-import ./names
+import ./fixtures { moves_of, soa_with, today, zone_of }
 import ./reverse { Directory }
-import ./zones
 
 // The zones are for `a.`, for 10.0.0.0/16, and for three of the /24s in that.
 table Area | apex: Str             | original: Str {
@@ -16,8 +15,7 @@ table Area | apex: Str             | original: Str {
 const remaining = "1 TXT t\n2 PTR y.a.\n3 PTR x.a.\n1 TXT t\n@ TXT t"
 
 fn load(area: Area, serial: Int, text: Str) -> Zone {
-  files: zones.Files = Map.of_pairs([("z", concat(["@ 60 SOA ns root {serial} 1 2 3 4\n", text]))])
-  zones.load(files, "z", names.parse_full(area.apex))
+  zone_of("z", area.apex, "{soa_with(serial)}{text}")
 }
 
 // Judges a zone's new text, for a move from 10.0.0.1 to the address `to`.
@@ -32,12 +30,9 @@ fn judge(
 ) -> Harm? {
   var before = Area.all.map(other => load(other, 7, other.original))
   for (listed, view) in views { before[Int(listed)].views.add(View.named(view)) }
-  var moves = Moves()
-  moves.add("10.0.0.1={to}")
-  if ttl is some(written) { moves.set_ttl(written) }
+  moves = moves_of("10.0.0.1={to}", ttl)
   directory = Directory(before)
   now = load(area, serial, text)
-  today = Date.of(2027, 1, 6) else panic("not a date")
   find_harm(
     Survey(directory, moves),
     Int(area),

@@ -1,9 +1,8 @@
-const soa = "@ 60 SOA ns root 7 1 2 3 4\n"
+import ./fixtures { files_of, name_of, soa }
 
 // Returns each zone's file and name, or else the reasons for the refusal.
 fn survey(texts: [(Str, Str)], layout: Layout = Layout {}) -> List<Text> {
-  files = Map.of(texts, ((file, text)) => ("{file}", copy text.bytes))
-  found = load(files, layout) catch e { return e.reasons }
+  found = load(files_of(texts), layout) catch e { return e.reasons }
   found.map(zone => "{zone.file} {zone.apex}")
 }
 
@@ -47,7 +46,7 @@ test "a name that can't be worked out has to be given" {
   file = each("db.192.0.2", "acme.zone")
   expect survey([(file, soa)])
     == ["{file}:1: @ is relative, and the zone's name isn't known. Name it with --origin"]
-  origins = Map.of_pairs([("{file}", names.parse_full("b.org") else panic("not a name"))])
+  origins = Map.of_pairs([("{file}", name_of("b.org"))])
   expect survey([(file, soa)], Layout { origins }) == ["{file} b.org."]
   expect survey([("a.org", soa)], Layout { origins })
     == ["{file}: --origin names it, but there's no such file"]

@@ -1,8 +1,7 @@
+import ./fixtures { files_of }
 import ./syntax
 
-fn two_files(first: Str, second: Str) -> Files {
-  Map.of_pairs([("a", copy first.bytes), ("b", copy second.bytes)])
-}
+fn two_files(first: Str, second: Str) -> Files { files_of([("a", first), ("b", second)]) }
 
 test "a comment may go to another file, or be copied" {
   files = two_files("1 PTR x. ; web\n", "; top\r\n")

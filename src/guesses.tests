@@ -1,11 +1,6 @@
-import time { Date }
-import ./catalog { Layout }
-import ./moves { Moves }
-import ./names
-import ./plans { Request }
+import ./fixtures { files_of, name_of, request_for, soa }
+import ./plans
 import ./zones { Files }
-
-const head = "@ 60 SOA ns root 7 1 2 3 4\n"
 
 table Role | apex: Str             | before: Str           | after: Str {
   forward  | "acme.org"            | "www A 10.0.0.1"      | "www A 10.0.1.2"
@@ -20,17 +15,13 @@ type Ending = moved | half_moved | asked_for_origin
 fn move_with(role: Role, file: Str, extra: [(Str, Str)] = [], has_origin: Bool = false) -> Ending {
   file_names = Role.all.map(other => "{if other == role { file } else { other.apex }}")
   var files: Files =
-    Map.of(Role.all, other => (copy file_names[Int(other)], concat([head, other.before])))
+    Map.of(Role.all, other => (copy file_names[Int(other)], concat([soa, other.before])))
   for (name, text) in extra { files[name] = copy text.bytes }
 
-  var moves = Moves(), layout = Layout {}
-  moves.add("10.0.0.1=10.0.1.2")
-  if has_origin {
-    layout.origins[file] = names.parse_full(role.apex) else panic("not a name")
-  }
+  var request = request_for("10.0.0.1=10.0.1.2")
+  if has_origin { request.layout.origins[file] = name_of(role.apex) }
 
-  today = Date.of(2027, 1, 6) else panic("not a date")
-  plan = plans.make(files, Request { moves, today, layout }) catch e {
+  plan = plans.make(files, request) catch e {
     expect e.reasons.all(reason => reason.starts_with("{file}:") and reason.ends_with("--origin"))
     return :asked_for_origin
   }
@@ -73,16 +64,13 @@ test "whatever is around a zone's name in its file's, the move is whole or --ori
 
 test "an included SOA line names the zone before its file does" {
   authority = each("acme.org. 60", "$ORIGIN acme.org.\n@ 60")
-  files: Files = Map.of_pairs([
-    ("acme.org.txt", concat(["$INCLUDE head.inc\nwww A 10.0.0.1\n"])),
-    ("head.inc", concat(["{authority} SOA ns.isp.net. root.isp.net. 7 1 2 3 4\n"])),
-    ("0.10.in-addr.arpa.zone", concat([head, "1.0 PTR www.acme.org.\n"])),
+  files = files_of([
+    ("acme.org.txt", "$INCLUDE head.inc\nwww A 10.0.0.1\n"),
+    ("head.inc", "{authority} SOA ns.isp.net. root.isp.net. 7 1 2 3 4\n"),
+    ("0.10.in-addr.arpa.zone", "{soa}1.0 PTR www.acme.org.\n"),
   ])
 
-  var moves = Moves()
-  moves.add("10.0.0.1=10.0.1.1")
-  today = Date.of(2027, 1, 6) else panic("not a date")
-  expect plans.make(files, Request { moves, today }).report == [
+  expect plans.make(files, request_for("10.0.0.1=10.0.1.1")).report == [
     "acme.org.txt: acme.org. serial 7 -> 8",
     "acme.org.txt:2: www.acme.org. 10.0.0.1 -> 10.0.1.1",
     "0.10.in-addr.arpa.zone: 0.10.in-addr.arpa. serial 7 -> 8",
@@ -93,14 +81,14 @@ test "an included SOA line names the zone before its file does" {
 
 test "an odd name isn't doubted without a reason" {
   extra: List<(Str, Str)> = [
-    ("2.0.10.in-addr.arpa", "{head}1 CNAME 1.acme"),
-    ("acme.2.0.10.in-addr.arpa", head),
-    ("64-26.3.0.10.in-addr.arpa", head),
-    ("8.b.d.0.1.0.0.2.ip6.arpa", head),
-    ("4.4.e164.arpa", head),
-    ("ip6.acme.org", head),
-    ("acme.org.internal", "{head}www A 10.0.0.1"),
-    ("old/0.0.10.in-addr.arpa", "{head}1 PTR www.b.org.\n PTR ftp.acme.net.\n PTR acme.b.net."),
+    ("2.0.10.in-addr.arpa", "{soa}1 CNAME 1.acme"),
+    ("acme.2.0.10.in-addr.arpa", soa),
+    ("64-26.3.0.10.in-addr.arpa", soa),
+    ("8.b.d.0.1.0.0.2.ip6.arpa", soa),
+    ("4.4.e164.arpa", soa),
+    ("ip6.acme.org", soa),
+    ("acme.org.internal", "{soa}www A 10.0.0.1"),
+    ("old/0.0.10.in-addr.arpa", "{soa}1 PTR www.b.org.\n PTR ftp.acme.net.\n PTR acme.b.net."),
   ]
   expect move_with(:forward, "acme.org", extra) == :moved
 }

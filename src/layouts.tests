@@ -1,8 +1,7 @@
 // The checks before a save turn a slip in the editing into a refusal, which a user would meet as a
 // move that can't be made. So this tries untidy folders, and expects that no check refuses any.
-import time { Date }
-import ./moves { Moves }
-import ./plans { Request }
+import ./fixtures { request_for }
+import ./plans
 import ./zones { Files }
 
 table File  | name_in_folder: Str        | start: Str {
@@ -93,14 +92,9 @@ test "no check refuses a move in an untidy folder" (
 
   files["a.org"] = laid_out(forward, layouts[0])
 
-  var moves = Moves()
-  for spot in Spot.all {
-    moves.add("{spot.address}={destinations[Int(spot)].address}")
-  }
-
-  if ttl is some(seconds) { moves.set_ttl("{seconds}s") }
-  today = Date.of(2027, 1, 6) else panic("not a date")
-  plan = plans.make(files, Request { moves, today, if_blocked: :drop })
+  moves = Spot.all.map(spot => "{spot.address}={destinations[Int(spot)].address}")
+  written_ttl = ttl.map(seconds => "{seconds}s")
+  plan = plans.make(files, request_for(moves.join(" "), written_ttl, may_drop: true))
 
   // What a note says of a record is what happens to it.
   for note in plan.notes {

@@ -1,42 +1,29 @@
 // Plans moves among zones whose files and names are given, as the server's list gives them.
-import time { Date }
 import ./catalog { Layout }
+import ./fixtures { changed_texts, files_of, head, name_of, raised, request_for }
 import ./includes { Search }
 import ./listing { Listed, Listing }
-import ./moves { Moves }
-import ./names { Name }
 import ./plans { Request }
-import ./pointers { IfBlocked }
-import ./zones { Files }
-
-const head = "$TTL 60\n@ SOA ns root 7 1 2 3 4\n"
-const raised = "$TTL 60\n@ SOA ns root 8 1 2 3 4\n"
-
-fn name_of(text: Str) -> Name { names.parse_full(text) else panic("not a name") }
 
 // `listed` has each zone as FILE=ZONE.
-fn request_for(written_moves: Str, listed: Str) -> Request {
-  var moves = Moves()
-  for move in written_moves.words() { moves.add(move) }
+fn listed_request(written_moves: Str, listed: Str, may_drop: Bool = false) -> Request {
   zones = listed.words().map(pair => {
     (file, name) = pair.cut('=')
     Listed { file, name: name_of(name else "") }
   })
 
   layout = Layout { search: Search { directory: "." }, listing: Listing { zones } }
-  Request { moves, today: Date.of(2027, 1, 6) else panic("not a date"), layout }
+  Request { ..request_for(written_moves, may_drop: may_drop), layout }
 }
 
 // Returns each changed file's name and new text, in order, or else the reasons for the refusal.
 fn outcome(request: Request, texts: [(Str, Str)]) -> List<Text> {
-  files: Files = Map.of(texts, ((file, text)) => ("{file}", copy text.bytes))
-  plan = plans.make(files, request) catch e { return e.reasons }
-  plan.changed.map((file, bytes) => "{file}: {bytes.utf8_lossy()}").sorted()
+  changed_texts(plans.make(files_of(texts), request)) catch e { e.reasons }
 }
 
 test "a listed zone has its listed name, and no other file is a zone" {
   file = each("b.org.zone", "db.10.0", "a.bak", ".a")
-  expect outcome(request_for("10.0.0.1=10.0.0.2", "{file}=a.org rev=0.0.10.in-addr.arpa"), [
+  expect outcome(listed_request("10.0.0.1=10.0.0.2", "{file}=a.org rev=0.0.10.in-addr.arpa"), [
     (file, "{head}$INCLUDE hosts\n"),
     ("hosts", "www A 10.0.0.1\n"),
     ("rev", "{head}1 PTR www.a.org.\n"),
@@ -51,7 +38,7 @@ test "a listed zone has its listed name, and no other file is a zone" {
 }
 
 test "a listed name isn't doubted, whatever the files are called" {
-  expect outcome(request_for("10.0.0.1=10.0.0.2", "a=a.org rev=0.0.10.in-addr.arpa"), [
+  expect outcome(listed_request("10.0.0.1=10.0.0.2", "a=a.org rev=0.0.10.in-addr.arpa"), [
     ("a", "$INCLUDE b.org.txt\n"),
     ("b.org.txt", "{head}www A 10.0.0.1\n"),
     ("rev", "{head}1 PTR www.b.org.\n"),
@@ -59,23 +46,24 @@ test "a listed name isn't doubted, whatever the files are called" {
 }
 
 test "a file that holds another zone than the listed one is refused" {
-  expect outcome(request_for("::1=::2", "z=a.org z=b.org"), [("z", "$ORIGIN a.org.\n{head}")])
+  expect outcome(listed_request("::1=::2", "z=a.org z=b.org"), [("z", "$ORIGIN a.org.\n{head}")])
     == ["z: it's listed as b.org., but its SOA record is for a.org."]
 }
 
 test "a mistake in a shared file is reported once" {
-  expect outcome(request_for("::1=::2", "z=a.org z=b.org"), [("z", "{head}oops")])
+  expect outcome(listed_request("::1=::2", "z=a.org z=b.org"), [("z", "{head}oops")])
     == ["z:3: the record has no type"]
 }
 
 test "a shared file is edited once, and its serial rises once" {
-  expect outcome(request_for("::1=::2", "z=a.org z=b.org z=c.org"), [("z", "{head}@ AAAA ::1\n")])
-    == ["z: {raised}@ AAAA ::2\n"]
+  expect outcome(listed_request("::1=::2", "z=a.org z=b.org z=c.org"), [
+    ("z", "{head}@ AAAA ::1\n"),
+  ]) == ["z: {raised}@ AAAA ::2\n"]
 }
 
 test "an edit that's wrong for one of a file's zones is refused" {
   request =
-    request_for("10.0.0.1=10.0.0.2", "a=a.org rev=0.0.10.in-addr.arpa rev=1.0.10.in-addr.arpa")
+    listed_request("10.0.0.1=10.0.0.2", "a=a.org rev=0.0.10.in-addr.arpa rev=1.0.10.in-addr.arpa")
   expect outcome(request, [
     ("a", "{head}www A 10.0.0.1\n"),
     ("rev", "{head}1 PTR www.a.org.\n2.0.0.10.in-addr.arpa. PTR www.a.org.\n"),
@@ -86,14 +74,14 @@ test "an edit that's wrong for one of a file's zones is refused" {
 
   // The swap leaves a.org's records as they were, but not b.org's.
   swapped = "{head}@ AAAA ::1\na.org. AAAA ::2\n"
-  [reason] = outcome(request_for("::1=::2 ::2=::1", "z=a.org z=b.org"), [("z", swapped)])
+  [reason] = outcome(listed_request("::1=::2 ::2=::1", "z=a.org z=b.org"), [("z", swapped)])
     else panic("there's one reason")
   expect reason.ends_with("its serial wouldn't rise exactly when its records change")
 }
 
 // The list has a.org, the wide reverse zone that its host is in, and these zones.
-fn request_with(written_move: Str, listed: Str, if_blocked: IfBlocked = :refuse) -> Request {
-  Request { ..request_for(written_move, "a=a.org rev=10.in-addr.arpa {listed}"), if_blocked }
+fn request_with(written_move: Str, listed: Str, may_drop: Bool = false) -> Request {
+  listed_request(written_move, "a=a.org rev=10.in-addr.arpa {listed}", may_drop)
 }
 
 const host_files: List<(Str, Str)> = [
@@ -111,7 +99,7 @@ test "a reverse record that would have to go in a shared file is blocked" {
     "to drop such records and go on, pass --drop-blocked",
   ]
 
-  expect outcome(request_with("10.0.0.1=172.16.0.7", listed, :drop), texts)
+  expect outcome(request_with("10.0.0.1=172.16.0.7", listed, may_drop: true), texts)
     == ["a: {raised}www A 172.16.0.7\n", "rev: {raised}"]
 }
 
@@ -140,7 +128,7 @@ test "a zone that only shares a part gets the record in its own file" {
 
 test "so does one whose only records are in a header that it shares" {
   request =
-    request_for("10.0.0.1=10.0.1.1", "a=a.org old=0.0.10.in-addr.arpa new=1.0.10.in-addr.arpa")
+    listed_request("10.0.0.1=10.0.1.1", "a=a.org old=0.0.10.in-addr.arpa new=1.0.10.in-addr.arpa")
   expect outcome(request, [
     ("a", "{head}www A 10.0.0.1\n"),
     ("old", "$INCLUDE head\n1 PTR www.a.org.\n"),

@@ -1,8 +1,7 @@
 // Compares whole moves with a plain model, on generated zones written in many styles. The model has
 // its own writer and reader, and shares nothing with the program.
-import time { Date }
-import ./moves { Moves }
-import ./plans { Request }
+import ./fixtures { request_for }
+import ./plans
 import ./zones { Files }
 
 // There are few of these, so that records and moves often meet.
@@ -198,24 +197,21 @@ test "a move does what the model does" (
     }
   }
 
-  var spot_moves = Map<Spot, Spot>(), moves = Moves()
+  var spot_moves = Map<Spot, Spot>()
   for (from, to) in pairs {
     if from == to or spot_moves.has(from) { continue }
     spot_moves[from] = to
-    moves.add("{from.address}={to.address}")
   }
 
   var all_moves = copy spot_moves
   for (from, to) in pairs {
     if from != to or spot_moves.has(from) { continue }
     all_moves[from] = to
-    moves.add("{from.address}={to.address}")
   }
 
-  if ttl is some(given) { moves.set_ttl(given.written) }
   files: Files = Map.of(all_zones, zone => (copy zone, write_zone(zone, styled).into_bytes()))
-  today = Date.of(2027, 1, 6) else panic("not a date")
-  request = Request { moves, today, if_blocked: if may_drop { :drop } else { :refuse } }
+  moves = all_moves.map((from, to) => "{from.address}={to.address}")
+  request = request_for(moves.join(" "), ttl?.written, may_drop)
   before = styled.map(pair => pair.0)
   after = moved(before, spot_moves, may_drop) else {
     reasons = {

@@ -1,19 +1,5 @@
-import ./moves
+import ./fixtures { files_of, head, raised, request_for, soa }
 import ./zones
-
-// The start of a zone, with its serial before a change and after it.
-const head = "$TTL 60\n@ SOA ns root 7 1 2 3 4\n"
-const raised = "$TTL 60\n@ SOA ns root 8 1 2 3 4\n"
-
-fn request_for(written_moves: Str) -> Request {
-  var wanted = moves.Moves()
-  for move in written_moves.words() { wanted.add(move) }
-  Request { moves: wanted, today: Date.of(2027, 1, 6) else panic("not a date") }
-}
-
-fn files_of(texts: [(Str, Str)]) -> Files {
-  Map.of(texts, ((file, text)) => ("{file}", copy text.bytes))
-}
 
 // Returns the files that the moves change, sorted by name, with their new text.
 fn changes(written_moves: Str, texts: [(Str, Str)]) -> List<(Text, Text)> {
@@ -269,9 +255,9 @@ test "records at the end of a file are in order, and mean the same whatever is i
   text = "$INCLUDE soa{line_break}{ending}".trim_end()
   expect changes("10.0.0.1=10.0.1.2 10.0.0.2=10.0.1.1", [
     ("a.org", "{head}y A 10.0.0.1\nx A 10.0.0.2\n"),
-    (old_zone, "{head}1 PTR y.a.org.\n2 PTR x.a.org.\n"),
+    (old_zone, "{soa}1 PTR y.a.org.\n2 PTR x.a.org.\n"),
     (new_zone, "; new{line_break}{text}{each("", line_break)}"),
-    ("soa", "@ 60 SOA ns root 7 1 2 3 4\n"),
+    ("soa", soa),
     ("key", "$ORIGIN c.org.\n@ 5 DNSKEY 256 3 13 AAAA\n"),
   ])[1] == (new_zone, "; new{line_break}{text}{line_break}{added.replace("\n", line_break)}")
 }
@@ -326,9 +312,9 @@ test "a host whose name is in quotes takes its reverse record along" {
   expect plan.changed
     == files_of([("a.org", "{raised}{start} 10.0.0.2\n"), (old_zone, "{raised}2 PTR www.a.org.\n")])
   expect plan.report == [
-    "a.org: a.org. serial 7 -> 8",
+    "a.org: a.org. serial 1 -> 2",
     "a.org:4: www.a.org. 10.0.0.1 -> 10.0.0.2",
-    "{old_zone}: {old_zone}. serial 7 -> 8",
+    "{old_zone}: {old_zone}. serial 1 -> 2",
     "{old_zone}:3: removed 1.{old_zone}. PTR www.a.org.",
     "{old_zone}: added 2.{old_zone}. PTR www.a.org.",
   ]
@@ -386,7 +372,7 @@ test "what the move doesn't cover is pointed out" {
 }
 
 fn notes_of(written_moves: Str, texts: [(Str, Str)]) -> List<Text> {
-  make(files_of(texts), Request { ..request_for(written_moves), if_blocked: :drop }).notes
+  make(files_of(texts), request_for(written_moves, may_drop: true)).notes
 }
 
 test "a moved host's reverse record is pointed out if no lookup here leads to it" {

@@ -1,17 +1,10 @@
-import ./names
-import ./zones
-
-fn zone_of(file: Str, apex: Str, text: Str) -> Zone {
-  files = Map.of_pairs([("{file}", concat(["@ 60 SOA ns root 7 1 2 3 4\n", text]))])
-  zones.load(files, file, names.parse_full(apex))
-}
+import ./fixtures { moves_of, soa, zone_of }
 
 // Takes the records of the zone `a.` and of the reverse zone for 10.0.0.0/24. Returns the lines
 // that leave the second, the records that arrive and the notes, or else the reasons for a refusal.
 fn decide(moves: Str, forward: Str, reverse: Str, if_blocked: IfBlocked = :refuse) -> List<Text> {
-  var wanted = Moves()
-  for move in moves.words() { wanted.add("10.0.{move.replace("=", "=10.0.")}") }
-  both = [zone_of("f", "a", forward), zone_of("r", "0.0.10.in-addr.arpa", reverse)]
+  wanted = moves_of(moves.words().map(move => "10.0.{move.replace("=", "=10.0.")}").join(" "))
+  both = [zone_of("f", "a", soa + forward), zone_of("r", "0.0.10.in-addr.arpa", soa + reverse)]
   outcome = plan(both, wanted, if_blocked) catch e { return e.reasons }
 
   transfers = outcome.by_zone[1]

@@ -1,6 +1,5 @@
 // Makes each move twice, with and without quotes around some names, and expects the same outcome.
-import time { Date }
-import ./moves { Moves }
+import ./fixtures { request_for }
 import ./plans { Request }
 import ./zones { Files }
 
@@ -78,10 +77,8 @@ test "quotes around names change nothing about a move" (
   pairs: List<(Octet, Octet)>,
   may_drop: Bool,
 ) {
-  var moves = Moves()
-  for from, to in Map.of_pairs(pairs.first_items(3)) { moves.add("10.0.0.{from}=10.0.0.{to}") }
-  today = Date.of(2027, 1, 6) else panic("not a date")
-  request = Request { moves, today, if_blocked: if may_drop { :drop } else { :refuse } }
+  moves = Map.of_pairs(pairs.first_items(3)).map((from, to) => "10.0.0.{from}=10.0.0.{to}")
+  request = request_for(moves.join(" "), may_drop: may_drop)
 
   plain = outcome(written(_ => false), request)
   expect outcome(written(position => flipped.has(position) != are_most_quoted), request) == plain

@@ -1,11 +1,8 @@
-import ./zones
+import ./fixtures { name_of, soa, zone_of }
 
 // Takes each zone's name, which is also its file's, and its records.
 fn zones_of(texts: [(Str, Str)]) -> List<Zone> {
-  texts.map(((apex, text)) => {
-    files = Map.of_pairs([("{apex}", concat(["@ 60 SOA ns root 7 1 2 3 4\n NS ns\n", text]))])
-    zones.load(files, apex, names.parse_full(apex))
-  })
+  texts.map(((apex, text)) => zone_of(apex, apex, "{soa} NS ns\n{text}"))
 }
 
 fn address_of(word: Str) -> Addr { addr.parse(word) else panic("not an address") }
@@ -13,10 +10,7 @@ fn address_of(word: Str) -> Addr { addr.parse(word) else panic("not an address")
 // Returns the position of the address's zone and the name in it, or why there's none.
 fn home_of(word: Str, texts: [(Str, Str)], served: [Str] = []) -> Text {
   found = zones_of(texts)
-  unread = served.filter_map(apex => {
-    Unread { view: :top, name: try names.parse_full(apex), is_primary: false }
-  })
-
+  unread = served.map(apex => Unread { view: :top, name: name_of(apex), is_primary: false })
   directory = Directory(found, unread)
   home = directory.home(address_of(word)) catch e { return e.reason }
   "{home.zone} {home.name}"

@@ -1,25 +1,14 @@
 // Plans moves that set a TTL.
-import time { Date }
-import ./moves { Moves }
-import ./plans { Plan, Request }
-import ./zones { Files, Refusal }
-
-// The start of a zone, with its serial before a change and after it.
-const head = "$TTL 1h\n@ SOA ns root 7 1 2 3 4\n"
-const raised = "$TTL 1h\n@ SOA ns root 8 1 2 3 4\n"
+import ./fixtures { changed_texts, files_of, head, raised, request_for, soa }
+import ./plans { Plan }
+import ./zones { Refusal }
 
 fn plan_for(ttl: Str, written_moves: Str, texts: [(Str, Str)]) -> Plan {
-  var moves = Moves()
-  for move in written_moves.words() { moves.add(move) }
-  moves.set_ttl(ttl)
-  files: Files = Map.of(texts, ((file, text)) => ("{file}", copy text.bytes))
-  plans.make(files, Request { moves, today: Date.of(2027, 1, 7) else panic("not a date") })
+  plans.make(files_of(texts), request_for(written_moves, ttl))
 }
 
-// Returns each changed file's name and new text, in order.
 fn changes(ttl: Str, written_moves: Str, texts: [(Str, Str)]) -> List<Text> {
-  plan = plan_for(ttl, written_moves, texts)
-  plan.changed.map((file, bytes) => "{file}: {bytes.utf8_lossy()}").sorted()
+  changed_texts(plan_for(ttl, written_moves, texts))
 }
 
 test "a TTL is written as given, in place of the line's own or before its class or type" {
@@ -48,7 +37,7 @@ test "a move to the same address only changes the TTL, and only where it differs
   expect plan.changed.keys() == ["a.org"]
   expect plan.changed["a.org"].utf8_lossy()
     == "{raised}a 5m AAAA 0::1  ; x\nb 300 AAAA ::1\nc AAAA ::2\n"
-  expect plan.report == ["a.org: a.org. serial 7 -> 8", "a.org:3: a.a.org. ::1, TTL 3600 -> 300"]
+  expect plan.report == ["a.org: a.org. serial 1 -> 2", "a.org:3: a.a.org. ::1, TTL 3600 -> 300"]
 }
 
 test "a host that's already at the new address keeps its TTL, and so does a reverse record" {
@@ -117,7 +106,7 @@ test "a zone where a shared line already had the TTL keeps its serial" {
 
 test "a shared line isn't given one zone's old TTL if that would change it for another" {
   expect changes("5m", "::1=::1", [
-    ("a.org", "@ 60 SOA ns root 7 1 2 3 4\n$INCLUDE hosts\n"),
+    ("a.org", "{soa}$INCLUDE hosts\n"),
     ("b.org", "{head}$INCLUDE hosts\n"),
     ("hosts", "www AAAA ::1\n TXT x\n"),
   ]) fails Refusal {

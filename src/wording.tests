@@ -1,3 +1,4 @@
+import ./fixtures { files_of, moves_of }
 import ./names
 import ./zones
 
@@ -18,16 +19,15 @@ fn load(files: Files) -> Zone { zones.load(files, "z", names.root()) }
 
 // Whether the check accepts these replacements in the text, when 10.0.0.1 is moving.
 fn accepts(replacements: [(Str, Str)], ttl: Str? = none) -> Bool {
-  var text = "{original}", moves = Moves()
+  var text = "{original}"
   for (from, to) in replacements {
     expect text.count(from) == 1
     text = text.replace(from, to)
   }
 
-  moves.add("10.0.0.1=10.0.0.200")
-  if ttl is some(written) { moves.set_ttl(written) }
-  files: Files = Map.of_pairs([("z", copy original.bytes)])
-  changed: Files = Map.of_pairs([("z", text.into_bytes())])
+  moves = moves_of("10.0.0.1=10.0.0.200", ttl)
+  files = files_of([("z", original)])
+  changed = files_of([("z", text)])
   was = load(files)
   now = load(changed)
   check(Loaded(was), Loaded(now), files, changed, moves)
@@ -41,9 +41,9 @@ test "what a move writes is accepted" {
 
 test "a last line that has no record may only gain a line break" {
   last = each("$TTL 5", "; end")
-  files: Files = Map.of_pairs([("z", concat([original, "\n", last]))])
+  files = files_of([("z", "{original}\n{last}")])
   (added, is_fair) = each(("\n2 PTR x.\n", true), ("0\n2 PTR x.\n", false), ("\n\n", false))
-  changed: Files = Map.of_pairs([("z", concat([files["z"], added]))])
+  changed = files_of([("z", "{original}\n{last}{added}")])
   was = load(files)
   now = load(changed)
   expect check(Loaded(was), Loaded(now), files, changed, Moves()) == is_fair

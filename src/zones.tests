@@ -1,8 +1,6 @@
-const soa = "@ 60 SOA ns root 7 1 2 3 4\n"
+import ./fixtures { files_of, soa, zone_of }
 
-fn load_text(text: Str) -> Zone {
-  load(Map.of_pairs([("z", copy text.bytes)]), "z", names.parse_full("example.com"))
-}
+fn load_text(text: Str) -> Zone { zone_of("z", "example.com", text) }
 
 fn describe(line: Line) -> Text {
   value = match line.record.content {
@@ -54,7 +52,7 @@ test "a TTL comes from $TTL, or else from the last line that had one, or else fr
 }
 
 test "an SOA record with a full name gives the origin" {
-  zone = load(Map.of_pairs([("z", copy "a.org. 1 SOA a b 7 1 2 3 4\nb NS c".bytes)]), "z", none)
+  zone = load(files_of([("z", "a.org. 1 SOA a b 7 1 2 3 4\nb NS c")]), "z", none)
   expect "{zone.apex} {zone.serial} {zone.lines[1].record.owner}" == "a.org. 7 b.a.org."
 }
 
