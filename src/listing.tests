@@ -1,10 +1,8 @@
 // These tests run the real main with --config, on a simulated machine.
-import file_details
 import server/scenarios { CommandResult, read_file, run_command, write_file }
-import ./main
+import ./fixtures { head, raised }
+import ./machine { deny, failure, refused, with_machine }
 
-const head = "$TTL 1h\n@ IN SOA ns.isp.net. root.isp.net. 1 2 3 4 5\n"
-const raised = "$TTL 1h\n@ IN SOA ns.isp.net. root.isp.net. 2 2 3 4 5\n"
 const www = "{head}www A 10.0.0.1\n"
 const usual = "z --config z/named.conf 10.0.0.1=10.0.0.2"
 
@@ -20,19 +18,6 @@ fn run_among(files: [(Str, Str)], command: Str = usual) -> CommandResult {
   }
 
   run
-}
-
-fn with_machine(scene: fn()) { scenarios.run(main.main, autostart: false, scene) }
-
-fn failure(exit_code: Int, messages: [Str]) -> CommandResult {
-  CommandResult { exit_code, stderr: messages.map(message => "readdress: {message}\n").join("") }
-}
-
-fn refused(reason: Str) -> CommandResult { failure(1, [reason, "nothing was changed"]) }
-
-fn deny(file: Str) {
-  top: Path = "z"
-  file_details.chmod(top.inside(file) else panic("not a path"), 0)
 }
 
 const stock_list = `

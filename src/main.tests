@@ -1,26 +1,14 @@
 // These tests run the real main on a simulated machine.
 import bytes
-import file_details
 import sha256
 import sim
 import server/scenarios {
   CommandResult, check_all_or_nothing, check_concurrent, read_file, run_command, start_command,
   write_file,
 }
-
-fn forward(serial: Int, address: Str) -> Text {
-  "@ 60 SOA ns root {serial} 1 2 3 4\nwww A {address}\n"
-}
-
-// Runs a test's commands on a machine where two customers have a host at 10.0.0.1.
-fn with_zones(scene: fn()) {
-  zone = forward(7, "10.0.0.1")
-  files: List<(Str, [u8])> = [("z/a.org", zone), ("z/more/b.org", zone)]
-  scenarios.run(main, autostart: false, files: files, scene)
-}
-
-fn failure(exit_code: Int, messages: [Str]) -> CommandResult {
-  CommandResult { exit_code, stderr: messages.map(message => "readdress: {message}\n").join("") }
+import ./fixtures { head, raised, soa, soa_with }
+import ./machine {
+  deny, failure, forward, refused, shared_host, with_files, with_shared_host, with_zones,
 }
 
 test "a move is saved and reported, and a second run changes nothing" with scenarios {
@@ -66,7 +54,7 @@ test "one broken zone stops the whole run, unless it's hidden or skipped" with s
   with_zones(() => {
     for file in ["z/c.org", "z/more/.c.org", "z/.git/c.org"] { write_file(file, forward(7, "x")) }
     expect run_command("z 10.0.0.1=10.0.1.2")
-      == failure(1, ["c.org:2: x isn't an address for an A record", "nothing was changed"])
+      == refused("c.org:2: x isn't an address for an A record")
     expect read_file("z/a.org") == forward(7, "10.0.0.1")
     expect run_command("z 10.0.0.1=10.0.1.2 --skip c.org").exit_code == 0
   })
@@ -96,16 +84,6 @@ test "a zone's serial rises once if its records change, even if it's skipped" wi
     is_refused = is_moving and skipping != ""
     expect run.exit_code == Int(is_refused) and run.stderr.is_empty() != is_refused
   })
-}
-
-const head = "$TTL 1h\n@ IN SOA ns.isp.net. root.isp.net. 1 2 3 4 5\n"
-const shared_host = "www A 10.0.0.1\n"
-
-// Runs a test's commands on a machine where a.org includes its host from another file.
-fn with_shared_host(scene: fn()) {
-  zone = "{head}$INCLUDE hosts.inc\n"
-  files: List<(Str, [u8])> = [("z/a.org.zone", zone), ("z/hosts.inc", shared_host)]
-  scenarios.run(main, autostart: false, files: files, scene)
 }
 
 // The refusal for these pairs of a skipped file and one that it includes.
@@ -198,8 +176,7 @@ test "what's skipped and can't be opened gets a note, if an included file change
       (".parts", ".parts/all"),
     )
 
-    top: Path = "z"
-    file_details.chmod(top.inside(denied) else panic("not a path"), 0)
+    deny(denied)
     expect run_command("z 10.0.0.3=10.0.0.4 --skip later").stderr == ""
     run = run_command("z 10.0.0.1=10.0.0.2 --skip later")
     expect run.exit_code == 0 and run.stderr == """
@@ -296,10 +273,8 @@ test "a file that a skipped zone only may include is still taken for a zone" wit
   with_shared_host(() => {
     write_file("z/all.inc", "$INCLUDE hosts.inc\n")
     write_file("z/b.org.zone", "{head}$INCLUDE /etc/bind/all.inc\n")
-    expect run_command("z --skip b.org.zone 10.0.0.3=10.0.0.4") == failure(1, [
-      "hosts.inc:1: there's no TTL above this line to inherit",
-      "nothing was changed",
-    ])
+    expect run_command("z --skip b.org.zone 10.0.0.3=10.0.0.4")
+      == refused("hosts.inc:1: there's no TTL above this line to inherit")
   })
 }
 
@@ -307,7 +282,7 @@ test "one that can't be opened gets a note, if an included file changes" with sc
   with_shared_host(() => {
     write_file("z/b.org.zone", "{head}$INCLUDE /etc/bind/.all\n")
     write_file("z/.all", "$INCLUDE hosts.inc\n")
-    file_details.chmod("z/.all", 0)
+    deny(".all")
     run = run_command("z 10.0.0.1=10.0.0.2 --skip b.org.zone")
     expect run.exit_code == 0 and run.stderr == """
       readdress: note: .all couldn't be opened: access is denied
@@ -409,14 +384,11 @@ test "a run is refused just when it would change a skipped zone's records" (
   })
 }
 
-const raised = "$TTL 1h\n@ IN SOA ns.isp.net. root.isp.net. 2 2 3 4 5\n"
-
 // Runs a test's commands on a machine where www.a.org has an address and a reverse record.
 fn with_web_host(scene: fn()) {
   zone = "{head}www IN A 10.0.0.1 ; web\n"
   reverse = "{head}1.0 PTR www.a.org.\n"
-  files: List<(Str, [u8])> = [("z/a.org.zone", zone), ("z/0.10.in-addr.arpa.zone", reverse)]
-  scenarios.run(main, autostart: false, files: files, scene)
+  with_files([("z/a.org.zone", zone), ("z/0.10.in-addr.arpa.zone", reverse)], scene)
 }
 
 test "a host gets its TTL along with its new address" with scenarios {
@@ -947,7 +919,7 @@ test "however a crash is tidied up, a rerun only succeeds with the whole move ma
 
 test "a blocked reverse record stops the run, unless it may be dropped" with scenarios {
   with_zones(() => {
-    reverse = "@ 60 SOA ns root 7 1 2 3 4\n1 PTR www.a.org.\n2 PTR other.\n"
+    reverse = "{soa}1 PTR www.a.org.\n2 PTR other.\n"
     write_file("z/0.0.10.in-addr.arpa", reverse)
     expect run_command("z 10.0.0.1=10.0.0.2").exit_code == 1
     expect read_file("z/0.0.10.in-addr.arpa") == reverse
@@ -956,6 +928,6 @@ test "a blocked reverse record stops the run, unless it may be dropped" with sce
     dropped = run_command("z 10.0.0.1=10.0.0.2 --drop-blocked")
     expect dropped.exit_code == 0 and dropped.stderr.ends_with("It's dropped\n")
     expect dropped.stdout.contains("arpa:2: removed 1.0.0.10.in-addr.arpa. PTR www.a.org.\n")
-    expect read_file("z/0.0.10.in-addr.arpa") == "@ 60 SOA ns root 8 1 2 3 4\n2 PTR other.\n"
+    expect read_file("z/0.0.10.in-addr.arpa") == "{soa_with(8)}2 PTR other.\n"
   })
 }

@@ -1,7 +1,8 @@
 // Compares runs with --config against a plain model, on generated lists whose zones and views share
 // files. The model is written from the rules, and shares nothing with the program.
 import server/scenarios { read_file, run_command, write_file }
-import ./main
+import ./fixtures { soa_with }
+import ./machine { with_machine }
 
 type View = inside | outside
 type Domain = a | b | c
@@ -28,7 +29,7 @@ table Spelling | template: Str {
 data Contents { has_host: Bool, includes_host: Bool }
 
 fn zone_text(contents: Contents, is_moved: Bool) -> Text {
-  var text = "@ 60 SOA ns root {if is_moved { 8 } else { 7 }} 1 2 3 4\nmail A 10.0.0.9\n"
+  var text = "{soa_with(if is_moved { 8 } else { 7 })}mail A 10.0.0.9\n"
   if contents.has_host { text.add(host_line(is_moved)) }
   if contents.includes_host { text.add("$INCLUDE hosts\n") }
   text
@@ -71,7 +72,7 @@ test "just the listed zones' files change, and each changed zone's serial rises 
     not is_refused and (contents[Int(zone.0)].has_host or contents[Int(zone.0)].includes_host)
   })
 
-  scenarios.run(main.main, autostart: false, () => {
+  with_machine(() => {
     write_file("list", list_text(entries))
     for file in File.all {
       write_file("z/live/{file.path}", zone_text(contents[Int(file)], false))

@@ -1,7 +1,8 @@
 // Spare slashes and `.` parts never change which file a path means. This respells every path that a
 // run is given, in its options, its list and its zones, and expects the same outcome.
 import server/scenarios { run_command, write_file }
-import ./main
+import ./fixtures { soa }
+import ./machine { with_machine }
 
 table Gap | written: Str {
   slash   | "/"
@@ -45,7 +46,6 @@ table Case      | options: Str                                | first: Str      
 }
 
 const list_options = "--config list --server-folder </etc/bind> --skip </etc/rndc.key>"
-const head = "@ 60 SOA ns root 7 1 2 3 4\n"
 
 // Gives each path in the text the next of the spellings, or leaves it plain if none is left.
 fn filled(text: Str, edit spellings: List<Spelling>) -> Text {
@@ -67,8 +67,8 @@ fn filled(text: Str, edit spellings: List<Spelling>) -> Text {
 // Returns a dry run's exit code and report.
 fn outcome(case: Case, take spellings: List<Spelling>) -> (Int, Text) {
   files: List<(Str, Text)> = [
-    ("z/a.org", "{head}$INCLUDE <{case.first}>\n"),
-    ("z/more/b.org", "{head}$INCLUDE <{case.second}>\n"),
+    ("z/a.org", "{soa}$INCLUDE <{case.first}>\n"),
+    ("z/more/b.org", "{soa}$INCLUDE <{case.second}>\n"),
     ("z/inc/.all", "$INCLUDE <inc/hosts>\n"),
     ("z/inc/hosts", "www A 10.0.0.1\n"),
     (
@@ -89,7 +89,7 @@ fn outcome(case: Case, take spellings: List<Spelling>) -> (Int, Text) {
 
 test "however its paths are spelled, a run does the same" (case: Case, spellings: [Spelling; 11])
     with scenarios {
-  scenarios.run(main.main, autostart: false, () => {
+  with_machine(() => {
     plain = outcome(case, [])
     expect plain.0 == case.exit_code
     expect outcome(case, copy spellings[..]) == plain

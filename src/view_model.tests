@@ -1,7 +1,8 @@
 // Compares what each view gets with a plain model, on generated lists where a host moves from
 // 10.0.0.1 to 10.0.1.1. The model is written from the rules, and shares nothing with the program.
 import server/scenarios { read_file, run_command, write_file }
-import ./main
+import ./fixtures { soa }
+import ./machine { with_machine }
 
 type View = inside | lab | outside
 
@@ -119,13 +120,12 @@ test "a reverse record moves just if no view gains it, and none that could have 
   home = if has_copy { destination(entries, before) } else { none }
   is_refused = has_copy and home is none and not may_drop
 
-  scenarios.run(main.main, autostart: false, () => {
-    head = "@ 60 SOA ns root 7 1 2 3 4\n"
+  with_machine(() => {
     write_file("list", list_text(entries))
-    write_file("z/a", "{head}www A 10.0.0.1\n")
+    write_file("z/a", "{soa}www A 10.0.0.1\n")
     write_file("z/later/README", "")
     for file, had in before {
-      text = "{head}{old_line.repeat(Int(had.has_old))}{new_line.repeat(Int(had.has_new))}"
+      text = "{soa}{old_line.repeat(Int(had.has_old))}{new_line.repeat(Int(had.has_new))}"
       write_file("z/{file.path()}", text)
     }
 
