@@ -20,6 +20,9 @@ pub fn with_zones(scene: fn()) {
   with_files([("z/a.org", zone), ("z/more/b.org", zone)], scene)
 }
 
+// More file operations than a move in `with_zones` takes.
+pub const max_operations = 150
+
 pub const shared_host = "www A 10.0.0.1\n"
 
 // Runs them where a.org includes its host from another file.
