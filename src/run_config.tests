@@ -1,4 +1,4 @@
-// These tests run the real main with --config, on a simulated machine.
+// Runs the command with --config.
 import server/scenarios { CommandResult, read_file, run_command, write_file }
 import ./fixtures { head, raised }
 import ./machine { deny, failure, refused, with_machine }
