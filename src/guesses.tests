@@ -46,7 +46,7 @@ test "a file's name that isn't quite its zone's doesn't leave a move half made" 
   expect move_with(role, file, has_origin: true) == :moved
 }
 
-test "nor does a zone that another includes whole" {
+test "a zone that another includes whole doesn't leave a move half made" {
   second_domain: List<(Str, Str)> = [("b.org", "$ORIGIN b.org.\n$INCLUDE acme.org")]
   expect move_with(:forward, "acme.org", second_domain) == :asked_for_origin
   expect move_with(:forward, "acme.org", second_domain, has_origin: true) == :moved

@@ -103,7 +103,7 @@ test "a reverse record that would have to go in a shared file is blocked" {
     == ["a: {raised}www A 172.16.0.7\n", "rev: {raised}"]
 }
 
-test "one that's already in the shared file isn't" {
+test "a reverse record that's already in a shared file isn't blocked" {
   request = request_with("10.0.0.1=172.16.0.7", "both=16.172.in-addr.arpa both=17.172.in-addr.arpa")
   expect outcome(request, host_files + [("both", "{head}7.0 PTR www.a.org.")])
     == ["a: {raised}www A 172.16.0.7\n", "rev: {raised}"]
@@ -126,7 +126,7 @@ test "a zone that only shares a part gets the record in its own file" {
   ]
 }
 
-test "so does one whose only records are in a header that it shares" {
+test "a zone whose only records are in a shared header gets a new record in its own file" {
   request =
     listed_request("10.0.0.1=10.0.1.1", "a=a.org old=0.0.10.in-addr.arpa new=1.0.10.in-addr.arpa")
   expect outcome(request, [
@@ -143,7 +143,7 @@ test "so does one whose only records are in a header that it shares" {
     ]
 }
 
-test "but it can't raise a serial that an unchanged zone shares" {
+test "a new reverse record can't raise a serial that an unchanged zone shares" {
   listed = "one=16.172.in-addr.arpa other=17.172.in-addr.arpa"
   texts = host_files + [("empty", head), ("one", "$INCLUDE empty"), ("other", "$INCLUDE empty")]
   expect outcome(request_with("10.0.0.1=172.16.0.7", listed), texts)

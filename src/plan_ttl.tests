@@ -126,7 +126,7 @@ test "a host that's left with two TTLs for one type in one zone gets one note" {
   ]
 }
 
-test "no other host, type or zone gets that note" {
+test "the note on two TTLs isn't given for another host, type or zone" {
   hosts = "www A 10.0.0.1\n 9 A 10.0.0.2\n 300 A 10.0.0.3\n 8 AAAA ::1\n 9 AAAA ::2\n TXT x\n"
   expect plan_for("5m", "10.0.0.1=10.0.0.1 10.0.0.2=10.0.0.4", [
     ("a.org", "{head}{hosts}ftp A 10.0.0.8\n 9 A 10.0.0.9\n"),

@@ -384,7 +384,7 @@ test "a moved host's reverse record is pointed out if no lookup here leads to it
   ]) == ["r:4: no address of www.a.org. is known to lead here, so its record stays"]
 }
 
-test "so is one at an old address that no host here has" {
+test "a reverse record is pointed out if it's at an old address that no host here has" {
   expect notes_of("10.0.0.1=10.0.0.2", [(old_zone, "{head}1 PTR b.")])
     .has("{old_zone}:3: b. isn't a host at 10.0.0.1, so its record stays")
 }

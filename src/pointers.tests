@@ -37,7 +37,7 @@ test "an unrelated host's record blocks the move" {
     == ["-1", "{reason}. It's dropped"]
 }
 
-test "so does a host that has only just arrived, or the lack of a zone" {
+test "a record is blocked by a host that has only just arrived, or by the lack of a zone" {
   reverse = "1 PTR x.a.\n2 PTR y.a."
   expect decide("0.1=0.5 0.2=0.5", two_hosts, reverse)[0].ends_with("belongs to x.a. in r")
   expect decide("0.1=9.9", two_hosts, reverse)[0].ends_with("holds 9.9.0.10.in-addr.arpa.")

@@ -38,7 +38,7 @@ test "a zone doesn't hold what it has delegated" {
   expect home_of("10.0.1.5", [parent, ("1.0.10.in-addr.arpa", "")]) == "1 5.1.0.10.in-addr.arpa."
 }
 
-test "neither of two views is chosen" {
+test "neither of two zones with the same name is chosen" {
   expect home_of("10.0.0.5", [("10.in-addr.arpa", ""), ("10.IN-ADDR.ARPA", "")])
     == "10.in-addr.arpa and 10.IN-ADDR.ARPA both hold 5.0.0.10.in-addr.arpa."
 }
@@ -102,7 +102,7 @@ test "a zone that's served but not read hides the part of a wider one that it ho
     == "1 5.1.0.10.in-addr.arpa."
 }
 
-test "so does one that a CNAME record leads to, but a block is used below one" {
+test "an unread zone hides a CNAME record's target, but not a block below it" {
   texts: List<(Str, Str)> = [("0.0.10.in-addr.arpa", "5 CNAME 5.rev.a.org."), ("a.org", "")]
   expect home_of("10.0.0.5", texts, ["rev.a.org"]).starts_with("5.rev.a.org. is in rev.a.org.")
   expect home_of("10.0.0.5", [("0/25.0.0.10.in-addr.arpa", "")], ["0.0.10.in-addr.arpa"])

@@ -406,7 +406,7 @@ test "a more specific zone that isn't edited blocks a new reverse record" with s
   })
 }
 
-test "a zone of another type doesn't" with scenarios {
+test "a forward, mirror or stub zone doesn't block a new reverse record" with scenarios {
   with_machine(() => {
     kind = each("forward", "mirror", "stub", "static-stub")
     expect run_with_narrow("type {kind};", "10.0.0.1=10.0.1.7").exit_code == 0
@@ -472,7 +472,7 @@ test "a reverse record isn't added to a view that had no copy of it" with scenar
   })
 }
 
-test "nor is it taken from a view that has a zone for the new address" with scenarios {
+test "a reverse record isn't taken from a view that has a zone for the new address" with scenarios {
   with_machine(() => {
     forward = primary("a.org", "a")
     office = [

@@ -159,7 +159,7 @@ test "a rerun with another TTL sets it, if no host has moved" with scenarios {
   })
 }
 
-test "otherwise it finishes the move, and says that its TTL isn't set" with scenarios {
+test "a rerun with another TTL finishes a swap, and says that its TTL isn't set" with scenarios {
   with_zones(() => {
     swap = "z 10.0.0.1=10.0.0.2 10.0.0.2=10.0.0.1"
     (option, moved) =
@@ -216,7 +216,8 @@ fn write_interrupted_move() {
   for file in ["z/a.org", "z/.readdress/1"] { write_file(file, moved) }
 }
 
-test "so does one that then meets a failing disk, or loses its report" with scenarios {
+test "a run that finishes a move says so, even if the disk then fails or its report is lost"
+    with scenarios {
   set_time_limit(120s)
   rerun = each(Rerun.same_moves, Rerun.other_moves, Rerun.other_ttl)
   with_zones(() => {

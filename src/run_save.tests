@@ -83,7 +83,7 @@ test "an edit by hand during a run isn't overwritten" with scenarios {
   })
 }
 
-test "a draft that's damaged during a save doesn't replace its file either" with scenarios {
+test "a draft that's damaged during a save doesn't replace its file" with scenarios {
   with_zones(() => {
     // There's no guarding against a change between a draft's last reading and its use.
     (outcome, was_damaged) = sim.pause_at_file_operation(

@@ -61,7 +61,7 @@ test "a file that a skipped zone includes isn't changed" with scenarios {
   })
 }
 
-test "nor is one that a broken zone in a skipped folder reaches through another" with scenarios {
+test "a file that a broken, skipped zone reaches through another isn't changed" with scenarios {
   with_shared_host(() => {
     write_file("z/later/b.org.zone", "{head}oops NOSUCHTYPE 1\n$INCLUDE later/all.inc\n")
     write_file("z/later/all.inc", "$INCLUDE hosts.inc\n")
@@ -89,7 +89,8 @@ test "a file that's only a part of a skipped zone isn't taken for a zone" with s
   })
 }
 
-test "anything else that's skipped gets no refusal and no note" with scenarios {
+test "skipping a backup, or what includes no changing file, gets no refusal and no note"
+    with scenarios {
   with_shared_host(() => {
     write_file("z/a.org.zone", "{head}$INCLUDE hosts.inc\n$INCLUDE ns.inc\n")
     write_file("z/ns.inc", "@ NS ns.isp.net.\n")
@@ -161,7 +162,7 @@ test "a spare slash doesn't hide what a skipped zone includes" with scenarios {
   })
 }
 
-test "nor what it may include" with scenarios {
+test "a spare slash doesn't hide what a skipped zone may include" with scenarios {
   with_shared_host(() => {
     write_file("z/a.org.zone", "{head}$INCLUDE inc/hosts.inc\n")
     write_file("z/b.org.zone", "{head}$INCLUDE /etc/bind/inc//hosts.inc\n")
@@ -171,7 +172,7 @@ test "nor what it may include" with scenarios {
   })
 }
 
-test "a skipped zone's path to some other file doesn't stop the run" with scenarios {
+test "a skipped zone's path to a file that doesn't change doesn't stop the run" with scenarios {
   with_shared_host(() => {
     (path, option) = each(
       ("/etc/bind/ns.inc", ""),
@@ -221,7 +222,7 @@ test "a file that a skipped zone only may include is still taken for a zone" wit
   })
 }
 
-test "one that can't be opened gets a note, if an included file changes" with scenarios {
+test "a file that a skipped zone may include gets a note if it can't be opened" with scenarios {
   with_shared_host(() => {
     write_file("z/b.org.zone", "{head}$INCLUDE /etc/bind/.all\n")
     write_file("z/.all", "$INCLUDE hosts.inc\n")
