@@ -52,6 +52,18 @@ test "a name that can't be worked out has to be given" {
     == ["{file}: --origin names it, but there's no such file"]
 }
 
+test "a mistake in the SOA line that names a zone is reported, unless a line above needs the name" {
+  (values, reason) = each(
+    ("x 1 2 3 4", "the serial isn't from 0 to 4294967295"),
+    ("7 1 2 3", "the SOA record has the wrong number of fields"),
+    ("7 1 2 3 x", "x isn't a TTL"),
+  )
+
+  expect survey([("acme", "a.org. SOA ns root {values}")])[0] == "acme:1: {reason}"
+  expect survey([("acme", "www.a.org. 60 A x\na.org. SOA ns root {values}")])[0]
+    == "acme:1: the zone's name isn't known. Name it with --origin"
+}
+
 test "a reverse zone isn't given a wrong name from its file's" {
   expect survey([("rev.192.0.2.txt", "{soa}{each("10", "f.0")} PTR a.org.")])
     == ["rev.192.0.2.txt: it has reverse records, so is it rev.192.0.2.txt.? Name it with --origin"]

@@ -560,3 +560,24 @@ test "a copy in a view only counts for its own host and address" with scenarios 
       )
   })
 }
+
+test "a reverse record can be dropped if a view would gain it through in-view" with scenarios {
+  with_machine(() => {
+    new_zone = primary("1.0.10.in-addr.arpa", "new")
+    inside = view("int", [primary("a.org", "a"), primary("0.0.10.in-addr.arpa", "old"), new_zone])
+    write_file("named.conf", inside + view("ext", [`zone "1.0.10.in-addr.arpa" { in-view int; };`]))
+    write_file("z/a", "{head}vault A 10.0.0.1\n")
+    write_file("z/old", "{head}1 PTR vault.a.org.\n")
+    write_file("z/new", head)
+    run = run_command("z --config named.conf --drop-blocked 10.0.0.1=10.0.1.1")
+    expect run.exit_code == 0 and run.stdout == """
+      a: a.org. serial 1 -> 2
+      a:3: vault.a.org. 10.0.0.1 -> 10.0.1.1
+      old: 0.0.10.in-addr.arpa. serial 1 -> 2
+      old:3: removed 1.0.0.10.in-addr.arpa. PTR vault.a.org.
+      2 files changed
+
+      """
+    expect run.stderr.contains("view ext")
+  })
+}

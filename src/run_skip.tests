@@ -1,7 +1,9 @@
 // Runs the command with --skip and no list, where a skipped zone may include a file that changes.
 import server/scenarios { CommandResult, read_file, run_command, write_file }
 import ./fixtures { head }
-import ./machine { deny, failure, forward, refused, shared_host, with_shared_host, with_zones }
+import ./machine {
+  deny, failure, forward, refused, shared_host, with_machine, with_shared_host, with_zones,
+}
 
 test "a zone's serial rises once if its records change, even if it's skipped" with scenarios {
   with_zones(() => {
@@ -333,5 +335,36 @@ test "a TTL isn't changed in a file that a skipped zone includes" with scenarios
     write_file("z/b.org.zone", "{head}$INCLUDE hosts.inc\n")
     expect run_command("z --ttl 300 10.0.0.1=10.0.0.1 --skip b.org.zone")
       == refusal_for([("b.org.zone", "hosts.inc")])
+  })
+}
+
+test "a skipped zone's path is doubted through a hidden file, and named as it's written"
+    with scenarios {
+  with_machine(() => {
+    write_file("z/a.org.zone", "{head}$INCLUDE inc/hosts\n")
+    write_file("z/inc/hosts", "www A 10.0.0.1\n")
+    write_file("z/.all", "$INCLUDE /etc/bind/inc/./hosts\n")
+    write_file("z/later/b.org.zone", "{head}$INCLUDE ../../z//.all\n")
+    run = run_command("z --skip later 10.0.0.1=10.0.1.1")
+    expect run.exit_code == 1 and run.stdout == ""
+    expect run.stderr.contains("../../z//.all")
+  })
+}
+
+test "the notes on what a skipped zone includes come before those on what it may include"
+    with scenarios {
+  with_shared_host(() => {
+    write_file("z/b.org.zone", "{head}$INCLUDE .sure\n$INCLUDE /etc/bind/.maybe\n")
+    for file in [".maybe", ".sure"] {
+      write_file("z/{file}", "")
+      deny(file)
+    }
+
+    expect run_command("z 10.0.0.1=10.0.0.2 --skip b.org.zone").stderr == """
+      readdress: note: .sure couldn't be opened: access is denied
+      readdress: note: .maybe couldn't be opened: access is denied
+      readdress: note: hosts.inc changes. If a skipped zone includes it, raise that zone's serial
+
+      """
   })
 }
