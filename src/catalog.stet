@@ -1,4 +1,5 @@
 // Works out which files in a folder are zones, and what each zone is called.
+import ./folders { LeftOut }
 import ./includes { Search, separators }
 import ./listing { Listed, Listing, Unread }
 import ./names { Name }
@@ -10,6 +11,7 @@ import ./zones { Files, Line, Refusal, Zone, refusal }
 pub data Layout {
   origins: Map<Text, Name> = Map(),
   search: Search = Search {},
+  left_out: LeftOut = LeftOut {},
   listing: Listing? = none,
 }
 
@@ -153,8 +155,6 @@ pub fn sources(found: [Zone]) -> Set<Text> {
 pub fn is_live_text(file: Str, bytes: [u8]) -> Bool { not is_copy(file) and not bytes.has(0) }
 
 pub fn is_copy(file: Str) -> Bool { copy_endings.any(ending => file.ends_with(ending)) }
-
-pub fn is_hidden(file: Str) -> Bool { file.starts_with(".") or file.contains("/.") }
 
 // This is loose on purpose, so that a zone with a mistake in it is refused and not passed over.
 fn looks_like_zone(file: Str, bytes: [u8]) -> Bool {

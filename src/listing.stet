@@ -3,9 +3,9 @@ import io
 import system { FsError }
 import ./catalog { Layout }
 import ./config { Config, Mention, Source, View }
+import ./folders { LeftOut, surely_exists }
 import ./includes { Search }
 import ./names { Name }
-import ./skips
 import ./zones { Files, Refusal, refusal }
 
 // A primary zone, with its file's name in the folder, and each view that has it from that file.
@@ -20,8 +20,6 @@ pub data Listing {
   unread: List<Unread> = [],
   // The files of the primary zones that are skipped, where they're in the folder.
   skipped_files: List<Text> = [],
-  // All that --skip leaves out, by its name in the folder.
-  left_out: List<Text> = [],
   // The zones' files that are listed as X.signed, or have such a file beside them.
   signed: Set<Text> = Set(),
   notes: List<Text> = [],
@@ -33,26 +31,25 @@ pub data Unopened { message: Text }
 data Reader {
   folder: read io.Folder,
   server_folder: Str?,
-  skipped: [Text],                  // What --skip was given.
-  also_skipped: Set<Text> = Set(),  // The files that it means by the list's own words for them.
-  paths: Set<Text> = Set(),         // Each path as the list writes it.
+  left_out: LeftOut,
+  also_left_out: Set<Text> = Set(),  // The files that it means by the list's own words for them.
+  paths: Set<Text> = Set(),          // Each path as the list writes it.
   signed: Set<Text> = Set(),
   notes: Set<Text> = Set(),
 }
 
-pub fn read(folder: io.Folder, list: Source, skipped: [Text], server_folder: Str?) -> Layout {
-  var reader = Reader { folder, server_folder, skipped }
+pub fn read(folder: io.Folder, list: Source, left_out: LeftOut, server_folder: Str?) -> Layout {
+  var reader = Reader { folder, server_folder, left_out }
   found = config.read(list, (include, directory) => reader.read_include(include, directory))
   zone_files = reader.find_files(found)
   if not found.zones.any(entry => entry.kind() is :primary) {
     fail refusal("{list.name}: the list has no primary zone")
   }
 
-  left_out = skipped.filter(name => not reader.paths.has(name) or is_in(folder, name))
-    + reader.also_skipped.keys()
+  left_out_here = reader.left_out_here()
   var views = Map<(Text, Name), Set<View>>(), unread = List<Unread>(), skipped_files = Set<Text>()
   for at, entry in found.zones {
-    if zone_files[at] is some(file) and not skips.is_named(file, left_out) {
+    if zone_files[at] is some(file) and not left_out_here.covers(file) {
       views.get_or_insert((file, entry.name), Set()).add(entry.view)
     } else if entry.kind() is :primary | :secondary {
       unread.push(Unread {
@@ -70,22 +67,28 @@ pub fn read(folder: io.Folder, list: Source, skipped: [Text], server_folder: Str
   zones.sort_by(zone => (copy zone.file, "{zone.name}"))
   Layout {
     search: Search { server_folder, directory: found.directory },
+    left_out: left_out_here,
     listing: Listing {
       zones,
       unread,
       skipped_files: skipped_files.keys().sorted(),
-      left_out,
       signed: reader.signed,
       notes: reader.notes.keys(),
     },
   }
 }
 
+// Returns all that --skip leaves out, by its name in the folder and not by the list's word for it.
+fn Reader.left_out_here(self) -> LeftOut {
+  own_names = @left_out.paths.filter(path => not @paths.has(path) or surely_exists(@folder, path))
+  LeftOut { paths: own_names + @also_left_out.keys() }
+}
+
 // An include is followed even if it's skipped, since its zones may share files with the others.
 fn Reader.read_include(edit self, include: Mention, directory: Str) -> Source? {
   @paths.add(include.word)
   (some(name), true) = @find(include, include.word, directory) else return none
-  if skips.is_named(name, @skipped) or @also_skipped.has(name) {
+  if @left_out.covers(name) or @also_left_out.has(name) {
     @notes.add("{include.place}: {name} is part of the list, so it's read in spite of --skip")
   }
 
@@ -112,7 +115,7 @@ fn Reader.find_files(edit self, found: Config) -> List<Text?> {
 
     name = file else continue
     files[at] = name
-    if path != given.word or is_in(@folder, "{name}.signed") { @signed.add(name) }
+    if path != given.word or surely_exists(@folder, "{name}.signed") { @signed.add(name) }
   }
 
   if not reasons.is_empty() { fail Refusal { reasons: reasons.keys() } }
@@ -124,10 +127,15 @@ fn Reader.find_files(edit self, found: Config) -> List<Text?> {
 fn Reader.find(edit self, given: Mention, path: Str, directory: Str) -> (Text?, Bool) {
   file = includes.locate(path, directory, @server_folder)
   trouble = @trouble_with(file)
-  is_named = file is some(name) and skips.is_named(name, @skipped)
+  is_named = file is some(name) and @left_out.covers(name)
   is_skipped = is_named or @is_skipped_as_listed(given, directory, trouble is none)
-  found = if file is some(name) and (trouble is none or is_in(@folder, name)) { file } else { none }
-  if is_skipped and not is_named and found is some(name) { @also_skipped.add(name) }
+  found = if file is some(name) and (trouble is none or surely_exists(@folder, name)) {
+    file
+  } else {
+    none
+  }
+
+  if is_skipped and not is_named and found is some(name) { @also_left_out.add(name) }
 
   problem = trouble else return (found, true)
   reason = "{given.place}: {file else path} {problem.text()}"
@@ -143,13 +151,9 @@ fn Reader.find(edit self, given: Mention, path: Str, directory: Str) -> (Text?, 
 
 // A name that the folder has means that file first, which may be an old copy of the listed one.
 fn Reader.is_skipped_as_listed(self, given: Mention, directory: Str, is_readable: Bool) -> Bool {
-  @skipped.has(given.word) and not (is_readable and is_in(@folder, given.word))
+  @left_out.paths.has(given.word) and not (is_readable and surely_exists(@folder, given.word))
     or includes.locate(given.word, directory, @server_folder) is some(name)
-      and skips.is_named(name, @skipped)
-}
-
-fn is_in(folder: io.Folder, name: Str) -> Bool {
-  folder.exists(name) catch _ { false }
+      and @left_out.covers(name)
 }
 
 type Trouble = missing | outside | unplaced | unopened(FsError)
@@ -174,7 +178,7 @@ fn Reader.trouble_with(self, file: Str?) -> Trouble? {
 }
 
 // Reads the zones' files and all that they include. No other file can stop a run, or be changed.
-pub fn Listing.read_files(self, folder: io.Folder, search: Search) -> Files {
+pub fn Listing.read_files(self, folder: io.Folder, left_out: LeftOut, search: Search) -> Files {
   var files = Map<Text, List<u8>>(), pending = @zones.map(zone => copy zone.file)
   while pending.pop() is some(file) {
     if files.has(file) { continue }
@@ -182,7 +186,7 @@ pub fn Listing.read_files(self, folder: io.Folder, search: Search) -> Files {
     included =
       includes.paths_in(files[file]).flat_map(path => includes.candidates(file, path, search))
     pending.extend(
-      included.filter(name => not skips.is_named(name, @left_out) and is_plain_file(folder, name))
+      included.filter(name => not left_out.covers(name) and is_plain_file(folder, name))
     )
   }
 

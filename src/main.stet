@@ -9,6 +9,7 @@ import system
 import time
 import ./catalog { Layout }
 import ./config { Source }
+import ./folders { LeftOut }
 import ./includes { Search }
 import ./journal { Journal, Unfinished }
 import ./listing { Unopened }
@@ -24,7 +25,7 @@ claim before journal.begin(_, _, _, originals, saved) {
   (last read_files returned read and identical(read, originals))
     and any read_request(_) returned request {
       any read_layout(_, _, given) returned layout {
-        identical(given, request.layout) and any skips.read(_, _, _, _) returned skipped {
+        identical(given, request.layout) and any skips.read(_, _, _) returned skipped {
           plans.make(originals, Request { ..request, layout }, skipped) returned saved
         }
       }
@@ -59,8 +60,8 @@ data Options {
   origins: List<Text>,    // name the zone in a file that doesn't say, as FILE=ZONE
   // the server's path to FOLDER, for full paths in the list or in $INCLUDE lines
   server_folder: Text?,
-  skipped: List<Text>,  // leave out a file or a subfolder
-  ttl: Text?,           // give the records at the old addresses this TTL, such as 300 or 5m
+  left_out: List<Text>,  // leave out a file or a subfolder
+  ttl: Text?,            // give the records at the old addresses this TTL, such as 300 or 5m
 }
 
 Options is cli.Cli {
@@ -71,11 +72,9 @@ Options is cli.Cli {
   dry_run as "-n --dry-run",
   origins as "--origin FILE=ZONE",
   server_folder as "--server-folder PATH",
-  skipped as "--skip NAME",
+  left_out as "--skip NAME",
   ttl as "--ttl TTL"
 }
-
-fn Options.skipped_names(self) -> List<Text> { @skipped.map(name => includes.tidied(name)) }
 
 data BadOption { message: Text }
 data LostOutput {}
@@ -102,7 +101,11 @@ fn read_request(options: Options) -> Request {
     fail BadOption { message: "--origin can't be given with --config, whose list names the zones" }
   }
 
-  var layout = Layout { search: Search { server_folder: options.server_folder } }
+  var layout = Layout {
+    search: Search { server_folder: options.server_folder },
+    left_out: LeftOut { paths: options.left_out.map(path => includes.tidied(path)) },
+  }
+
   for written in options.origins {
     (path, zone) = written.cut_last('=')
     file = includes.tidied(path)
@@ -125,13 +128,14 @@ fn read_request(options: Options) -> Request {
 
 fn make_plan(folder: io.Folder, options: Options, request: Request) -> (Files, Plan) {
   layout = read_layout(folder, options, request.layout)
-  left_out = layout.listing?.left_out else options.skipped_names()
-  files = read_files(folder, left_out, layout)
-  skipped = skips.read(folder, left_out, files, layout)
+  files = read_files(folder, layout)
+  skipped = skips.read(folder, files, layout)
   plan = plans.make(files, Request { ..request, layout }, skipped)
   for note in plan.notes { say("note: {note}") }
   if layout.listing is not none {
-    for note in unlisted.notes(folder, left_out, files, request.moves) { say("note: {note}") }
+    for note in unlisted.notes(folder, layout.left_out, files, request.moves) {
+      say("note: {note}")
+    }
   }
 
   (files, plan)
@@ -145,26 +149,27 @@ fn read_layout(folder: io.Folder, options: Options, given: Layout) -> Layout {
 
   file = options.config else return given
   list = Source { name: file.text(), bytes: io.read(file.path()) }
-  layout = listing.read(folder, list, options.skipped_names(), options.server_folder)
+  layout = listing.read(folder, list, given.left_out, options.server_folder)
   for note in layout.listing?.notes else [] { say("note: {note}") }
   layout
 }
 
 // Reads what the list leads to, or else everything below the folder that isn't hidden or skipped.
-fn read_files(folder: io.Folder, skipped: [Text], layout: Layout) -> Files {
-  if skipped.first_where(name => name is "" | "/" or not folder.exists(name)) is some(name) {
+fn read_files(folder: io.Folder, layout: Layout) -> Files {
+  left_out = layout.left_out
+  if left_out.paths.first_where(name => name is "" | "/" or not folder.exists(name)) is some(name) {
     fail BadOption { message: "--skip names {name}, which isn't in the folder" }
   }
 
-  if layout.listing is some(listed) { return listed.read_files(folder, layout.search) }
+  if layout.listing is some(listed) { return listed.read_files(folder, left_out, layout.search) }
 
   var files = Map<Text, List<u8>>()
-  for entry in folder.walk(enter: name => skips.is_wanted(name, skipped)) {
-    if not skips.is_wanted(entry.name, skipped) or entry.stat.kind is :folder { continue }
+  for entry in folder.walk(enter: name => folders.is_wanted(name, left_out)) {
+    if not folders.is_wanted(entry.name, left_out) or entry.stat.kind is :folder { continue }
     if entry.stat.kind is :file {
       files[entry.name] = folder.read(entry.name)
     } else {
-      say("note: {entry.name} isn't a plain file, so it wasn't read")
+      say("note: {folders.not_plain_note(entry.name)}")
     }
   }
 

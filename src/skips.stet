@@ -2,6 +2,7 @@
 // nothing that it includes may change.
 import io
 import ./catalog { Layout }
+import ./folders
 import ./includes { Finder, Search }
 import ./zones { Files, Refusal }
 
@@ -20,8 +21,8 @@ pub data Skipped {
   is_listed: Bool = false,
 }
 
-// `names` are those given to --skip, and `files` are the ones that were read.
-pub fn read(folder: io.Folder, names: [Text], files: Files, layout: Layout) -> Skipped {
+// `files` are the ones that were read.
+pub fn read(folder: io.Folder, files: Files, layout: Layout) -> Skipped {
   var skipped = Skipped { is_listed: layout.listing is not none }
   if layout.listing is some(listing) {
     skipped.follow(
@@ -29,26 +30,28 @@ pub fn read(folder: io.Folder, names: [Text], files: Files, layout: Layout) -> S
       files,
       layout.search,
       listing.skipped_files,
-      name => may_exist(folder, name),
+      name => folders.may_exist(folder, name),
     )
     return skipped
   }
 
-  if names.is_empty() { return skipped }
+  if layout.left_out.paths.is_empty() { return skipped }
 
   entries = folder.walk(
-    enter: name => not catalog.is_hidden(name),
-    on_failure: (name, e) => skipped.unopened.push(unopened_note(name, e)),
+    enter: name => not folders.is_hidden(name),
+    on_failure: (name, e) => skipped.unopened.push(folders.unopened_note(name, e)),
   )
-  left_out = Set.of(entries.filter_map(entry => {
-    is_listed = entry.stat.kind is not :folder and not catalog.is_hidden(entry.name)
-    if is_listed and is_named(entry.name, names) { copy entry.name } else { none }
+  covered = Set.of(entries.filter_map(entry => {
+    is_visible_file = entry.stat.kind is not :folder and not folders.is_hidden(entry.name)
+    if is_visible_file and layout.left_out.covers(entry.name) { copy entry.name } else { none }
   }))
 
   // A hidden file or a backup isn't a zone, but a zone's includes may lead through one.
-  counted = left_out.keys().filter(file => not catalog.is_copy(file))
+  counted = covered.keys().filter(file => not catalog.is_copy(file))
   skipped.follow(folder, files, layout.search, counted, name => {
-    files.has(name) or left_out.has(name) or catalog.is_hidden(name) and may_exist(folder, name)
+    files.has(name)
+      or covered.has(name)
+      or folders.is_hidden(name) and folders.may_exist(folder, name)
   })
 
   skipped
@@ -99,7 +102,7 @@ fn Skipped.read_includes(
   exists: fn(Str) -> Bool,
 ) -> (List<Text>, List<Text>) {
   paths = paths_in(folder, files, file) catch e {
-    @unopened.push(unopened_note(file, e))
+    @unopened.push(folders.unopened_note(file, e))
     []
   }
 
@@ -129,37 +132,12 @@ fn endings(path: Str) -> List<Text> {
   List.filled_by(parts.size - start, at => parts[start + at..].join("/"))
 }
 
-pub fn is_wanted(file: Str, names: [Text]) -> Bool {
-  not catalog.is_hidden(file) and not is_named(file, names)
-}
-
-// Whether the file is one of `names`, or is in a subfolder that is.
-pub fn is_named(file: Str, names: [Text]) -> Bool {
-  names.any(name => {
-    rest = file.strip_prefix(name) else return false
-    rest.is_empty() or rest.starts_with("/")
-  })
-}
-
 // A file may have been skipped for its size, so it's read a piece at a time.
 fn paths_in(folder: io.Folder, files: Files, file: Str) -> List<List<u8>> {
   if files.get(file) is some(bytes) { return includes.paths_in(bytes) }
   var finder = Finder()
   folder.open(file).read_with(piece => finder.add(piece))
   finder.finish()
-}
-
-// If that can't be told, the file gets its note when it can't be opened either.
-fn may_exist(folder: io.Folder, name: Str) -> Bool {
-  folder.exists(name) catch _ { true }
-}
-
-pub fn unopened_note(name: Str, e: io.Error) -> Text {
-  if e.reason is :link | :not_file {
-    "{name} isn't a plain file, so it wasn't read"
-  } else {
-    "{name} couldn't be opened: {e.reason}"
-  }
 }
 
 // Returns the file and all that it includes, directly or through other files.

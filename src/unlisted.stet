@@ -3,28 +3,28 @@
 import addr { Addr }
 import io
 import ./catalog
+import ./folders { LeftOut }
 import ./leftovers { Mentions }
 import ./moves { Moves }
-import ./skips
 import ./zones { Files }
 
 // `files` are those that the zones have reached.
-pub fn notes(folder: io.Folder, left_out: [Text], files: Files, moves: Moves) -> List<Text> {
+pub fn notes(folder: io.Folder, left_out: LeftOut, files: Files, moves: Moves) -> List<Text> {
   var found = List<Text>()
   entries = folder.walk(
-    enter: name => skips.is_wanted(name, left_out),
-    on_failure: (name, e) => found.push(skips.unopened_note(name, e)),
+    enter: name => folders.is_wanted(name, left_out),
+    on_failure: (name, e) => found.push(folders.unopened_note(name, e)),
   )
 
   for entry in entries {
     file = entry.name
-    if entry.stat.kind is :folder or files.has(file) or not skips.is_wanted(file, left_out) {
+    if entry.stat.kind is :folder or files.has(file) or not folders.is_wanted(file, left_out) {
       continue
     }
 
     if entry.stat.kind is :file and catalog.is_copy(file) { continue }
     mentioned = first_mention(folder, file, moves) catch e {
-      found.push(skips.unopened_note(file, e))
+      found.push(folders.unopened_note(file, e))
       continue
     }
 
