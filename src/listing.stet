@@ -87,7 +87,9 @@ fn Reader.left_out_here(self) -> LeftOut {
 // An include is followed even if it's skipped, since its zones may share files with the others.
 fn Reader.read_include(edit self, include: Mention, directory: Str) -> Source? {
   @paths.add(include.word)
-  (some(name), true) = @find(include, include.word, directory) else return none
+  target = @find(include.word, directory)
+  @apply_skip(include, target, directory)
+  :readable(name) = target else return none
   if @left_out.covers(name) or @also_left_out.has(name) {
     @notes.add("{include.place}: {name} is part of the list, so it's read in spite of --skip")
   }
@@ -108,12 +110,13 @@ fn Reader.find_files(edit self, found: Config) -> List<Text?> {
 
     // A signer writes X.signed from X, which is the one that's kept by hand.
     path = given.word.strip_suffix(".signed") else given.word
-    (file, _) = @find(given, path, found.directory) catch Refusal(e) {
+    target = @find(path, found.directory)
+    @apply_skip(given, target, found.directory) catch Refusal(e) {
       reasons.extend(e.reasons)
       continue
     }
 
-    name = file else continue
+    name = target.file() else continue
     files[at] = name
     if path != given.word or surely_exists(@folder, "{name}.signed") { @signed.add(name) }
   }
@@ -122,38 +125,72 @@ fn Reader.find_files(edit self, found: Config) -> List<Text?> {
   files
 }
 
-// Looks for `path`, which `given` stands for. Returns its name if it's in the folder, and whether
-// it can be opened. It's a failure that it can't, unless it's skipped.
-fn Reader.find(edit self, given: Mention, path: Str, directory: Str) -> (Text?, Bool) {
-  file = includes.locate(path, directory, @server_folder)
-  trouble = @trouble_with(file)
-  is_named = file is some(name) and @left_out.covers(name)
-  is_skipped = is_named or @is_skipped_as_listed(given, directory, trouble is none)
-  found = if file is some(name) and (trouble is none or surely_exists(@folder, name)) {
-    file
-  } else {
-    none
+// What a path of the list's leads to. All but the last have a name in the folder.
+type Target =
+  | readable(Text)
+  | unreadable(Text, Trouble)
+  | absent(Text, Trouble)
+  | outside(path: Text, Trouble)
+
+fn Target.file(self) -> Str? {
+  if self is :readable(name) | :unreadable(name, _) { name } else { none }
+}
+
+fn Reader.find(self, path: Str, directory: Str) -> Target {
+  name = includes.locate(path, directory, @server_folder)
+    else return :outside(path, if @server_folder is none { :unplaced } else { :outside })
+  _ = @folder.open(name) catch e {
+    trouble: Trouble = if e.reason is :missing | :not_folder {
+      :missing
+    } else {
+      :unopened(e.reason)
+    }
+
+    return if surely_exists(@folder, name) {
+      :unreadable(name, trouble)
+    } else {
+      :absent(name, trouble)
+    }
   }
 
-  if is_skipped and not is_named and found is some(name) { @also_left_out.add(name) }
+  :readable(name)
+}
 
-  problem = trouble else return (found, true)
-  reason = "{given.place}: {file else path} {problem.text()}"
-  if not is_skipped {
+// How --skip leaves a file out: by its name in the folder, or by the list's word for it.
+type Skipping = by_name | as_listed
+
+fn Reader.skipping(self, given: Mention, target: Target, directory: Str) -> Skipping? {
+  if target is :readable(name) | :unreadable(name, _) | :absent(name, _)
+      and @left_out.covers(name) {
+    return :by_name
+  }
+
+  // A name that the folder has means that file first, which may be an old copy of the listed one.
+  is_word_given = @left_out.paths.has(given.word)
+    and not (target is :readable(_) and surely_exists(@folder, given.word))
+
+  // The word leads to another file than the target if it's X.signed.
+  is_as_listed = is_word_given
+    or includes.locate(given.word, directory, @server_folder) is some(name)
+      and @left_out.covers(name)
+  if is_as_listed { :as_listed } else { none }
+}
+
+// Records what --skip means for the target. One that can't be read stops the run, unless it's
+// skipped.
+fn Reader.apply_skip(edit self, given: Mention, target: Target, directory: Str) {
+  skipping = @skipping(given, target, directory)
+  if skipping is some(:as_listed) and target.file() is some(name) { @also_left_out.add(name) }
+
+  :unreadable(path, trouble) | :absent(path, trouble) | :outside(path, trouble) = target else return
+  reason = "{given.place}: {path} {trouble.text()}"
+  if skipping is none {
     message = "{reason}. To go on without it, pass --skip {given.word}"
-    if problem is :unopened(_) { fail Unopened { message } }
+    if trouble is :unopened(_) { fail Unopened { message } }
     fail refusal(message)
   }
 
   @notes.add("{reason}. It's skipped")
-  (found, false)
-}
-
-// A name that the folder has means that file first, which may be an old copy of the listed one.
-fn Reader.is_skipped_as_listed(self, given: Mention, directory: Str, is_readable: Bool) -> Bool {
-  @left_out.paths.has(given.word) and not (is_readable and surely_exists(@folder, given.word))
-    or includes.locate(given.word, directory, @server_folder) is some(name)
-      and @left_out.covers(name)
 }
 
 type Trouble = missing | outside | unplaced | unopened(FsError)
@@ -166,15 +203,6 @@ fn Trouble.text(self) -> Text {
     :unopened(:link) => "can't be opened: links aren't followed"
     :unopened(cause) => "can't be opened: {cause}"
   }
-}
-
-fn Reader.trouble_with(self, file: Str?) -> Trouble? {
-  name = file else return if @server_folder is none { :unplaced } else { :outside }
-  _ = @folder.open(name) catch e {
-    return if e.reason is :missing | :not_folder { :missing } else { :unopened(e.reason) }
-  }
-
-  none
 }
 
 // Reads the zones' files and all that they include. No other file can stop a run, or be changed.
