@@ -1,23 +1,11 @@
 // Works out which files in a folder are zones, and what each zone is called.
-import ./folders { LeftOut }
 import ./includes { Search, separators }
-import ./listing { Listed, Listing, Unread }
+import ./layouts { Layout, Origins }
+import ./listing { Listed }
 import ./names { Name }
 import ./records
 import ./skips { Skipped }
 import ./zones { Files, Line, Refusal, Zone, refusal }
-
-// What's known of the folder from the server's own list, or else from what the user has said.
-pub data Layout {
-  origins: Map<Text, Name> = Map(),
-  search: Search = Search {},
-  left_out: LeftOut = LeftOut {},
-  listing: Listing? = none,
-}
-
-pub fn Layout.unread(self) -> [Unread] {
-  if @listing is some(listing) { listing.unread } else { [] }
-}
 
 // Backups, and files that a server or a signer writes.
 const copy_endings: List<Text> = [
@@ -29,12 +17,11 @@ const zone_endings: List<Text> = [".zone", ".db", ".hosts", ".rev", ".dns"]
 // Reads every zone. If any can't be read, the refusal names them all.
 pub fn load(files: Files, layout: Layout, skipped: Skipped = Skipped {}) -> List<Zone> {
   // With a list, they're just the listed zones, each under its listed name and in its views.
-  claim if succeeds and layout.listing is some(listing) { are_as_listed(result, listing.zones) }
+  claim if succeeds and layout.naming is :by_list(listing) { are_as_listed(result, listing.zones) }
 
-  if layout.listing is some(listing) {
-    load_all_listed(files, listing.zones, layout.search)
-  } else {
-    discover(files, layout, skipped)
+  match layout.naming {
+    :by_list(listing) => load_all_listed(files, listing.zones, layout.search)
+    :by_contents(origins) => discover(files, origins, layout.search, skipped)
   }
 }
 
@@ -94,17 +81,16 @@ fn load_listed(files: Files, file: Str, name: Name, search: Search) -> Zone {
 
 // Reads a zone again from edited files, in the way that it was read before.
 pub fn reload(files: Files, zone: Zone, layout: Layout) -> Zone {
-  if layout.listing is none {
-    load_zone(files, zone.file, layout)
-  } else {
-    load_listed(files, zone.file, zone.apex, layout.search)
+  match layout.naming {
+    :by_list(_) => load_listed(files, zone.file, zone.apex, layout.search)
+    :by_contents(origins) => load_zone(files, zone.file, origins, layout.search)
   }
 }
 
 // With no list, the zones are told by their contents.
-fn discover(files: Files, layout: Layout, skipped: Skipped) -> List<Zone> {
+fn discover(files: Files, origins: Origins, search: Search, skipped: Skipped) -> List<Zone> {
   var found = List<Zone>(), reasons = List<Text>()
-  for file, _ in layout.origins {
+  for file, _ in origins {
     if not files.has(file) {
       reasons.push("{file}: --origin names it, but there's no such file")
     }
@@ -112,14 +98,14 @@ fn discover(files: Files, layout: Layout, skipped: Skipped) -> List<Zone> {
 
   // A file that another includes is part of that zone, unless the user has named a zone for it.
   candidates = files.keys().filter(file => {
-    layout.origins.has(file)
+    origins.has(file)
       or looks_like_zone(file, files[file]) and not is_skipped_part(files, file, skipped)
   })
 
-  parts = Set.of(candidates.flat_map(file => included_by(files, file, layout)))
+  parts = Set.of(candidates.flat_map(file => included_by(files, file, search)))
   for file in candidates {
-    if parts.has(file) and not layout.origins.has(file) { continue }
-    found.push(load_zone(files, file, layout)) catch e {
+    if parts.has(file) and not origins.has(file) { continue }
+    found.push(load_zone(files, file, origins, search)) catch e {
       reasons.extend(e.reasons)
       is_named = e.reasons.any(reason => reason.starts_with("{file}:"))
       if not is_named and origin_in_name(file) is none {
@@ -182,9 +168,8 @@ fn loose_text(bytes: [u8]) -> List<u8> {
   bytes[start..].replace("\0", "").replace("\r", "\n")
 }
 
-fn included_by(files: Files, file: Str, layout: Layout) -> List<Text> {
-  includes.paths_in(files[file])
-    .filter_map(path => includes.resolve(files, file, path, layout.search))
+fn included_by(files: Files, file: Str, search: Search) -> List<Text> {
+  includes.paths_in(files[file]).filter_map(path => includes.resolve(files, file, path, search))
 }
 
 // Returns enough words to include a record's type, which may follow an owner, a TTL and a class.
@@ -210,10 +195,9 @@ fn refuse_binary(files: Files, file: Str) {
 }
 
 // The file's name is only a guess, so it counts only if the contents don't give the origin.
-fn load_zone(files: Files, file: Str, layout: Layout) -> Zone {
+fn load_zone(files: Files, file: Str, origins: Origins, search: Search) -> Zone {
   refuse_binary(files, file)
-  search = layout.search
-  if layout.origins.get(file) is some(origin) { return zones.load(files, file, origin, search) }
+  if origins.get(file) is some(origin) { return zones.load(files, file, origin, search) }
   if zones.stated_name(files, file, search) is some(origin) {
     return zones.load(files, file, origin, search)
   }

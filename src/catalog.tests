@@ -47,8 +47,8 @@ test "a name that can't be worked out has to be given" {
   expect survey([(file, soa)])
     == ["{file}:1: @ is relative, and the zone's name isn't known. Name it with --origin"]
   origins = Map.of_pairs([("{file}", name_of("b.org"))])
-  expect survey([(file, soa)], Layout { origins }) == ["{file} b.org."]
-  expect survey([("a.org", soa)], Layout { origins })
+  expect survey([(file, soa)], Layout { naming: :by_contents(origins) }) == ["{file} b.org."]
+  expect survey([("a.org", soa)], Layout { naming: :by_contents(origins) })
     == ["{file}: --origin names it, but there's no such file"]
 }
 

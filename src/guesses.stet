@@ -1,7 +1,7 @@
 // Refuses a zone's guessed name if the folder suggests that it's wrong. Under a wrong name, a host
 // would move without its reverse record, and a second run couldn't mend that.
 import addr { Addr }
-import ./catalog { Layout }
+import ./layouts { Layout }
 import ./names { Name }
 import ./reverse
 import ./zones { Line, Refusal, Zone }
@@ -58,7 +58,7 @@ fn is_aliased(found: [Zone], zone: Zone) -> Bool {
 fn files_in_doubt(zone: Zone, layout: Layout) -> List<Text> {
   var files = zone.lines.filter_map(line => {
     is_included_soa = line.record.content is :authority(_) and line.file != zone.file
-    if is_included_soa and not layout.origins.has(line.file) { copy line.file } else { none }
+    if is_included_soa and not layout.is_settled(line.file) { copy line.file } else { none }
   })
 
   if zone.is_name_guessed { files.push(zone.file) }

@@ -19,7 +19,9 @@ fn move_with(role: Role, file: Str, extra: [(Str, Str)] = [], has_origin: Bool =
   for (name, text) in extra { files[name] = copy text.bytes }
 
   var request = request_for("10.0.0.1=10.0.1.2")
-  if has_origin { request.layout.origins[file] = name_of(role.apex) }
+  if has_origin {
+    request.layout.naming = :by_contents(Map.of_pairs([("{file}", name_of(role.apex))]))
+  }
 
   plan = plans.make(files, request) catch e {
     expect e.reasons.all(reason => reason.starts_with("{file}:") and reason.ends_with("--origin"))

@@ -1,6 +1,7 @@
 // Finds what a move leaves for a person to look at.
 import addr { Addr }
-import ./catalog { Layout }
+import ./catalog
+import ./layouts { Layout }
 import ./moves { Moves }
 import ./names { Name }
 import ./records { Record }
@@ -128,8 +129,7 @@ pub fn sharing_notes(found: [Zone], changed: Files, skipped: Skipped) -> List<Te
 
 // Signatures don't cover what has been edited.
 pub fn signing_note(files: Files, layout: Layout, changed: Zone) -> Text? {
-  is_signed = files.has("{changed.file}.signed")
-    or layout.listing is some(listing) and listing.signed.has(changed.file)
+  is_signed = layout.has_signed_copy(files, changed.file)
     or changed.lines.any(line => line.record.content is :other("RRSIG" | "ZONEMD", _))
   if is_signed { "{changed.file} is signed, and has to be signed again" } else { none }
 }

@@ -1,10 +1,10 @@
 // Finds the files that the name server's list names, and works out which zones a run may edit.
 import io
 import system { FsError }
-import ./catalog { Layout }
 import ./config { Config, Mention, Source, View }
 import ./folders { LeftOut, surely_exists }
 import ./includes { Search }
+import ./layouts { Layout }
 import ./names { Name }
 import ./zones { Files, Refusal, refusal }
 
@@ -22,7 +22,6 @@ pub data Listing {
   skipped_files: List<Text> = [],
   // The zones' files that are listed as X.signed, or have such a file beside them.
   signed: Set<Text> = Set(),
-  notes: List<Text> = [],
 }
 
 // A file that the list names is there, but can't be opened.
@@ -38,18 +37,24 @@ data Reader {
   notes: Set<Text> = Set(),
 }
 
-pub fn read(folder: io.Folder, list: Source, left_out: LeftOut, server_folder: Str?) -> Layout {
-  var reader = Reader { folder, server_folder, left_out }
+// `given` is what the command line says. Notes go to `note`, if the list isn't refused.
+pub fn read(folder: io.Folder, list: Source, given: Layout, note: fn(Str)) -> Layout {
+  var reader = Reader {
+    folder,
+    server_folder: given.search.server_folder,
+    left_out: given.left_out,
+  }
+
   found = config.read(list, (include, directory) => reader.read_include(include, directory))
   zone_files = reader.find_files(found)
   if not found.zones.any(entry => entry.kind() is :primary) {
     fail refusal("{list.name}: the list has no primary zone")
   }
 
-  left_out_here = reader.left_out_here()
+  left_out = reader.left_out_here()
   var views = Map<(Text, Name), Set<View>>(), unread = List<Unread>(), skipped_files = Set<Text>()
   for at, entry in found.zones {
-    if zone_files[at] is some(file) and not left_out_here.covers(file) {
+    if zone_files[at] is some(file) and not left_out.covers(file) {
       views.get_or_insert((file, entry.name), Set()).add(entry.view)
     } else if entry.kind() is :primary | :secondary {
       unread.push(Unread {
@@ -65,16 +70,16 @@ pub fn read(folder: io.Folder, list: Source, left_out: LeftOut, server_folder: S
   if views.is_empty() { fail refusal("{list.name}: every primary zone is skipped") }
   var zones = views.map(((file, name), its_views) => Listed { file, name, views: its_views })
   zones.sort_by(zone => (copy zone.file, "{zone.name}"))
+  for text in reader.notes { note(text) }
   Layout {
-    search: Search { server_folder, directory: found.directory },
-    left_out: left_out_here,
-    listing: Listing {
+    naming: :by_list(Listing {
       zones,
       unread,
       skipped_files: skipped_files.keys().sorted(),
       signed: reader.signed,
-      notes: reader.notes.keys(),
-    },
+    }),
+    search: Search { ..given.search, directory: found.directory },
+    left_out,
   }
 }
 

@@ -7,29 +7,29 @@ import io
 import printf
 import system
 import time
-import ./catalog { Layout }
 import ./config { Source }
+import ./contents
 import ./folders { LeftOut }
 import ./includes { Search }
 import ./journal { Journal, Unfinished }
+import ./layouts { Layout, Origins }
 import ./listing { Unopened }
 import ./moves { BadMove, Moves }
 import ./names
 import ./plans { Plan, Request }
-import ./skips
-import ./unlisted
 import ./zones { Files, Refusal, refusal }
 
 // All that's saved is the plan for the files that were read and the moves that were asked for.
 claim before journal.begin(_, _, _, originals, saved) {
-  (last read_files returned read and identical(read, originals))
+  (last contents.read(_, layout, _) returned read
+    and identical(read.files, originals)
     and any read_request(_) returned request {
-      any read_layout(_, _, given) returned layout {
-        identical(given, request.layout) and any skips.read(_, _, _) returned skipped {
-          plans.make(originals, Request { ..request, layout }, skipped) returned saved
-        }
+      any read_layout(_, _, given) returned chosen {
+        identical(given, request.layout)
+          and identical(chosen, layout)
+          and plans.make(originals, Request { ..request, layout }, read.skipped) returned saved
       }
-    }
+    })
 }
 
 // Only `readdress` changes the folder, and a dry run never calls it.
@@ -101,21 +101,10 @@ fn read_request(options: Options) -> Request {
     fail BadOption { message: "--origin can't be given with --config, whose list names the zones" }
   }
 
-  var layout = Layout {
+  layout = Layout {
+    naming: :by_contents(read_origins(options.origins)),
     search: Search { server_folder: options.server_folder },
     left_out: LeftOut { paths: options.left_out.map(path => includes.tidied(path)) },
-  }
-
-  for written in options.origins {
-    (path, zone) = written.cut_last('=')
-    file = includes.tidied(path)
-    origin = names.parse_full(zone else "")
-      else fail BadOption { message: "expected --origin FILE=ZONE, but got {written}" }
-    if layout.origins.get(file) is some(other) and other != origin {
-      fail BadOption { message: "--origin names two zones for {file}" }
-    }
-
-    layout.origins[file] = origin
   }
 
   Request {
@@ -126,54 +115,48 @@ fn read_request(options: Options) -> Request {
   }
 }
 
-fn make_plan(folder: io.Folder, options: Options, request: Request) -> (Files, Plan) {
-  layout = read_layout(folder, options, request.layout)
-  files = read_files(folder, layout)
-  skipped = skips.read(folder, files, layout)
-  plan = plans.make(files, Request { ..request, layout }, skipped)
-  for note in plan.notes { say("note: {note}") }
-  if layout.listing is not none {
-    for note in unlisted.notes(folder, layout.left_out, files, request.moves) {
-      say("note: {note}")
+fn read_origins(given: [Text]) -> Origins {
+  var origins: Origins = Map()
+  for written in given {
+    (path, zone) = written.cut_last('=')
+    file = includes.tidied(path)
+    origin = names.parse_full(zone else "")
+      else fail BadOption { message: "expected --origin FILE=ZONE, but got {written}" }
+    if origins.get(file) is some(other) and other != origin {
+      fail BadOption { message: "--origin names two zones for {file}" }
     }
+
+    origins[file] = origin
   }
 
-  (files, plan)
+  origins
+}
+
+fn make_plan(folder: io.Folder, options: Options, request: Request) -> (Files, Plan) {
+  layout = read_layout(folder, options, request.layout)
+  check_left_out(folder, layout.left_out)
+  found = contents.read(folder, layout, text => note(text))
+  plan = plans.make(found.files, Request { ..request, layout }, found.skipped)
+  for text in plan.notes { note(text) }
+  for text in contents.other_notes(folder, layout, found.files, request.moves) { note(text) }
+  (take found.files, plan)
 }
 
 // Returns what the server's list says, or if there's none, what the command line has `given`.
 fn read_layout(folder: io.Folder, options: Options, given: Layout) -> Layout {
   claim if succeeds {
-    if options.config is none { identical(result, given) } else { result.listing is not none }
+    if options.config is none { identical(result, given) } else { result.naming is :by_list(_) }
   }
 
   file = options.config else return given
   list = Source { name: file.text(), bytes: io.read(file.path()) }
-  layout = listing.read(folder, list, given.left_out, options.server_folder)
-  for note in layout.listing?.notes else [] { say("note: {note}") }
-  layout
+  listing.read(folder, list, given, text => note(text))
 }
 
-// Reads what the list leads to, or else everything below the folder that isn't hidden or skipped.
-fn read_files(folder: io.Folder, layout: Layout) -> Files {
-  left_out = layout.left_out
-  if left_out.paths.first_where(name => name is "" | "/" or not folder.exists(name)) is some(name) {
-    fail BadOption { message: "--skip names {name}, which isn't in the folder" }
+fn check_left_out(folder: io.Folder, left_out: LeftOut) {
+  if left_out.paths.first_where(path => path is "" | "/" or not folder.exists(path)) is some(path) {
+    fail BadOption { message: "--skip names {path}, which isn't in the folder" }
   }
-
-  if layout.listing is some(listed) { return listed.read_files(folder, left_out, layout.search) }
-
-  var files = Map<Text, List<u8>>()
-  for entry in folder.walk(enter: name => folders.is_wanted(name, left_out)) {
-    if not folders.is_wanted(entry.name, left_out) or entry.stat.kind is :folder { continue }
-    if entry.stat.kind is :file {
-      files[entry.name] = folder.read(entry.name)
-    } else {
-      say("note: {folders.not_plain_note(entry.name)}")
-    }
-  }
-
-  files
 }
 
 fn preview(options: Options, request: Request) {
@@ -246,7 +229,7 @@ fn complete(folder: io.Folder, begun: Journal) {
     e
   }
 
-  journal.discard(folder) catch e { say("note: the move is made, but {e.unquoted()}") }
+  journal.discard(folder) catch e { note("the move is made, but {e.unquoted()}") }
   if lost is some(failure) { fail failure }
 }
 
@@ -265,6 +248,8 @@ fn print(output: [u8]) {
 }
 
 fn say(message: Str) { Log.line("readdress: {system.unquoted_line(message)}") }
+
+fn note(text: Str) { say("note: {text}") }
 
 fn stop(exit_code: u8, messages: [Text]) -> u8 {
   for message in messages { say(message) }

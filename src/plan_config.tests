@@ -1,7 +1,7 @@
 // Plans moves among zones whose files and names are given, as the server's list gives them.
-import ./catalog { Layout }
 import ./fixtures { changed_texts, files_of, head, name_of, raised, request_for }
 import ./includes { Search }
+import ./layouts { Layout }
 import ./listing { Listed, Listing }
 import ./plans { Request }
 
@@ -12,7 +12,7 @@ fn listed_request(written_moves: Str, listed: Str, may_drop: Bool = false) -> Re
     Listed { file, name: name_of(name else "") }
   })
 
-  layout = Layout { search: Search { directory: "." }, listing: Listing { zones } }
+  layout = Layout { naming: :by_list(Listing { zones }), search: Search { directory: "." } }
   Request { ..request_for(written_moves, may_drop: may_drop), layout }
 }
 

@@ -1,9 +1,10 @@
 // Turns the moves into new contents for the zone files. Nothing here touches the disk.
 import time { Date }
 import ./audit { Harm, Loaded }
-import ./catalog { Layout }
+import ./catalog
 import ./comments
 import ./guesses
+import ./layouts { Layout }
 import ./leftovers
 import ./moves { Moves }
 import ./patches { Patches }
@@ -70,7 +71,7 @@ pub fn make(files: Files, request: Request, skipped: Skipped = Skipped {}) -> Pl
 
   before = catalog.load(files, request.layout, skipped)
   outcome = pointers.plan(before, request.moves, request.if_blocked, request.layout.unread())
-  if request.layout.listing is none { guesses.check(before, request.layout, outcome.strangers) }
+  guesses.check(before, request.layout, outcome.strangers)
   refuse_generated(before, request.moves, outcome.by_zone)
 
   var notes = outcome.notes + leftovers.notes(files, before, request.moves)

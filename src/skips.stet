@@ -1,7 +1,6 @@
 // Finds what the files that --skip leaves out include. A skipped zone's serial is never raised, so
 // nothing that it includes may change.
 import io
-import ./catalog { Layout }
 import ./folders
 import ./includes { Finder, Search }
 import ./zones { Files, Refusal }
@@ -17,48 +16,13 @@ pub data Skipped {
   unfollowed: Map<Text, List<Text>> = Map(),
   // What each file that such a path may mean includes, or may include, and so on from those.
   may_include: Map<Text, List<Text>> = Map(),
-  // Whether the zones come from the server's list.
-  is_listed: Bool = false,
+  // What the user can do about a zone that includes a changing file.
+  advice: Text = "",
 }
 
-// `files` are the ones that were read.
-pub fn read(folder: io.Folder, files: Files, layout: Layout) -> Skipped {
-  var skipped = Skipped { is_listed: layout.listing is not none }
-  if layout.listing is some(listing) {
-    skipped.follow(
-      folder,
-      files,
-      layout.search,
-      listing.skipped_files,
-      name => folders.may_exist(folder, name),
-    )
-    return skipped
-  }
-
-  if layout.left_out.paths.is_empty() { return skipped }
-
-  entries = folder.walk(
-    enter: name => not folders.is_hidden(name),
-    on_failure: (name, e) => skipped.unopened.push(folders.unopened_note(name, e)),
-  )
-  covered = Set.of(entries.filter_map(entry => {
-    is_visible_file = entry.stat.kind is not :folder and not folders.is_hidden(entry.name)
-    if is_visible_file and layout.left_out.covers(entry.name) { copy entry.name } else { none }
-  }))
-
-  // A hidden file or a backup isn't a zone, but a zone's includes may lead through one.
-  counted = covered.keys().filter(file => not catalog.is_copy(file))
-  skipped.follow(folder, files, layout.search, counted, name => {
-    files.has(name)
-      or covered.has(name)
-      or folders.is_hidden(name) and folders.may_exist(folder, name)
-  })
-
-  skipped
-}
-
-// Finds all that the files in `counted` include, or may include, directly or not.
-fn Skipped.follow(
+// Finds all that the files in `counted` include, or may include, directly or not. `files` are
+// those that have been read already.
+pub fn Skipped.follow(
   edit self,
   folder: io.Folder,
   files: Files,
@@ -201,8 +165,7 @@ pub fn Skipped.refuse_changes(self, changed: Files) {
       .map(file => "{zone} is skipped, but it includes {file}, which would change")
   })
 
-  advice = if @is_listed { listed_advice } else { copy_advice }
-  if not reasons.is_empty() { fail Refusal { reasons: reasons + [advice] } }
+  if not reasons.is_empty() { fail Refusal { reasons: reasons + [@advice] } }
 
   doubts = @zones.flat_map(zone => @doubts(zone, changed))
   if not doubts.is_empty() { fail Refusal { reasons: doubts + [path_advice] } }
@@ -248,12 +211,6 @@ fn ends_in(path: Str, file: Str) -> Bool {
 
 const path_advice = "to go on, stop skipping the zone, or show which file it means: "
   + "write the path in full, and give --server-folder"
-
-const listed_advice = "to go on, stop skipping the zone, or take it off the server's list"
-
-const copy_advice =
-  "to go on, stop skipping the zone. If it's only a copy, give it a backup's name, "
-    + "such as *.bak, or move it out of the folder"
 
 test "a path ends in each name that follows one of its slashes" {
   expect endings(includes.tidied(each("/etc/bind/a", "/etc//bind/./a", "/etc/bind/a/")))
