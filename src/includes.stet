@@ -97,16 +97,16 @@ pub fn candidates(including: Str, word: [u8], search: Search) -> List<Text> {
     return [locate(path, ".", search.server_folder) else return []]
   }
 
-  [normalized(path), normalized("{including}/../{path}")].filter_map(name => name)
+  [name_below(path), name_below("{including}/../{path}")].filter_map(name => name)
 }
 
 // Returns the name in the folder that the server means by `path`, or none if that may be outside
 // it.
 pub fn locate(path: Str, directory: Str, server_folder: Str?) -> Text? {
   joined = followed(followed(server_folder else ".", directory), path)
-  top = server_folder else return if joined.starts_with("/") { none } else { normalized(joined) }
-  start = try normalized(top)
-  full = try normalized(joined)
+  top = server_folder else return if joined.starts_with("/") { none } else { name_below(joined) }
+  start = try name_below(top)
+  full = try name_below(joined)
   if start.is_empty() { full } else { "{try full.strip_prefix("{start}/")}" }
 }
 
@@ -114,26 +114,24 @@ fn followed(start: Str, path: Str) -> Text {
   if path.starts_with("/") { "{path}" } else { "{start}/{path}" }
 }
 
-// Returns the path without its spare slashes and `.` parts, unless that's all it has.
+// Returns another spelling of the same path, with no spare slash or `.`, unless that's all it has.
 pub fn tidied(path: Str) -> Text {
-  parts = path.split('/').filter(part => part is not "" | ".")
+  parts = parts_of(path)
   if parts.is_empty() { return path }
   "{if path.starts_with("/") { "/" } else { "" }}{parts.join("/")}"
 }
 
-// Returns none if the path leaves the folder.
-fn normalized(path: Str) -> Text? {
-  var parts = List<Str>()
-  for part in path.split('/') {
-    match part {
-      "" | "." => {}
-      ".." => _ = try parts.pop()
-      else => parts.push(part)
-    }
+// Returns the name that a path leads to from where it starts, or none if a `..` climbs above that.
+fn name_below(path: Str) -> Text? {
+  var kept = List<Str>()
+  for part in parts_of(path) {
+    if part == ".." { _ = try kept.pop() } else { kept.push(part) }
   }
 
-  parts.join("/")
+  kept.join("/")
 }
+
+fn parts_of(path: Str) -> List<Str> { path.split('/').filter(part => part is not "" | ".") }
 
 test "a path is relative to the folder, to the including file or to the server's folder" {
   var files = Map<Text, List<u8>>()
