@@ -149,7 +149,7 @@ fn looks_like_zone(file: Str, bytes: [u8]) -> Bool {
 
 // Whether a skipped zone includes the file, and it has no SOA record to make it a zone by itself.
 fn is_skipped_part(files: Files, file: Str, skipped: Skipped) -> Bool {
-  skipped.includes.has(file)
+  skipped.parts.has(file)
     and not skipped.sources(file).any(source => files.has(source) and mentions_soa(files[source]))
 }
 

@@ -8,85 +8,108 @@ import ./zones { Files, Refusal }
 pub data Skipped {
   // The files of the skipped zones that include another. With no list, any that does is a zone.
   zones: List<Text> = [],
-  // What each of those includes directly, and so on for each file that's reached.
-  includes: Map<Text, List<Text>> = Map(),
+  // The files that were searched as skipped zones, and all that those surely include.
+  parts: Set<Text> = Set(),
+  // The $INCLUDE lines of each of those, and of each file that a doubt may lead to.
+  by_file: Map<Text, Includes> = Map(),
   // A note for each file or subfolder that may have includes which aren't known.
   unopened: List<Text> = [],
-  // The paths that each file includes, and that can't be followed but may lead into the folder.
-  unfollowed: Map<Text, List<Text>> = Map(),
-  // What each file that such a path may mean includes, or may include, and so on from those.
-  may_include: Map<Text, List<Text>> = Map(),
   // What the user can do about a zone that includes a changing file.
   advice: Text = "",
 }
 
-// Finds all that the files in `counted` include, or may include, directly or not. `files` are
-// those that have been read already.
+// What one file includes directly.
+pub data Includes { files: List<Text> = [], doubts: List<Doubt> = [] }
+
+// A path that can't be followed, but may lead into the folder. `may_mean` has the files there whose
+// names it ends in.
+pub type Doubt { written: Text, path: Text, may_mean: List<Text> }
+  claim @path == includes.tidied(@written)
+
+// Whether to go by just what's surely included, or by what a doubt may mean too.
+type Reach = sure | possible
+
+fn Includes.within(self, reach: Reach) -> List<Text> {
+  match reach {
+    :sure => @files
+    :possible => @files + @doubted_files()
+  }
+}
+
+fn Includes.doubted_files(self) -> List<Text> { @doubts.flat_map(doubt => doubt.may_mean) }
+
+// Finds all that `zone_files` include, or may include, directly or not. `files` are those that have
+// been read already.
 pub fn Skipped.follow(
   edit self,
   folder: io.Folder,
   files: Files,
   search: Search,
-  counted: [Text],
+  zone_files: [Text],
   exists: fn(Str) -> Bool,
 ) {
-  var pending = counted.reversed()
-  while pending.pop() is some(file) {
-    if @includes.has(file) { continue }
-    (included, unfollowed) = @read_includes(folder, files, search, file, exists)
-    if not unfollowed.is_empty() { @unfollowed[file] = unfollowed }
-    pending.extend(included)
-    @includes[file] = included
-  }
+  source = Source { folder, files, search }
+  @parts = @explore(source, zone_files.reversed(), :sure, exists)
+  @zones = zone_files.filter(file => @by_file[file] != Includes {})
 
-  @zones = counted.filter(file => not @includes[file].is_empty() or @unfollowed.has(file))
-
-  // These are kept apart, since a file that may not be meant isn't a part of the skipped zone.
-  pending = @unfollowed.values().flat_map(paths => meanings(paths, exists))
-  while pending.pop() is some(file) {
-    if @may_include.has(file) { continue }
-    (included, unfollowed) = if @includes.has(file) {
-      (copy @includes[file], copy (@unfollowed.get(file) else []))
-    } else {
-      @read_includes(folder, files, search, file, exists)
-    }
-
-    @may_include[file] = included + meanings(unfollowed, exists)
-    pending.extend(@may_include[file])
-  }
+  // A file that may not be meant isn't a part of the skipped zone.
+  doubted = @parts.keys().flat_map(file => @by_file[file].doubted_files())
+  _ = @explore(source, doubted, :possible, exists)
 }
 
-// Returns the files that `file` includes directly, and its paths that can't be followed.
-fn Skipped.read_includes(
+// Where the $INCLUDE lines are read from.
+data Source { folder: read io.Folder, files: read Files, search: read Search }
+
+// Fills in `by_file` for the pending files, from the last, and for all within their reach. Returns
+// them all.
+fn Skipped.explore(
   edit self,
-  folder: io.Folder,
-  files: Files,
-  search: Search,
-  file: Str,
+  source: Source,
+  take pending: List<Text>,
+  reach: Reach,
   exists: fn(Str) -> Bool,
-) -> (List<Text>, List<Text>) {
-  paths = paths_in(folder, files, file) catch e {
-    @unopened.push(folders.unopened_note(file, e))
-    []
+) -> Set<Text> {
+  var seen = Set<Text>()
+  while pending.pop() is some(file) {
+    if not seen.add(file) { continue }
+    if not @by_file.has(file) {
+      @by_file[file] = source.includes_in(file, exists) catch e {
+        @unopened.push(folders.unopened_note(file, e))
+        Includes {}
+      }
+    }
+
+    pending.append(@by_file[file].within(reach))
   }
 
-  var included = List<Text>(), unfollowed = List<Text>()
-  for path in paths {
-    written = path.trim_chars("\"").utf8_lossy()
-    if includes.candidates(file, path, search).first_where(name => exists(name)) is some(name) {
-      included.push(name)
-    } else if includes.tidied(written).contains("../")
-        or written.starts_with("/") and search.server_folder is none {
-      unfollowed.push(written)
+  seen
+}
+
+fn Source.includes_in(self, file: Str, exists: fn(Str) -> Bool) -> Includes {
+  var found = Includes {}
+  for word in @paths_in(file) {
+    if includes.candidates(file, word, @search).first_where(name => exists(name)) is some(name) {
+      found.files.push(name)
+      continue
+    }
+
+    written = word.trim_chars("\"").utf8_lossy()
+    path = includes.tidied(written)
+    if path.contains("../") or path.starts_with("/") and @search.server_folder is none {
+      may_mean = endings(path).filter(name => exists(name))
+      found.doubts.push(Doubt { written, path, may_mean })
     }
   }
 
-  (included, unfollowed)
+  found
 }
 
-// Returns the files in the folder whose names end one of the paths.
-fn meanings(paths: [Text], exists: fn(Str) -> Bool) -> List<Text> {
-  paths.flat_map(path => endings(includes.tidied(path))).filter(name => exists(name))
+// A file may have been skipped for its size, so it's read a piece at a time.
+fn Source.paths_in(self, file: Str) -> List<List<u8>> {
+  if @files.get(file) is some(bytes) { return includes.paths_in(bytes) }
+  var finder = Finder()
+  @folder.open(file).read_with(piece => finder.add(piece))
+  finder.finish()
 }
 
 // Returns each name that a file in the folder could have, and that the tidied path ends in.
@@ -96,23 +119,15 @@ fn endings(path: Str) -> List<Text> {
   List.filled_by(parts.size - start, at => parts[start + at..].join("/"))
 }
 
-// A file may have been skipped for its size, so it's read a piece at a time.
-fn paths_in(folder: io.Folder, files: Files, file: Str) -> List<List<u8>> {
-  if files.get(file) is some(bytes) { return includes.paths_in(bytes) }
-  var finder = Finder()
-  folder.open(file).read_with(piece => finder.add(piece))
-  finder.finish()
-}
+// Returns the file and all that it surely includes, directly or through other files.
+pub fn Skipped.sources(self, file: Str) -> Set<Text> { reached(@by_file, file, :sure) }
 
-// Returns the file and all that it includes, directly or through other files.
-pub fn Skipped.sources(self, file: Str) -> Set<Text> { reached(@includes, file) }
-
-// Returns the file and all that it leads to. `links` has what each file leads to directly.
-fn reached(links: Map<Text, List<Text>>, file: Str) -> Set<Text> {
+// Returns the file and all that's within its reach, through any number of others.
+fn reached(by_file: Map<Text, Includes>, file: Str, reach: Reach) -> Set<Text> {
   claim result.has(file)
   claim every source in result {
-    if links.get(source) is some(included) {
-      every other in included { result.has(other) }
+    if by_file.get(source) is some(included) {
+      every other in included.within(reach) { result.has(other) }
     }
   }
 
@@ -120,39 +135,43 @@ fn reached(links: Map<Text, List<Text>>, file: Str) -> Set<Text> {
   while pending.pop() is some(source) {
     invariant found.has(file) or pending.has("{file}")
     invariant every done in found {
-      if links.get(done) is some(included) {
-        every other in included { found.has(other) or pending.has(other) }
+      if by_file.get(done) is some(included) {
+        every other in included.within(reach) { found.has(other) or pending.has(other) }
       }
     }
 
-    if found.add(source) and links.get(source) is some(included) { pending.extend(included) }
+    if found.add(source) and by_file.get(source) is some(included) {
+      pending.append(included.within(reach))
+    }
   }
 
   found
 }
 
-// No skipped zone includes a file that changes, or a path that may be the server's way to one.
+// No skipped zone includes a file that changes, or has a doubt that may lead to one.
 pub spec fn Skipped.is_spared(self, changed: Files) -> Bool {
   (every zone in @zones, file, _ in changed { not @sources(zone).has(file) })
-    and every zone in @zones { @is_beyond_doubt(zone, changed) }
+    and every zone in @zones { @has_only_harmless_doubts(zone, changed) }
 }
 
-spec fn Skipped.is_beyond_doubt(self, zone: Str, changed: Files) -> Bool {
-  every source in @sources(zone) { @has_no_way_to(source, changed) }
+spec fn Skipped.has_only_harmless_doubts(self, zone: Str, changed: Files) -> Bool {
+  every source in @sources(zone) { @are_doubts_harmless_in(source, changed) }
 }
 
-spec fn Skipped.has_no_way_to(self, source: Str, changed: Files) -> Bool {
-  if @unfollowed.get(source) is some(paths) {
-    every path in paths { @is_no_way_to(includes.tidied(path), changed) }
+spec fn Skipped.are_doubts_harmless_in(self, source: Str, changed: Files) -> Bool {
+  if @by_file.get(source) is some(included) {
+    every doubt in included.doubts { @is_harmless(doubt, changed) }
   }
 }
 
 // The path ends neither in a changing file's name, nor in that of a file which includes one.
-spec fn Skipped.is_no_way_to(self, path: Str, changed: Files) -> Bool {
+spec fn Skipped.is_harmless(self, doubt: Doubt, changed: Files) -> Bool {
   opaque
 
-  (every file, _ in changed { not ends_in(path, file) })
-    and every name in endings(path), file in reached(@may_include, name) { not changed.has(file) }
+  (every file, _ in changed { not ends_in(doubt.path, file) })
+    and every name in endings(doubt.path), file in reached(@by_file, name, :possible) {
+      not changed.has(file)
+    }
 }
 
 pub fn Skipped.refuse_changes(self, changed: Files) {
@@ -167,38 +186,37 @@ pub fn Skipped.refuse_changes(self, changed: Files) {
 
   if not reasons.is_empty() { fail Refusal { reasons: reasons + [@advice] } }
 
-  doubts = @zones.flat_map(zone => @doubts(zone, changed))
-  if not doubts.is_empty() { fail Refusal { reasons: doubts + [path_advice] } }
+  doubt_reasons = @zones.flat_map(zone => @doubt_reasons(zone, changed))
+  if not doubt_reasons.is_empty() { fail Refusal { reasons: doubt_reasons + [doubt_advice] } }
 }
 
-// Returns a reason for each changing file that the zone may include by a path that can't be
-// followed.
-fn Skipped.doubts(self, zone: Str, changed: Files) -> List<Text> {
-  claim result.is_empty() == @is_beyond_doubt(zone, changed)
+// Returns a reason for each changing file that one of the zone's doubts may lead to.
+fn Skipped.doubt_reasons(self, zone: Str, changed: Files) -> List<Text> {
+  claim result.is_empty() == @has_only_harmless_doubts(zone, changed)
 
-  @sources(zone).keys().flat_map(source => @doubts_in(zone, source, changed))
+  @sources(zone).keys().flat_map(source => @doubt_reasons_in(zone, source, changed))
 }
 
-fn Skipped.doubts_in(self, zone: Str, source: Str, changed: Files) -> List<Text> {
-  claim result.is_empty() == @has_no_way_to(source, changed)
+fn Skipped.doubt_reasons_in(self, zone: Str, source: Str, changed: Files) -> List<Text> {
+  claim result.is_empty() == @are_doubts_harmless_in(source, changed)
 
-  paths = @unfollowed.get(source) else return []
-  includer = if source == zone { "it" } else { "its part {source}" }
-  paths.flat_map(path => {
-    @ways_to(includes.tidied(path), changed).map(way => {
-      "{zone} is skipped, but {includer} includes {path}. That may be {way}, which would change"
+  included = @by_file.get(source) else return []
+  included.doubts.flat_map(doubt => {
+    includer = if source == zone { "it" } else { "its part {source}" }
+    @harms(doubt, changed).map(harm => {
+      "{zone} is skipped, but {includer} includes {doubt.written}. That may be {harm}, which would change"
     })
   })
 }
 
-// Describes each changing file that the tidied path may mean, or else each that it may lead to.
-fn Skipped.ways_to(self, path: Str, changed: Files) -> List<Text> {
-  claim result.is_empty() == @is_no_way_to(path, changed)
+// Describes each changing file that the doubt may mean, or else each that it may lead to.
+fn Skipped.harms(self, doubt: Doubt, changed: Files) -> List<Text> {
+  claim result.is_empty() == @is_harmless(doubt, changed)
 
-  meant = changed.keys().filter(file => ends_in(path, file))
+  meant = changed.keys().filter(file => ends_in(doubt.path, file))
   if not meant.is_empty() { return meant }
-  endings(path).flat_map(name => {
-    reached(@may_include, name)
+  endings(doubt.path).flat_map(name => {
+    reached(@by_file, name, :possible)
       .keys()
       .filter(file => changed.has(file))
       .map(file => "{name}, and so lead to {file}")
@@ -209,7 +227,7 @@ fn ends_in(path: Str, file: Str) -> Bool {
   path.strip_suffix(file) is some(start) and start.ends_with("/")
 }
 
-const path_advice = "to go on, stop skipping the zone, or show which file it means: "
+const doubt_advice = "to go on, stop skipping the zone, or show which file it means: "
   + "write the path in full, and give --server-folder"
 
 test "a path ends in each name that follows one of its slashes" {
