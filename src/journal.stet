@@ -6,6 +6,7 @@
 import bytes { Bytes }
 import io
 import sha256
+import ./moves { Moves }
 import ./plans { Plan }
 import ./zones { Files, Refusal, refusal }
 
@@ -21,6 +22,19 @@ pub data Target { file: Text, original_hash: List<u8>, checked_hash: List<u8>? =
 
 Journal is Bytes { is_saved = true }
 
+// How a later run compares with the one that a journal records. It's a repeat if it has the same
+// moves, and the same TTL or none. Moves that leave each host in place are safe to make again, so
+// with another TTL they count as new work.
+pub type Rerun = repeat | same_moves_other_ttl | new_work
+
+pub fn Journal.rerun(self, moves: Moves) -> Rerun {
+  if @moves != recorded(moves) { return :new_work }
+  if moves.ttl is none or moves.ttl?.seconds == @ttl { return :repeat }
+  if moves.new_by_old.any((from, to) => from != to) { :same_moves_other_ttl } else { :new_work }
+}
+
+fn recorded(moves: Moves) -> Set<Text> { Set.of(moves.new_by_old.map((from, to) => "{from}={to}")) }
+
 // Some files may be new and others old, until another run finishes the work.
 pub data Unfinished { reason: Text }
 
@@ -31,13 +45,7 @@ pub fn find(folder: io.Folder) -> Journal? {
 }
 
 // Writes the drafts and then the journal. It doesn't touch the zone files.
-pub fn begin(
-  folder: io.Folder,
-  take moves: Set<Text>,
-  ttl: u32?,
-  files: Files,
-  plan: Plan,
-) -> Journal {
+pub fn begin(folder: io.Folder, moves: Moves, files: Files, plan: Plan) -> Journal {
   // The drafts hold the plan's text, and the journal lists each of its files with that text's hash.
   claim before io.Folder.stage(_, file, text, _, _, _, _) {
     plan.changed.get(file) is some(planned) and planned == text
@@ -64,7 +72,13 @@ pub fn begin(
     fail e
   }
 
-  journal = Journal { moves, report: plan.report, targets, ttl }
+  journal = Journal {
+    moves: recorded(moves),
+    report: plan.report,
+    targets,
+    ttl: moves.ttl?.seconds,
+  }
+
   folder.save(journal_file, bytes.encode(journal)) catch e { fail unfinished(e) }
   journal
 }

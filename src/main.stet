@@ -20,7 +20,7 @@ import ./plans { Plan, Request }
 import ./zones { Files, Refusal, refusal }
 
 // All that's saved is the plan for the files that were read and the moves that were asked for.
-claim before journal.begin(_, _, _, originals, saved) {
+claim before journal.begin(_, _, originals, saved) {
   (last contents.read(_, layout, _) returned read
     and identical(read.files, originals)
     and any read_request(_) returned request {
@@ -180,50 +180,54 @@ fn preview(options: Options, request: Request) {
 
 // Sets `has_finished_earlier` once an interrupted run's moves are made, even if it then fails.
 fn readdress(options: Options, request: Request, edit has_finished_earlier: Bool) {
-  folder = io.Folder.open_to_edit(options.folder.path())
-  _lock = folder.lock()
-  these_moves = Set.of(request.moves.new_by_old.map((from, to) => "{from}={to}"))
-  ttl = request.moves.ttl?.seconds
-  if journal.find(folder) is some(interrupted) {
-    say("finishing a run that was interrupted")
-
-    // To make the same moves again would undo a swap.
-    has_same_moves = interrupted.moves == these_moves
-    if has_same_moves and (ttl is none or ttl == interrupted.ttl) {
-      complete(folder, interrupted) catch LostOutput(e) {
-        has_finished_earlier = true
-        fail e
-      }
-
-      return
-    }
-
-    journal.finish(folder, interrupted)
-    has_finished_earlier = true
-    for line in interrupted.report { say("that run: {line}") }
-    if has_same_moves and request.moves.new_by_old.any((from, to) => from != to) {
-      journal.discard(folder)
-      fail refusal(
-        "that run has made these moves, without this TTL. To set it, give each move as NEW=NEW"
-      )
-    }
+  // A move is only reported, and its journal given up, once it has been finished.
+  claim before report(_, finished) {
+    last journal.finish(_, begun) returned _ and identical(begun, finished)
   }
 
+  folder = io.Folder.open_to_edit(options.folder.path())
+  _lock = folder.lock()
+  earlier = finish_earlier(folder)
+  has_finished_earlier = earlier is not none
+
+  // To make the same moves again would undo a swap.
+  rerun = earlier?.rerun(request.moves) else :new_work
+  if earlier is some(finished) and rerun is :repeat { return report(folder, finished) }
+
+  for line in earlier?.report else [] { say("that run: {line}") }
   journal.discard(folder)
+  if rerun is :same_moves_other_ttl {
+    fail refusal(
+      "that run has made these moves, without this TTL. To set it, give each move as NEW=NEW"
+    )
+  }
+
+  make_moves(folder, options, request)
+}
+
+// Finishes any run that was interrupted, and returns its journal.
+fn finish_earlier(folder: io.Folder) -> Journal? {
+  interrupted = try journal.find(folder)
+  say("finishing a run that was interrupted")
+  journal.finish(folder, interrupted)
+  interrupted
+}
+
+fn make_moves(folder: io.Folder, options: Options, request: Request) {
   (files, plan) = make_plan(folder, options, request)
   if plan.changed.is_empty() { return print(summary([], 0, "changed")) }
-  complete(folder, journal.begin(folder, these_moves, ttl, files, plan))
+
+  begun = journal.begin(folder, request.moves, files, plan)
+  journal.finish(folder, begun)
+  report(folder, begun)
 }
 
 // The journal goes last, so it's always safe to repeat a run that was killed before its report.
-fn complete(folder: io.Folder, begun: Journal) {
-  claim before journal.discard(_) {
-    journal.finish returned _ and (io.write_stdout returned _ or say called)
-  }
+fn report(folder: io.Folder, finished: Journal) {
+  claim before journal.discard(_) { io.write_stdout returned _ or say called }
 
-  journal.finish(folder, begun)
   lost: LostOutput? = {
-    print(summary(begun.report, begun.targets.size, "changed"))
+    print(summary(finished.report, finished.targets.size, "changed"))
     none
   } catch e {
     e
@@ -233,9 +237,9 @@ fn complete(folder: io.Folder, begun: Journal) {
   if lost is some(failure) { fail failure }
 }
 
-fn summary(report: [Text], file_count: Int, verb: Str) -> List<u8> {
+fn summary(lines: [Text], file_count: Int, verb: Str) -> List<u8> {
   var text = ""
-  for line in report { text.add("{printf.replace_control_chars(line)}\n") }
+  for line in lines { text.add("{printf.replace_control_chars(line)}\n") }
   text.add("{file_count.with_noun("file", "files")} {verb}\n")
   text.into_bytes()
 }
