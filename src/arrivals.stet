@@ -56,15 +56,15 @@ fn Arrivals.is_expected(self, record: Record) -> Bool {
 
 fn Arrivals.is_shared(self) -> Bool { @survey.directory.zones[@number].is_shared }
 
-pub fn Arrivals.join_no_stranger(self, was: Loaded) -> Bool {
+pub fn Arrivals.are_clear_of_strangers(self, was: Loaded) -> Bool {
   claim if result {
     rules.joins_no_stranger(@survey.directory.zones, @survey.moves, was.zone, @now)
   }
 
-  @now.lines.all(line => was.records.has(line.record) or @joins_no_stranger(line.record))
+  @now.lines.all(line => was.records.has(line.record) or @has_only_related_neighbors(line.record))
 }
 
-fn Arrivals.joins_no_stranger(self, record: Record) -> Bool {
+fn Arrivals.has_only_related_neighbors(self, record: Record) -> Bool {
   claim if result and record.content is :pointer(_) {
     every line in @now.lines {
       rules.may_stand_beside(@survey.directory.zones, @survey.moves, record, line.record)

@@ -83,7 +83,7 @@ pub fn find_harm(
 
   arrived = Arrivals(survey, number, now)
   if not arrived.are_all_expected(before) { return :stray_pointer }
-  if not arrived.join_no_stranger(before) { return :shared_pointer }
+  if not arrived.are_clear_of_strangers(before) { return :shared_pointer }
   if not arrived.are_complete(may_drop) { return :missing_pointer }
 
   if not is_readdressed(was, after, survey.moves) { return :wrong_records }

@@ -26,6 +26,9 @@ pub data Outcome {
 // What to do with a record that can't be moved.
 pub type IfBlocked = refuse | drop
 
+// Why a record can't be moved. It has no home, or it mustn't be put there.
+data Blocked { reason: Text }
+
 data Pointer { zone: Size, line: Size, host: Name }
 
 data Planner {
@@ -172,19 +175,17 @@ fn Planner.true_after_move(self, zones: [Zone], moves: Moves) -> Set<(Name, Name
 }
 
 fn Planner.arrive(edit self, zones: [Zone], pointer: Pointer, from: Addr, to: Addr) {
-  home = @directory.home(to)
+  home = @directory.home(to) catch e { fail Blocked { reason: e.reason } }
   if not @occupants.has(home) { @occupants[home] = @staying_at(home) }
 
   match admission(@occupants[home], pointer.host, @hosts[from]) {
     :already_there => @check_views(pointer.host, from, to, home, is_added: false)
     :taken_by(other) => {
-      fail reverse.NoHome { reason: "that address belongs to {other} in {zones[home.zone].file}" }
+      fail Blocked { reason: "that address belongs to {other} in {zones[home.zone].file}" }
     }
     :free if zones[home.zone].is_shared => {
       zone = zones[home.zone]
-      fail reverse.NoHome {
-        reason: "{zone.apex}, in {zone.file}, shares its file with another zone",
-      }
+      fail Blocked { reason: "{zone.apex}, in {zone.file}, shares its file with another zone" }
     }
     :free => {
       @check_views(pointer.host, from, to, home, is_added: true)
@@ -207,7 +208,7 @@ fn Planner.check_views(self, host: Name, from: Addr, to: Addr, home: Home, is_ad
 
   losers = holders.filter_map(holder => @directory.view_left_without(holder, host, to, home))
   if losers.first() is some(view) { reasons.push("{view} would be left without it") }
-  if not reasons.is_empty() { fail reverse.NoHome { reason: reasons.join(", and ") } }
+  if not reasons.is_empty() { fail Blocked { reason: reasons.join(", and ") } }
 }
 
 fn Planner.staying_at(self, home: Home) -> List<Name> {

@@ -76,7 +76,7 @@ pub type Directory {
   pub readonly zones: [Zone],
   pub readonly unread: [Unread],
   unread_by_key: Map<List<u8>, Name>,
-  by_apex: Map<List<u8>, List<Size>>,      // Several files may each hold a view of one zone.
+  by_apex: Map<List<u8>, List<Size>>,      // Several files may hold zones of one name.
   cuts: List<Map<List<u8>, Record>>,       // For each zone, the records that hand a name on.
   aliases: Map<Name, List<(Size, Name)>>,  // Each CNAME's zone and target, by its owner.
   blocks: Map<List<Text>, List<Block>>,    // These are listed under their /24's labels.
@@ -108,12 +108,12 @@ pub fn Directory.new(zones: [Zone], unread: [Unread] = []) -> Directory {
 
 spec fn lists_apexes(by_apex: Map<List<u8>, List<Size>>, zones: [Zone]) -> Bool {
   (every number in 0..zones.size {
-    by_apex.get(zones[number].apex.key) is some(views) and views.has(number)
+    by_apex.get(zones[number].apex.key) is some(numbers) and numbers.has(number)
   })
-    and every key, views in by_apex {
-      views.size > 0
-        and (views.size == 1 or views[0] != views[1])
-        and every view in views { view < zones.size and zones[view].apex.key == key }
+    and every key, numbers in by_apex {
+      numbers.size > 0
+        and (numbers.size == 1 or numbers[0] != numbers[1])
+        and every number in numbers { number < zones.size and zones[number].apex.key == key }
     }
 }
 
@@ -211,7 +211,7 @@ pub fn Directory.home(self, address: Addr) -> Home {
     }
   }
 
-  // It's only another name if each view of the closest zone here sends the lookup on.
+  // It's only another name if each of the closest zones here sends the lookup on.
   claim every number in 0..@zones.size {
     if succeeds
         and result.name != plain_name(address)
@@ -250,15 +250,15 @@ fn Directory.reachable_block_name(self, address: Addr) -> Name? {
   name = plain_name(address)
   in_blocks = @names_in_blocks(address)
   size = longest_prefix(@by_apex, name.key) else return in_blocks.first()
-  views = @by_apex[name.key[..size]]
+  numbers = @by_apex[name.key[..size]]
   prove every number in 0..@zones.size {
-    if is_closest(@zones, number, name) { views.has(number) }
+    if is_closest(@zones, number, name) { numbers.has(number) }
   } by {
-    prove is_within(name, @zones[views[0]].apex)
+    prove is_within(name, @zones[numbers[0]].apex)
     prove @zones[number].apex.key == name.key[..size]
   }
 
-  in_blocks.first_where(target => views.all(view => @may_lead_to(view, name, target)))
+  in_blocks.first_where(target => numbers.all(number => @may_lead_to(number, name, target)))
 }
 
 // If the /24 is kept elsewhere, its CNAME records are taken to lead to a block in the usual way.
@@ -334,9 +334,9 @@ fn Directory.zone_of(self, name: Name) -> Size {
   }
 
   size = longest_prefix(@by_apex, name.key) else fail NoHome { reason: "no zone here holds {name}" }
-  views = @by_apex[name.key[..size]]
-  [zone] = views else fail NoHome {
-    reason: "{views.map(view => @zones[view].file).join(" and ")} both hold {name}",
+  numbers = @by_apex[name.key[..size]]
+  [zone] = numbers else fail NoHome {
+    reason: "{numbers.map(number => @zones[number].file).join(" and ")} both hold {name}",
   }
 
   if longest_prefix(@unread_by_key, name.key) is some(closest) and closest > size {

@@ -8,9 +8,9 @@ fn zones_of(texts: [(Str, Str)]) -> List<Zone> {
 fn address_of(word: Str) -> Addr { addr.parse(word) else panic("not an address") }
 
 // Returns the position of the address's zone and the name in it, or why there's none.
-fn home_of(word: Str, texts: [(Str, Str)], served: [Str] = []) -> Text {
+fn home_of(word: Str, texts: [(Str, Str)], unread_names: [Str] = []) -> Text {
   found = zones_of(texts)
-  unread = served.map(apex => Unread { view: :top, name: name_of(apex), is_primary: false })
+  unread = unread_names.map(apex => Unread { view: :top, name: name_of(apex), is_primary: false })
   directory = Directory(found, unread)
   home = directory.home(address_of(word)) catch e { return e.reason }
   "{home.zone} {home.name}"
@@ -76,29 +76,30 @@ test "the smallest block holds an address if no zone here answers for its /24" {
 
 test "a block isn't used if the zones here send the lookup somewhere else" {
   block: (Str, Str) = ("64/26.0.0.10.in-addr.arpa", "")
-  view: (Str, Str) = ("0.0.10.in-addr.arpa", "65 PTR other.")
-  expect home_of("10.0.0.65", [block, view, view]).ends_with("both hold 65.0.0.10.in-addr.arpa.")
+  network: (Str, Str) = ("0.0.10.in-addr.arpa", "65 PTR other.")
+  expect home_of("10.0.0.65", [block, network, network])
+    .ends_with("both hold 65.0.0.10.in-addr.arpa.")
 
   parent: (Str, Str) = ("0.10.in-addr.arpa", each("65.0 NS elsewhere.", "0 DNAME elsewhere."))
   expect home_of("10.0.0.65", [block, parent]).ends_with("to another zone")
 }
 
-test "a block is used if every view leads to it, or leaves the /24 to others" {
+test "a block is used if each of the closest zones leads to it, or leaves the /24 to others" {
   block: (Str, Str) = ("64/26.0.0.10.in-addr.arpa", "")
-  view: (Str, Str) = ("0.10.in-addr.arpa", each("65.0 CNAME 65.64/26.0", "0 NS elsewhere."))
-  expect home_of("10.0.0.65", [block, view, view]) == "0 65.64/26.0.0.10.in-addr.arpa."
+  parent: (Str, Str) = ("0.10.in-addr.arpa", each("65.0 CNAME 65.64/26.0", "0 NS elsewhere."))
+  expect home_of("10.0.0.65", [block, parent, parent]) == "0 65.64/26.0.0.10.in-addr.arpa."
 
   other: (Str, Str) = ("0.10.in-addr.arpa", each("", "65.0 CNAME elsewhere."))
-  expect home_of("10.0.0.65", [block, view, other]).ends_with("both hold 65.0.0.10.in-addr.arpa.")
+  expect home_of("10.0.0.65", [block, parent, other]).ends_with("both hold 65.0.0.10.in-addr.arpa.")
 }
 
-test "a zone that's served but not read hides the part of a wider one that it holds" {
+test "an unread zone hides the part of a wider one that it holds" {
   wide: (Str, Str) = ("10.in-addr.arpa", each("", "5.1.0 CNAME 5.2.0"))
-  served: List<Str> = ["in-addr.arpa", "10.in-addr.arpa", "1.0.10.in-addr.arpa"]
-  expect home_of("10.0.1.5", [wide], served)
+  unread: List<Str> = ["in-addr.arpa", "10.in-addr.arpa", "1.0.10.in-addr.arpa"]
+  expect home_of("10.0.1.5", [wide], unread)
     == "5.1.0.10.in-addr.arpa. is in 1.0.10.in-addr.arpa., which is a secondary or a skipped zone"
-  expect home_of("10.0.11.5", [wide], served) == "0 5.11.0.10.in-addr.arpa."
-  expect home_of("10.0.1.5", [wide, ("1.0.10.in-addr.arpa", "")], served)
+  expect home_of("10.0.11.5", [wide], unread) == "0 5.11.0.10.in-addr.arpa."
+  expect home_of("10.0.1.5", [wide, ("1.0.10.in-addr.arpa", "")], unread)
     == "1 5.1.0.10.in-addr.arpa."
 }
 

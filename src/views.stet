@@ -53,7 +53,7 @@ pub fn Directory.view_left_without(
   for view in @zones[holder].views {
     has_home = @zones[home.zone].views.has(view)
     if has_home and is_direct { continue }
-    is_left_without = match @home_in(index, view, address) {
+    is_left_without = match @answer_in_view(index, view, address) {
       :edited(own) => own != home and not index.pointers.has((own.zone, own.name, host))
       :skipped => not has_home
       :elsewhere => false
@@ -68,14 +68,20 @@ pub fn Directory.view_left_without(
 // Where a lookup in one view leads. A secondary, like a zone that's delegated, is kept elsewhere.
 type Answer = edited(Home) | skipped | elsewhere
 
-// Looks the address up as `home` does, but among the zones of one view.
-fn Directory.home_in(self, index: ViewIndex, view: View, address: Addr) -> Answer {
+// Looks the address up among the zones of one view. `home` chooses where a record is written, but
+// this only tells whether a view would miss it, so the two may differ:
+// - `home` takes all views as one, and fails if two files hold the zone, or if any view has a
+//   closer one that isn't read. A view has each name once, and doesn't see the others' zones.
+// - This tells a skipped primary, which could have had the record, from a zone that's elsewhere.
+// - If the usual name leads elsewhere, this tries the view's classless zones without asking how a
+//   lookup gets there. That can only block more records.
+fn Directory.answer_in_view(self, index: ViewIndex, view: View, address: Addr) -> Answer {
   starts = [plain_name(address)] + @names_in_blocks(address)
-  var name = starts.first_where(start => @zone_in(index, view, start) is not :elsewhere)
+  var name = starts.first_where(start => @step_in_view(index, view, start) is not :elsewhere)
     else return :elsewhere
   var seen = Set<Name>()
   while seen.add(name) {
-    answer = @zone_in(index, view, name)
+    answer = @step_in_view(index, view, name)
     :edited(home) = answer else return answer
     name = @alias_in(home.zone, name) else return answer
   }
@@ -83,7 +89,8 @@ fn Directory.home_in(self, index: ViewIndex, view: View, address: Addr) -> Answe
   :elsewhere
 }
 
-fn Directory.zone_in(self, index: ViewIndex, view: View, name: Name) -> Answer {
+// Takes one step of that lookup, to the closest of the view's zones, and follows no CNAME record.
+fn Directory.step_in_view(self, index: ViewIndex, view: View, name: Name) -> Answer {
   for size in reverse 0..name.key.size + 1 {
     key = name.key[..size]
     if @by_apex.get(key) is some(numbers)
