@@ -16,6 +16,11 @@ test "a zone's contents count for more than its file's name" {
   expect survey([("a.org", "b.org. 60 IN SOA(ns root 7 1 2 3 4)")]) == ["a.org b.org."]
 }
 
+test "an SOA line can give any name, even one that's kept for what's invalid" {
+  expect survey([("acme", "unknown-origin.invalid. 60 SOA ns root 7 1 2 3 4")])
+    == ["acme unknown-origin.invalid."]
+}
+
 test "wherever an SOA line gives the zone's name, it's read as if --origin had given that" {
   file = each("a.org.txt", "a.org", "b.org.zone", "x.a.org", "org.a.org", "db.192.0.2", "acme")
   name = each("a.org", "x.a.org")

@@ -21,6 +21,9 @@ const plain = ascii_set_where(c => c is 'a'..='z' | '0'..='9' | '-' | '_' | '*' 
 
 pub fn root() -> Name { Name { key: [] } }
 
+// Stands for an origin that isn't known yet. No file can spell it, since `parse` escapes a `?`.
+pub fn unknown_origin() -> Name { Name { key: copy "?.".bytes } }
+
 // Reads a name as a zone file writes it. One that doesn't end with a dot is relative to `origin`.
 pub fn parse(word: [u8], origin: read Name?) -> Name {
   if word == ".".bytes { return root() }

@@ -21,6 +21,10 @@ test "a zone holds whole labels only" {
   expect not name(`a\.example.com.`).is_within(name("@"))
 }
 
+test "no name that a file spells in full is within the unknown origin" {
+  expect not name(each("?.", "a.?.", `\?.`, `\063.`)).is_within(unknown_origin())
+}
+
 test "broken names are refused" {
   expect name(each("", "a..b", ".a")) fails :empty_label
   expect name(each(`a\`, `a\25`, `a\256`)) fails :bad_escape

@@ -88,7 +88,9 @@ pub fn load(files: Files, file: Str, take origin: Name?, search: Search = Search
 
 // Returns the zone's name if its SOA line gives it, in any of its files, whatever the first origin.
 pub fn stated_name(files: Files, file: Str, search: Search) -> Name? {
-  unknown = names.parse_full("unknown-origin.invalid") else panic("that's a name")
+  // The lines above the SOA line may have relative names, which can't be read without some origin.
+  // If the SOA record's owner comes out within this one, then it's relative too, and names nothing.
+  unknown = names.unknown_origin()
   var reader = Reader { search, stops_at_authority: true }, scope = Scope { origin: unknown }
 
   // A mistake is reported when the zone itself is read.
@@ -192,14 +194,13 @@ fn Reader.read_record(edit self, file: Str, bytes: [u8], entry: Entry, edit scop
 
   fields = entry.words[if states_owner { 1 } else { 0 }..]
   (stated_ttl, ttl_span, type_name, values) = read_fields(entry, bytes, fields)
+  words = values.map(value => value.of(bytes))
 
-  // With no other clue, a zone that starts with its full name gives its own origin.
-  if scope.origin is none and type_name == "SOA" { scope.origin = owner }
+  // This comes before the origin is asked for, since a mistake here may be why there's none.
+  if type_name == "SOA" { @read_authority(entry, owner, stated_ttl, words) }
   origin =
     scope.origin else fail mistake(entry, "the zone's name isn't known. Name it with --origin")
-  words = values.map(value => value.of(bytes))
   content = read_content(entry, type_name, words, origin)
-  if content is :authority(_) { @read_authority(entry, owner, stated_ttl, words) }
 
   if stated_ttl is not none { @last_ttl = stated_ttl }
   ttl = stated_ttl
@@ -228,6 +229,7 @@ fn Reader.read_record(edit self, file: Str, bytes: [u8], entry: Entry, edit scop
 }
 
 fn Reader.read_authority(edit self, entry: Entry, owner: Name, ttl: u32?, words: [[u8]]) {
+  if words.size != 7 { fail wrong_field_count(entry, "SOA") }
   if @authority is not none { fail mistake(entry, "this is the zone's second SOA record") }
   serial = parse_serial(words[2]) else fail mistake(entry, "the serial isn't from 0 to 4294967295")
   @authority = (copy owner, serial)
@@ -269,9 +271,7 @@ fn read_content(entry: Entry, type_name: Str, words: [[u8]], origin: Name) -> Co
     ("PTR", 1) => :pointer(read_name(entry, words[0], origin))
     ("CNAME", 1) => :alias(read_name(entry, words[0], origin))
     ("SOA", 7) => :authority((joined(words[..2]) + [' '] + joined(words[3..])).utf8_lossy())
-    ("A" | "AAAA" | "PTR" | "CNAME" | "SOA", _) => {
-      fail mistake(entry, "the {type_name} record has the wrong number of fields")
-    }
+    ("A" | "AAAA" | "PTR" | "CNAME" | "SOA", _) => fail wrong_field_count(entry, type_name)
     else => :other(type_name, joined(words))
   }
 }
@@ -294,6 +294,10 @@ fn read_name(entry: Entry, word: [u8], origin: read Name?) -> Name {
 
 fn read_ttl(entry: Entry, word: [u8]) -> u32 {
   records.parse_ttl(word) else fail mistake(entry, "{word.utf8_lossy()} isn't a TTL")
+}
+
+fn wrong_field_count(entry: Entry, type_name: Str) -> Mistake {
+  mistake(entry, "the {type_name} record has the wrong number of fields")
 }
 
 fn mistake(entry: Entry, take message: Text) -> Mistake {

@@ -52,7 +52,8 @@ test "a TTL comes from $TTL, or else from the last line that had one, or else fr
 }
 
 test "an SOA record with a full name gives the origin" {
-  zone = load(files_of([("z", "a.org. 1 SOA a b 7 1 2 3 4\nb NS c")]), "z", none)
+  files = files_of([("z", "a.org. 1 SOA a b 7 1 2 3 4\nb NS c")])
+  zone = load(files, "z", stated_name(files, "z", Search {}))
   expect "{zone.apex} {zone.serial} {zone.lines[1].record.owner}" == "a.org. 7 b.a.org."
 }
 
