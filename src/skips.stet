@@ -169,9 +169,13 @@ spec fn Skipped.is_harmless(self, doubt: Doubt, changed: Files) -> Bool {
   opaque
 
   (every file, _ in changed { not ends_in(doubt.path, file) })
-    and every name in endings(doubt.path), file in reached(@by_file, name, :possible) {
-      not changed.has(file)
-    }
+    and every name in endings(doubt.path) { @leads_to_no_change(name, changed) }
+}
+
+spec fn Skipped.leads_to_no_change(self, name: Str, changed: Files) -> Bool {
+  opaque
+
+  every file in reached(@by_file, name, :possible) { not changed.has(file) }
 }
 
 pub fn Skipped.refuse_changes(self, changed: Files) {
@@ -215,12 +219,16 @@ fn Skipped.harms(self, doubt: Doubt, changed: Files) -> List<Text> {
 
   meant = changed.keys().filter(file => ends_in(doubt.path, file))
   if not meant.is_empty() { return meant }
-  endings(doubt.path).flat_map(name => {
-    reached(@by_file, name, :possible)
-      .keys()
-      .filter(file => changed.has(file))
-      .map(file => "{name}, and so lead to {file}")
-  })
+  endings(doubt.path).flat_map(name => @harms_through(name, changed))
+}
+
+fn Skipped.harms_through(self, name: Str, changed: Files) -> List<Text> {
+  claim result.is_empty() == @leads_to_no_change(name, changed)
+
+  reached(@by_file, name, :possible)
+    .keys()
+    .filter(file => changed.has(file))
+    .map(file => "{name}, and so lead to {file}")
 }
 
 fn ends_in(path: Str, file: Str) -> Bool {
