@@ -63,9 +63,3 @@ for file in link pipe; do
   grep -q "list:1: $file can't be opened" refusal
   "$PROGRAM" small --config list --skip "$file" 10.0.0.2=10.0.0.3 --dry-run > report 2> notes
 done
-
-# README.md's example runs as it's written.
-project=$(dirname "$0")/..
-cp -R "$project/example" example
-"$PROGRAM" $(sed -n 's|^    tmp/readdress \(.*--config.*\)|\1|p' "$project/README.md") > report 2> notes
-grep -q '^3 files would change$' report

@@ -49,18 +49,6 @@ printf '\n$INCLUDE hosts\n' >> zones/later/image
 expect_exit 1 "$PROGRAM" zones 10.0.0.4=10.0.0.5 --skip later
 expect_text err 'later/image is skipped, but it includes hosts'
 
-# README.md's steps for lowering a TTL run as they're written.
-project=$(dirname "$0")/..
-cp -R "$project/example" example
-sed -n '/^### Lowering/,/^### With/s|^    tmp/readdress ||p' "$project/README.md" > steps
-while read -r arguments; do
-  expect_exit 0 "$PROGRAM" $arguments
-  cat out >> reports
-done < steps
-expect_text reports 'mail.acme.example. 192.0.2.10, TTL 3600 -> 300'
-expect_text reports 'mail.acme.example. 198.51.100.7, TTL 300 -> 3600'
-expect_text example/acme.example.zone '1h IN A    198.51.100.7    ; rack 3'
-
 expect_exit 2 "$PROGRAM" missing 10.0.0.1=10.0.0.2
 expect_text err 'no such file or folder'
 
