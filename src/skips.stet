@@ -30,6 +30,12 @@ pub type Doubt { written: Text, path: Text, may_mean: List<Text> }
 type Reach = sure | possible
 
 fn Includes.within(self, reach: Reach) -> List<Text> {
+  // The claims on what's reached go by this, so it mustn't leave a file out.
+  claim every file in @files { result.has(file) }
+  claim if reach is :possible {
+    every doubt in @doubts, file in doubt.may_mean { result.has(file) }
+  }
+
   match reach {
     :sure => @files
     :possible => @files + @doubted_files()
